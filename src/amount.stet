@@ -1,0 +1,125 @@
+// Exact quantities. They're fractions, so that three thirds of a tent are one tent and nothing is
+// rounded before the needs have been combined.
+must only panic explicitly
+
+pub type Count = Int where it >= 0
+pub type Positive = Int where it >= 1
+
+// A fraction isn't always in its lowest terms, so `==` can tell two equal quantities apart.
+pub data Amount { numerator: Count, denominator: Positive }
+
+// An exact answer doesn't fit in an Amount.
+pub data TooLarge {}
+
+pub fn whole(count: Count) -> Amount { Amount { numerator: count, denominator: 1 } }
+
+pub fn Amount.is_zero(self) -> Bool { @numerator == 0 }
+
+pub fn Amount.is_whole(self) -> Bool { @numerator % @denominator == 0 }
+
+pub fn Amount.rounded_up(self) -> Count {
+  claim (result - 1) * @denominator < @numerator <= result * @denominator
+
+  @numerator.ceil_div(@denominator)
+}
+
+fn product(a: Count, b: Count) -> Count {
+  claim if succeeds { result == a * b }
+  claim fails == (a * b > Int.max_value())
+
+  a.checked_mul(b) else fail TooLarge {}
+}
+
+// Returns a fraction in its lowest terms.
+pub fn ratio(numerator: Count, denominator: Positive) -> Amount {
+  claim result.numerator * denominator == numerator * result.denominator
+
+  divisor = numerator.gcd(denominator)
+  Amount { numerator: numerator / divisor, denominator: denominator / divisor }
+}
+
+pub fn Amount.times(self, other: Amount) -> Amount {
+  claim if succeeds {
+    result.numerator * (@denominator * other.denominator)
+      == @numerator * other.numerator * result.denominator
+  }
+
+  ratio(product(@numerator, other.numerator), product(@denominator, other.denominator))
+}
+
+pub fn Amount.divided_by(self, other: Amount) -> Amount {
+  require other.numerator > 0
+
+  @times(Amount { numerator: other.denominator, denominator: other.numerator })
+}
+
+// Returns how much more this is than `other`, which is nothing if `other` covers it.
+pub fn Amount.excess_over(self, other: Amount) -> Amount {
+  claim if succeeds {
+    result.numerator * (@denominator * other.denominator)
+      == max(@numerator * other.denominator - other.numerator * @denominator, 0)
+        * result.denominator
+  }
+
+  difference = product(@numerator, other.denominator) - product(other.numerator, @denominator)
+  ratio(max(difference, 0), product(@denominator, other.denominator))
+}
+
+fn common_denominator(amounts: [Amount]) -> Positive {
+  claim if succeeds {
+    every amount in amounts { result % amount.denominator == 0 }
+  }
+
+  var common: Positive = 1
+  for at, amount in amounts {
+    invariant every earlier in amounts[..at] { common % earlier.denominator == 0 }
+
+    common = product(common, ratio(common, amount.denominator).denominator)
+  }
+
+  common
+}
+
+pub fn total(amounts: [Amount]) -> Amount {
+  // Every amount is a whole number of the total's parts, and the total has just those parts.
+  claim if succeeds {
+    every amount in amounts { result.denominator % amount.denominator == 0 }
+  }
+
+  claim if succeeds {
+    result.numerator
+      == amounts.sum(amount => amount.numerator * (result.denominator / amount.denominator))
+  }
+
+  denominator = common_denominator(amounts)
+  var numerator: Count = 0
+  for amount in amounts {
+    parts = product(amount.numerator, denominator / amount.denominator)
+    numerator = numerator.checked_add(parts) else fail TooLarge {}
+  }
+
+  Amount { numerator, denominator }
+}
+
+// Shows up to three decimal places, and rounds the last one up so that a list never asks for too
+// little.
+pub Amount is Shown {
+  fn text(self) -> Text {
+    thousandths = (i128(@numerator) * 1000 + @denominator - 1) / @denominator
+    "{thousandths / 1000}.{Int(thousandths % 1000).zero_pad(3)}".without_trailing_zeros()
+  }
+}
+
+// Reads "3", "0.25" or "1/3".
+pub fn parse(text: Str) -> Amount? {
+  if text.cut('/') is (above, some(below)) {
+    return ratio(try parse_count(above), try Positive.of(try parse_count(below)))
+  }
+
+  (units, some(decimals)) = text.cut('.') else return whole(try parse_count(text))
+  if decimals.is_empty() { return none }
+  scale = try Positive.of(try Int(10).checked_pow(decimals.size))
+  ratio(try parse_count("{units}{decimals}"), scale)
+}
+
+fn parse_count(digits: Str) -> Count? { Count.of(try digits.parse_digits(10)) }
