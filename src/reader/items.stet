@@ -1,0 +1,151 @@
+// Reads the declarations of units and items.
+part of reader
+
+// An amount as it was written, before it's converted to an item's own unit.
+data Measure { amount: Amount, unit: Unit? }
+
+fn Reader.declare_metric_units(edit self) {
+  for (name, base, size) in [("g", "g", 1), ("kg", "g", 1000), ("ml", "ml", 1), ("l", "ml", 1000)] {
+    @units.declare(name, Unit { name, base, size: amount.whole(size) })
+  }
+}
+
+// unit cup = 240 ml
+fn Reader.read_unit(edit self, edit line: Line) {
+  _ = line.eat("unit")
+  name = line.run_of(c => c != '=' and not c.is_space())
+  if name.is_empty() or not line.eat_mark("=") {
+    fail Mistake("a unit is declared with one word, as in: unit cup = 240 ml")
+  }
+
+  size = @read_size(line.phrase("a size"))
+  known = size.unit else fail Mistake("a unit's size has to be in another unit, such as g or ml")
+  @units.declare(name, Unit { name, base: known.base, size: size.amount.times(known.size) })
+}
+
+// Reads "230 g" or "6".
+fn Reader.read_size(self, phrase: Str) -> Measure {
+  (size, unit_name) = split_number(phrase)
+  if size.is_zero() { fail Mistake("a size can't be 0") }
+  if unit_name.is_empty() { return Measure { amount: size, unit: none } }
+  Measure { amount: size, unit: @units.lookup(unit_name) }
+}
+
+fn Measure.in_unit_of(self, item: Item) -> Amount {
+  wanted = item.unit else {
+    given = @unit else return @amount
+    fail Mistake("{item.name} is counted in pieces, and not in {given.name}")
+  }
+
+  given = @unit else fail Mistake("{item.name} needs an amount with a unit, such as {wanted.name}")
+  if given.base != wanted.base {
+    fail Mistake(
+      "{item.name} is measured in {wanted.name}, and {given.name} doesn't convert to that"
+    )
+  }
+
+  @amount.times(given.size.divided_by(wanted.size))
+}
+
+// What may follow the colon in an item's declaration.
+data Properties {
+  unit: Unit? = none,
+  package: (Text, Measure)? = none,
+  rest_minutes: Count? = none,
+}
+
+// personal towel, swimsuit: dries in 6 hours
+fn Reader.read_items(edit self, edit line: Line) {
+  is_personal = line.eat("personal")
+
+  // "personal" alone is shared among one person's own needs: two reasons for a hat are one hat.
+  kind: Kind = if line.eat("consumable") {
+    :consumable
+  } else if line.eat("reusable") {
+    :reusable
+  } else {
+    if line.eat("shared") and is_personal { fail Mistake("a personal item can't be shared") }
+    :shared
+  }
+
+  item_names = line.phrases("an item's name")
+  properties = if line.eat_mark(":") { @read_properties(edit line) } else { Properties {} }
+  for name in item_names {
+    item = with_properties(Item { name, kind, is_personal }, properties)
+    @items.declare(name, ItemId(@trip.items.size))
+    @trip.items.push(item)
+  }
+}
+
+fn Reader.read_properties(self, edit line: Line) -> Properties {
+  var properties = Properties {}
+  loop {
+    if line.eat("measured in") {
+      set_once(edit properties.unit, @units.lookup(line.phrase("a unit")), "unit")
+    } else if line.eat("sold by the") {
+      set_once(edit properties.package, @read_package(line.phrase("a package")), "package")
+    } else if line.eat("dries in") or line.eat("recharges in") or line.eat("ready again in") {
+      minutes = read_minutes(line.phrase("a length of time"))
+        else fail Mistake("a length of time is in minutes, hours or days, as in: 6 hours")
+      set_once(edit properties.rest_minutes, minutes.rounded_up(), "time to be ready again")
+    } else {
+      fail line.expected(
+        `"measured in", "sold by the", "dries in", "recharges in" or "ready again in"`
+      )
+    }
+
+    if not line.eat_mark(",") { return properties }
+  }
+}
+
+fn set_once<T>(edit property: T?, take value: T, what: Str) {
+  if property is not none { fail Mistake("the {what} is given twice") }
+  property = value
+}
+
+// Reads "canister of 230 g".
+fn Reader.read_package(self, phrase: Str) -> (Text, Measure) {
+  (name, some(size)) = phrase.cut_text(" of ")
+    else fail Mistake("a package has a name and a size, as in: sold by the canister of 230 g")
+  (name, @read_size(size))
+}
+
+// Reads "6 hours" or "hour", and returns none if the phrase isn't a length of time.
+fn read_minutes(phrase: Str) -> Amount? {
+  (count, word) = split_number(phrase)
+  minutes = match word.lower_ascii() {
+    "minute" | "minutes" => 1
+    "hour" | "hours" => calendar.minutes_per_hour
+    "day" | "days" => calendar.minutes_per_day
+    else => return none
+  }
+
+  count.times(amount.whole(minutes))
+}
+
+fn with_properties(take item: Item, properties: Properties) -> Item {
+  item.unit = properties.unit
+  if properties.package is some((name, measure)) {
+    if item.unit is none { item.unit = measure.unit }
+    size = measure.in_unit_of(item)
+    if item.unit is none and not size.is_whole() {
+      fail Mistake("a package of {item.name} has to hold a whole number of pieces")
+    }
+
+    item.package = Package { name, size }
+  }
+
+  if item.kind is not :consumable and item.unit is not none {
+    fail Mistake("{item.name} is gear, which is counted in pieces: only a consumable has a unit")
+  }
+
+  if properties.rest_minutes is some(minutes) {
+    if item.kind is :consumable {
+      fail Mistake("{item.name} is used up, so it's never ready again")
+    }
+
+    item.rest_minutes = minutes
+  }
+
+  item
+}
