@@ -1,9 +1,22 @@
 // Everything that a family's files say, with each name resolved.
 import ./amount { Amount, Count }
+import ./calendar { Span }
 
+pub type PersonId = index of Trip.people
+pub type ActivityId = index of Trip.activities
 pub type ItemId = index of Trip.items
+pub type EventId = index of Trip.timetable
 
-pub data Trip { items: List<Item> = [] }
+pub data Trip {
+  title: Text,
+  span: Span,
+  people: List<Text> = [],
+  activities: List<Text> = [],
+  items: List<Item> = [],
+  timetable: List<Event> = [],
+}
+
+pub data Event { activity: ActivityId, span: Span, people: Set<PersonId> }
 
 // How the needs for an item combine. A personal item's are combined separately for each person.
 pub type Kind =

@@ -1,13 +1,14 @@
 // Reads the language that README.md describes. Each line is one statement, and they may come in any
 // order and be spread over several files.
-part items
+part items, people, timetable
 
+import time
 import unicode
 import ../amount { Amount, Count, TooLarge }
-import ../calendar
+import ../calendar { Minute, Span, minutes_per_day }
 import ../line { Line, Mistake, split_number }
 import ../names { Names }
-import ../trip { Item, ItemId, Kind, Package, Trip, Unit }
+import ../trip { ActivityId, Event, Item, ItemId, Kind, Package, PersonId, Trip, Unit }
 
 pub data SourceFile { name: Text, text: Text }
 
@@ -15,28 +16,68 @@ pub data SourceFile { name: Text, text: Text }
 pub data Mistakes { messages: List<Text> }
 
 // Statements are read a pass at a time, and only use names that an earlier pass has declared.
-table StatementKind | pass: Int {
-  unknown           | 0
-  unit              | 0
-  item              | 1
+type Pass = words | things | plans
+
+table StatementKind | pass: Pass {
+  unknown           | :words
+  unit              | :words
+  heading           | :words
+  group             | :words
+  activity          | :words
+  person            | :things
+  item              | :things
+  event             | :plans
 }
 
 // `place` is a file and a line, as in "rules.pack:12".
 data Statement { kind: StatementKind, text: Text, place: Text }
 
+// A group holds its position in `Reader.members`.
+type Who = person(PersonId) | group(Size)
+
+// This activity is built in. It lasts from start to end, and everyone takes part.
+const whole_trip = "trip"
+
 type Reader {
-  trip: Trip = Trip {},
+  // The title and the span mean nothing until `has_heading` is set.
+  trip: Trip = Trip { title: "", span: Span { start: 0, end: 1 } },
+  has_heading: Bool = false,
+  who: Names<Who> = names.new("person or group"),
+  members: List<Set<PersonId>> = [],
+  activities: Names<ActivityId> = names.new("activity"),
   units: Names<Unit> = names.new("unit"),
   items: Names<ItemId> = names.new("item"),
 }
 
 pub fn read_trip(files: [SourceFile]) -> Trip {
   var reader = Reader {}
-  reader.declare_metric_units() catch _ { panic("the built-in names are all different") }
+  reader.declare_built_ins() catch _ { panic("the built-in names are all different") }
 
-  statements = files.flat_map(file => statements_in(file)).sorted_by(each => each.kind.pass)
-  for pass in statements.chunks_by(each => each.kind.pass) { reader.read_pass(pass) }
+  statements = files.flat_map(file => statements_in(file))
+  reader.read_pass(statements, :words)
+  reader.read_pass(statements, :things)
+  reader.schedule_whole_trip() catch e { fail Mistakes { messages: [e.message] } }
+  reader.read_pass(statements, :plans)
   reader.trip
+}
+
+fn Reader.declare_built_ins(edit self) {
+  @declare_metric_units()
+  @declare_activity(whole_trip)
+  for name in names_for_everyone { @declare_group(name) }
+}
+
+fn Reader.schedule_whole_trip(edit self) {
+  if not @has_heading {
+    fail Mistake("no file says when the trip is; {heading_help}")
+  }
+
+  if @trip.people.is_empty() {
+    fail Mistake("nobody is coming; add a line such as: person Ann")
+  }
+
+  activity = @activities.lookup(whole_trip)
+  @trip.timetable.push(Event { activity, span: @trip.span, people: @people_called("everyone") })
 }
 
 fn statements_in(file: SourceFile) -> List<Statement> {
@@ -52,17 +93,23 @@ fn statements_in(file: SourceFile) -> List<Statement> {
 }
 
 fn kind_of(text: Str) -> StatementKind {
-  match Line(text).peek_word().lower_ascii() {
+  first = Line(text).peek_word().lower_ascii()
+  match first {
+    "trip" => :heading
+    "group" => :group
+    "person" | "people" => :person
+    "activity" => :activity
     "unit" => :unit
     "consumable" | "reusable" | "shared" | "personal" => :item
-    else => :unknown
+    else => if first == "daily" or is_day(first) { :event } else { :unknown }
   }
 }
 
 // Reports all of a pass's mistakes. Later passes would mostly repeat them, as missing names.
-fn Reader.read_pass(edit self, statements: [Statement]) {
+fn Reader.read_pass(edit self, statements: [Statement], pass: Pass) {
   var messages = List<Text>()
   for statement in statements {
+    if statement.kind.pass != pass { continue }
     @read_statement(statement) catch e {
       message: Text = match e {
         Mistake(mistake) => mistake.message
@@ -85,7 +132,12 @@ fn Reader.read_statement(edit self, statement: Statement) {
   match statement.kind {
     :unknown => fail line.expected("a declaration, a rule with \"needs\" or a timetable entry")
     :unit => @read_unit(edit line)
+    :heading => @read_heading(edit line)
+    :group => @read_groups(edit line)
+    :activity => @read_activities(edit line)
+    :person => @read_people(edit line)
     :item => @read_items(edit line)
+    :event => @read_event(edit line)
   }
 
   line.expect_end()

@@ -1,7 +1,17 @@
-fn trip_of(text: Str) -> Trip { read_trip([SourceFile { name: "a", text }]) }
+const weekend = """
+  trip Lake: 2027-07-09 17:00 to 2027-07-11 14:00
+  group child, dog
+  person Ann
+  people Ben, Cy: child
+  activity swim, sleep
+  """
 
-fn mistakes_in(text: Str) -> List<Text> {
-  _ = trip_of(text) catch e { return e.messages }
+fn trip_of(text: Str, base: Str = weekend) -> Trip {
+  read_trip([SourceFile { name: "base", text: base }, SourceFile { name: "a", text }])
+}
+
+fn mistakes_in(text: Str, base: Str = weekend) -> List<Text> {
+  _ = trip_of(text, base) catch e { return e.messages }
   []
 }
 
@@ -62,5 +72,67 @@ table BadDeclaration | line: Str                                  | message: Str
 
 test "refuses a mistaken declaration" {
   bad = each(BadDeclaration.all)
+  expect mistakes_in(bad.line) is [message] and message.contains(bad.message)
+}
+
+fn events_of(text: Str, base: Str = weekend) -> List<Text> {
+  trip = trip_of(text, base)
+  trip.timetable[1..].map(event => {
+    people = event.people.map(person => trip.people[person]).join("+")
+    "{calendar.span_text(event.span, trip.span)} {trip.activities[event.activity]} {people}"
+  })
+}
+
+test "reads who takes part, and counts each of them once" {
+  expect events_of(each("Sat 10:00 to 11:30 swim", "2027-07-10 10:00-11:30 swim with everyone"))
+    == ["Sat 10:00 to 11:30 swim Ann+Ben+Cy"]
+  expect events_of("Sat 10:00 to 11:30 swim with Cy, children")
+    == ["Sat 10:00 to 11:30 swim Cy+Ben"]
+}
+
+test "an event may run past midnight" {
+  expect events_of("Fri 22:00 to {each("07:00", "Sat 07:00")} sleep with Ann")
+    == ["Fri 22:00 to Sat 07:00 sleep Ann"]
+}
+
+test "whole days and daily events are cut to fit the trip" {
+  expect events_of("Sun swim with Ann") == ["Sun 00:00 to 14:00 swim Ann"]
+  expect events_of("daily 13:00 to 15:00 swim with Ann")
+    == ["Sat 13:00 to 15:00 swim Ann", "Sun 13:00 to 14:00 swim Ann"]
+
+  late_arrival = weekend.replace("2027-07-09 17:00", "2027-07-11 01:00")
+  expect events_of("daily 22:00 to 07:00 sleep with Ann", late_arrival)
+    == ["Sun 01:00 to 07:00 sleep Ann"]
+}
+
+test "there has to be a trip, and someone on it" {
+  expect mistakes_in("person Ann", "")[0].starts_with("no file says when the trip is")
+  expect mistakes_in(weekend.lines()[0], "")[0].starts_with("nobody is coming")
+  expect mistakes_in("trip A: 2027-02-30 10:00 to 2027-03-01 10:00", "")[0].contains("a real date")
+}
+
+test "a weekday has to name one day" {
+  expect mistakes_in("Sat swim", weekend.replace("07-11", "07-17"))
+    == ["a:1: the trip has more than one Sat, so write the date"]
+}
+
+table BadPlan | line: Str                     | message: Str {
+  too_early   | "Fri 16:00 to 18:00 swim"     | "isn't within the trip"
+  other_date  | "2027-08-01 swim"             | "isn't within the trip"
+  other_day   | "Mon swim"                    | "the trip has no Mon"
+  no_time     | "Sat 10:00 to 10:00 swim"     | "after the start"
+  backward    | "Sun 10:00 to Sat 11:00 swim" | "after the start"
+  bad_clock   | "Sat 10:00 to 25:00 swim"     | "expected a time"
+  no_end      | "Sat 10:00 swim"              | "an end time"
+  no_activity | "Sat swimm"                   | "no activity called"
+  stranger    | "Sat swim with Zed"           | "no person or group called"
+  empty_group | "Sat swim with dogs"          | "nobody would take part"
+  no_group    | "person Di: swimer"           | "no person or group called"
+  not_a_group | "person Di: Ann"              | "not a group"
+  second_trip | "trip B: 2027-01-01 10:00"    | "already a trip"
+}
+
+test "refuses a mistake in the people or the timetable" {
+  bad = each(BadPlan.all)
   expect mistakes_in(bad.line) is [message] and message.contains(bad.message)
 }
