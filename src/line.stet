@@ -79,13 +79,15 @@ pub fn Line.expected(self, what: Str) -> Mistake {
 pub fn split_number(phrase: Str) -> (Amount, Text) {
   var line = Line(phrase)
   digits = line.run_of(c => c is '0'..='9' | '.' | '/')
-  if digits.is_empty() {
-    _ = line.eat("a") or line.eat("an") or line.eat("the") or line.eat("each")
-    return (amount.whole(1), line.rest())
-  }
+  if digits.is_empty() { return (amount.whole(1), without_article(phrase)) }
 
   number = amount.parse(digits) else fail Mistake(
     "can't read the number {digits}: write one like 3, 0.25 or 1/3, of up to 18 digits"
   )
   (number, line.rest())
+}
+
+pub fn without_article(phrase: Str) -> Str {
+  (first, some(rest)) = phrase.cut(' ') else return phrase
+  if first.lower_ascii() is "a" | "an" | "the" | "each" { rest } else { phrase }
 }

@@ -5,6 +5,7 @@ import ./calendar { Span }
 pub type PersonId = index of Trip.people
 pub type ActivityId = index of Trip.activities
 pub type ItemId = index of Trip.items
+pub type RuleId = index of Trip.rules
 pub type EventId = index of Trip.timetable
 
 pub data Trip {
@@ -13,7 +14,9 @@ pub data Trip {
   people: List<Text> = [],
   activities: List<Text> = [],
   items: List<Item> = [],
+  rules: List<Rule> = [],
   timetable: List<Event> = [],
+  stock: List<Stock> = [],
 }
 
 pub data Event { activity: ActivityId, span: Span, people: Set<PersonId> }
@@ -37,3 +40,19 @@ pub data Item {
 pub data Unit { name: Text, base: Text, size: Amount } where size.numerator > 0
 
 pub data Package { name: Text, size: Amount } where size.numerator > 0
+
+pub type Subject = activity(ActivityId) | item(ItemId)
+
+// The subject needs an amount of the item. "1 tent per 4 people" is kept as 1/4 for each person.
+pub data Rule {
+  subject: Subject,
+  item: ItemId,
+  amount: Amount,
+  per_person: Set<PersonId>? = none,  // The amount is for each of these who takes part.
+  is_per_minute: Bool = false,
+  text: Text = "",  // The rule in its author's words.
+  place: Text,
+}
+
+// Something that the family already has. If it has no owner, anyone may be given it.
+pub data Stock { item: ItemId, owner: PersonId?, amount: Amount }

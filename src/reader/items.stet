@@ -2,7 +2,7 @@
 part of reader
 
 // An amount as it was written, before it's converted to an item's own unit.
-data Measure { amount: Amount, unit: Unit? }
+data Measure { amount: Amount, unit: Unit? = none }
 
 fn Reader.declare_metric_units(edit self) {
   for (name, base, size) in [("g", "g", 1), ("kg", "g", 1000), ("ml", "ml", 1), ("l", "ml", 1000)] {
@@ -27,7 +27,7 @@ fn Reader.read_unit(edit self, edit line: Line) {
 fn Reader.read_size(self, phrase: Str) -> Measure {
   (size, unit_name) = split_number(phrase)
   if size.is_zero() { fail Mistake("a size can't be 0") }
-  if unit_name.is_empty() { return Measure { amount: size, unit: none } }
+  if unit_name.is_empty() { return Measure { amount: size } }
   Measure { amount: size, unit: @units.lookup(unit_name) }
 }
 
@@ -71,6 +71,10 @@ fn Reader.read_items(edit self, edit line: Line) {
   item_names = line.phrases("an item's name")
   properties = if line.eat_mark(":") { @read_properties(edit line) } else { Properties {} }
   for name in item_names {
+    if @activities.find(name) is not none {
+      fail Mistake("\"{name}\" is already an activity, so its rules would be ambiguous")
+    }
+
     item = with_properties(Item { name, kind, is_personal }, properties)
     @items.declare(name, ItemId(@trip.items.size))
     @trip.items.push(item)

@@ -1,14 +1,16 @@
 // Reads the language that README.md describes. Each line is one statement, and they may come in any
 // order and be spread over several files.
-part items, people, timetable
+part items, people, rules, timetable
 
 import time
 import unicode
 import ../amount { Amount, Count, TooLarge }
 import ../calendar { Minute, Span, minutes_per_day }
-import ../line { Line, Mistake, split_number }
+import ../line { Line, Mistake, rule_verbs, split_number, stock_verbs, without_article }
 import ../names { Names }
-import ../trip { ActivityId, Event, Item, ItemId, Kind, Package, PersonId, Trip, Unit }
+import ../trip {
+  ActivityId, Event, Item, ItemId, Kind, Package, PersonId, Rule, Stock, Subject, Trip, Unit,
+}
 
 pub data SourceFile { name: Text, text: Text }
 
@@ -27,6 +29,8 @@ table StatementKind | pass: Pass {
   person            | :things
   item              | :things
   event             | :plans
+  rule              | :plans
+  stock             | :plans
 }
 
 // `place` is a file and a line, as in "rules.pack:12".
@@ -93,7 +97,13 @@ fn statements_in(file: SourceFile) -> List<Statement> {
 }
 
 fn kind_of(text: Str) -> StatementKind {
-  first = Line(text).peek_word().lower_ascii()
+  // The verbs come first, since a rule may be about a "weather radio" or a "sun hat".
+  lower = text.lower_ascii()
+  words = lower.words().list()
+  if words.any(word => rule_verbs.has(word)) { return :rule }
+  if words.any(word => stock_verbs.has(word)) { return :stock }
+
+  first = Line(lower).peek_word()
   match first {
     "trip" => :heading
     "group" => :group
@@ -138,6 +148,8 @@ fn Reader.read_statement(edit self, statement: Statement) {
     :person => @read_people(edit line)
     :item => @read_items(edit line)
     :event => @read_event(edit line)
+    :rule => @read_rules(edit line, statement.place)
+    :stock => @read_stock(edit line)
   }
 
   line.expect_end()

@@ -136,3 +136,63 @@ test "refuses a mistake in the people or the timetable" {
   bad = each(BadPlan.all)
   expect mistakes_in(bad.line) is [message] and message.contains(bad.message)
 }
+
+const kitchen = weekend + """
+
+  unit cup = 240 ml
+  reusable stove, cup, 9V battery, sun shade
+  consumable egg
+  consumable milk: measured in l
+  """
+
+test "each need in a line is a rule, in its author's words" {
+  trip =
+    trip_of("A stove burns 60 ml milk per 2 hours, an egg per 4 children, a cup for Ann", kitchen)
+  expect trip.rules.map(rule => rule.text) == [
+    "A stove burns 60 ml milk per 2 hours",
+    "A stove burns an egg per 4 children",
+    "A stove burns a cup for Ann",
+  ]
+  expect trip.rules.map(rule => (rule.amount, rule.is_per_minute, rule.per_person?.size else 0))
+    == [
+      (amount.ratio(1, 2000), true, 0),
+      (amount.ratio(1, 4), false, 2),
+      (amount.whole(1), false, 1),
+    ]
+}
+
+test "a name may look like a unit, a number or a weekday" {
+  trip = trip_of("sun shade needs 2 cups, a cup of milk, 9V battery, 3 9V batteries", kitchen)
+  expect trip.rules.map(rule => "{rule.amount} {trip.items[rule.item].name}")
+    == ["2 cup", "0.24 milk", "1 9V battery", "3 9V battery"]
+}
+
+test "stock belongs to the family, or to each person who's named" {
+  trip = trip_of("we have 500 ml milk\neach child has a cup", kitchen)
+  expect trip.stock.map(stock => stock.owner) == [none, PersonId(1), PersonId(2)]
+  expect trip.stock.map(stock => "{stock.amount}") == ["0.5", "1", "1"]
+}
+
+table BadRule   | line: Str                           | message: Str {
+  no_subject    | "stvoe needs an egg"                | "no such activity or item"
+  no_item       | "swim needs a towl"                 | "no item called \"towl\""
+  no_group      | "swim needs a cup per swimer"       | "no person or group called"
+  no_unit       | "swim needs 2 milk"                 | "with a unit, such as l"
+  wrong_unit    | "swim needs 2 kg milk"              | "doesn't convert"
+  counted       | "swim needs 50 g egg"               | "counted in pieces"
+  decimal_comma | "swim needs 1,5 l milk"             | "expected an item after \"1\""
+  last_comma    | "swim needs a cup,"                 | "expected an item"
+  nothing       | "swim needs 0 eggs"                 | "can't be for 0"
+  per_nobody    | "swim needs an egg per 0 people"    | "can't be per 0"
+  gear_per_hour | "swim needs a cup per hour"         | "only a consumable is used up"
+  for_a_time    | "swim needs an egg for 2 hours"     | "no person or group called"
+  two_times     | "swim needs an egg per day per day" | "given twice"
+  two_groups    | "swim needs an egg per dog for Ann" | "given twice"
+  half_owned    | "we have 1/2 stove"                 | "whole pieces"
+  same_name     | "consumable swims"                  | "already an activity"
+}
+
+test "refuses a mistaken rule or stock" {
+  bad = each(BadRule.all)
+  expect mistakes_in(bad.line, kitchen) is [message] and message.contains(bad.message)
+}

@@ -1,0 +1,118 @@
+// Reads what things need, and what the family already has.
+part of reader
+
+// pancakes need a stove, 60 g flour per person
+fn Reader.read_rules(edit self, edit line: Line, place: Str) {
+  subject_name = line.phrase("an activity or an item")
+  subject = @subject_called(subject_name)
+  verb = read_verb(edit line, rule_verbs)
+  loop {
+    before: Text = line.rest()
+    (item, quantity) = @read_quantity(line.phrase("an item"))
+    if quantity.is_zero() { fail Mistake("a need can't be for 0 of something") }
+    var rule = Rule { subject, item, amount: quantity, place }
+    @read_scales(edit rule, edit line)
+
+    rule.text = "{subject_name} {verb} {before.trim_suffix(line.rest()).trim()}"
+    @trip.rules.push(rule)
+    if not line.eat_mark(",") { return }
+  }
+}
+
+fn read_verb(edit line: Line, verbs: [Text]) -> Text {
+  if not verbs.has(line.peek_word().lower_ascii()) { fail line.expected("\"{verbs[0]}\"") }
+  line.word()
+}
+
+fn Reader.subject_called(self, phrase: Str) -> Subject {
+  for name in [phrase, without_article(phrase)] {
+    if @activities.find(name) is some(activity) { return :activity(activity) }
+    if @items.find(name) is some(item) { return :item(item) }
+  }
+
+  fail Mistake("this reads as a rule for \"{phrase}\", but no such activity or item is declared")
+}
+
+// Reads "a stove", "2 eggs" or "60 g of flour", and gives the amount in the item's own unit.
+fn Reader.read_quantity(self, phrase: Str) -> (ItemId, Amount) {
+  (item, measure) = @read_measured_item(phrase)
+  (item, measure.in_unit_of(@trip.items[item]))
+}
+
+// A name may begin like a number or a unit, as "9V battery" and "cup" do, so names are tried first.
+fn Reader.read_measured_item(self, phrase: Str) -> (ItemId, Measure) {
+  if @items.find(phrase) is some(item) { return (item, Measure { amount: amount.whole(1) }) }
+
+  (number, after_number) = split_number(phrase)
+  if after_number.is_empty() { fail Mistake("expected an item after \"{phrase}\"") }
+  if @items.find(after_number) is none
+      and after_number.cut(' ') is (unit_name, some(name))
+      and @units.find(unit_name) is some(unit) {
+    return (@items.lookup(name.trim_prefix("of ")), Measure { amount: number, unit })
+  }
+
+  (@items.lookup(after_number), Measure { amount: number })
+}
+
+// Reads clauses such as "per hour", "per 3 people" and "for Ann". "For 2 hours" and "for 3 people"
+// are refused, since they don't sound like rates.
+fn Reader.read_scales(self, edit rule: Rule, edit line: Line) {
+  loop {
+    if line.eat("for") {
+      @scale_by_people(edit rule, without_article(line.phrase("a person or a group")))
+    } else if line.eat("per") {
+      @read_rate(edit rule, line.phrase("a person, a group or a length of time"))
+    } else {
+      return
+    }
+  }
+}
+
+fn Reader.read_rate(self, edit rule: Rule, phrase: Str) {
+  (count, name) = split_number(phrase)
+  if count.is_zero() { fail Mistake("a need can't be per 0 of something") }
+
+  if read_minutes(phrase) is some(minutes) {
+    @scale_by_time(edit rule)
+    rule.amount = rule.amount.divided_by(minutes)
+  } else {
+    @scale_by_people(edit rule, name)
+    rule.amount = rule.amount.divided_by(count)
+  }
+}
+
+fn Reader.scale_by_people(self, edit rule: Rule, name: Str) {
+  set_once(edit rule.per_person, @people_called(name), "person or group")
+}
+
+fn Reader.scale_by_time(self, edit rule: Rule) {
+  item = @trip.items[rule.item]
+  if item.kind is not :consumable {
+    fail Mistake("{item.name} is gear, and only a consumable is used up over time")
+  }
+
+  if rule.is_per_minute { fail Mistake("the length of time is given twice") }
+  rule.is_per_minute = true
+}
+
+// we have a stove, 100 g fuel
+// Ann has 2 towels
+fn Reader.read_stock(edit self, edit line: Line) {
+  who = line.phrase("\"we\", a person or a group")
+  var owners = List<PersonId?>()
+  if who.equals_no_case_ascii("we") {
+    owners.push(none)
+  } else {
+    for person in @people_called(without_article(who)) { owners.push(person) }
+  }
+
+  _ = read_verb(edit line, stock_verbs)
+  for phrase in line.phrases("an item") {
+    (item, quantity) = @read_quantity(phrase)
+    if @trip.items[item].unit is none and not quantity.is_whole() {
+      fail Mistake("{@trip.items[item].name} is packed in whole pieces")
+    }
+
+    for owner in owners { @trip.stock.push(Stock { item, owner, amount: quantity }) }
+  }
+}
