@@ -1,0 +1,123 @@
+// Follows the rules from the timetable to everything that the trip needs.
+//
+// An item's needs are all combined before its own rules apply. So five people in tents for four
+// bring the pegs for two tents, and not for one and a quarter.
+import graph
+import ./amount { TooLarge }
+import ./demand { Cause, Demand, Need, Usage }
+import ./trip { ActivityId, EventId, ItemId, Rule, RuleId, Subject, Trip }
+
+// An item that nothing calls for has no demands.
+pub data Expansion { demands: SideTable<ItemId, List<Demand>> }
+
+// Each of these rules needs the next one's subject, and the last needs the first one's.
+pub data CircularRules { rules: List<RuleId> }
+
+// This item's amounts are too large, or too finely divided, to work out exactly.
+pub data Uncountable { item: ItemId }
+
+pub fn expand(trip: Trip) -> Expansion {
+  var rules_for = SideTable<ItemId, List<RuleId>>.filled(trip.items, [])
+  for id: RuleId, rule in trip.rules { rules_for[rule.item].push(id) }
+
+  var in_use = scheduled_activities(trip)
+  var demands = SideTable<ItemId, List<Demand>>.filled(trip.items, [])
+  for item in items_in_order(trip) {
+    {
+      needs = rules_for[item].flat_map(rule => {
+        needs_from(trip, rule, in_use.get(trip.rules[rule].subject) else [])
+      })
+
+      demands[item] = demand.combine(trip.items[item], needs)
+    } catch TooLarge(_) {
+      fail Uncountable { item }
+    }
+
+    in_use[:item(item)] = demands[item].flat_map(each => each.in_use)
+  }
+
+  Expansion { demands }
+}
+
+fn scheduled_activities(trip: Trip) -> Map<Subject, List<Usage>> {
+  var in_use = Map<Subject, List<Usage>>()
+  for id: EventId, event in trip.timetable {
+    causes = Set.of(event.people.map(person => Cause { event: id, person }))
+    usage = Usage { span: event.span, amount: amount.whole(1), causes }
+    in_use.get_or_insert(:activity(event.activity), []).push(usage)
+  }
+
+  in_use
+}
+
+// Puts each item after all the items that need it.
+fn items_in_order(trip: Trip) -> List<ItemId> {
+  var links = Map<(Int, Int), RuleId>()
+  for id: RuleId, rule in trip.rules {
+    if rule.subject is :item(subject) { links[(Int(subject), Int(rule.item))] = id }
+  }
+
+  needs = graph.Graph.from_edges(trip.items.size, links.keys())
+    else panic("rules only name declared items")
+  order = needs.reverse_toposort() catch cycle {
+    nodes = cycle.nodes
+    fail CircularRules {
+      rules: List.filled_by(
+        nodes.size,
+        i => links[(Int(nodes[i]), Int(nodes[(i + 1) % nodes.size]))],
+      ),
+    }
+  }
+
+  order.reversed().map(node => ItemId(node))
+}
+
+// Applies a rule to each use of its subject.
+fn needs_from(trip: Trip, id: RuleId, in_use: [Usage]) -> List<Need> {
+  // A need for a personal item is always somebody's own.
+  claim if succeeds {
+    every need in result {
+      (need.usage.owner is not none) == trip.items[trip.rules[id].item].is_personal
+    }
+  }
+
+  rule = trip.rules[id]
+  item = trip.items[rule.item]
+  is_per_person =
+    rule.per_person is not none or (item.is_personal and in_use.any(usage => usage.owner is none))
+  sources = if is_per_person { people_using(trip, rule, in_use, item.is_personal) } else { in_use }
+
+  var needs = List<Need>()
+  for source in sources {
+    var wanted = rule.amount
+
+    // Three tents each need the mallet, which is still a need for one mallet.
+    if is_per_person or item.kind is not :shared { wanted = wanted.times(source.amount) }
+    if rule.is_per_minute { wanted = wanted.times(amount.whole(source.span.minutes())) }
+    owner = if item.is_personal { source.owner } else { none }
+    needs.push(Need { rule: id, usage: Usage { ..source, amount: wanted, owner } })
+  }
+
+  needs
+}
+
+// Counts the people whom a rule is for, at each event that uses its subject.
+fn people_using(trip: Trip, rule: Rule, in_use: [Usage], one_by_one: Bool) -> List<Usage> {
+  var causes = Set.of(in_use.flat_map(usage => usage.causes.keys())).keys()
+  if rule.per_person is some(people) { causes.retain(cause => people.has(cause.person)) }
+
+  if one_by_one {
+    return causes.map(cause => Usage {
+      span: trip.timetable[cause.event].span,
+      amount: amount.whole(1),
+      owner: cause.person,
+      causes: Set.of([cause]),
+    })
+  }
+
+  causes.group_by(cause => cause.event).map((event, present) => Usage {
+    span: trip.timetable[event].span,
+    amount: amount.whole(present.size),
+    causes: Set.of(present),
+  })
+}

@@ -1,0 +1,77 @@
+import ./helpers { weekend }
+
+fn needed(statements: Str) -> Text {
+  trip = weekend(statements)
+  expansion = expand(trip)
+  var found = List<Text>()
+  for id: ItemId, item in trip.items {
+    for each in expansion.demands[id] {
+      owner = each.owner.map(person => " ({trip.people[person]})") else ""
+      found.push("{each.amount} {item.name}{owner}")
+    }
+  }
+
+  found.join(", ")
+}
+
+test "gear calls for more gear, and what isn't needed stays home" {
+  rules = "consumable fuel: measured in g; reusable stove, canoe; "
+    + "cook needs a stove; stove burns 90 g fuel per hour; swim needs a canoe"
+  expect needed(rules) == ""
+  expect needed("{rules}; Sat 8:00-9:00 cook; Sat 9:00-9:20 cook") == "120 fuel, 1 stove"
+  expect needed("{rules}; Sat 8:00-9:00 cook; Sat 8:59-9:19 cook") == "120 fuel, 2 stove"
+}
+
+test "a second towel is needed only while the first is wet" {
+  rules = "personal towel: dries in 5 hours; swim needs a towel; Sat 10:00-11:00 swim"
+  expect needed("{rules}; Sat 15:59-17:00 swim with Ben; Sat 16:00-17:00 swim with Cy")
+    == "1 towel (Ann), 2 towel (Ben), 1 towel (Cy)"
+}
+
+test "parts of a tent combine, and whole tents need pegs but share a mallet" {
+  rules = "reusable tent, peg; shared mallet; tent needs 8 pegs, a mallet; "
+    + "Fri 20:00-07:00 sleep with children; Fri 22:00-08:00 sleep with Ann"
+  expect needed("{rules}; sleep needs a tent per 3 people") == "1 tent, 8 peg, 1 mallet"
+  expect needed("{rules}; sleep needs a tent per 2 people") == "2 tent, 16 peg, 1 mallet"
+}
+
+test "gear knows who is using it" {
+  rules = "reusable canoe, paddle; personal life jacket; swim needs a canoe; "
+    + "canoe needs a paddle per adult, a life jacket"
+  expect needed("{rules}; Sat swim with Ann, Cy")
+    == "1 canoe, 1 paddle, 1 life jacket (Ann), 1 life jacket (Cy)"
+}
+
+test "two reasons for a personal item are one item, unless it's declared reusable" {
+  rules = "personal torch, radio; personal reusable battery; Sat sleep; "
+    + "trip needs a torch for Ann, a radio for Ann; sleep needs a torch for Ann; "
+    + "torch needs 3 batteries; radio needs 2 batteries"
+  expect needed(rules) == "1 torch (Ann), 1 radio (Ann), 5 battery (Ann)"
+}
+
+test "a consumable's rules apply to each piece, or to each time that it's measured out" {
+  rules = "consumable sausage, bun, filter; consumable coffee: measured in g; shared tongs; "
+    + "cook needs 2 sausages per person, 30 g coffee; sausage needs a bun, tongs; "
+    + "coffee needs a filter; daily 8:00-9:00 cook"
+  expect needed(rules) == "12 sausage, 12 bun, 2 filter, 60 coffee, 1 tongs"
+}
+
+fn diamonds(count: Int) -> Text {
+  var rules = "reusable top0; trip needs top0"
+  for i in 0..count {
+    rules += "; reusable left{i}, right{i}, top{i + 1}; top{i} needs left{i}, right{i}"
+    rules += "; left{i} needs top{i + 1}; right{i} needs top{i + 1}"
+  }
+
+  rules
+}
+
+test "rules that branch and join are quick, until the amounts are too large" {
+  expect needed(diamonds(50)).ends_with(", {1 << 50} top50")
+  expect needed(diamonds(70)) fails Uncountable { .. }
+}
+
+test "rules can't go round in a circle" {
+  expect needed("shared x; x needs x") fails CircularRules { rules: [_] }
+  expect needed("shared x, y; x needs y; y needs x") fails CircularRules { .. }
+}

@@ -1,0 +1,18 @@
+import ./reader/reader { SourceFile }
+import ./trip { Trip }
+
+pub const family = """
+  trip Lake: 2027-07-09 17:00 to 2027-07-11 14:00
+  group adult, child
+  person Ann: adult
+  people Ben, Cy: child
+  activity cook, swim, sleep
+  """
+
+// Reads some statements about the family's weekend, with "; " between them.
+pub fn weekend(statements: Str) -> Trip {
+  reader.read_trip([
+    SourceFile { name: "family", text: family },
+    SourceFile { name: "a", text: statements.replace("; ", "\n") },
+  ])
+}
