@@ -85,7 +85,11 @@ fn needs_from(trip: Trip, id: RuleId, in_use: [Usage]) -> List<Need> {
   item = trip.items[rule.item]
   is_per_person =
     rule.per_person is not none or (item.is_personal and in_use.any(usage => usage.owner is none))
-  sources = if is_per_person { people_using(trip, rule, in_use, item.is_personal) } else { in_use }
+  sources = if is_per_person {
+    people_using(trip, rule, in_use, item.is_personal)
+  } else {
+    copy in_use
+  }
 
   var needs = List<Need>()
   for source in sources {

@@ -7,6 +7,7 @@ pub data Purchase {
   packages: Count,  // If the item has no package, this counts single pieces or units.
   needed: Amount,
   at_home: Amount,  // This leaves out a person's spares, which are no use to anyone else.
+  short_of_it: List<PersonId> = [],  // Who has too little of a personal item.
 }
 
 // A counted thing is packed in whole pieces, so 2.5 eggs are 3.
@@ -36,11 +37,19 @@ pub fn purchase(item: Item, demands: [Demand], stock: [Stock]) -> Purchase {
     packages_for(short, unclaimed, size)
   }
 
-  Purchase { packages, needed, at_home: amount.total([needed.excess_over(short), unclaimed]) }
+  var short_of_it = List<PersonId>()
+  for position, demand in demands {
+    if demand.owner is some(person) and not shortfalls[position].is_zero() {
+      short_of_it.push(person)
+    }
+  }
+
+  at_home = amount.total([needed.excess_over(short), unclaimed])
+  Purchase { packages, needed, at_home, short_of_it }
 }
 
 // A pack of toothbrushes can be dealt out, but a tube of lip balm can't.
-pub fn is_package_personal(item: Item) -> Bool {
+fn is_package_personal(item: Item) -> Bool {
   item.is_personal and item.unit is not none and item.package is not none
 }
 

@@ -19,6 +19,9 @@ pub data Trip {
   stock: List<Stock> = [],
 }
 
+// This activity is built in. It lasts from start to end, and everyone takes part.
+pub const whole_trip = "trip"
+
 pub data Event { activity: ActivityId, span: Span, people: Set<PersonId> }
 
 // How the needs for an item combine. A personal item's are combined separately for each person.
@@ -36,12 +39,23 @@ pub data Item {
   rest_minutes: Count = 0,  // How long gear takes to be ready again after each use.
 }
 
+pub fn Item.quantity_text(self, quantity: Amount) -> Text {
+  if @unit is some(unit) { "{quantity} {unit.name}" } else { "{quantity}" }
+}
+
 // `size` is in the unit named by `base`, which is g or ml.
 pub data Unit { name: Text, base: Text, size: Amount } where size.numerator > 0
 
 pub data Package { name: Text, size: Amount } where size.numerator > 0
 
 pub type Subject = activity(ActivityId) | item(ItemId)
+
+pub fn Trip.name_of(self, subject: Subject) -> Text {
+  match subject {
+    :activity(activity) => @activities[activity]
+    :item(item) => @items[item].name
+  }
+}
 
 // The subject needs an amount of the item. "1 tent per 4 people" is kept as 1/4 for each person.
 pub data Rule {

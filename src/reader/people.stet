@@ -14,11 +14,12 @@ fn Reader.read_groups(edit self, edit line: Line) {
 fn Reader.read_people(edit self, edit line: Line) {
   _ = line.word()
   people = line.phrases("a person's name")
-  groups: List<Text> = if line.eat_mark(":") { line.phrases("a group") } else { [] }
+  var groups = copy names_for_everyone
+  if line.eat_mark(":") { groups.append(line.phrases("a group")) }
   for name in people {
     person = PersonId(@trip.people.size)
     @trip.people.push(name)
-    for group in names_for_everyone + groups {
+    for group in groups {
       :group(position) = @who.lookup(group) else fail Mistake("{group} is a person, not a group")
       @members[position].add(person)
     }

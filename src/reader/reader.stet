@@ -10,6 +10,7 @@ import ../line { Line, Mistake, rule_verbs, split_number, stock_verbs, without_a
 import ../names { Names }
 import ../trip {
   ActivityId, Event, Item, ItemId, Kind, Package, PersonId, Rule, Stock, Subject, Trip, Unit,
+  whole_trip,
 }
 
 pub data SourceFile { name: Text, text: Text }
@@ -38,9 +39,6 @@ data Statement { kind: StatementKind, text: Text, place: Text }
 
 // A group holds its position in `Reader.members`.
 type Who = person(PersonId) | group(Size)
-
-// This activity is built in. It lasts from start to end, and everyone takes part.
-const whole_trip = "trip"
 
 type Reader {
   // The title and the span mean nothing until `has_heading` is set.

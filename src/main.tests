@@ -1,0 +1,103 @@
+// These run the whole command on a simulated machine.
+import server/scenarios { CommandResult, run_command, write_file }
+
+const rules = """
+  activity pancakes, swimming
+  group swimmer
+  reusable stove
+  consumable fuel: sold by the canister of 230 g
+  personal towel: dries in 6 hours
+  pancakes need a stove
+  a stove burns 200 g fuel per hour
+  swimming needs a towel per swimmer
+  """
+
+const lake = """
+  trip Lake: 2027-07-09 17:00 to 2027-07-11 14:00
+  people Ann, Ben: swimmer
+  person Cy
+  daily 08:00 to 09:00 pancakes
+  Sat 10:00 to 11:00 swimming
+  Sat 15:00 to 16:00 swimming with Ben
+  we have a stove, 100 g fuel
+  Ann has 3 towels
+  """
+
+const heading = "Lake\nFri 2027-07-09 17:00 to Sun 2027-07-11 14:00\nAnn, Ben, Cy"
+
+const packing = """
+  PACKING LIST
+
+  Gear
+    [ ] stove  1  pancakes need a stove (Sat 08:00, Sun 08:00)
+
+  Supplies
+    [ ] fuel  400 g  a stove burns 200 g fuel per hour (for pancakes)
+
+  Ann
+    [ ] towel  1  swimming needs a towel per swimmer (Sat 10:00)
+
+  Ben
+    [ ] towel  2  swimming needs a towel per swimmer (Sat 10:00, Sat 15:00)
+                  busiest on Sat 15:00: 1 in use, 1 not ready again yet
+  """
+
+const shopping = """
+  SHOPPING LIST
+
+    [ ] fuel   2 × canister of 230 g  stove: need 400 g, have 100 g
+    [ ] towel  2                      swimming: need 3, have 1 (for Ben)
+  """
+
+fn with_tool(scene: fn()) {
+  scenarios.run(main, autostart: false, files: [("rules", rules), ("lake", lake)], scene)
+}
+
+fn printed(parts: [Str]) -> CommandResult { CommandResult { stdout: parts.join("\n\n") + "\n" } }
+
+fn refused(exit_code: u8, message: Str) -> CommandResult {
+  CommandResult { exit_code, stderr: "packlist: {message}\n" }
+}
+
+test "prints both lists, or just one" with scenarios {
+  with_tool(() => {
+    expect run_command("rules lake") == printed([heading, packing, shopping])
+    expect run_command("lake rules --only packing") == printed([heading, packing])
+    expect run_command("lake rules --only shopping") == printed([heading, shopping])
+  })
+}
+
+test "says when there's nothing to pack or buy" with scenarios {
+  with_tool(() => {
+    write_file("idle", "{lake.lines()[0]}\npeople Ann, Ben, Cy")
+    expect run_command("idle") == printed([
+      heading,
+      "PACKING LIST",
+      "  Nothing to pack.",
+      "SHOPPING LIST",
+      "  Nothing to buy.",
+    ])
+  })
+}
+
+test "prints no list if anything is wrong" with scenarios {
+  with_tool(() => {
+    write_file("typo", "\nstove needs matches")
+    expect run_command("rules lake typo")
+      == refused(1, `typo:2: no item called "matches" is declared`)
+
+    write_file("loop", "fuel needs a stove")
+    expect run_command("rules lake loop") == refused(
+      1,
+      "these rules go round in a circle:\n"
+        + "  rules:7: a stove burns 200 g fuel per hour\n  loop:1: fuel needs a stove",
+    )
+
+    write_file("huge", "pancakes need 999999999999999999 stoves")
+    expect run_command("rules lake huge")
+      == refused(1, "the amount of fuel has too many digits to work out exactly")
+
+    expect run_command("rules gone") == refused(2, `"gone": no such file or folder`)
+    expect run_command("").exit_code == 2
+  })
+}

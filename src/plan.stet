@@ -1,0 +1,28 @@
+// What to pack and what to buy, for each item that the trip needs.
+import ./amount { TooLarge }
+import ./demand { Demand }
+import ./expand { Uncountable }
+import ./shopping { Purchase }
+import ./trip { ItemId, Trip }
+
+// The entries are in the order in which their items were declared.
+pub data Plan { entries: List<Entry> }
+
+pub data Entry { item: ItemId, demands: List<Demand>, purchase: Purchase }
+
+pub fn make(trip: Trip) -> Plan {
+  expansion = expand.expand(trip)
+  stock = trip.stock.group_by(each => each.item)
+  var entries = List<Entry>()
+  for id: ItemId, item in trip.items {
+    demands = expansion.demands[id]
+    if demands.is_empty() { continue }
+    purchase = shopping.purchase(item, demands, stock.get(id) else []) catch TooLarge(_) {
+      fail Uncountable { item: id }
+    }
+
+    entries.push(Entry { item: id, demands, purchase })
+  }
+
+  Plan { entries }
+}
