@@ -4,11 +4,16 @@
 // bring the pegs for two tents, and not for one and a quarter.
 import graph
 import ./amount { TooLarge }
+import ./calendar { Minute, Span }
 import ./demand { Cause, Demand, Need, Usage }
 import ./trip { ActivityId, EventId, ItemId, Rule, RuleId, Subject, Trip }
+import ./weather { Outlook }
 
 // An item that nothing calls for has no demands.
-pub data Expansion { demands: SideTable<ItemId, List<Demand>> }
+pub data Expansion { demands: SideTable<ItemId, List<Demand>>, doubts: Doubts }
+
+// The rules that might have called for more, each with the first time that it lacked a forecast.
+pub type Doubts = Map<RuleId, Minute>
 
 // Each of these rules needs the next one's subject, and the last needs the first one's.
 pub data CircularRules { rules: List<RuleId> }
@@ -22,10 +27,11 @@ pub fn expand(trip: Trip) -> Expansion {
 
   var in_use = scheduled_activities(trip)
   var demands = SideTable<ItemId, List<Demand>>.filled(trip.items, [])
+  var doubts: Doubts = Map()
   for item in items_in_order(trip) {
     {
       needs = rules_for[item].flat_map(rule => {
-        needs_from(trip, rule, in_use.get(trip.rules[rule].subject) else [])
+        needs_from(trip, rule, in_use.get(trip.rules[rule].subject) else [], edit doubts)
       })
 
       demands[item] = demand.combine(trip.items[item], needs)
@@ -36,7 +42,7 @@ pub fn expand(trip: Trip) -> Expansion {
     in_use[:item(item)] = demands[item].flat_map(each => each.in_use)
   }
 
-  Expansion { demands }
+  Expansion { demands, doubts }
 }
 
 fn scheduled_activities(trip: Trip) -> Map<Subject, List<Usage>> {
@@ -73,7 +79,7 @@ fn items_in_order(trip: Trip) -> List<ItemId> {
 }
 
 // Applies a rule to each use of its subject.
-fn needs_from(trip: Trip, id: RuleId, in_use: [Usage]) -> List<Need> {
+fn needs_from(trip: Trip, id: RuleId, in_use: [Usage], edit doubts: Doubts) -> List<Need> {
   // A need for a personal item is always somebody's own.
   claim if succeeds {
     every need in result {
@@ -93,16 +99,27 @@ fn needs_from(trip: Trip, id: RuleId, in_use: [Usage]) -> List<Need> {
 
   var needs = List<Need>()
   for source in sources {
-    var wanted = rule.amount
+    outlook = outlook_for(trip, rule, source.span)
+    if outlook.first_unknown is some(minute) and (rule.is_per_minute or outlook.minutes == 0) {
+      doubts[id] = min(minute, doubts.get(id) else minute)
+    }
+
+    if outlook.minutes == 0 { continue }
 
     // Three tents each need the mallet, which is still a need for one mallet.
+    var wanted = rule.amount
     if is_per_person or item.kind is not :shared { wanted = wanted.times(source.amount) }
-    if rule.is_per_minute { wanted = wanted.times(amount.whole(source.span.minutes())) }
+    if rule.is_per_minute { wanted = wanted.times(amount.whole(outlook.minutes)) }
     owner = if item.is_personal { source.owner } else { none }
     needs.push(Need { rule: id, usage: Usage { ..source, amount: wanted, owner } })
   }
 
   needs
+}
+
+fn outlook_for(trip: Trip, rule: Rule, span: Span) -> Outlook {
+  condition = rule.condition else return Outlook { minutes: span.minutes() }
+  condition.outlook(trip.forecasts, span)
 }
 
 // Counts the people whom a rule is for, at each event that uses its subject.

@@ -75,3 +75,36 @@ test "rules can't go round in a circle" {
   expect needed("shared x; x needs x") fails CircularRules { rules: [_] }
   expect needed("shared x, y; x needs y; y needs x") fails CircularRules { .. }
 }
+
+test "two showers call for a thing once, and a rate runs only while they last" {
+  rules = "weather rain; consumable poncho, wipe; Sat 10:00-16:00 swim; "
+    + "swim needs a poncho if rain, 6 wipes per hour if rain"
+  expect needed("{rules}; forecast Sat 9:00-10:30: rain; forecast Sat 13:00-14:00: rain")
+    == "1 poncho, 9 wipe"
+  expect needed("{rules}; forecast Sat: rain; forecast Sat 13:00-14:00: rain")
+    == "1 poncho, 36 wipe"
+  expect needed("{rules}; forecast Sat 16:00-17:00: rain") == ""
+}
+
+test "temperatures are compared strictly, and tests joined by \"and\" have to hold together" {
+  rules = "weather rain, snow; shared heater, fan; Sat sleep; "
+    + "sleep needs a heater if snow or rain and below -2 degrees, a fan if above 25 degrees"
+  expect needed("{rules}; forecast Sat: rain, -2 to 25 degrees") == ""
+  expect needed("{rules}; forecast Sat: rain, 26 to -3 degrees") == "1 heater, 1 fan"
+  expect needed("{rules}; forecast Sat 1:00-2:00: rain; forecast Sat 2:00-3:00: -9 degrees") == ""
+  expect needed("{rules}; forecast Sat: snow") == "1 heater"
+}
+
+fn doubts_in(statements: Str) -> List<Text> {
+  trip = weekend(statements)
+  expand(trip).doubts.map((_, minute) => calendar.minute_text(minute, trip.span))
+}
+
+test "a gap in the forecast is noted only if it could matter" {
+  gear = "weather rain, sun; shared tarp; consumable cream; forecast Fri: sun"
+  expect doubts_in("{gear}; trip needs a tarp if rain") == ["Sat 00:00"]
+  expect doubts_in("{gear}; trip needs a tarp if below 5") == ["Fri 17:00"]
+  expect doubts_in("{gear}; trip needs cream per day if sun") == ["Sat 00:00"]
+  expect doubts_in("{gear}; trip needs a tarp if sun").is_empty()
+  expect doubts_in("{gear}; Fri cook; cook needs a tarp if rain and below 5").is_empty()
+}

@@ -35,6 +35,7 @@ fn answer(sources: [SourceFile], options: Options) -> Text {
   }
 
   var parts: List<Text> = [report.heading(trip)]
+  if report.forecast_warning(trip, planned) is some(warning) { parts.push(warning) }
   if options.only != :shopping { parts.push(report.packing_list(trip, planned)) }
   if options.only != :packing { parts.push(report.shopping_list(trip, planned)) }
   parts.join("\n")

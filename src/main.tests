@@ -101,3 +101,18 @@ test "prints no list if anything is wrong" with scenarios {
     expect run_command("").exit_code == 2
   })
 }
+
+test "warns before the lists if the forecast leaves a rule open" with scenarios {
+  with_tool(() => {
+    write_file(
+      "wet",
+      "weather rain\nshared tarp\nstove needs a tarp if rain\nforecast Sat: 20 degrees",
+    )
+    warning = """
+      THE LISTS MAY BE SHORT
+      The forecast doesn't say enough at these times:
+        Sun 08:00  stove needs a tarp if rain
+      """
+    expect run_command("rules lake wet") == printed([heading, warning, packing, shopping])
+  })
+}

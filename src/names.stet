@@ -13,6 +13,8 @@ pub fn Names.declare(edit self, name: Str, take meaning: T) {
   @meanings[key] = meaning
 }
 
+pub fn Names.count(self) -> Size { @meanings.size }
+
 // An exact match comes first, so "glass" and "glasses" can be different things.
 pub fn Names.find(self, name: Str) -> read T? {
   for form in forms(unicode.name_key(name)) {

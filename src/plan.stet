@@ -1,12 +1,12 @@
 // What to pack and what to buy, for each item that the trip needs.
 import ./amount { TooLarge }
 import ./demand { Demand }
-import ./expand { Uncountable }
+import ./expand { Doubts, Uncountable }
 import ./shopping { Purchase }
 import ./trip { ItemId, Trip }
 
 // The entries are in the order in which their items were declared.
-pub data Plan { entries: List<Entry> }
+pub data Plan { entries: List<Entry>, doubts: Doubts }
 
 pub data Entry { item: ItemId, demands: List<Demand>, purchase: Purchase }
 
@@ -24,5 +24,5 @@ pub fn make(trip: Trip) -> Plan {
     entries.push(Entry { item: id, demands, purchase })
   }
 
-  Plan { entries }
+  Plan { entries, doubts: expansion.doubts }
 }

@@ -14,6 +14,15 @@ pub fn heading(trip: Trip) -> Text {
   "{trip.title}\n{dates}\n{trip.people.join(", ")}\n"
 }
 
+pub fn forecast_warning(trip: Trip, plan: Plan) -> Text? {
+  if plan.doubts.is_empty() { return none }
+  lines = plan.doubts.map((rule, minute) => {
+    "  {calendar.minute_text(minute, trip.span)}  {trip.rules[rule].text}\n"
+  })
+
+  "THE LISTS MAY BE SHORT\nThe forecast doesn't say enough at these times:\n{lines.join("")}"
+}
+
 pub fn packing_list(trip: Trip, plan: Plan) -> Text {
   if plan.entries.is_empty() { return "PACKING LIST\n\n  Nothing to pack.\n" }
 

@@ -1,6 +1,7 @@
 // Everything that a family's files say, with each name resolved.
 import ./amount { Amount, Count }
 import ./calendar { Span }
+import ./weather { Condition, Forecast }
 
 pub type PersonId = index of Trip.people
 pub type ActivityId = index of Trip.activities
@@ -16,6 +17,7 @@ pub data Trip {
   items: List<Item> = [],
   rules: List<Rule> = [],
   timetable: List<Event> = [],
+  forecasts: List<Forecast> = [],
   stock: List<Stock> = [],
 }
 
@@ -64,6 +66,7 @@ pub data Rule {
   amount: Amount,
   per_person: Set<PersonId>? = none,  // The amount is for each of these who takes part.
   is_per_minute: Bool = false,
+  condition: Condition? = none,
   text: Text = "",  // The rule in its author's words.
   place: Text,
 }

@@ -1,6 +1,6 @@
 // Reads the language that README.md describes. Each line is one statement, and they may come in any
 // order and be spread over several files.
-part items, people, rules, timetable
+part forecast, items, people, rules, timetable
 
 import time
 import unicode
@@ -12,6 +12,7 @@ import ../trip {
   ActivityId, Event, Item, ItemId, Kind, Package, PersonId, Rule, Stock, Subject, Trip, Unit,
   whole_trip,
 }
+import ../weather { Condition, Degrees, Forecast, Test, WeatherId }
 
 pub data SourceFile { name: Text, text: Text }
 
@@ -27,9 +28,11 @@ table StatementKind | pass: Pass {
   heading           | :words
   group             | :words
   activity          | :words
+  weather           | :words
   person            | :things
   item              | :things
   event             | :plans
+  forecast          | :plans
   rule              | :plans
   stock             | :plans
 }
@@ -47,6 +50,7 @@ type Reader {
   who: Names<Who> = names.new("person or group"),
   members: List<Set<PersonId>> = [],
   activities: Names<ActivityId> = names.new("activity"),
+  weather: Names<WeatherId> = names.new("weather"),
   units: Names<Unit> = names.new("unit"),
   items: Names<ItemId> = names.new("item"),
 }
@@ -107,6 +111,8 @@ fn kind_of(text: Str) -> StatementKind {
     "group" => :group
     "person" | "people" => :person
     "activity" => :activity
+    "weather" => :weather
+    "forecast" => :forecast
     "unit" => :unit
     "consumable" | "reusable" | "shared" | "personal" => :item
     else => if first == "daily" or is_day(first) { :event } else { :unknown }
@@ -143,9 +149,11 @@ fn Reader.read_statement(edit self, statement: Statement) {
     :heading => @read_heading(edit line)
     :group => @read_groups(edit line)
     :activity => @read_activities(edit line)
+    :weather => @read_weather_kinds(edit line)
     :person => @read_people(edit line)
     :item => @read_items(edit line)
     :event => @read_event(edit line)
+    :forecast => @read_forecast(edit line)
     :rule => @read_rules(edit line, statement.place)
     :stock => @read_stock(edit line)
   }

@@ -189,6 +189,9 @@ table BadRule   | line: Str                           | message: Str {
   two_times     | "swim needs an egg per day per day" | "given twice"
   two_groups    | "swim needs an egg per dog for Ann" | "given twice"
   half_owned    | "we have 1/2 stove"                 | "whole pieces"
+  no_weather    | "swim needs a cup if rian"          | "no weather called"
+  no_degrees    | "swim needs a cup if below ten"     | "whole number of degrees"
+  odd_forecast  | "forecast Sat: rian"                | "no weather called"
   same_name     | "consumable swims"                  | "already an activity"
 }
 

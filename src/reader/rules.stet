@@ -12,6 +12,9 @@ fn Reader.read_rules(edit self, edit line: Line, place: Str) {
     if quantity.is_zero() { fail Mistake("a need can't be for 0 of something") }
     var rule = Rule { subject, item, amount: quantity, place }
     @read_scales(edit rule, edit line)
+    if line.eat("if") {
+      rule.condition = @read_condition(line.phrase("some weather"))
+    }
 
     rule.text = "{subject_name} {verb} {before.trim_suffix(line.rest()).trim()}"
     @trip.rules.push(rule)
