@@ -2,7 +2,8 @@
 import cli
 import io
 import ./expand { CircularRules, Uncountable }
-import ./plan
+import ./explain
+import ./plan { Plan }
 import ./reader/reader { Mistakes, SourceFile }
 import ./report
 import ./trip { Trip }
@@ -11,9 +12,10 @@ import ./trip { Trip }
 data Options {
   files: Files,     // the rules and the trip, in any order
   only: ListName?,  // print just one of the lists
-}
+  why: Text?,       // trace one item back to the timetable, in place of the lists
+} where only is none or why is none, "--only and --why don't go together"
 
-Options is cli.Cli { files as "FILE", only as "--only" }
+Options is cli.Cli { files as "FILE", only as "--only", why as "--why ITEM" }
 
 type Files = List<cli.File> where it.size > 0
 type ListName = packing | shopping
@@ -24,7 +26,23 @@ const exit_output_lost: u8 = 3
 
 fn answer(sources: [SourceFile], options: Options) -> Text {
   trip = reader.read_trip(sources)
-  planned = plan.make(trip) catch e {
+  planned = plan_or_mistakes(trip)
+  var parts: List<Text> = [report.heading(trip)]
+  if report.forecast_warning(trip, planned) is some(warning) { parts.push(warning) }
+
+  if options.why is some(name) {
+    item = explain.item_called(trip, name) catch e { fail Mistakes { messages: [e.message] } }
+    parts.push(explain.why(trip, planned, item))
+  } else {
+    if options.only != :shopping { parts.push(report.packing_list(trip, planned)) }
+    if options.only != :packing { parts.push(report.shopping_list(trip, planned)) }
+  }
+
+  parts.join("\n")
+}
+
+fn plan_or_mistakes(trip: Trip) -> Plan {
+  plan.make(trip) catch e {
     message = match e {
       CircularRules(circle) => circle_text(trip, circle)
       Uncountable(uncountable) =>
@@ -33,12 +51,6 @@ fn answer(sources: [SourceFile], options: Options) -> Text {
 
     fail Mistakes { messages: [message] }
   }
-
-  var parts: List<Text> = [report.heading(trip)]
-  if report.forecast_warning(trip, planned) is some(warning) { parts.push(warning) }
-  if options.only != :shopping { parts.push(report.packing_list(trip, planned)) }
-  if options.only != :packing { parts.push(report.shopping_list(trip, planned)) }
-  parts.join("\n")
 }
 
 fn circle_text(trip: Trip, circle: CircularRules) -> Text {

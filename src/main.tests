@@ -116,3 +116,34 @@ test "warns before the lists if the forecast leaves a rule open" with scenarios 
     expect run_command("rules lake wet") == printed([heading, warning, packing, shopping])
   })
 }
+
+test "traces an item back to the timetable" with scenarios {
+  with_tool(() => {
+    fuel = """
+      fuel: pack 400 g; all of these add up
+        Sat 08:00 to 09:00  200 g  a stove burns 200 g fuel per hour (rules:7)
+        Sun 08:00 to 09:00  200 g  a stove burns 200 g fuel per hour (rules:7)
+      fuel: buy 2 × canister of 230 g; need 400 g, have 100 g
+
+      stove: pack 1; those at the same time add up
+        Sat 08:00 to 09:00  1  pancakes need a stove (rules:6)
+        Sun 08:00 to 09:00  1  pancakes need a stove (rules:6)
+        busiest on Sat 08:00: 1 in use
+      stove: buy nothing; need 1, have 1
+      """
+    expect run_command("rules lake --why Fuel") == printed([heading, fuel])
+    expect run_command("rules lake --why towels").stdout.contains("towel for Ben: pack 2;")
+  })
+}
+
+test "says why an item isn't on the list" with scenarios {
+  with_tool(() => {
+    write_file("boat", "reusable canoe, paddle\ncanoe needs 2 paddles")
+    expect run_command("rules lake boat --why canoe")
+      == printed([heading, "canoe: not needed, since no rule calls for it"])
+    expect run_command("rules lake boat --why paddle").stdout
+      .ends_with("applies to this trip\n  boat:2: canoe needs 2 paddles\n")
+    expect run_command("rules lake --why kite") == refused(1, `no item called "kite" is declared`)
+    expect run_command("rules lake --why fuel --only packing").exit_code == 2
+  })
+}

@@ -102,9 +102,7 @@ pub fn shopping_list(trip: Trip, plan: Plan) -> Text {
   for entry in plan.entries {
     if entry.purchase.packages == 0 { continue }
     item = trip.items[entry.item]
-    needs = entry.demands.flat_map(demand => demand.needs.map(need => need.rule))
-    subjects =
-      Set.of(needs.map(rule => trip.rules[rule].subject)).map(subject => trip.name_of(subject))
+    subjects = entry.needed_by(trip).map(subject => trip.name_of(subject))
     why = "{subjects.join(", ")}: {balance_text(trip, entry)}"
     rows.append(checklist_rows(item, packages_text(item, entry.purchase.packages), [why]))
   }

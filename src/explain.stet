@@ -1,0 +1,71 @@
+// Traces one item back to the timetable, a need at a time.
+import unicode
+import ./calendar
+import ./demand { Demand }
+import ./names
+import ./plan { Entry, Plan }
+import ./report
+import ./shopping
+import ./trip { Item, ItemId, Kind, Trip }
+
+pub fn item_called(trip: Trip, name: Str) -> ItemId {
+  var items = names.new<ItemId>("item")
+  for id: ItemId, item in trip.items { items.declare(item.name, id) }
+  items.lookup(name)
+}
+
+// Explains the item, and then each item that led to it.
+pub fn why(trip: Trip, plan: Plan, item: ItemId) -> Text {
+  entries = Map.of(plan.entries, entry => (entry.item, entry))
+  if not entries.has(item) { return why_not(trip, item) }
+
+  var parts = List<Text>(), seen = Set.of([item]), waiting = Deque<ItemId>()
+  waiting.push_back(item)
+  while waiting.pop_front() is some(next) {
+    parts.push(entry_text(trip, entries[next]))
+    for subject in entries[next].needed_by(trip) {
+      if subject is :item(earlier) and seen.add(earlier) { waiting.push_back(earlier) }
+    }
+  }
+
+  parts.join("\n")
+}
+
+fn why_not(trip: Trip, item: ItemId) -> Text {
+  name = trip.items[item].name
+  lines = trip.rules.filter(rule => rule.item == item).map(rule => "  {rule.place}: {rule.text}\n")
+  if lines.is_empty() { return "{name}: not needed, since no rule calls for it\n" }
+  "{name}: not needed, since none of these rules applies to this trip\n{lines.join("")}"
+}
+
+fn entry_text(trip: Trip, entry: Entry) -> Text {
+  item = trip.items[entry.item]
+  packages = entry.purchase.packages
+  to_buy = if packages == 0 { "nothing" } else { report.packages_text(item, packages) }
+  entry.demands.map(demand => demand_text(trip, item, demand)).join("")
+    + "{item.name}: buy {to_buy}; {report.balance_text(trip, entry)}\n"
+}
+
+table how_needs_combine(kind: Kind) -> Str {
+  :consumable => "all of these add up"
+  :reusable   => "those at the same time add up"
+  :shared     => "those at the same time share"
+}
+
+fn demand_text(trip: Trip, item: Item, demand: Demand) -> Text {
+  owner = demand.owner.map(person => " for {trip.people[person]}") else ""
+  quantity = item.quantity_text(shopping.to_pack(item, demand))
+  var rows = List<List<Text>>()
+  for need in demand.needs.sorted_by(each => each.usage.span.start) {
+    rule = trip.rules[need.rule]
+    rows.push([
+      "  {calendar.span_text(need.usage.span, trip.span)}",
+      item.quantity_text(need.usage.amount),
+      "{rule.text} ({rule.place})",
+    ])
+  }
+
+  busiest = report.busiest_text(trip, demand).map(text => "  {text}\n") else ""
+  "{item.name}{owner}: pack {quantity}; {how_needs_combine(item.kind)}\n"
+    + "{unicode.format_table(rows, [:left, :right])}{busiest}"
+}
