@@ -147,3 +147,16 @@ test "says why an item isn't on the list" with scenarios {
     expect run_command("rules lake --why fuel --only packing").exit_code == 2
   })
 }
+
+const example_rules: [u8] = embed "../examples/camping.pack"
+const example_trip: [u8] = embed "../examples/lake.pack"
+const example_lists: [u8] = embed "../examples/lake.txt"
+
+test "the example gives the lists that are kept beside it" with scenarios {
+  with_tool(() => {
+    write_file("camping.pack", example_rules)
+    write_file("lake.pack", example_trip)
+    expect run_command("camping.pack lake.pack")
+      == CommandResult { stdout: example_lists.utf8_lossy() }
+  })
+}
