@@ -91,14 +91,12 @@ fn needs_from(trip: Trip, id: RuleId, in_use: [Usage], edit doubts: Doubts) -> L
   item = trip.items[rule.item]
   is_per_person =
     rule.per_person is not none or (item.is_personal and in_use.any(usage => usage.owner is none))
-  sources = if is_per_person {
-    people_using(trip, rule, in_use, item.is_personal)
-  } else {
-    copy in_use
-  }
+  sources = if is_per_person { people_using(trip, rule, in_use) } else { copy in_use }
 
   var needs = List<Need>()
   for source in sources {
+    invariant every need in needs { (need.usage.owner is not none) == item.is_personal }
+
     outlook = outlook_for(trip, rule, source.span)
     if outlook.first_unknown is some(minute) and (rule.is_per_minute or outlook.minutes == 0) {
       doubts[id] = min(minute, doubts.get(id) else minute)
@@ -122,23 +120,49 @@ fn outlook_for(trip: Trip, rule: Rule, span: Span) -> Outlook {
   condition.outlook(trip.forecasts, span)
 }
 
-// Counts the people whom a rule is for, at each event that uses its subject.
-fn people_using(trip: Trip, rule: Rule, in_use: [Usage], one_by_one: Bool) -> List<Usage> {
+// Counts the people whom a rule is for, each time that they use its subject.
+fn people_using(trip: Trip, rule: Rule, in_use: [Usage]) -> List<Usage> {
+  claim if trip.items[rule.item].is_personal {
+    every usage in result { usage.owner is not none }
+  }
+
   var causes = Set.of(in_use.flat_map(usage => usage.causes.keys())).keys()
   if rule.per_person is some(people) { causes.retain(cause => people.has(cause.person)) }
 
-  if one_by_one {
-    return causes.map(cause => Usage {
-      span: trip.timetable[cause.event].span,
-      amount: amount.whole(1),
-      owner: cause.person,
-      causes: Set.of([cause]),
-    })
-  }
+  item = trip.items[rule.item]
+  if item.kind is :reusable { return joined_turns(trip, causes) }
+  if item.is_personal { return causes.map(cause => turn(trip, cause)) }
 
   causes.group_by(cause => cause.event).map((event, present) => Usage {
     span: trip.timetable[event].span,
     amount: amount.whole(present.size),
     causes: Set.of(present),
   })
+}
+
+// One person's part in one event.
+fn turn(trip: Trip, cause: Cause) -> Usage {
+  span = trip.timetable[cause.event].span
+  Usage { span, amount: amount.whole(1), owner: cause.person, causes: Set.of([cause]) }
+}
+
+// Joins each person's overlapping turns. Someone who is at the table for both pancakes and coffee
+// needs one chair.
+fn joined_turns(trip: Trip, causes: [Cause]) -> List<Usage> {
+  claim every usage in result { usage.owner is not none }
+
+  var turns = List<Usage>()
+  for cause in causes.sorted_by(each => (each.person, trip.timetable[each.event].span.start)) {
+    next = turn(trip, cause)
+    if edit turns.last() is some(last)
+        and last.owner == next.owner
+        and next.span.start < last.span.end {
+      last.span = Span { start: last.span.start, end: max(last.span.end, next.span.end) }
+      last.causes.add(cause)
+    } else {
+      turns.push(next)
+    }
+  }
+
+  turns
 }

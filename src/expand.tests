@@ -42,6 +42,13 @@ test "gear knows who is using it" {
     == "1 canoe, 1 paddle, 1 life jacket (Ann), 1 life jacket (Cy)"
 }
 
+test "someone who uses gear for two things at once is one person" {
+  rules =
+    "shared table; reusable chair; consumable napkin; cook needs a table; swim needs a table; "
+      + "table needs a chair per person, a napkin per person"
+  expect needed("{rules}; Sat 8:00-9:00 cook; Sat 8:30-9:30 swim") == "1 table, 3 chair, 6 napkin"
+}
+
 test "two reasons for a personal item are one item, unless it's declared reusable" {
   rules = "personal torch, radio; personal reusable battery; Sat sleep; "
     + "trip needs a torch for Ann, a radio for Ann; sleep needs a torch for Ann; "
