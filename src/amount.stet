@@ -80,16 +80,15 @@ fn common_denominator(amounts: [Amount]) -> Positive {
   common
 }
 
-pub fn total(amounts: [Amount]) -> Amount {
-  // Every amount is a whole number of the total's parts, and the total has just those parts.
-  claim if succeeds {
-    every amount in amounts { result.denominator % amount.denominator == 0 }
-  }
+// Every amount is a whole number of the sum's parts, and the sum has just those parts.
+pub spec fn is_exact_sum(sum: Amount, amounts: [Amount]) -> Bool {
+  (every amount in amounts { sum.denominator % amount.denominator == 0 })
+    and sum.numerator
+      == amounts.sum(amount => amount.numerator * (sum.denominator / amount.denominator))
+}
 
-  claim if succeeds {
-    result.numerator
-      == amounts.sum(amount => amount.numerator * (result.denominator / amount.denominator))
-  }
+pub fn total(amounts: [Amount]) -> Amount {
+  claim if succeeds { is_exact_sum(result, amounts) }
 
   denominator = common_denominator(amounts)
   var numerator: Count = 0

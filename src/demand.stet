@@ -36,6 +36,13 @@ pub fn combine(item: Item, needs: [Need]) -> List<Demand> {
     }
   }
 
+  // A consumable's needs add up across the trip, with no rounding.
+  claim if succeeds and item.kind is :consumable {
+    every demand in result {
+      amount.is_exact_sum(demand.amount, demand.needs.map(need => need.usage.amount))
+    }
+  }
+
   var demands = List<Demand>()
   for owner, own_needs in needs.group_by(need => need.usage.owner) {
     demands.push(match item.kind {

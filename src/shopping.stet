@@ -20,6 +20,14 @@ pub fn to_pack(item: Item, demand: Demand) -> Amount {
 
 // `stock` is what the family has of this item.
 pub fn purchase(item: Item, demands: [Demand], stock: [Stock]) -> Purchase {
+  // Of something that isn't personal, we buy the fewest packages that make up what we lack.
+  claim if succeeds and not item.is_personal and item.package is some(package) {
+    amount.is_exact_sum(result.at_home, stock.map(each => each.amount))
+      and is_enough(result.packages, result.needed, result.at_home, package.size)
+      and (result.packages == 0
+        or not is_enough(result.packages - 1, result.needed, result.at_home, package.size))
+  }
+
   needed = amount.total(demands.map(demand => to_pack(item, demand)))
   size = item.package?.size else amount.whole(1)
   if not item.is_personal {
