@@ -1,0 +1,45 @@
+#!/bin/sh
+# Runs the built program, $PROGRAM, on trips far larger than a family's.
+set -e
+
+expect_line() {
+  grep -qE -- "$1" out || { echo "expected '$1' in:"; tail -n 20 out; exit 1; }
+}
+
+# A summer camp: 500 people swim twice a day, and have breakfast, for 62 days.
+cat > camp.pack <<'END'
+trip Camp: 2027-07-01 06:00 to 2027-08-31 20:00
+activity breakfast, swimming
+reusable stove
+consumable fuel: sold by the canister of 230 g
+personal towel: dries in 6 hours
+breakfast needs a stove per 7 people
+a stove burns 100 g fuel per hour
+swimming needs a towel
+daily 08:00 to 08:30 breakfast
+daily 10:00 to 11:00 swimming
+daily 15:00 to 16:00 swimming
+END
+awk 'BEGIN { for (i = 0; i < 500; i++) print "person Camper" i }' > campers.pack
+"$PROGRAM" camp.pack campers.pack --only shopping > out
+expect_line 'stove +72 '
+expect_line 'fuel +971 .* need 223200 g'
+expect_line 'towel +1000 '
+
+# A chain of rules that's deeper than any stack.
+awk 'BEGIN {
+  print "reusable link0"
+  print "trip needs link0"
+  for (i = 1; i <= 100000; i++) { print "reusable link" i; print "link" (i - 1) " needs link" i }
+}' > chain.pack
+echo "person Ann" > ann.pack
+"$PROGRAM" camp.pack ann.pack chain.pack --why link100000 > out
+expect_line 'trip needs link0'
+
+# Closing that chain into a circle is a mistake, and no list is printed.
+echo "link100000 needs link0" > circle.pack
+code=0
+"$PROGRAM" camp.pack ann.pack chain.pack circle.pack > list 2> out || code=$?
+[ "$code" = 1 ]
+[ ! -s list ]
+expect_line 'go round in a circle'
