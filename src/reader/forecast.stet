@@ -13,6 +13,7 @@ fn Reader.read_weather_kinds(edit self, edit line: Line) {
 fn Reader.read_forecast(edit self, edit line: Line) {
   _ = line.eat("forecast")
   spans = @read_when(edit line)
+  if @cut_to_trip(spans).is_empty() { fail @outside_the_trip() }
   _ = line.eat_mark(":")
 
   var kinds = List<WeatherId>(), degrees: Degrees? = none

@@ -96,7 +96,7 @@ test "an event may run past midnight" {
 }
 
 test "whole days and daily events are cut to fit the trip" {
-  expect events_of("Sun swim with Ann") == ["Sun 00:00 to 14:00 swim Ann"]
+  expect events_of("{each("Sun", "Sun:")} swim with Ann") == ["Sun 00:00 to 14:00 swim Ann"]
   expect events_of("daily 13:00 to 15:00 swim with Ann")
     == ["Sat 13:00 to 15:00 swim Ann", "Sun 13:00 to 14:00 swim Ann"]
 
@@ -173,26 +173,28 @@ test "stock belongs to the family, or to each person who's named" {
   expect trip.stock.map(stock => "{stock.amount}") == ["0.5", "1", "1"]
 }
 
-table BadRule   | line: Str                           | message: Str {
-  no_subject    | "stvoe needs an egg"                | "no such activity or item"
-  no_item       | "swim needs a towl"                 | "no item called \"towl\""
-  no_group      | "swim needs a cup per swimer"       | "no person or group called"
-  no_unit       | "swim needs 2 milk"                 | "with a unit, such as l"
-  wrong_unit    | "swim needs 2 kg milk"              | "doesn't convert"
-  counted       | "swim needs 50 g egg"               | "counted in pieces"
-  decimal_comma | "swim needs 1,5 l milk"             | "expected an item after \"1\""
-  last_comma    | "swim needs a cup,"                 | "expected an item"
-  nothing       | "swim needs 0 eggs"                 | "can't be for 0"
-  per_nobody    | "swim needs an egg per 0 people"    | "can't be per 0"
-  gear_per_hour | "swim needs a cup per hour"         | "only a consumable is used up"
-  for_a_time    | "swim needs an egg for 2 hours"     | "no person or group called"
-  two_times     | "swim needs an egg per day per day" | "given twice"
-  two_groups    | "swim needs an egg per dog for Ann" | "given twice"
-  half_owned    | "we have 1/2 stove"                 | "whole pieces"
-  no_weather    | "swim needs a cup if rian"          | "no weather called"
-  no_degrees    | "swim needs a cup if below ten"     | "whole number of degrees"
-  odd_forecast  | "forecast Sat: rian"                | "no weather called"
-  same_name     | "consumable swims"                  | "already an activity"
+table BadRule    | line: Str                           | message: Str {
+  no_subject     | "stvoe needs an egg"                | "no such activity or item"
+  no_item        | "swim needs a towl"                 | "no item called \"towl\""
+  no_group       | "swim needs a cup per swimer"       | "no person or group called"
+  no_unit        | "swim needs 2 milk"                 | "with a unit, such as l"
+  wrong_unit     | "swim needs 2 kg milk"              | "doesn't convert"
+  counted        | "swim needs 50 g egg"               | "counted in pieces"
+  decimal_comma  | "swim needs 1,5 l milk"             | "expected an item after \"1\""
+  last_comma     | "swim needs a cup,"                 | "expected an item"
+  nothing        | "swim needs 0 eggs"                 | "can't be for 0"
+  per_nobody     | "swim needs an egg per 0 people"    | "can't be per 0"
+  gear_per_hour  | "swim needs a cup per hour"         | "only a consumable is used up"
+  for_a_time     | "swim needs an egg for 2 hours"     | "no person or group called"
+  two_times      | "swim needs an egg per day per day" | "given twice"
+  two_groups     | "swim needs an egg per dog for Ann" | "given twice"
+  half_owned     | "we have 1/2 stove"                 | "whole pieces"
+  no_weather     | "swim needs a cup if rian"          | "no weather called"
+  no_degrees     | "swim needs a cup if below ten"     | "whole number of degrees"
+  odd_forecast   | "forecast Sat: rian"                | "no weather called"
+  stale_forecast | "forecast 2026-07-10: 5 degrees"    | "isn't within the trip"
+  person_first   | "each child needs a cup"            | "needs a towel for each child"
+  same_name      | "consumable swims"                  | "already an activity"
 }
 
 test "refuses a mistaken rule or stock" {

@@ -33,6 +33,12 @@ fn Reader.subject_called(self, phrase: Str) -> Subject {
     if @items.find(name) is some(item) { return :item(item) }
   }
 
+  if @who.find(without_article(phrase)) is not none {
+    fail Mistake(
+      "a rule begins with an activity or an item, as in: trip needs a towel for {phrase}"
+    )
+  }
+
   fail Mistake("this reads as a rule for \"{phrase}\", but no such activity or item is declared")
 }
 

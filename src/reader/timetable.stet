@@ -51,9 +51,10 @@ fn Reader.declare_activity(edit self, name: Str) {
 fn Reader.read_event(edit self, edit line: Line) {
   spans = @read_when(edit line)
   if spans.is_empty() or spans.any(span => span.overlap(@trip.span) != span) {
-    fail Mistake("this isn't within the trip, {calendar.span_text(@trip.span, @trip.span)}")
+    fail @outside_the_trip()
   }
 
+  _ = line.eat_mark(":")
   activities = line.phrases("an activity").map(name => ActivityId(@activities.lookup(name)))
   who: List<Text> = if line.eat("with") {
     line.phrases("a person or a group")
@@ -70,6 +71,10 @@ fn Reader.read_event(edit self, edit line: Line) {
   for span in spans {
     for activity in activities { @trip.timetable.push(Event { activity, span, people }) }
   }
+}
+
+fn Reader.outside_the_trip(self) -> Mistake {
+  Mistake("this isn't within the trip, {calendar.span_text(@trip.span, @trip.span)}")
 }
 
 // Reads "Sat", "Sat 22:00 to 07:00", "Fri 18:00 to Sun 09:00" or "daily 08:00 to 09:00". A whole
