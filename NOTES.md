@@ -11,3 +11,21 @@
 4. Nobody has to share a personal item.
 5. We buy enough, and not one package too many: rounding up comes once, after all needs are combined.
 6. A mistake in our files is pointed out, and never silently shortens a list.
+
+## Other rules that a user would notice
+- Gear is free again in the minute that its use, or its drying, ends.
+- Parts of a reusable item combine across activities at the same time, and its own rules then apply to whole pieces: five people in tents for four bring pegs for two tents.
+- Gear needs other things only while it's in use, and not while it dries.
+- Gear uses a consumable that has no rate once each time that a piece is taken into use. Shared gear isn't taken again while it's still in use.
+- A counted consumable's rules apply to each piece (a bun for each sausage). A measured one's apply once each time that it's used (a filter for each brew of coffee).
+- A need for shared gear isn't multiplied by the pieces that have it: three tents need one mallet.
+- Two rules that call for the same reusable item at the same time add up, even within one activity.
+- Someone who uses a thing for two activities at once counts once for its reusable needs per person, and twice for its consumable ones.
+- Rules that go round in a circle are refused, even if this trip doesn't use them.
+- A timetable entry has to lie within the trip, and a forecast has to overlap it. Whole days and `daily` times are cut to fit.
+- Where forecasts overlap, all of them count. Weather that they don't name is taken not to happen, but a temperature that they don't give is unknown.
+- A rule doesn't apply while its weather is unknown. That gets a warning, and the exit code is still 0.
+- One person's spares of a personal item never go to another. Those under `we have` are dealt out, each to one person.
+- An item with no package is bought in whole pieces or whole units.
+- Amounts are shown to three decimal places, rounded up. Items are listed in the order of their declarations.
+- Mistakes in declarations are reported before, and in place of, those in the statements that could depend on them.
