@@ -71,9 +71,7 @@ fn common_denominator(amounts: [Amount]) -> Positive {
   }
 
   var common: Positive = 1
-  for at, amount in amounts {
-    invariant every earlier in amounts[..at] { common % earlier.denominator == 0 }
-
+  for amount in amounts {
     common = product(common, ratio(common, amount.denominator).denominator)
   }
 

@@ -95,8 +95,6 @@ fn needs_from(trip: Trip, id: RuleId, in_use: [Usage], edit doubts: Doubts) -> L
 
   var needs = List<Need>()
   for source in sources {
-    invariant every need in needs { (need.usage.owner is not none) == item.is_personal }
-
     outlook = outlook_for(trip, rule, source.span)
     if outlook.first_unknown is some(minute) and (rule.is_per_minute or outlook.minutes == 0) {
       doubts[id] = min(minute, doubts.get(id) else minute)

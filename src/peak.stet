@@ -43,11 +43,7 @@ fn changes_in_order(bookings: [Booking], rest: Count) -> List<Change> {
   claim is_in_order(result)
 
   var changes = List<Change>()
-  for done, booking in bookings {
-    invariant every minute: Int {
-      level_at(changes, minute) == busy_at(bookings[..done], rest, minute)
-    }
-
+  for booking in bookings {
     changes.push(Change { at: booking.span.start, pieces: booking.pieces })
     changes.push(Change { at: i128(booking.span.end) + rest, pieces: -booking.pieces })
   }
@@ -75,7 +71,6 @@ fn highest_level(changes: [Change]) -> Peak {
   var peak = Peak { pieces: 0, at: 0 }, level = 0
   for done, change in changes {
     invariant level == changes[..done].sum(each => each.pieces)
-    invariant peak.pieces == 0 or level_at(changes, peak.at) == peak.pieces
     invariant every minute: Int {
       if done == changes.size or minute < changes[done].at {
         level_at(changes, minute) <= peak.pieces

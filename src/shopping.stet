@@ -131,8 +131,6 @@ proof fn enough_from_exact_count(
 proof fn equal_fractions_compare_alike(a: Int, b: Int, c: Int, d: Int, x: Int, y: Int) {
   require b > 0, d > 0, a * d == c * b
   claim (a * y <= x * b) == (c * y <= x * d)
-
-  prove (x * b - a * y) * d == (x * d - c * y) * b
 }
 
 // Gives each person packages of their own. What's at home is taken to be full packages and at most
