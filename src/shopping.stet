@@ -20,6 +20,10 @@ pub fn to_pack(item: Item, demand: Demand) -> Amount {
 
 // `stock` is what the family has of this item.
 pub fn purchase(item: Item, demands: [Demand], stock: [Stock]) -> Purchase {
+  claim if succeeds {
+    amount.is_exact_sum(result.needed, demands.map(demand => to_pack(item, demand)))
+  }
+
   // Of something that isn't personal, we buy the fewest packages that make up what we lack.
   claim if succeeds and not item.is_personal and item.package is some(package) {
     amount.is_exact_sum(result.at_home, stock.map(each => each.amount))
