@@ -28,4 +28,5 @@
 - One person's spares of a personal item never go to another. Those under `we have` are dealt out, each to one person.
 - An item with no package is bought in whole pieces or whole units.
 - Amounts are shown to three decimal places, rounded up. Items are listed in the order of their declarations.
+- A person's name can't have the word `and` or `&`, so that `people Ann, Ben and Cy` isn't taken for two people.
 - Mistakes in declarations are reported before, and in place of, those in the statements that could depend on them.

@@ -17,6 +17,10 @@ fn Reader.read_people(edit self, edit line: Line) {
   var groups = copy names_for_everyone
   if line.eat_mark(":") { groups.append(line.phrases("a group")) }
   for name in people {
+    if name.words().any(word => word.lower_ascii() is "and" | "&") {
+      fail Mistake("\"{name}\" would count as one person, so put just a comma between names")
+    }
+
     person = PersonId(@trip.people.size)
     @trip.people.push(name)
     for group in groups {

@@ -137,6 +137,12 @@ test "refuses a mistake in the people or the timetable" {
   expect mistakes_in(bad.line) is [message] and message.contains(bad.message)
 }
 
+test "two people can't be taken for one" {
+  expect mistakes_in("people Di{each(" and", ", Ed And", ", and", " &")} Flo") is [message]
+    and message.contains("would count as one person")
+  expect trip_of("person Mary Andrews").people.last() == "Mary Andrews"
+}
+
 const kitchen = weekend + """
 
   unit cup = 240 ml
