@@ -24,6 +24,7 @@ type Pass = words | things | plans
 
 table StatementKind | pass: Pass {
   unknown           | :words
+  several_lines     | :words
   unit              | :words
   heading           | :words
   group             | :words
@@ -91,11 +92,22 @@ fn statements_in(file: SourceFile) -> List<Statement> {
   for index, raw in file.text.trim_prefix("\u{feff}").lines() {
     (code, _) = raw.cut('#')
     text = unicode.words(code).join(" ").trim_suffix(".").trim()
-    if text.is_empty() { continue }
-    statements.push(Statement { kind: kind_of(text), text, place: "{file.name}:{index + 1}" })
+    place = "{file.name}:{index + 1}"
+    if has_stray_line_ending(raw) {
+      statements.push(Statement { kind: :several_lines, text, place })
+    } else if not text.is_empty() {
+      statements.push(Statement { kind: kind_of(text), text, place })
+    }
   }
 
   statements
+}
+
+// An editor may start a new line at these, and what follows mustn't vanish into a comment or a
+// name.
+fn has_stray_line_ending(line: Str) -> Bool {
+  unicode.trim(line).chars
+    .any(c => c is '\u{b}' | '\u{c}' | '\r' | '\u{85}' | '\u{2028}' | '\u{2029}')
 }
 
 fn kind_of(text: Str) -> StatementKind {
@@ -145,6 +157,7 @@ fn Reader.read_statement(edit self, statement: Statement) {
   var line = Line(statement.text)
   match statement.kind {
     :unknown => fail line.expected("a declaration, a rule with \"needs\" or a timetable entry")
+    :several_lines => fail Mistake("there's a line ending here that isn't LF or CR LF")
     :unit => @read_unit(edit line)
     :heading => @read_heading(edit line)
     :group => @read_groups(edit line)

@@ -45,6 +45,12 @@ test "skips comments, full stops, odd spaces and a byte-order mark" {
   expect trip.items.map(item => item.name) == ["road map"]
 }
 
+test "a line can't hide behind an unusual line ending" {
+  first_line = each("# Extras", "person Di", "person Di # late")
+  expect mistakes_in("{first_line}{each("\r", "\u{85}", "\u{2028}")}person Ed")
+    == ["a:1: there's a line ending here that isn't LF or CR LF"]
+}
+
 test "reports every mistaken declaration with its line" {
   expect mistakes_in("shared map\n\nshared Map\nshared") == [
     `a:3: "Map" is already declared`,
