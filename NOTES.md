@@ -30,4 +30,5 @@
 - Amounts are shown to three decimal places, rounded up. Items are listed in the order of their declarations.
 - A person's name can't have the word `and` or `&`, so that `people Ann, Ben and Cy` isn't taken for two people.
 - Lines end with LF or CR LF. Any other line ending between two statements is a mistake, even after a comment.
+- Statements of what we have add up, but a file that's named twice on the command line counts once.
 - Mistakes in declarations are reported before, and in place of, those in the statements that could depend on them.

@@ -58,12 +58,23 @@ fn circle_text(trip: Trip, circle: CircularRules) -> Text {
   "these rules go round in a circle:{lines.join("")}"
 }
 
+// A file that's named twice counts once, or we'd seem to have twice what's at home.
+fn read_sources(files: [cli.File]) -> List<SourceFile> {
+  var sources = List<SourceFile>(), files_with = Map<Text, List<cli.File>>()
+  for file in files {
+    text = io.read_text(file.path())
+    edit alike = files_with.get_or_insert(text, [])
+    if alike.any(earlier => io.is_same_file(earlier.path(), file.path())) { continue }
+    alike.push(file)
+    sources.push(SourceFile { name: file.text(), text })
+  }
+
+  sources
+}
+
 fn main() -> u8 {
   options = cli.read<Options>("packlist") catch e { return cli.report(e) }
-  sources = options.files.map(file => SourceFile {
-    name: file.text(),
-    text: io.read_text(file.path()),
-  }) catch e {
+  sources = read_sources(options.files) catch e {
     return io.report(exit_unreadable, "packlist: {e}")
   }
 

@@ -67,6 +67,15 @@ test "prints both lists, or just one" with scenarios {
   })
 }
 
+test "naming a file twice doesn't double what we have" with scenarios {
+  with_tool(() => {
+    for name in ["shed", "attic"] { write_file(name, "we have 100 g fuel") }
+    expect run_command("rules lake shed shed ./shed rules") == run_command("rules lake shed")
+    expect run_command("rules lake shed").stdout.contains("need 400 g, have 200 g")
+    expect run_command("rules lake shed attic").stdout.contains("need 400 g, have 300 g")
+  })
+}
+
 test "says when there's nothing to pack or buy" with scenarios {
   with_tool(() => {
     write_file("idle", "{lake.lines()[0]}\npeople Ann, Ben, Cy")
