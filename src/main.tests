@@ -1,5 +1,7 @@
 // These run the whole command on a simulated machine.
 import server/scenarios { CommandResult, run_command, write_file }
+import ./helpers { family }
+import ./model { World }
 
 const rules = """
   activity pancakes, swimming
@@ -168,4 +170,44 @@ test "the example gives the lists that are kept beside it" with scenarios {
     expect run_command("camping.pack lake.pack")
       == CommandResult { stdout: example_lists.utf8_lossy() }
   })
+}
+
+// Runs the command, and returns the lines below its heading in the form that the model gives them.
+fn lists_for(statements: [Text]) -> List<Text> {
+  write_file("world", "{family}\n{statements.join("\n")}")
+  run = run_command("world")
+  expect run.exit_code == 0 and run.stderr == "" and run.stdout.starts_with(heading)
+
+  lines = run.stdout.lines().map(line => without_reason(line)).filter(line => not line.is_empty())
+  lines[(lines.find("PACKING LIST") else 0)..]
+}
+
+fn without_reason(line: Str) -> Text {
+  words = line.words().list()
+  from = if line.starts_with("  [ ]") { 3 } else { 0 }
+  reason = words[from..].find_where(word => {
+    ["cook", "swim", "item", "busiest"].any(start => word.starts_with(start))
+  })
+
+  words[..(reason.map(at => from + at) else words.size)].join(" ")
+}
+
+test "the printed lists match the model's" (world: World) with scenarios {
+  with_tool(() => { expect lists_for(world.statements()) == world.lists() })
+}
+
+test "the order of the statements doesn't change any amount" (world: World) with scenarios {
+  statements = world.statements()
+  with_tool(() => {
+    expect by_section(lists_for(statements.reversed())) == by_section(lists_for(statements))
+  })
+}
+
+fn by_section(lines: [Text]) -> List<Text> {
+  var section = "", rows = List<Text>()
+  for line in lines {
+    if line[0] is 'A'..='Z' { section = line } else { rows.push("{section} {line}") }
+  }
+
+  rows.sorted()
 }

@@ -1,7 +1,5 @@
-// Compares whole plans with a model that steps through the trip an hour at a time. The model
-// counts in sixths, and uses none of the program's code.
-import ./helpers { weekend }
-
+// A model of the whole command, which main.tests compares with what's printed. It steps through the
+// trip an hour at a time, counts in sixths, and uses none of the program's code.
 const hours = 12
 const people: List<Text> = ["Ann", "Ben", "Cy"]
 const activities: List<Text> = ["cook", "swim"]
@@ -10,11 +8,11 @@ const item_count = 4
 // The model keeps an item's needs under each of the three people, and the family's under this.
 const family = 3
 
-type UpTo3 = Int where 0 <= it <= 3
-type UpTo7 = Int where 0 <= it <= 7
-type DrawnKind = shared | reusable | consumable
+pub type UpTo3 = Int where 0 <= it <= 3
+pub type UpTo7 = Int where 0 <= it <= 7
+pub type DrawnKind = shared | reusable | consumable
 
-data DrawnItem {
+pub data DrawnItem {
   kind: DrawnKind,
   is_personal: Bool,
   rest: UpTo3,
@@ -22,7 +20,7 @@ data DrawnItem {
   stock: [UpTo3; 4],
 }
 
-data DrawnRule {
+pub data DrawnRule {
   subject: UpTo7,
   item: UpTo3,
   size: UpTo7,
@@ -31,9 +29,9 @@ data DrawnRule {
   if_rain: Bool,
 }
 
-data DrawnEvent { is_swim: Bool, start: UpTo7, length: UpTo3, absent: UpTo3 }
+pub data DrawnEvent { is_swim: Bool, start: UpTo7, length: UpTo3, absent: UpTo3 }
 
-data World {
+pub data World {
   items: [DrawnItem; item_count],
   rules: [DrawnRule; 7],
   events: [DrawnEvent; 5],
@@ -60,7 +58,7 @@ fn World.needs_rain(self, rule: DrawnRule) -> Bool {
   rule.if_rain and (@is_hourly(rule) or is_by_event)
 }
 
-fn World.statements(self) -> Text {
+pub fn World.statements(self) -> List<Text> {
   var lines: List<Text> = ["weather rain"]
   for i, item in @items {
     kind = if item.is_personal {
@@ -94,7 +92,7 @@ fn World.statements(self) -> Text {
     if is_wet { lines.push("forecast Sat {hour}:00-{hour + 1}:00: rain") }
   }
 
-  lines.join("; ")
+  lines
 }
 
 // How much is wanted in each hour, and how much of that carries on from the hour before.
@@ -211,18 +209,49 @@ fn Tally.pieces(self, item: DrawnItem, owner: Int) -> Int {
   most
 }
 
-fn World.modeled(self) -> List<Text> {
-  var tallies = List<Tally>(), lines = List<Text>()
-  for i, item in @items {
+// Returns the lines of both lists, with single spaces and no reasons.
+pub fn World.lists(self) -> List<Text> {
+  var tallies = List<Tally>()
+  for i in 0..item_count {
     var tally = Tally {}
     for rule in @rules {
       if rule.item == i { @apply(edit tally, tallies, rule) }
     }
 
+    tallies.push(tally)
+  }
+
+  @packing_list(tallies) + @shopping_list(tallies)
+}
+
+fn DrawnItem.section(self, owner: Int) -> Text {
+  if owner != family { return people[owner] }
+  if @kind is :consumable { "Supplies" } else { "Gear" }
+}
+
+fn World.packing_list(self, tallies: [Tally]) -> List<Text> {
+  var lines: List<Text> = ["PACKING LIST"]
+  for section in ["Gear", "Supplies", "Ann", "Ben", "Cy"] {
+    for i, item in @items {
+      for owner in 0..=family {
+        pieces = tallies[i].pieces(item, owner)
+        if pieces == 0 or item.section(owner) != section { continue }
+        lines.push_unique(section)
+        lines.push("[ ] item{i} {pieces}")
+      }
+    }
+  }
+
+  if lines.size == 1 { lines.push("Nothing to pack.") }
+  lines
+}
+
+fn World.shopping_list(self, tallies: [Tally]) -> List<Text> {
+  var lines: List<Text> = ["SHOPPING LIST"]
+  for i, item in @items {
     var short = 0
     for owner, stock in item.stock {
-      pieces = tally.pieces(item, owner)
-      if pieces > 0 { lines.push("pack {pieces} item{i} for {owner}") }
+      pieces = tallies[i].pieces(item, owner)
       short += if item.is_personal and owner != family {
         max(pieces - stock, 0)
       } else {
@@ -230,34 +259,12 @@ fn World.modeled(self) -> List<Text> {
       }
     }
 
-    if short > 0 { lines.push("buy {short.ceil_div(item.package + 1)} item{i}") }
-    tallies.push(tally)
-  }
-
-  lines.sorted()
-}
-
-fn planned(statements: Str) -> List<Text> {
-  trip = weekend(statements)
-  var lines = List<Text>()
-  for entry in make(trip).entries {
-    item = trip.items[entry.item]
-    for each in entry.demands {
-      owner = each.owner.map(person => Int(person)) else family
-      lines.push("pack {shopping.to_pack(item, each)} {item.name} for {owner}")
+    size = item.package + 1
+    if short > 0 {
+      lines.push("[ ] item{i} {short.ceil_div(size)} × box of {size}")
     }
-
-    if entry.purchase.packages > 0 { lines.push("buy {entry.purchase.packages} {item.name}") }
   }
 
-  lines.sorted()
-}
-
-test "a plan matches the model's" (world: World) {
-  expect planned(world.statements()) == world.modeled()
-}
-
-test "the order of the statements doesn't change any amount" (world: World) {
-  statements = world.statements()
-  expect planned(statements.split_text("; ").list().reversed().join("; ")) == planned(statements)
+  if lines.size == 1 { lines.push("Nothing to buy.") }
+  lines
 }
