@@ -1,7 +1,8 @@
 // These run the whole command on a simulated machine.
 import server/scenarios { CommandResult, run_command, write_file }
 import ./helpers { family }
-import ./model { World }
+import ./model
+import ./world { World }
 
 const rules = """
   activity pancakes, swimming
@@ -178,22 +179,26 @@ fn lists_for(statements: [Text]) -> List<Text> {
   run = run_command("world")
   expect run.exit_code == 0 and run.stderr == "" and run.stdout.starts_with(heading)
 
-  lines = run.stdout.lines().map(line => without_reason(line)).filter(line => not line.is_empty())
+  var lines = List<Text>()
+  for line in run.stdout.lines() {
+    var cells = line.split_text("  ").map(cell => cell.trim()).filter(cell => not cell.is_empty())
+    last = cells.pop() else continue
+    if not cells.is_empty() { lines.push(cells.join(" ")) }
+    lines.push(with_names_sorted(last))
+  }
+
   lines[(lines.find("PACKING LIST") else 0)..]
 }
 
-fn without_reason(line: Str) -> Text {
-  words = line.words().list()
-  from = if line.starts_with("  [ ]") { 3 } else { 0 }
-  reason = words[from..].find_where(word => {
-    ["cook", "swim", "item", "busiest"].any(start => word.starts_with(start))
-  })
-
-  words[..(reason.map(at => from + at) else words.size)].join(" ")
+// No rule says in which order a reason names its activities and items.
+fn with_names_sorted(reason: Str) -> Text {
+  (names, some(balance)) =
+    reason.cut_text(": need ") else return reason.replace("swim, cook", "cook, swim")
+  "{names.split_text(", ").list().sorted().join(", ")}: need {balance}"
 }
 
 test "the printed lists match the model's" (world: World) with scenarios {
-  with_tool(() => { expect lists_for(world.statements()) == world.lists() })
+  with_tool(() => { expect lists_for(world.statements()) == model.lists(world) })
 }
 
 test "the order of the statements doesn't change any amount" (world: World) with scenarios {

@@ -1,243 +1,209 @@
 // A model of the whole command, which main.tests compares with what's printed. It steps through the
-// trip an hour at a time, counts in sixths, and uses none of the program's code.
-const hours = 12
-const people: List<Text> = ["Ann", "Ben", "Cy"]
-const activities: List<Text> = ["cook", "swim"]
-const item_count = 4
+// trip an hour at a time, and uses none of the program's code.
+import ./world { DrawnItem, DrawnRule, Whom, World, activities, family, hours, people }
 
-// The model keeps an item's needs under each of the three people, and the family's under this.
-const family = 3
+// The parts in one piece. A chain has at most four rules, and each asks for some sixths.
+const one = 6 * 6 * 6 * 6
 
-pub type UpTo3 = Int where 0 <= it <= 3
-pub type UpTo7 = Int where 0 <= it <= 7
-pub type DrawnKind = shared | reusable | consumable
+data Hours { start: Int, end: Int }
 
-pub data DrawnItem {
-  kind: DrawnKind,
-  is_personal: Bool,
-  rest: UpTo3,
-  package: UpTo3,
-  stock: [UpTo3; 4],
+// One person's part in one event.
+data Turn { event: Int, activity: Text, when: Hours, person: Int }
+
+// Some of an item is needed, or is in use.
+data Use { when: Hours, parts: Int, owner: Int, turns: Set<Turn> }
+
+// Each need has the position of its rule.
+data Tally { needs: List<(Int, Use)>, in_use: List<Use> }
+
+fn all_turns(uses: [Use]) -> Set<Turn> { Set.of(uses.flat_map(use => use.turns.keys())) }
+
+fn timetable(world: World, activity: Str) -> List<Use> {
+  var uses = List<Use>()
+  for event, drawn in world.events {
+    if activities[Int(drawn.is_swim)] != activity { continue }
+    when = Hours { start: drawn.start, end: drawn.end() }
+    present = [0, 1, 2].filter(person => person != drawn.absent)
+    turns = Set.of(present.map(person => Turn { event, activity, when, person }))
+    uses.push(Use { when, parts: one, owner: family, turns })
+  }
+
+  uses
 }
 
-pub data DrawnRule {
-  subject: UpTo7,
-  item: UpTo3,
-  size: UpTo7,
-  per_child: Bool,
-  hourly: Bool,
-  if_rain: Bool,
+// The whole pieces that are wanted in each hour, and how many of them carry on from the hour
+// before.
+data Hourly { wanted: List<Int>, carried: List<Int> }
+
+fn hourly(uses: [Use], is_shared: Bool) -> Hourly {
+  Hourly {
+    wanted: List.filled_by(hours + 1, hour => pieces_throughout(uses, is_shared, hour, hour)),
+    carried: List.filled_by(hours + 1, hour => pieces_throughout(uses, is_shared, hour - 1, hour)),
+  }
 }
 
-pub data DrawnEvent { is_swim: Bool, start: UpTo7, length: UpTo3, absent: UpTo3 }
-
-pub data World {
-  items: [DrawnItem; item_count],
-  rules: [DrawnRule; 7],
-  events: [DrawnEvent; 5],
-  rain: [Bool; hours],
-}
-
-fn DrawnEvent.end(self) -> Int { @start + 1 + @length }
-fn DrawnRule.sixths(self) -> Int { 1 + @size }
-
-// Gear may need any later item, so there are no circles. Other rules are for an activity.
-fn World.gear_behind(self, rule: DrawnRule) -> Int? {
-  gear = rule.subject / 2
-  if gear < rule.item and @items[gear].kind is not :consumable { gear } else { none }
-}
-
-fn World.is_hourly(self, rule: DrawnRule) -> Bool {
-  rule.hourly and @items[rule.item].kind is :consumable
-}
-
-// The model doesn't know which piece of gear is which, so it can only follow rain by the hour or by
-// the event.
-fn World.needs_rain(self, rule: DrawnRule) -> Bool {
-  is_by_event = @gear_behind(rule) is none and @items[rule.item].kind is not :reusable
-  rule.if_rain and (@is_hourly(rule) or is_by_event)
-}
-
-pub fn World.statements(self) -> List<Text> {
-  var lines: List<Text> = ["weather rain"]
-  for i, item in @items {
-    kind = if item.is_personal {
-      "personal {item.kind.name}".trim_suffix(" shared")
-    } else {
-      item.kind.name
-    }
-
-    rest: Text = if item.kind is :consumable { "" } else { ", dries in {item.rest} hours" }
-    lines.push("{kind} item{i}: sold by the box of {item.package + 1}{rest}")
-    for owner, count in item.stock {
-      lines.push("{people.get(owner) else "we"} have {count} item{i}")
+fn pieces_throughout(uses: [Use], is_shared: Bool, first: Int, last: Int) -> Int {
+  var parts = 0
+  for use in uses {
+    if use.when.start <= first and last < use.when.end {
+      parts = if is_shared { max(parts, use.parts) } else { parts + use.parts }
     }
   }
 
-  for rule in @rules {
-    subject = @gear_behind(rule).map(gear => "item{gear}") else activities[rule.subject % 2]
-    var line = "{subject} needs {rule.sixths()}/6 item{rule.item}"
-    if rule.per_child { line += " per child" }
-    if @is_hourly(rule) { line += " per hour" }
-    if @needs_rain(rule) { line += " if rain" }
-    lines.push(line)
-  }
-
-  for event in @events {
-    who = people.filter(name => people.find(name) != event.absent).join(", ")
-    lines.push("Sat {event.start}:00-{event.end()}:00 {activities[Int(event.is_swim)]} with {who}")
-  }
-
-  for hour, is_wet in @rain {
-    if is_wet { lines.push("forecast Sat {hour}:00-{hour + 1}:00: rain") }
-  }
-
-  lines
+  parts.ceil_div(one)
 }
 
-// How much is wanted in each hour, and how much of that carries on from the hour before.
-data Hourly { wanted: [Int; hours] = [0; hours], carried: [Int; hours] = [0; hours] }
-
-data Tally {
-  gear: [Hourly; 4] = [Hourly {}; 4],
-  consumed: [Int; 4] = [0; 4],
-  users: Set<(Int, Int)> = Set(),  // Each is an event and a person.
-}
-
-fn during(events: [DrawnEvent]) -> Hourly {
-  var busy = Hourly {}
-  for hour in 0..hours {
-    busy.wanted[hour] = Int(events.any(event => event.start <= hour < event.end()))
-    busy.carried[hour] = Int(events.any(event => event.start < hour < event.end()))
-  }
-
-  busy
-}
-
-fn whole_pieces(sixths: Hourly) -> Hourly {
-  var pieces = Hourly {}
-  for hour in 0..hours {
-    pieces.wanted[hour] = sixths.wanted[hour].ceil_div(6)
-    pieces.carried[hour] = sixths.carried[hour].ceil_div(6)
+// Numbers the pieces, and has piece n in use for as long as n or more are wanted with no break.
+fn whole_pieces(uses: [Use], is_shared: Bool) -> List<Use> {
+  if uses.is_empty() { return [] }
+  Hourly { wanted, carried } = hourly(uses, is_shared)
+  var pieces = List<Use>()
+  for start in 0..hours {
+    var lasting = wanted[start]
+    for end in start + 1..=hours {
+      count = lasting - max(carried[start], carried[end])
+      lasting = min(lasting, carried[end])
+      if count <= 0 { continue }
+      turns = all_turns(uses.filter(use => use.when.start < end and start < use.when.end))
+      pieces.push(Use {
+        when: Hours { start, end },
+        parts: count * one,
+        owner: uses[0].owner,
+        turns,
+      })
+    }
   }
 
   pieces
 }
 
-// Adds a need of `sixths` for each of some things that are in use.
-fn World.add(self, edit tally: Tally, rule: DrawnRule, person: Int, sixths: Int, things: Hourly) {
-  item = @items[rule.item]
-  owner = if item.is_personal { person } else { family }
-  for hour in 0..hours {
-    (wanted, carried) = (things.wanted[hour], things.carried[hour])
-    match item.kind {
-      :consumable if @is_hourly(rule) => if @rain[hour] or not @needs_rain(rule) {
-        tally.consumed[owner] += sixths * wanted
-      }
-      :consumable => tally.consumed[owner] += sixths * (wanted - carried)
-      :reusable => {
-        tally.gear[owner].wanted[hour] += sixths * wanted
-        tally.gear[owner].carried[hour] += sixths * carried
-      }
-      :shared => {
-        edit gear = tally.gear[owner]
-        if wanted > 0 { gear.wanted[hour] = max(gear.wanted[hour], sixths) }
-        if carried > 0 { gear.carried[hour] = max(gear.carried[hour], sixths) }
-      }
-    }
+// What an item's own rules apply to, given one owner's needs for it.
+fn in_use(item: DrawnItem, needs: [Use]) -> List<Use> {
+  together = needs.group_by(need => need.when).map((_, same) => Use {
+    ..same[0],
+    parts: same.sum(need => need.parts),
+    turns: all_turns(same),
+  })
+
+  match item.kind {
+    :consumable => together
+    :shared => whole_pieces(needs, true)
+    :reusable => together.filter(use => use.parts % one == 0)
+      + whole_pieces(together.filter(use => use.parts % one != 0), false)
   }
 }
 
-fn World.is_user(self, earlier: [Tally], rule: DrawnRule, e: Int, person: Int) -> Bool {
-  event = @events[e]
-  if person == event.absent or (rule.per_child and person == 0) { return false }
-  if @needs_rain(rule) and not @rain[event.start..event.end()].has(true) { return false }
-  gear = @gear_behind(rule) else return Int(event.is_swim) == rule.subject % 2
-  earlier[gear].users.has((e, person))
+table is_for(whom: Whom, person: Int) -> Bool {
+  :ann   | _ => person == 0
+  :child | _ => person != 0
+  _      | _ => true
 }
 
-fn World.apply(self, edit tally: Tally, earlier: [Tally], rule: DrawnRule) {
-  var users = List<(Int, Int)>()
-  for e in 0..@events.size {
-    for person in 0..people.size {
-      if @is_user(earlier, rule, e, person) { users.push((e, person)) }
-    }
+fn people_using(item: DrawnItem, whom: Whom, uses: [Use]) -> List<Use> {
+  turns = all_turns(uses).keys().filter(turn => is_for(whom, turn.person))
+  singly = turns.map(turn => Use {
+    when: turn.when,
+    parts: one,
+    owner: turn.person,
+    turns: Set.of([turn]),
+  })
+
+  if item.kind is :reusable {
+    return singly.group_by(use => use.owner).values().flat_map(own => whole_pieces(own, true))
   }
 
-  tally.users.extend(users)
+  if item.is_personal { return singly }
+  turns.group_by(turn => (turn.event, turn.when)).map((_, present) => Use {
+    when: present[0].when,
+    parts: present.size * one,
+    owner: family,
+    turns: Set.of(present),
+  })
+}
 
-  item = @items[rule.item]
-  is_per_person = rule.per_child or item.is_personal
-  if @gear_behind(rule) is some(gear)
-      and not rule.per_child
-      and (@items[gear].is_personal or not item.is_personal) {
-    for owner, sixths in earlier[gear].gear {
-      @add(edit tally, rule, owner, rule.sixths(), whole_pieces(sixths))
-    }
-  } else if is_per_person and item.kind is :reusable {
-    for person, own in users.group_by(user => user.1) {
-      @add(edit tally, rule, person, rule.sixths(), during(own.map(user => @events[user.0])))
-    }
-  } else if item.is_personal {
-    for (e, person) in users {
-      @add(edit tally, rule, person, rule.sixths(), during([@events[e]]))
-    }
-  } else {
-    for e, present in users.group_by(user => user.0) {
-      sixths = rule.sixths() * if is_per_person { present.size } else { 1 }
-      @add(edit tally, rule, family, sixths, during([@events[e]]))
-    }
+fn needs_from(world: World, earlier: [Tally], rule: DrawnRule) -> List<Use> {
+  item = world.items[rule.item]
+  behind = rule.item_behind()
+  is_subject_personal = behind is some(i) and world.items[i].is_personal
+  is_per_person = rule.whom is not :anyone or (item.is_personal and not is_subject_personal)
+  var sources = behind.map(i => earlier[i].in_use) else timetable(world, rule.subject_name())
+  if is_per_person { sources = people_using(item, rule.whom, sources) }
+
+  var needs = List<Use>()
+  for source in sources {
+    length =
+      world.rain[source.when.start..source.when.end].count(is_wet => is_wet or not rule.if_rain)
+    if length == 0 { continue }
+    things = if item.kind is :shared and not is_per_person { one } else { source.parts }
+    parts = things * rule.sixths() / 6 * if world.is_hourly(rule) { length } else { 1 }
+    needs.push(Use { ..source, parts, owner: if item.is_personal { source.owner } else { family } })
   }
+
+  needs
+}
+
+fn Tally.needs_of(self, owner: Int) -> List<Use> {
+  @needs.map(need => need.1).filter(use => use.owner == owner)
 }
 
 fn Tally.pieces(self, item: DrawnItem, owner: Int) -> Int {
-  if item.kind is :consumable { return @consumed[owner].ceil_div(6) }
+  needs = @needs_of(owner)
+  if item.kind is :consumable { return needs.sum(need => need.parts).ceil_div(one) }
 
-  pieces = whole_pieces(@gear[owner])
-  var most = 0
-  for hour in 0..hours {
-    var busy = pieces.wanted[hour]
-    for put_down in 1..=hour {
-      if hour < put_down + item.rest {
-        busy += pieces.wanted[put_down - 1] - pieces.carried[put_down]
-      }
-    }
-
-    most = max(most, busy)
-  }
-
-  most
+  moments(item, needs).map(moment => moment.busy()).max() else 0
 }
 
-// Returns the lines of both lists, with single spaces and no reasons.
-pub fn World.lists(self) -> List<Text> {
-  var tallies = List<Tally>()
-  for i in 0..item_count {
-    var tally = Tally {}
-    for rule in @rules {
-      if rule.item == i { @apply(edit tally, tallies, rule) }
+data Gear { hour: Int, in_use: Int, resting: Int }
+
+fn Gear.busy(self) -> Int { @in_use + @resting }
+
+fn moments(item: DrawnItem, needs: [Use]) -> List<Gear> {
+  pieces = hourly(needs, item.kind is :shared)
+  List.filled_by(hours, hour => {
+    var resting = 0
+    for put_down in max(hour + 1 - item.rest, 1)..=hour {
+      resting += pieces.wanted[put_down - 1] - pieces.carried[put_down]
     }
 
+    Gear { hour, in_use: pieces.wanted[hour], resting }
+  })
+}
+
+// Returns the lines of both lists, with single spaces, and with each reason on a line of its own.
+pub fn lists(world: World) -> List<Text> {
+  var tallies = List<Tally>()
+  for i, item in world.items {
+    var tally = Tally { needs: [], in_use: [] }
+    for position, rule in world.rules {
+      if rule.item != i { continue }
+      for need in needs_from(world, tallies, rule) { tally.needs.push((position, need)) }
+    }
+
+    for owner in 0..=family { tally.in_use.append(in_use(item, tally.needs_of(owner))) }
     tallies.push(tally)
   }
 
-  @packing_list(tallies) + @shopping_list(tallies)
+  packing_list(world, tallies) + shopping_list(world, tallies)
 }
 
-fn DrawnItem.section(self, owner: Int) -> Text {
+fn section_of(item: DrawnItem, owner: Int) -> Text {
   if owner != family { return people[owner] }
-  if @kind is :consumable { "Supplies" } else { "Gear" }
+  if item.kind is :consumable { "Supplies" } else { "Gear" }
 }
 
-fn World.packing_list(self, tallies: [Tally]) -> List<Text> {
+fn packing_list(world: World, tallies: [Tally]) -> List<Text> {
   var lines: List<Text> = ["PACKING LIST"]
   for section in ["Gear", "Supplies", "Ann", "Ben", "Cy"] {
-    for i, item in @items {
-      for owner in 0..=family {
-        pieces = tallies[i].pieces(item, owner)
-        if pieces == 0 or item.section(owner) != section { continue }
+    for i, item in world.items {
+      for owner, needs in tallies[i].needs.group_by(need => need.1.owner) {
+        if section_of(item, owner) != section { continue }
         lines.push_unique(section)
-        lines.push("[ ] item{i} {pieces}")
+        lines.push("[ ] item{i} {tallies[i].pieces(item, owner)}")
+        for rule, own in needs.group_by(need => need.0) {
+          lines.push(reason(world, world.rules[rule], all_turns(own.map(need => need.1))))
+        }
+
+        if busiest(item, tallies[i].needs_of(owner)) is some(line) { lines.push(line) }
       }
     }
   }
@@ -246,23 +212,50 @@ fn World.packing_list(self, tallies: [Tally]) -> List<Text> {
   lines
 }
 
-fn World.shopping_list(self, tallies: [Tally]) -> List<Text> {
+fn time_text(hour: Int) -> Text { "Sat {hour.zero_pad(2)}:00" }
+
+fn busiest(item: DrawnItem, needs: [Use]) -> Text? {
+  if item.kind is :consumable or needs.size == 1 { return none }
+  gear = try moments(item, needs).max_by(moment => (moment.busy(), -moment.hour))
+  if gear.busy() == 1 { return none }
+  text = "busiest on {time_text(gear.hour)}: {gear.in_use} in use"
+  if gear.resting == 0 { text } else { "{text}, {gear.resting} not ready again yet" }
+}
+
+fn reason(world: World, rule: DrawnRule, turns: Set<Turn>) -> Text {
+  events = Set.of(turns.map(turn => (turn.when.start, turn.event))).keys().sorted()
+  detail = if rule.item_behind() is not none {
+    "for {Set.of(turns.map(turn => turn.activity)).keys().sorted().join(", ")}"
+  } else if events.size > 2 {
+    "{events.size} times"
+  } else {
+    events.map(((hour, _)) => time_text(hour)).join(", ")
+  }
+
+  "{world.rule_text(rule)} ({detail})"
+}
+
+fn shopping_list(world: World, tallies: [Tally]) -> List<Text> {
   var lines: List<Text> = ["SHOPPING LIST"]
-  for i, item in @items {
-    var short = 0
+  for i, item in world.items {
+    var needed = 0, have = 0, lacking = List<Text>()
     for owner, stock in item.stock {
       pieces = tallies[i].pieces(item, owner)
-      short += if item.is_personal and owner != family {
-        max(pieces - stock, 0)
-      } else {
-        pieces - stock
-      }
+      is_own = item.is_personal and owner != family
+      needed += pieces
+      have += if is_own { min(stock, pieces) } else { stock }
+      if is_own and stock < pieces { lacking.push(people[owner]) }
     }
 
+    if needed <= have { continue }
     size = item.package + 1
-    if short > 0 {
-      lines.push("[ ] item{i} {short.ceil_div(size)} × box of {size}")
-    }
+    lines.push("[ ] item{i} {(needed - have).ceil_div(size)} × box of {size}")
+
+    subjects = Set.of(tallies[i].needs.map(need => world.rules[need.0].subject_name()))
+    var why = "{subjects.keys().sorted().join(", ")}: need {needed}"
+    if have > 0 { why += ", have {have}" }
+    if not lacking.is_empty() { why += " (for {lacking.join(", ")})" }
+    lines.push(why)
   }
 
   if lines.size == 1 { lines.push("Nothing to buy.") }
