@@ -10,6 +10,21 @@ fn Reader.declare_metric_units(edit self) {
   }
 }
 
+// A unit may be defined by a later one, so this goes round until it can read no more of them. Those
+// that it leaves are mistakes, which their pass reports.
+fn Reader.take_units(edit self, edit statements: List<Statement>) {
+  loop {
+    count = statements.size
+    statements.retain(statement => {
+      if statement.kind is not :unit { return true }
+      @read_statement(statement) catch _ { return true }
+      false
+    })
+
+    if statements.size == count { return }
+  }
+}
+
 // unit cup = 240 ml
 fn Reader.read_unit(edit self, edit line: Line) {
   _ = line.eat("unit")
@@ -20,6 +35,7 @@ fn Reader.read_unit(edit self, edit line: Line) {
 
   size = @read_size(line.phrase("a size"))
   known = size.unit else fail Mistake("a unit's size has to be in another unit, such as g or ml")
+  line.expect_end()  // A line that fails is read again, so it mustn't have declared anything.
   @units.declare(name, Unit { name, base: known.base, size: size.amount.times(known.size) })
 }
 

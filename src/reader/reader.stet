@@ -60,7 +60,8 @@ pub fn read_trip(files: [SourceFile]) -> Trip {
   var reader = Reader {}
   reader.declare_built_ins() catch _ { panic("the built-in names are all different") }
 
-  statements = files.flat_map(file => statements_in(file))
+  var statements = files.flat_map(file => statements_in(file))
+  reader.take_units(edit statements)
   reader.read_pass(statements, :words)
   reader.read_pass(statements, :things)
   reader.schedule_whole_trip() catch e { fail Mistakes { messages: [e.message] } }

@@ -40,6 +40,15 @@ test "reads an item's properties, with units that are declared later" {
   expect trip.items[1].rest_minutes == 90
 }
 
+test "a unit may be defined by a later one, but not by itself" {
+  trip = trip_of(
+    "consumable oil: measured in tsp\nunit tsp = 1/3 tbsp\nunit tbsp = 1/16 cup\nunit cup = 240 ml"
+  )
+  expect trip.items[0].unit == Unit { name: "tsp", base: "ml", size: amount.whole(5) }
+  expect mistakes_in("unit dash = 2 drops\nunit drop = 1/2 dash")
+    == [`a:1: no unit called "drops" is declared`, `a:2: no unit called "dash" is declared`]
+}
+
 test "skips comments, full stops, odd spaces and a byte-order mark" {
   trip = trip_of("\u{feff}# Gear\r\n\r\n\tshared road\u{a0} map.  # the new one\r\n")
   expect trip.items.map(item => item.name) == ["road map"]
@@ -73,6 +82,8 @@ table BadDeclaration | line: Str                                  | message: Str
   no_size            | "consumable egg: sold by the box"          | "a name and a size"
   unknown_unit       | "consumable oil: measured in pints"        | "no unit called"
   bare_unit          | "unit dozen = 12"                          | "in another unit"
+  long_unit          | "unit tea cup = 200 ml"                    | "with one word"
+  after_unit         | "unit cup = 240 ml, mug"                   | "but found \", mug\""
   huge_unit          | "unit heap = 999999999999999999 kg"        | "too many digits"
 }
 
