@@ -86,7 +86,8 @@ fn in_use(item: DrawnItem, needs: [Use]) -> List<Use> {
   })
 
   match item.kind {
-    :consumable => together
+    :consumable if item.measure() is none => together
+    :consumable => together.map(use => Use { ..use, parts: one })
     :shared => whole_pieces(needs, true)
     :reusable => together.filter(use => use.parts % one == 0)
       + whole_pieces(together.filter(use => use.parts % one != 0), false)
@@ -146,11 +147,20 @@ fn Tally.needs_of(self, owner: Int) -> List<Use> {
   @needs.map(need => need.1).filter(use => use.owner == owner)
 }
 
-fn Tally.pieces(self, item: DrawnItem, owner: Int) -> Int {
+fn Tally.parts_to_pack(self, item: DrawnItem, owner: Int) -> Int {
   needs = @needs_of(owner)
-  if item.kind is :consumable { return needs.sum(need => need.parts).ceil_div(one) }
+  if item.kind is not :consumable {
+    return one * (moments(item, needs).map(moment => moment.busy()).max() else 0)
+  }
 
-  moments(item, needs).map(moment => moment.busy()).max() else 0
+  parts = needs.sum(need => need.parts)
+  if item.measure() is none { parts.round_up(one) } else { parts }
+}
+
+fn quantity_text(item: DrawnItem, parts: Int) -> Text {
+  thousandths = (parts * 1000).ceil_div(one)
+  number = "{F64(thousandths) / 1000.0}"
+  if item.measure() is some(unit) { "{number} {unit.name}" } else { number }
 }
 
 data Gear { hour: Int, in_use: Int, resting: Int }
@@ -198,7 +208,7 @@ fn packing_list(world: World, tallies: [Tally]) -> List<Text> {
       for owner, needs in tallies[i].needs.group_by(need => need.1.owner) {
         if section_of(item, owner) != section { continue }
         lines.push_unique(section)
-        lines.push("[ ] item{i} {tallies[i].pieces(item, owner)}")
+        lines.push("[ ] item{i} {quantity_text(item, tallies[i].parts_to_pack(item, owner))}")
         for rule, own in needs.group_by(need => need.0) {
           lines.push(reason(world, world.rules[rule], all_turns(own.map(need => need.1))))
         }
@@ -238,26 +248,58 @@ fn reason(world: World, rule: DrawnRule, turns: Set<Turn>) -> Text {
 fn shopping_list(world: World, tallies: [Tally]) -> List<Text> {
   var lines: List<Text> = ["SHOPPING LIST"]
   for i, item in world.items {
-    var needed = 0, have = 0, lacking = List<Text>()
-    for owner, stock in item.stock {
-      pieces = tallies[i].pieces(item, owner)
+    var needed = 0, have = 0, shortfalls = List<Int>(), lacking = List<Text>()
+    for owner in 0..=family {
+      parts = tallies[i].parts_to_pack(item, owner)
+      stock = item.sixths_owned(owner) * one / 6
       is_own = item.is_personal and owner != family
-      needed += pieces
-      have += if is_own { min(stock, pieces) } else { stock }
-      if is_own and stock < pieces { lacking.push(people[owner]) }
+      needed += parts
+      have += if is_own { min(stock, parts) } else { stock }
+      if is_own and stock < parts {
+        shortfalls.push(parts - stock)
+        lacking.push(people[owner])
+      }
     }
 
-    if needed <= have { continue }
-    size = item.package + 1
-    lines.push("[ ] item{i} {(needed - have).ceil_div(size)} × box of {size}")
+    size = one * (1 + (item.package else 0))
+    count = if item.is_personal and item.measure() is not none and item.package is not none {
+      tubes_to_buy(shortfalls, item.sixths_owned(family) * one / 6, size)
+    } else {
+      (needed - have).ceil_div(size)
+    }
+
+    if count <= 0 { continue }
+    lines.push(
+      if item.package is none {
+        "[ ] item{i} {quantity_text(item, count * one)}"
+      } else {
+        "[ ] item{i} {count} × box of {quantity_text(item, size)}"
+      }
+    )
 
     subjects = Set.of(tallies[i].needs.map(need => world.rules[need.0].subject_name()))
-    var why = "{subjects.keys().sorted().join(", ")}: need {needed}"
-    if have > 0 { why += ", have {have}" }
+    var why = "{subjects.keys().sorted().join(", ")}: need {quantity_text(item, needed)}"
+    if have > 0 { why += ", have {quantity_text(item, have)}" }
     if not lacking.is_empty() { why += " (for {lacking.join(", ")})" }
     lines.push(why)
   }
 
   if lines.size == 1 { lines.push("Nothing to buy.") }
   lines
+}
+
+// Hands each person tubes until they have enough. The open one goes to the first whom it finishes.
+fn tubes_to_buy(shortfalls: [Int], at_home: Int, size: Int) -> Int {
+  var handed_out = 0, open = at_home % size
+  for shortfall in shortfalls {
+    var left = shortfall
+    while left > open {
+      left -= size
+      handed_out += 1
+    }
+
+    if left > 0 { open = 0 }
+  }
+
+  handed_out - at_home / size
 }

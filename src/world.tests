@@ -11,11 +11,22 @@ pub type UpTo3 = Int where 0 <= it <= 3
 pub type UpTo7 = Int where 0 <= it <= 7
 pub type DrawnKind = shared | reusable | consumable
 
+// An item is listed in one unit, and its amounts are written in another. There are `count` of those
+// in `per` of these.
+pub table DrawnUnit | written: Str | count: Int | per: Int {
+  g                 | "kg"         | 1          | 1000
+  kg                | "g"          | 1000       | 1
+  ml                | "ml"         | 1          | 1
+  l                 | "cups"       | 1000       | 240
+  cup               | "spoon"      | 16         | 1
+}
+
 pub data DrawnItem {
   kind: DrawnKind,
   is_personal: Bool,
   rest: UpTo3,
-  package: UpTo3,
+  unit: DrawnUnit?,
+  package: UpTo3?,
   stock: [UpTo3; 4],
 }
 
@@ -44,6 +55,37 @@ pub data World {
   rain: [Bool; hours],
 }
 
+pub fn DrawnItem.measure(self) -> DrawnUnit? {
+  if @kind is :consumable { @unit } else { none }
+}
+
+// What's measured may be at home in halves of a unit.
+pub fn DrawnItem.sixths_owned(self, owner: Int) -> Int {
+  @stock[owner] * if @measure() is none { 6 } else { 3 }
+}
+
+fn DrawnItem.written(self, sixths: Int) -> Text {
+  unit = @measure() else return "{sixths}/6"
+  "{sixths * unit.count}/{6 * unit.per} {unit.written}"
+}
+
+fn DrawnItem.declaration(self, name: Str) -> Text {
+  var properties = List<Text>()
+  if @package is some(size) {
+    properties.push("sold by the box of {@written(6 * (size + 1))}")
+  }
+
+  if @measure() is some(unit) { properties.push("measured in {unit.name}") }
+  if @kind is not :consumable { properties.push("dries in {@rest} hours") }
+  kind: Text = if @is_personal {
+    "personal {@kind.name}".trim_suffix(" shared")
+  } else {
+    @kind.name
+  }
+
+  "{kind} {name}: {properties.join(", ")}".trim_suffix(": ")
+}
+
 pub fn DrawnEvent.end(self) -> Int { @start + 1 + @length }
 pub fn DrawnRule.sixths(self) -> Int { 1 + @size }
 
@@ -61,7 +103,8 @@ pub fn World.is_hourly(self, rule: DrawnRule) -> Bool {
 }
 
 pub fn World.rule_text(self, rule: DrawnRule) -> Text {
-  var text = "{rule.subject_name()} needs {rule.sixths()}/6 item{rule.item}{rule.whom.clause}"
+  quantity = @items[rule.item].written(rule.sixths())
+  var text = "{rule.subject_name()} needs {quantity} item{rule.item}{rule.whom.clause}"
   if @is_hourly(rule) { text += " per hour" }
   if rule.if_rain { text += " if rain" }
   text
@@ -70,19 +113,15 @@ pub fn World.rule_text(self, rule: DrawnRule) -> Text {
 pub fn World.statements(self) -> List<Text> {
   var lines: List<Text> = ["weather rain"]
   for i, item in @items {
-    kind = if item.is_personal {
-      "personal {item.kind.name}".trim_suffix(" shared")
-    } else {
-      item.kind.name
-    }
-
-    rest: Text = if item.kind is :consumable { "" } else { ", dries in {item.rest} hours" }
-    lines.push("{kind} item{i}: sold by the box of {item.package + 1}{rest}")
-    for owner, count in item.stock {
-      lines.push("{people.get(owner) else "we"} have {count} item{i}")
+    lines.push(item.declaration("item{i}"))
+    for owner in 0..=family {
+      lines.push(
+        "{people.get(owner) else "we"} have {item.written(item.sixths_owned(owner))} item{i}"
+      )
     }
   }
 
+  lines.extend(["unit cup = 0.24 l", "unit spoon = 1/16 cup"])
   for rule in @rules { lines.push(@rule_text(rule)) }
 
   for event in @events {
