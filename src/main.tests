@@ -1,7 +1,7 @@
 // These run the whole command on a simulated machine.
 import server/scenarios { CommandResult, run_command, write_file }
 import ./helpers { family }
-import ./model
+import ./model { Printout }
 import ./world { World }
 
 const rules = """
@@ -173,21 +173,24 @@ test "the example gives the lists that are kept beside it" with scenarios {
   })
 }
 
-// Runs the command, and returns the lines below its heading in the form that the model gives them.
-fn lists_for(statements: [Text]) -> List<Text> {
+// Runs the command, and returns what's below its heading in the form that the model gives it.
+fn printout(statements: [Text]) -> Printout {
   write_file("world", "{family}\n{statements.join("\n")}")
   run = run_command("world")
   expect run.exit_code == 0 and run.stderr == "" and run.stdout.starts_with(heading)
 
-  var lines = List<Text>()
-  for line in run.stdout.lines() {
+  lines = run.stdout.lines()
+  lists_start = lines.find("PACKING LIST") else panic("there's no packing list")
+  var lists = List<Text>()
+  for line in lines[lists_start..] {
     var cells = line.split_text("  ").map(cell => cell.trim()).filter(cell => not cell.is_empty())
     last = cells.pop() else continue
-    if not cells.is_empty() { lines.push(cells.join(" ")) }
-    lines.push(with_names_sorted(last))
+    if not cells.is_empty() { lists.push(cells.join(" ")) }
+    lists.push(with_names_sorted(last))
   }
 
-  lines[(lines.find("PACKING LIST") else 0)..]
+  warnings = lines[..lists_start].filter_map(line => line.strip_prefix("  ")).sorted()
+  Printout { warnings: warnings.map(line => "{line}"), lists }
 }
 
 // No rule says in which order a reason names its activities and items.
@@ -197,14 +200,21 @@ fn with_names_sorted(reason: Str) -> Text {
   "{names.split_text(", ").list().sorted().join(", ")}: need {balance}"
 }
 
-test "the printed lists match the model's" (world: World) with scenarios {
-  with_tool(() => { expect lists_for(world.statements()) == model.lists(world) })
+test "the printed lists and warnings match the model's" (world: World) with scenarios {
+  with_tool(() => { expect printout(world.statements()) == model.printout(world) })
+}
+
+test "they match when everything is crowded into one afternoon" (drawn: World) with scenarios {
+  var world = copy drawn
+  for edit event in world.events { event.time.form = :saturday }
+  with_tool(() => { expect printout(world.statements()) == model.printout(world) })
 }
 
 test "the order of the statements doesn't change any amount" (world: World) with scenarios {
   statements = world.statements()
   with_tool(() => {
-    expect by_section(lists_for(statements.reversed())) == by_section(lists_for(statements))
+    expect by_section(printout(statements.reversed()).lists)
+      == by_section(printout(statements).lists)
   })
 }
 

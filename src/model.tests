@@ -1,11 +1,12 @@
 // A model of the whole command, which main.tests compares with what's printed. It steps through the
 // trip an hour at a time, and uses none of the program's code.
-import ./world { DrawnItem, DrawnRule, Whom, World, activities, family, hours, people }
+import ./world {
+  DrawnForecast, DrawnItem, DrawnRule, DrawnTest, Hours, Whom, World, activities, family, hours,
+  people, time_text,
+}
 
 // The parts in one piece. A chain has at most four rules, and each asks for some sixths.
 const one = 6 * 6 * 6 * 6
-
-data Hours { start: Int, end: Int }
 
 // One person's part in one event.
 data Turn { event: Int, activity: Text, when: Hours, person: Int }
@@ -22,10 +23,11 @@ fn timetable(world: World, activity: Str) -> List<Use> {
   var uses = List<Use>()
   for event, drawn in world.events {
     if activities[Int(drawn.is_swim)] != activity { continue }
-    when = Hours { start: drawn.start, end: drawn.end() }
     present = [0, 1, 2].filter(person => person != drawn.absent)
-    turns = Set.of(present.map(person => Turn { event, activity, when, person }))
-    uses.push(Use { when, parts: one, owner: family, turns })
+    for when in drawn.time.spelled().1 {
+      turns = Set.of(present.map(person => Turn { event, activity, when, person }))
+      uses.push(Use { when, parts: one, owner: family, turns })
+    }
   }
 
   uses
@@ -122,7 +124,45 @@ fn people_using(item: DrawnItem, whom: Whom, uses: [Use]) -> List<Use> {
   })
 }
 
-fn needs_from(world: World, earlier: [Tally], rule: DrawnRule) -> List<Use> {
+// `guess` stands in for a test that no forecast settles.
+fn passes(drawn: DrawnTest, forecasts: [DrawnForecast], guess: Bool) -> Bool {
+  degrees = forecasts.filter_map(forecast => forecast.degrees)
+  match drawn {
+    :rain | :wind if forecasts.is_empty() => guess
+    :rain => forecasts.any(forecast => forecast.rain)
+    :wind => forecasts.any(forecast => forecast.wind)
+    _ if degrees.is_empty() => guess
+    :below(limit) => degrees.any(ends => ends.any(end => end < limit))
+    :above(limit) => degrees.any(ends => ends.any(end => end > limit))
+  }
+}
+
+// Whether a rule's weather holds in each hour. That's none if it depends on the guess.
+fn weather_for(world: World, rule: DrawnRule) -> List<Bool?> {
+  alternatives = rule.alternatives()
+  if alternatives.is_empty() { return List.filled(hours, some(true)) }
+
+  var by_hour = List.filled(hours, List<DrawnForecast>())
+  for forecast in world.forecasts.filter_map(drawn => drawn) {
+    for when in forecast.time.spelled().1 {
+      for hour in when.start..when.end { by_hour[hour].push(forecast) }
+    }
+  }
+
+  by_hour.map(forecasts => {
+    answers = [false, true].map(
+      guess => alternatives.any(tests => tests.all(drawn => passes(drawn, forecasts, guess)))
+    )
+    if answers[0] == answers[1] { some(answers[0]) } else { none }
+  })
+}
+
+fn needs_from(
+  world: World,
+  earlier: [Tally],
+  rule: DrawnRule,
+  edit warnings: List<Text>,
+) -> List<Use> {
   item = world.items[rule.item]
   behind = rule.item_behind()
   is_subject_personal = behind is some(i) and world.items[i].is_personal
@@ -130,16 +170,23 @@ fn needs_from(world: World, earlier: [Tally], rule: DrawnRule) -> List<Use> {
   var sources = behind.map(i => earlier[i].in_use) else timetable(world, rule.subject_name())
   if is_per_person { sources = people_using(item, rule.whom, sources) }
 
-  var needs = List<Use>()
+  weather = weather_for(world, rule)
+  var needs = List<Use>(), doubts = List<Int>()
   for source in sources {
-    length =
-      world.rain[source.when.start..source.when.end].count(is_wet => is_wet or not rule.if_rain)
+    answers = weather[source.when.start..source.when.end]
+    length = answers.count(answer => answer == true)
+    if answers.find_where(answer => answer is none) is some(gap)
+        and (length == 0 or world.is_hourly(rule)) {
+      doubts.push(source.when.start + gap)
+    }
+
     if length == 0 { continue }
     things = if item.kind is :shared and not is_per_person { one } else { source.parts }
     parts = things * rule.sixths() / 6 * if world.is_hourly(rule) { length } else { 1 }
     needs.push(Use { ..source, parts, owner: if item.is_personal { source.owner } else { family } })
   }
 
+  if doubts.min() is some(hour) { warnings.push("{time_text(hour)}  {world.rule_text(rule)}") }
   needs
 }
 
@@ -179,21 +226,26 @@ fn moments(item: DrawnItem, needs: [Use]) -> List<Gear> {
   })
 }
 
-// Returns the lines of both lists, with single spaces, and with each reason on a line of its own.
-pub fn lists(world: World) -> List<Text> {
-  var tallies = List<Tally>()
+// The warnings are sorted. The lists have single spaces, and each reason is on a line of its own.
+pub data Printout { warnings: List<Text>, lists: List<Text> }
+
+pub fn printout(world: World) -> Printout {
+  var tallies = List<Tally>(), warnings = List<Text>()
   for i, item in world.items {
     var tally = Tally { needs: [], in_use: [] }
     for position, rule in world.rules {
       if rule.item != i { continue }
-      for need in needs_from(world, tallies, rule) { tally.needs.push((position, need)) }
+      for need in needs_from(world, tallies, rule, edit warnings) {
+        tally.needs.push((position, need))
+      }
     }
 
     for owner in 0..=family { tally.in_use.append(in_use(item, tally.needs_of(owner))) }
     tallies.push(tally)
   }
 
-  packing_list(world, tallies) + shopping_list(world, tallies)
+  lists = packing_list(world, tallies) + shopping_list(world, tallies)
+  Printout { warnings: warnings.sorted(), lists }
 }
 
 fn section_of(item: DrawnItem, owner: Int) -> Text {
@@ -221,8 +273,6 @@ fn packing_list(world: World, tallies: [Tally]) -> List<Text> {
   if lines.size == 1 { lines.push("Nothing to pack.") }
   lines
 }
-
-fn time_text(hour: Int) -> Text { "Sat {hour.zero_pad(2)}:00" }
 
 fn busiest(item: DrawnItem, needs: [Use]) -> Text? {
   if item.kind is :consumable or needs.size == 1 { return none }

@@ -1,6 +1,10 @@
 // Generated trips for the family in helpers.tests, and the statements that describe them.
 
-pub const hours = 12
+// Hours are counted from the midnight before the trip, which is from Fri 17:00 to Sun 14:00.
+const arrival = 17
+pub const hours = 48 + 14
+const days: List<Text> = ["Fri", "Sat", "Sun"]
+
 pub const people: List<Text> = ["Ann", "Ben", "Cy"]
 pub const activities: List<Text> = ["cook", "swim"]
 
@@ -43,16 +47,24 @@ pub data DrawnRule {
   size: UpTo7,
   whom: Whom,
   hourly: Bool,
-  if_rain: Bool,
+  condition: [[DrawnTest?; 2]; 2]?,
 }
 
-pub data DrawnEvent { is_swim: Bool, start: UpTo7, length: UpTo3, absent: UpTo3 }
+pub type DrawnTest = rain | wind | below(Temperature) | above(Temperature)
+pub type Temperature = Int where -1 <= it <= 2
+
+pub type TimeForm = saturday | from_friday | overnight | whole_day | daily | daily_overnight
+pub data DrawnTime { form: TimeForm, start: UpTo7, length: UpTo3 }
+pub data Hours { start: Int, end: Int }
+
+pub data DrawnEvent { is_swim: Bool, time: DrawnTime, absent: UpTo3 }
+pub data DrawnForecast { time: DrawnTime, rain: Bool, wind: Bool, degrees: [Temperature; 2]? }
 
 pub data World {
   items: [DrawnItem; 4],
   rules: [DrawnRule; 7],
   events: [DrawnEvent; 5],
-  rain: [Bool; hours],
+  forecasts: [DrawnForecast?; 6],
 }
 
 pub fn DrawnItem.measure(self) -> DrawnUnit? {
@@ -86,7 +98,55 @@ fn DrawnItem.declaration(self, name: Str) -> Text {
   "{kind} {name}: {properties.join(", ")}".trim_suffix(": ")
 }
 
-pub fn DrawnEvent.end(self) -> Int { @start + 1 + @length }
+pub fn time_text(hour: Int) -> Text { "{days[hour / 24]} {(hour % 24).zero_pad(2)}:00" }
+
+// Returns how a time is written, and what it means. Most are in the afternoon, so that they overlap
+// each other and the ends of the trip.
+pub fn DrawnTime.spelled(self) -> (Text, List<Hours>) {
+  start = 12 + @start
+  (later, earlier) = (start + 1 + @length, start - 1 - @length)
+  match @form {
+    :saturday => ("Sat {start}:00-{later}:00", on_days([1], start, later))
+    :from_friday =>
+      ("Fri {arrival + @length}:00 to Sat {start}:00", on_days([0], arrival + @length, 24 + start))
+    :overnight => ("2027-07-10 {start}:00 to {@length}:00", on_days([1], start, 24 + @length))
+    :whole_day => (days[start % 3], on_days([start % 3], 0, 24))
+    :daily => ("daily {start}:00 to {later}:00", on_days([0, 1, 2], start, later))
+    :daily_overnight =>
+      ("daily {start}:00 to {earlier}:00", on_days([-1, 0, 1, 2], start, 24 + earlier))
+  }
+}
+
+fn on_days(numbers: [Int], start: Int, end: Int) -> List<Hours> {
+  numbers
+    .map(day => Hours { start: max(24 * day + start, arrival), end: min(24 * day + end, hours) })
+    .filter(when => when.start < when.end)
+}
+
+// With no alternatives, a rule has no condition.
+pub fn DrawnRule.alternatives(self) -> List<List<DrawnTest>> {
+  condition = @condition else return []
+  condition.map(tests => tests.filter_map(drawn => drawn)).filter(tests => not tests.is_empty())
+}
+
+fn DrawnTest.written(self) -> Text {
+  match self {
+    :rain => "rain"
+    :wind => "wind"
+    :below(limit) => "below {limit} degrees"
+    :above(limit) => "above {limit} degrees"
+  }
+}
+
+fn DrawnForecast.statement(self) -> Text {
+  var parts = List<Text>()
+  if @rain { parts.push("rain") }
+  if @degrees is some([first, second]) { parts.push("{first} to {second} degrees") }
+  if @wind { parts.push("wind") }
+  if parts.is_empty() { parts.push("sun") }
+  "forecast {@time.spelled().0}: {parts.join(", ")}"
+}
+
 pub fn DrawnRule.sixths(self) -> Int { 1 + @size }
 
 // An item may need any later item, so there are no circles. Other rules are for an activity.
@@ -106,12 +166,13 @@ pub fn World.rule_text(self, rule: DrawnRule) -> Text {
   quantity = @items[rule.item].written(rule.sixths())
   var text = "{rule.subject_name()} needs {quantity} item{rule.item}{rule.whom.clause}"
   if @is_hourly(rule) { text += " per hour" }
-  if rule.if_rain { text += " if rain" }
+  alternatives = rule.alternatives().map(tests => tests.map(drawn => drawn.written()).join(" and "))
+  if not alternatives.is_empty() { text += " if {alternatives.join(" or ")}" }
   text
 }
 
 pub fn World.statements(self) -> List<Text> {
-  var lines: List<Text> = ["weather rain"]
+  var lines: List<Text> = ["weather sun, rain, wind"]
   for i, item in @items {
     lines.push(item.declaration("item{i}"))
     for owner in 0..=family {
@@ -126,11 +187,11 @@ pub fn World.statements(self) -> List<Text> {
 
   for event in @events {
     who = people.filter(name => people.find(name) != event.absent).join(", ")
-    lines.push("Sat {event.start}:00-{event.end()}:00 {activities[Int(event.is_swim)]} with {who}")
+    lines.push("{event.time.spelled().0} {activities[Int(event.is_swim)]} with {who}")
   }
 
-  for hour, is_wet in @rain {
-    if is_wet { lines.push("forecast Sat {hour}:00-{hour + 1}:00: rain") }
+  for forecast in @forecasts {
+    if forecast is some(given) { lines.push(given.statement()) }
   }
 
   lines
