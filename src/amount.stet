@@ -2,6 +2,8 @@
 // rounded before the needs have been combined.
 must only panic explicitly
 
+part lemmas/amount
+
 pub type Count = Int where it >= 0
 pub type Positive = Int where it >= 1
 
@@ -11,7 +13,42 @@ pub data Amount { numerator: Count, denominator: Positive }
 // An exact answer doesn't fit in an Amount.
 pub data TooLarge {}
 
-pub fn whole(count: Count) -> Amount { Amount { numerator: count, denominator: 1 } }
+// Claims add and compare fractions by counting equal parts, such as sixths. Any amounts have a
+// scale that fits them all, so a claim about every such scale is about their exact values.
+pub spec data Scale { parts_in_one: Int } where parts_in_one > 0
+
+pub spec fn Scale.parts(self, amount: Amount) -> Int {
+  opaque
+
+  claim result >= 0
+
+  amount.numerator * @parts_in_one / amount.denominator
+}
+
+// Whether the amount is a whole number of parts.
+pub spec fn Scale.fits(self, amount: Amount) -> Bool {
+  opaque
+  @parts(amount) * amount.denominator == amount.numerator * @parts_in_one
+}
+
+// So a claim about every scale that fits some amounts is never empty.
+pub proof fn some_scale_fits(amounts: [Amount]) {
+  claim any scale: Scale { amounts.all(amount => scale.fits(amount)) }
+
+  scale = Scale { parts_in_one: all_denominators(amounts) }
+  prove every i in 0..amounts.size { scale.fits(amounts[i]) } by {
+    has_parts(scale, amounts[i], amounts[i].numerator * other_denominators(amounts, i))
+  }
+}
+
+pub fn whole(count: Count) -> Amount {
+  claim result.numerator == count and result.denominator == 1
+  claim every scale: Scale {
+    scale.fits(result) and scale.parts(result) == count * scale.parts_in_one
+  }
+
+  Amount { numerator: count, denominator: 1 }
+}
 
 pub fn Amount.is_zero(self) -> Bool { @numerator == 0 }
 
@@ -19,6 +56,11 @@ pub fn Amount.is_whole(self) -> Bool { @numerator % @denominator == 0 }
 
 pub fn Amount.rounded_up(self) -> Count {
   claim (result - 1) * @denominator < @numerator <= result * @denominator
+  claim every scale: Scale {
+    if scale.fits(self) { result == scale.parts(self).ceil_div(scale.parts_in_one) }
+  } by {
+    rounding_in_parts(scale, self, result)
+  }
 
   @numerator.ceil_div(@denominator)
 }
@@ -61,6 +103,14 @@ pub fn Amount.excess_over(self, other: Amount) -> Amount {
         * result.denominator
   }
 
+  claim every scale: Scale {
+    if succeeds and scale.fits(self) and scale.fits(other) {
+      scale.fits(result) and scale.parts(result) == max(scale.parts(self) - scale.parts(other), 0)
+    }
+  } by {
+    excess_in_parts(scale, self, other, result)
+  }
+
   difference = product(@numerator, other.denominator) - product(other.numerator, @denominator)
   ratio(max(difference, 0), product(@denominator, other.denominator))
 }
@@ -87,6 +137,13 @@ pub spec fn is_exact_sum(sum: Amount, amounts: [Amount]) -> Bool {
 
 pub fn total(amounts: [Amount]) -> Amount {
   claim if succeeds { is_exact_sum(result, amounts) }
+  claim every scale: Scale {
+    if succeeds and amounts.all(amount => scale.fits(amount)) {
+      scale.fits(result) and scale.parts(result) == amounts.sum(amount => scale.parts(amount))
+    }
+  } by {
+    sum_in_parts(scale, amounts, result)
+  }
 
   denominator = common_denominator(amounts)
   var numerator: Count = 0
