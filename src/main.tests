@@ -109,6 +109,10 @@ test "prints no list if anything is wrong" with scenarios {
     expect run_command("rules lake huge")
       == refused(1, "the amount of fuel has too many digits to work out exactly")
 
+    write_file("hoard", "we have 9000000000000000000 stoves, 9000000000000000000 stoves")
+    expect run_command("rules lake hoard")
+      == refused(1, "the amount of stove has too many digits to work out exactly")
+
     expect run_command("rules gone") == refused(2, `"gone": no such file or folder`)
     expect run_command("").exit_code == 2
   })

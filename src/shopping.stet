@@ -1,5 +1,7 @@
 // Works out what to buy. This is the only place where amounts are rounded up to packages.
-import ./amount { Amount, Count }
+part lemmas/shopping
+
+import ./amount { Amount, Count, Scale }
 import ./demand { Demand }
 import ./trip { Item, PersonId, Stock }
 
@@ -15,7 +17,64 @@ pub fn to_pack(item: Item, demand: Demand) -> Amount {
   // We never pack less than we need.
   claim result.numerator * demand.amount.denominator >= demand.amount.numerator * result.denominator
 
+  // Nor do we pack more, except to make up a last whole piece.
+  claim if item.unit is none {
+    result.denominator == 1
+      and (result.numerator - 1) * demand.amount.denominator < demand.amount.numerator
+  } else {
+    result == demand.amount
+  }
+
   if item.unit is none { amount.whole(demand.amount.rounded_up()) } else { demand.amount }
+}
+
+spec fn sold_in(item: Item) -> Amount {
+  if item.package is some(package) { package.size } else { Amount { numerator: 1, denominator: 1 } }
+}
+
+spec fn fits_all(scale: Scale, item: Item, demands: [Demand], stock: [Stock]) -> Bool {
+  scale.fits(sold_in(item))
+    and demands.all(demand => scale.fits(to_pack(item, demand)))
+    and stock.all(each => scale.fits(each.amount))
+}
+
+spec fn owned(scale: Scale, stock: [Stock], owner: PersonId?) -> Int {
+  stock.sum(each => if each.owner == owner { scale.parts(each.amount) } else { 0 })
+}
+
+// What one person has to pack, beyond what's their own.
+spec fn lacks(scale: Scale, item: Item, demand: Demand, stock: [Stock]) -> Int {
+  max(scale.parts(to_pack(item, demand)) - owned(scale, stock, demand.owner), 0)
+}
+
+spec fn is_fewest(packages: Int, item: Item, lacking: [Int], at_home: Int, size: Int) -> Bool {
+  opaque
+  supply = at_home + packages * size
+  goes_round(item, lacking, supply, size)
+    and (packages == 0 or not goes_round(item, lacking, supply - size, size))
+}
+
+// Whether a supply gives each person what they lack. A package of something measured isn't split,
+// so all but one of them, who gets any that's open, have full packages.
+spec fn goes_round(item: Item, lacking: [Int], supply: Int, size: Int) -> Bool {
+  if item.unit is none or item.package is none { return lacking.sum() <= supply }
+  goes_round_unsplit(lacking, supply, size)
+}
+
+spec fn goes_round_unsplit(lacking: [Int], supply: Int, size: Int) -> Bool {
+  lacking.size == 0 or any last in lacking { handed_out(lacking, last, size) <= supply }
+}
+
+spec fn handed_out(lacking: [Int], last: Int, size: Int) -> Int {
+  lacking.sum(each => in_full_packages(each, size)) - in_full_packages(last, size) + last
+}
+
+spec fn in_full_packages(parts: Int, size: Int) -> Int {
+  opaque
+
+  claim result >= parts
+
+  if size > 0 { parts.ceil_div(size) * size } else { parts }
 }
 
 // `stock` is what the family has of this item.
@@ -25,11 +84,43 @@ pub fn purchase(item: Item, demands: [Demand], stock: [Stock]) -> Purchase {
   }
 
   // Of something that isn't personal, we buy the fewest packages that make up what we lack.
-  claim if succeeds and not item.is_personal and item.package is some(package) {
+  claim if succeeds and not item.is_personal {
     amount.is_exact_sum(result.at_home, stock.map(each => each.amount))
-      and is_enough(result.packages, result.needed, result.at_home, package.size)
+      and is_enough(result.packages, result.needed, result.at_home, sold_in(item))
       and (result.packages == 0
-        or not is_enough(result.packages - 1, result.needed, result.at_home, package.size))
+        or not is_enough(result.packages - 1, result.needed, result.at_home, sold_in(item)))
+  }
+
+  // Of something personal, we buy the fewest packages that go round.
+  claim every scale: Scale {
+    if succeeds and item.is_personal and fits_all(scale, item, demands, stock) {
+      lacking = demands.map(demand => lacks(scale, item, demand, stock))
+      is_fewest(
+        result.packages,
+        item,
+        lacking,
+        owned(scale, stock, none),
+        scale.parts(sold_in(item)),
+      )
+    }
+  }
+
+  // One person's spares never cover another's shortfall: what we buy, and what belongs to nobody,
+  // make up all that each person lacks.
+  claim every scale: Scale {
+    if succeeds and item.is_personal and fits_all(scale, item, demands, stock) {
+      owned(scale, stock, none) + result.packages * scale.parts(sold_in(item))
+        >= demands.sum(demand => lacks(scale, item, demand, stock))
+    }
+  } by {
+    lacking = demands.map(demand => lacks(scale, item, demand, stock))
+    fewest_covers_all(
+      result.packages,
+      item,
+      lacking,
+      owned(scale, stock, none),
+      scale.parts(sold_in(item)),
+    )
   }
 
   needed = amount.total(demands.map(demand => to_pack(item, demand)))
@@ -39,25 +130,56 @@ pub fn purchase(item: Item, demands: [Demand], stock: [Stock]) -> Purchase {
     return Purchase { packages: packages_for(needed, at_home, size), needed, at_home }
   }
 
-  shortfalls =
-    demands.map(demand => to_pack(item, demand).excess_over(owned_by(stock, demand.owner)))
-  short = amount.total(shortfalls)
+  shortfalls = shortfalls_of(item, demands, stock)
   unclaimed = owned_by(stock, none)
-  packages = if is_package_personal(item) {
-    unshared_packages_for(shortfalls, unclaimed, size)
-  } else {
-    packages_for(short, unclaimed, size)
+  Purchase {
+    packages: personal_packages_for(item, shortfalls, unclaimed, size),
+    needed,
+    at_home: amount.total([needed.excess_over(amount.total(shortfalls)), unclaimed]),
+    short_of_it: people_short(demands, shortfalls),
   }
+}
 
-  var short_of_it = List<PersonId>()
-  for position, demand in demands {
-    if demand.owner is some(person) and not shortfalls[position].is_zero() {
-      short_of_it.push(person)
+fn shortfalls_of(item: Item, demands: [Demand], stock: [Stock]) -> List<Amount> {
+  claim every scale: Scale {
+    if succeeds and fits_all(scale, item, demands, stock) {
+      result.all(each => scale.fits(each))
+        and result.map(each => scale.parts(each))
+          == demands.map(demand => lacks(scale, item, demand, stock))
     }
   }
 
-  at_home = amount.total([needed.excess_over(short), unclaimed])
-  Purchase { packages, needed, at_home, short_of_it }
+  demands.map(demand => to_pack(item, demand).excess_over(owned_by(stock, demand.owner)))
+}
+
+fn people_short(demands: [Demand], shortfalls: [Amount]) -> List<PersonId> {
+  var people = List<PersonId>()
+  for position, demand in demands {
+    if demand.owner is some(person) and not shortfalls[position].is_zero() { people.push(person) }
+  }
+
+  people
+}
+
+fn personal_packages_for(item: Item, shortfalls: [Amount], at_home: Amount, size: Amount) -> Count {
+  require item.is_personal, size.numerator > 0
+  claim every scale: Scale {
+    if succeeds
+        and shortfalls.all(each => scale.fits(each))
+        and scale.fits(at_home)
+        and scale.fits(size) {
+      is_fewest(
+        result,
+        item,
+        shortfalls.map(each => scale.parts(each)),
+        scale.parts(at_home),
+        scale.parts(size),
+      )
+    }
+  }
+
+  if is_package_personal(item) { return unshared_packages_for(shortfalls, at_home, size) }
+  packages_for(amount.total(shortfalls), at_home, size)
 }
 
 // A pack of toothbrushes can be dealt out, but a tube of lip balm can't.
@@ -66,6 +188,12 @@ fn is_package_personal(item: Item) -> Bool {
 }
 
 fn owned_by(stock: [Stock], owner: PersonId?) -> Amount {
+  claim every scale: Scale {
+    if succeeds and stock.all(each => scale.fits(each.amount)) {
+      scale.fits(result) and scale.parts(result) == owned(scale, stock, owner)
+    }
+  }
+
   amount.total(stock.filter(each => each.owner == owner).map(each => each.amount))
 }
 
@@ -85,6 +213,17 @@ fn packages_for(needed: Amount, at_home: Amount, size: Amount) -> Count {
     result == 0 or not is_enough(result - 1, needed, at_home, size)
   }
 
+  claim every scale: Scale {
+    if succeeds and scale.fits(needed) and scale.fits(at_home) and scale.fits(size) {
+      supply = scale.parts(at_home) + result * scale.parts(size)
+      scale.parts(needed) <= supply
+        and (result == 0 or supply - scale.parts(size) < scale.parts(needed))
+    }
+  } by {
+    enough_in_parts(scale, result, needed, at_home, size)
+    enough_in_parts(scale, result - 1, needed, at_home, size)
+  }
+
   short = needed.excess_over(at_home)
   exact = short.divided_by(size)
   packages = exact.rounded_up()
@@ -93,59 +232,85 @@ fn packages_for(needed: Amount, at_home: Amount, size: Amount) -> Count {
   packages
 }
 
-// If `exact` packages hold just what we're short of, then that many or more are enough.
-proof fn enough_from_exact_count(
-  packages: Int,
-  needed: Amount,
-  at_home: Amount,
-  size: Amount,
-  short: Amount,
-  exact: Amount,
-) {
-  spec gap = needed.numerator * at_home.denominator - at_home.numerator * needed.denominator
-  spec parts = needed.denominator * at_home.denominator
-
-  require packages >= 0, size.numerator > 0
-  require short.numerator * parts == max(gap, 0) * short.denominator
-  require exact.numerator * (short.denominator * size.numerator)
-    == short.numerator * size.denominator * exact.denominator
-
-  claim is_enough(packages, needed, at_home, size)
-    == (exact.numerator <= packages * exact.denominator)
-
-  equal_fractions_compare_alike(
-    exact.numerator,
-    exact.denominator,
-    short.numerator * size.denominator,
-    short.denominator * size.numerator,
-    packages,
-    1,
-  )
-  equal_fractions_compare_alike(
-    short.numerator,
-    short.denominator,
-    max(gap, 0),
-    parts,
-    packages * size.numerator,
-    size.denominator,
-  )
-}
-
-// If a/b is c/d, then both or neither are at most x/y.
-proof fn equal_fractions_compare_alike(a: Int, b: Int, c: Int, d: Int, x: Int, y: Int) {
-  require b > 0, d > 0, a * d == c * b
-  claim (a * y <= x * b) == (c * y <= x * d)
-}
-
 // Gives each person packages of their own. What's at home is taken to be full packages and at most
 // one open one, which goes to the person for whom it saves a purchase.
 fn unshared_packages_for(shortfalls: [Amount], at_home: Amount, size: Amount) -> Count {
-  rounded = shortfalls.map(short => size.times(amount.whole(short.divided_by(size).rounded_up())))
-  all_rounded = amount.total(rounded)
-  choices = List.filled_by(shortfalls.size, taker => {
-    needed = amount.total([all_rounded.excess_over(rounded[taker]), shortfalls[taker]])
-    packages_for(needed, at_home, size)
-  })
+  require size.numerator > 0
+  claim every scale: Scale {
+    if succeeds
+        and shortfalls.all(each => scale.fits(each))
+        and scale.fits(at_home)
+        and scale.fits(size) {
+      lacking = shortfalls.map(each => scale.parts(each))
+      supply = scale.parts(at_home) + result * scale.parts(size)
+      goes_round_unsplit(lacking, supply, scale.parts(size))
+        and (result == 0
+          or not goes_round_unsplit(lacking, supply - scale.parts(size), scale.parts(size)))
+    }
+  }
 
+  rounded = shortfalls.map(short => rounded_to_packages(short, size))
+  all_rounded = amount.total(rounded)
+  prove every scale: Scale {
+    if shortfalls.all(each => scale.fits(each)) and scale.fits(size) {
+      lacking = shortfalls.map(each => scale.parts(each))
+      scale.fits(all_rounded)
+        and scale.parts(all_rounded)
+          == lacking.sum(each => in_full_packages(each, scale.parts(size)))
+    }
+  } by {
+    prove rounded.all(each => scale.fits(each))
+  }
+
+  var totals = List<Amount>()
+  for taker, short in shortfalls {
+    invariant totals.size == taker
+    invariant every scale: Scale {
+      if shortfalls.all(each => scale.fits(each)) and scale.fits(size) {
+        lacking = shortfalls.map(each => scale.parts(each))
+        every i, needed in totals {
+          scale.fits(needed)
+            and scale.parts(needed) == handed_out(lacking, lacking[i], scale.parts(size))
+        }
+      }
+    }
+
+    totals.push(with_term_replaced(all_rounded, rounded[taker], short))
+  }
+
+  choices = totals.map(needed => packages_for(needed, at_home, size))
   choices.min() else 0
+}
+
+fn with_term_replaced(sum: Amount, term: Amount, other: Amount) -> Amount {
+  claim every scale: Scale {
+    if succeeds and scale.fits(sum) and scale.fits(term) and scale.fits(other) {
+      scale.fits(result)
+        and scale.parts(result) == max(scale.parts(sum) - scale.parts(term), 0) + scale.parts(other)
+    }
+  }
+
+  amount.total([sum.excess_over(term), other])
+}
+
+fn rounded_to_packages(short: Amount, size: Amount) -> Amount {
+  require size.numerator > 0
+  claim every scale: Scale {
+    if succeeds and scale.fits(short) and scale.fits(size) {
+      scale.fits(result)
+        and scale.parts(result) == in_full_packages(scale.parts(short), scale.parts(size))
+    }
+  }
+
+  packages = packages_for(short, amount.whole(0), size)
+  rounded = size.times(amount.whole(packages))
+  prove every scale: Scale {
+    if scale.fits(size) {
+      scale.fits(rounded) and scale.parts(rounded) == packages * scale.parts(size)
+    }
+  } by {
+    amount.multiple_in_parts(scale, size, packages, rounded)
+  }
+
+  rounded
 }

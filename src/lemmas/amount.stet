@@ -82,3 +82,13 @@ spec fn other_denominators(amounts: [Amount], skipped: Int) -> Int {
   if skipped == 0 { return all_denominators(amounts[1..]) }
   amounts[0].denominator * other_denominators(amounts[1..], skipped - 1)
 }
+
+pub proof fn multiple_in_parts(scale: Scale, amount: Amount, count: Int, multiple: Amount) {
+  require scale.fits(amount)
+  require multiple.numerator * amount.denominator == amount.numerator * count * multiple.denominator
+  claim scale.fits(multiple) and scale.parts(multiple) == count * scale.parts(amount)
+
+  parts = count * scale.parts(amount)
+  cancel(parts * multiple.denominator, multiple.numerator * scale.parts_in_one, amount.denominator)
+  has_parts(scale, multiple, parts)
+}

@@ -1,0 +1,78 @@
+// Shows when some packages are enough.
+part of shopping
+
+// If `exact` packages hold just what we're short of, then that many or more are enough.
+proof fn enough_from_exact_count(
+  packages: Int,
+  needed: Amount,
+  at_home: Amount,
+  size: Amount,
+  short: Amount,
+  exact: Amount,
+) {
+  spec gap = needed.numerator * at_home.denominator - at_home.numerator * needed.denominator
+  spec parts = needed.denominator * at_home.denominator
+
+  require packages >= 0, size.numerator > 0
+  require short.numerator * parts == max(gap, 0) * short.denominator
+  require exact.numerator * (short.denominator * size.numerator)
+    == short.numerator * size.denominator * exact.denominator
+
+  claim is_enough(packages, needed, at_home, size)
+    == (exact.numerator <= packages * exact.denominator)
+
+  equal_fractions_compare_alike(
+    exact.numerator,
+    exact.denominator,
+    short.numerator * size.denominator,
+    short.denominator * size.numerator,
+    packages,
+    1,
+  )
+  equal_fractions_compare_alike(
+    short.numerator,
+    short.denominator,
+    max(gap, 0),
+    parts,
+    packages * size.numerator,
+    size.denominator,
+  )
+}
+
+// If a/b is c/d, then both or neither are at most x/y.
+proof fn equal_fractions_compare_alike(a: Int, b: Int, c: Int, d: Int, x: Int, y: Int) {
+  require b > 0, d > 0, a * d == c * b
+  claim (a * y <= x * b) == (c * y <= x * d)
+}
+
+proof fn enough_in_parts(
+  scale: Scale,
+  packages: Int,
+  needed: Amount,
+  at_home: Amount,
+  size: Amount,
+) {
+  require scale.fits(needed), scale.fits(at_home), scale.fits(size)
+  claim is_enough(packages, needed, at_home, size)
+    == (scale.parts(at_home) + packages * scale.parts(size) >= scale.parts(needed))
+
+  common = needed.denominator * at_home.denominator * size.denominator
+  spare = (at_home.numerator * size.denominator + packages * size.numerator * at_home.denominator)
+      * needed.denominator
+    - needed.numerator * at_home.denominator * size.denominator
+  prove (scale.parts(at_home) + packages * scale.parts(size) - scale.parts(needed)) * common
+    == spare * scale.parts_in_one
+}
+
+proof fn fewest_covers_all(packages: Int, item: Item, lacking: [Int], at_home: Int, size: Int) {
+  require is_fewest(packages, item, lacking, at_home, size), packages >= 0, at_home >= 0, size >= 0
+  claim lacking.sum() <= at_home + packages * size
+
+  prove every taker in 0..lacking.size {
+    lacking.sum() <= handed_out(lacking, lacking[taker], size)
+  } by {
+    sum_without(lacking, taker, each => each)
+    sum_without(lacking, taker, each => in_full_packages(each, size))
+    sum_le(lacking.without(taker), each => each, each => in_full_packages(each, size))
+  }
+}
