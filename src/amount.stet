@@ -31,14 +31,14 @@ pub spec fn Scale.fits(self, amount: Amount) -> Bool {
   @parts(amount) * amount.denominator == amount.numerator * @parts_in_one
 }
 
-// So a claim about every scale that fits some amounts is never empty.
-pub proof fn some_scale_fits(amounts: [Amount]) {
-  claim any scale: Scale { amounts.all(amount => scale.fits(amount)) }
+pub spec fn scale_for(amounts: [Amount]) -> Scale {
+  opaque
 
-  scale = Scale { parts_in_one: all_denominators(amounts) }
-  prove every i in 0..amounts.size { scale.fits(amounts[i]) } by {
-    has_parts(scale, amounts[i], amounts[i].numerator * other_denominators(amounts, i))
+  claim every i in 0..amounts.size { result.fits(amounts[i]) } by {
+    has_parts(result, amounts[i], amounts[i].numerator * other_denominators(amounts, i))
   }
+
+  Scale { parts_in_one: all_denominators(amounts) }
 }
 
 pub fn whole(count: Count) -> Amount {

@@ -12,6 +12,10 @@ pub data Span { start: Minute, end: Minute } where start < end
 
 pub fn Span.covers(self, minute: Minute) -> Bool { @start <= minute < @end }
 
+// Claims count time in half minutes. Tick 2m is the instant at which minute m begins, and 2m + 1 is
+// its middle. So there's a tick between two spans in a row that belongs to neither.
+pub spec fn Span.has_tick(self, tick: Int) -> Bool { 2 * @start < tick < 2 * @end }
+
 pub fn Span.overlap(self, other: Span) -> Span? {
   start = max(@start, other.start)
   end = min(@end, other.end)
