@@ -1,8 +1,10 @@
 // Combines all the needs for one item, in the way that suits its kind.
-import ./amount { Amount }
+part lemmas/demand
+
+import ./amount { Amount, Scale }
 import ./calendar { Minute, Span }
 import ./peak { Booking }
-import ./pooling { Overlap, Request }
+import ./pooling { Overlap, Pooled, Request }
 import ./trip { EventId, Item, PersonId, RuleId }
 
 // One person at one event in the timetable. Every need goes back to some of these.
@@ -10,6 +12,7 @@ pub data Cause { event: EventId, person: PersonId }
 
 // An amount of something that's wanted, or in use, for a span. Only what's personal has an owner.
 pub data Usage { span: Span, amount: Amount, owner: PersonId? = none, causes: Set<Cause> }
+  where amount.numerator > 0
 
 pub data Need { rule: RuleId, usage: Usage }
 
@@ -22,6 +25,81 @@ pub data Demand {
   in_use: List<Usage>,  // What the item's own rules apply to.
 }
 
+pub spec fn Usage.serves(self, cause: Cause, minute: Int) -> Bool {
+  @causes.has(cause) and @span.start <= minute < @span.end
+}
+
+// Whether a usage has the owner and the causes of one of its sources, and no cause from elsewhere.
+pub spec fn Usage.comes_from(self, sources: [Usage]) -> Bool {
+  opaque
+  (every cause: Cause {
+    if @causes.has(cause) { sources.any(source => source.causes.has(cause)) }
+  })
+    and any source in sources {
+      source.owner == @owner and every cause: Cause {
+        if source.causes.has(cause) { @causes.has(cause) }
+      }
+    }
+}
+
+// Whether some usages serve everyone whom their sources did, at the same times, and nobody else.
+pub spec fn stand_in_for(usages: [Usage], sources: [Usage]) -> Bool {
+  opaque
+  usages.all(usage => usage.comes_from(sources)) and every cause: Cause {
+    every minute: Minute {
+      if sources.any(source => source.serves(cause, minute)) {
+        usages.any(usage => usage.serves(cause, minute))
+      }
+    }
+  }
+}
+
+spec fn as_requests(usages: [Usage]) -> List<Request> {
+  usages.map(usage => Request { span: usage.span, amount: usage.amount })
+}
+
+spec fn pieces_at(in_use: [Usage], tick: Int) -> Int {
+  in_use.sum(usage => if usage.span.has_tick(tick) { Int(usage.amount.rounded_up()) } else { 0 })
+}
+
+// Whether the pieces in use are always the fewest that meet what's wanted.
+spec fn is_just_enough(in_use: [Usage], wanted: [Usage], overlap: Overlap) -> Bool {
+  opaque
+  every tick: Int {
+    pieces_at(in_use, tick) == pooling.wanted_at(as_requests(wanted), overlap, tick)
+  }
+}
+
+spec fn in_use_or_resting(in_use: [Usage], rest: Int, minute: Int) -> Int {
+  in_use.sum(usage => {
+    if usage.span.start <= minute < usage.span.end + rest {
+      Int(usage.amount.rounded_up())
+    } else {
+      0
+    }
+  })
+}
+
+// Whether the amount is enough for every minute, and is all taken at the busiest one.
+spec fn Demand.is_peak(self, rest: Int) -> Bool {
+  opaque
+  pieces = @amount.numerator
+  @amount.denominator == 1
+    and (every minute: Int { in_use_or_resting(@in_use, rest, minute) <= pieces })
+    and (pieces == 0 or (@busiest is some(at) and in_use_or_resting(@in_use, rest, at) == pieces))
+}
+
+// Whether the amount follows from the needs, in the way that suits the item's kind.
+pub spec fn Demand.is_counted_as(self, item: Item) -> Bool {
+  opaque
+  wanted = @needs.map(need => need.usage)
+  match item.kind {
+    :consumable => amount.is_exact_sum(@amount, @needs.map(need => need.usage.amount))
+    :reusable => is_just_enough(@in_use, wanted, :adds_up) and @is_peak(item.rest_minutes)
+    :shared => is_just_enough(@in_use, wanted, :largest_serves_all) and @is_peak(item.rest_minutes)
+  }
+}
+
 pub fn combine(item: Item, needs: [Need]) -> List<Demand> {
   // No need is dropped, and nobody's need is counted along with another person's.
   claim if succeeds {
@@ -32,74 +110,146 @@ pub fn combine(item: Item, needs: [Need]) -> List<Demand> {
 
   claim if succeeds {
     every demand in result {
-      identical(demand.needs, needs.filter(need => need.usage.owner == demand.owner))
+      demand.needs.size > 0
+        and identical(demand.needs, needs.filter(need => need.usage.owner == demand.owner))
     }
   }
 
-  // A consumable's needs add up across the trip, with no rounding.
-  claim if succeeds and item.kind is :consumable {
-    every demand in result {
-      amount.is_exact_sum(demand.amount, demand.needs.map(need => need.usage.amount))
-    }
+  // Nobody is counted twice.
+  claim if succeeds { result.all_distinct(demand => demand.owner) }
+
+  // A consumable's needs add up with no rounding. Gear is counted at its busiest minute, along with
+  // the pieces that are still resting.
+  claim if succeeds { result.all(demand => demand.is_counted_as(item)) }
+
+  // The item's own rules get to see everyone who needed it.
+  claim if succeeds {
+    result.all(demand => stand_in_for(demand.in_use, demand.needs.map(need => need.usage)))
   }
 
   var demands = List<Demand>()
   for owner, own_needs in needs.group_by(need => need.usage.owner) {
-    demands.push(match item.kind {
-      :consumable => consumed(item, owner, own_needs)
-      :reusable => reused(item, owner, own_needs, separate_pieces(own_needs))
-      :shared => reused(item, owner, own_needs, shared_pieces(own_needs))
-    })
+    demands.push(combine_own(item, owner, own_needs))
   }
 
   demands
 }
 
-fn consumed(item: Item, owner: PersonId?, needs: [Need]) -> Demand {
-  var in_use = merged_by_span(needs)
+fn combine_own(item: Item, owner: PersonId?, needs: [Need]) -> Demand {
+  claim if succeeds { result.owner == owner and identical(result.needs, needs) }
+  claim if succeeds { result.is_counted_as(item) }
+  claim if succeeds { stand_in_for(result.in_use, needs.map(need => need.usage)) }
+
+  wanted = needs.map(need => need.usage)
+  match item.kind {
+    :consumable => {
+      total = amount.total(needs.map(need => need.usage.amount))
+      Demand { owner, needs, amount: total, busiest: none, in_use: helpings(item, wanted) }
+    }
+    :reusable => reused(item, owner, needs, separate_pieces(wanted))
+    :shared => reused(item, owner, needs, pooled(wanted, :largest_serves_all))
+  }
+}
+
+fn helpings(item: Item, wanted: [Usage]) -> List<Usage> {
+  claim if succeeds { stand_in_for(result, wanted) }
+
+  in_use = merged_by_span(wanted)
+  if item.unit is none { return in_use }
 
   // Coffee needs a filter each time that it's made, and not for each gram.
-  if item.unit is not none {
-    for edit usage in in_use { usage.amount = amount.whole(1) }
-  }
-
-  total = amount.total(needs.map(need => need.usage.amount))
-  Demand { owner, needs, amount: total, busiest: none, in_use }
+  once_each = in_use.map(usage => Usage { ..usage, amount: amount.whole(1) })
+  proof amounts_do_not_matter(once_each, in_use)
+  proof stand_in_again(once_each, in_use, wanted)
+  once_each
 }
 
 fn reused(item: Item, owner: PersonId?, needs: [Need], take in_use: List<Usage>) -> Demand {
+  claim if succeeds { result.is_peak(item.rest_minutes) }
+  claim if succeeds {
+    result.owner == owner
+      and identical(result.needs, needs)
+      and identical(result.in_use, old in_use)
+  }
+
   bookings = in_use.map(usage => Booking { span: usage.span, pieces: usage.amount.rounded_up() })
+  prove every minute: Int {
+    peak.busy_at(bookings, item.rest_minutes, minute)
+      == in_use_or_resting(in_use, item.rest_minutes, minute)
+  }
+
   most = peak.busiest(bookings, item.rest_minutes)
   Demand { owner, needs, amount: amount.whole(most.pieces), busiest: most.at, in_use }
 }
 
 // Needs for whole pieces have nothing to share, so they keep their own spans and causes.
-fn separate_pieces(needs: [Need]) -> List<Usage> {
-  wanted = merged_by_span(needs)
-  wanted.filter(usage => usage.amount.is_whole())
-    + pooled(wanted.filter(usage => not usage.amount.is_whole()), :adds_up)
-}
+fn separate_pieces(wanted: [Usage]) -> List<Usage> {
+  claim if succeeds {
+    stand_in_for(result, wanted) and is_just_enough(result, wanted, :adds_up)
+  }
 
-fn shared_pieces(needs: [Need]) -> List<Usage> {
-  pooled(needs.map(need => need.usage), :largest_serves_all)
+  merged = merged_by_span(wanted)
+  whole = merged.filter(usage => usage.amount.is_whole())
+  pools = pooled(merged.filter(usage => not usage.amount.is_whole()), :adds_up)
+  proof wholes_and_pools_stand_in(merged, pools)
+  proof stand_in_again(whole + pools, merged, wanted)
+  proof wholes_and_pools_are_enough(wanted, merged, pools)
+  whole + pools
 }
 
 // Without this, rules that branch and join again would double the needs at every join.
-fn merged_by_span(needs: [Need]) -> List<Usage> {
-  needs.map(need => need.usage).group_by(usage => usage.span).map((span, usages) => Usage {
+fn merged_by_span(wanted: [Usage]) -> List<Usage> {
+  claim if succeeds {
+    stand_in_for(result, wanted) and add_up_alike(result, wanted)
+  }
+
+  groups = wanted.group_by(usage => usage.span)
+  merged = groups.map((span, usages) => merge(span, usages))
+  prove every i, group in groups.entry_list() { merged[i].is_merger_of(group.value, group.key) }
+  proof mergers_stand_in(merged, groups, wanted)
+  proof mergers_add_up(merged, groups, wanted)
+  merged
+}
+
+fn merge(span: Span, usages: [Usage]) -> Usage {
+  require usages.size > 0
+  claim if succeeds { result.is_merger_of(usages, span) }
+
+  Usage {
     span,
     amount: amount.total(usages.map(usage => usage.amount)),
     owner: usages[0].owner,
-    causes: Set.of(usages.flat_map(usage => usage.causes.keys())),
-  })
+    causes: causes_of(usages),
+  }
+}
+
+pub fn causes_of(usages: [Usage]) -> Set<Cause> {
+  claim every cause: Cause {
+    result.has(cause) == usages.any(usage => usage.causes.has(cause))
+  }
+
+  var causes = Set<Cause>()
+  for usage in usages { causes.add_all(usage.causes) }
+  causes
 }
 
 fn pooled(wanted: [Usage], overlap: Overlap) -> List<Usage> {
+  claim if succeeds {
+    stand_in_for(result, wanted) and is_just_enough(result, wanted, overlap)
+  }
+
   requests = wanted.map(usage => Request { span: usage.span, amount: usage.amount })
-  pooling.pool(requests, overlap).map(each => Usage {
-    span: each.booking.span,
-    amount: amount.whole(each.booking.pieces),
-    owner: wanted[0].owner,
-    causes: Set.of(each.serves.flat_map(position => wanted[position].causes.keys())),
-  })
+  pools = pooling.pool(requests, overlap)
+  in_use = pools.map(pool => usage_of(pool, wanted))
+  proof pools_stand_in(in_use, pools, wanted, overlap)
+  in_use
+}
+
+fn usage_of(pool: Pooled, wanted: [Usage]) -> Usage {
+  claim result.is_use_of(pool, wanted)
+
+  var causes = Set<Cause>()
+  for position in pool.serves { causes.add_all(wanted[position].causes) }
+  owner = wanted[pool.serves[0]].owner
+  Usage { span: pool.booking.span, amount: amount.whole(pool.booking.pieces), owner, causes }
 }

@@ -92,3 +92,19 @@ pub proof fn multiple_in_parts(scale: Scale, amount: Amount, count: Int, multipl
   cancel(parts * multiple.denominator, multiple.numerator * scale.parts_in_one, amount.denominator)
   has_parts(scale, multiple, parts)
 }
+
+pub proof fn whole_in_parts(scale: Scale, amount: Amount) {
+  require amount.is_whole()
+  claim scale.parts(amount) == scale.parts_in_one * amount.rounded_up()
+
+  prove amount.numerator == amount.rounded_up() * amount.denominator
+
+  has_parts(scale, amount, scale.parts_in_one * amount.rounded_up())
+}
+
+pub proof fn scales_agree(a: Scale, b: Scale, amount: Amount) {
+  require a.fits(amount), b.fits(amount)
+  claim b.parts_in_one * a.parts(amount) == a.parts_in_one * b.parts(amount)
+
+  cancel(b.parts_in_one * a.parts(amount), a.parts_in_one * b.parts(amount), amount.denominator)
+}

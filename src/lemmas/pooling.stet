@@ -187,3 +187,52 @@ proof fn still_held(was: Held, held: Held, requests: [Request], change: Change) 
     held.serves == was.serves + change.starting
   claim held.is_for(requests, change.now + 1)
 }
+
+pub proof fn some_wanted(requests: [Request], overlap: Overlap, tick: Int, position: Int) {
+  require 0 <= position < requests.size
+  require requests[position].span.has_tick(tick), requests[position].amount.numerator > 0
+  claim wanted_at(requests, overlap, tick) > 0
+
+  scale = amount.scale_for(requests.map(request => request.amount))
+  prove scale.fits(requests[position].amount)
+  prove parts_at(requests, scale, tick) >= scale.parts(requests[position].amount) > 0
+}
+
+pub proof fn any_scale_will_do(requests: [Request], scale: Scale, tick: Int) {
+  require requests.all(request => scale.fits(request.amount))
+  claim wanted_at(requests, :adds_up, tick)
+    == parts_at(requests, scale, tick).ceil_div(scale.parts_in_one)
+
+  own = amount.scale_for(requests.map(request => request.amount))
+  prove every each in requests {
+    own.parts_in_one * scale.parts(each.amount) == scale.parts_in_one * own.parts(each.amount)
+  } by {
+    amount.scales_agree(scale, own, each.amount)
+  }
+
+  sum_scaled(
+    requests,
+    own.parts_in_one,
+    each => if each.span.has_tick(tick) { scale.parts(each.amount) } else { 0 },
+    each => if each.span.has_tick(tick) { own.parts_in_one * scale.parts(each.amount) } else { 0 },
+  )
+  sum_scaled(
+    requests,
+    scale.parts_in_one,
+    each => if each.span.has_tick(tick) { own.parts(each.amount) } else { 0 },
+    each => if each.span.has_tick(tick) { own.parts_in_one * scale.parts(each.amount) } else { 0 },
+  )
+  equal_fractions_round_alike(
+    parts_at(requests, scale, tick),
+    scale.parts_in_one,
+    parts_at(requests, own, tick),
+    own.parts_in_one,
+  )
+}
+
+proof fn equal_fractions_round_alike(a: Int, b: Int, c: Int, d: Int) {
+  require b > 0, d > 0, a * d == c * b
+  claim a.ceil_div(b) == c.ceil_div(d)
+
+  prove (a.ceil_div(b) - 1) * d < c <= a.ceil_div(b) * d
+}
