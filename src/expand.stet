@@ -2,6 +2,8 @@
 //
 // An item's needs are all combined before its own rules apply. So five people in tents for four
 // bring the pegs for two tents, and not for one and a quarter.
+part lemmas/expand
+
 import graph
 import ./amount { TooLarge }
 import ./calendar { Minute, Span }
@@ -56,13 +58,22 @@ fn scheduled_activities(trip: Trip) -> Map<Subject, List<Usage>> {
   in_use
 }
 
-// Puts each item after all the items that need it.
-fn items_in_order(trip: Trip) -> List<ItemId> {
-  var links = Map<(Int, Int), RuleId>()
-  for id: RuleId, rule in trip.rules {
-    if rule.subject is :item(subject) { links[(Int(subject), Int(rule.item))] = id }
-  }
+// Whether each item comes once, and after all the items that need it.
+spec fn is_in_order(items: [ItemId], trip: Trip) -> Bool {
+  opaque
+  items.all_distinct(item => item)
+    and (every item: ItemId { items.has(item) == (Int(item) < trip.items.size) })
+    and every rule in trip.rules {
+      every i, item in items {
+        if rule.item == item and rule.subject is :item(subject) { items[..i].has(subject) }
+      }
+    }
+}
 
+fn items_in_order(trip: Trip) -> List<ItemId> {
+  claim if succeeds { is_in_order(result, trip) }
+
+  links = links_in(trip)
   needs = graph.Graph.from_edges(trip.items.size, links.keys())
     else panic("rules only name declared items")
   order = needs.reverse_toposort() catch cycle {
@@ -75,7 +86,37 @@ fn items_in_order(trip: Trip) -> List<ItemId> {
     }
   }
 
-  order.reversed().map(node => ItemId(node))
+  prove every node in 0..trip.items.size { order.has(u32(node)) }
+  prove every link in links.keys() {
+    every i in 0..order.size {
+      if Int(order[i]) == link.0 {
+        any j in 0..i { Int(order[j]) == link.1 }
+      }
+    }
+  }
+
+  prove every rule in trip.rules {
+    if rule.subject is :item(subject) { links.keys().has((Int(subject), Int(rule.item))) }
+  }
+
+  items = order.reversed().map(node => ItemId(node))
+  proof none_twice(order)
+  proof reversed_order(items, order, links.keys(), trip)
+  items
+}
+
+// Returns each item and an item that it needs, with a rule that says so.
+fn links_in(trip: Trip) -> Map<(Int, Int), RuleId> {
+  claim every rule in trip.rules {
+    if rule.subject is :item(subject) { result.has((Int(subject), Int(rule.item))) }
+  }
+
+  var links = Map<(Int, Int), RuleId>()
+  for id: RuleId, rule in trip.rules {
+    if rule.subject is :item(subject) { links[(Int(subject), Int(rule.item))] = id }
+  }
+
+  links
 }
 
 // Applies a rule to each use of its subject.
