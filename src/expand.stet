@@ -8,7 +8,7 @@ import graph
 import ./amount { TooLarge }
 import ./calendar { Minute, Span }
 import ./demand { Cause, Demand, Need, Usage }
-import ./trip { ActivityId, EventId, ItemId, Rule, RuleId, Subject, Trip }
+import ./trip { ActivityId, EventId, ItemId, PersonId, Rule, RuleId, Subject, Trip }
 import ./weather { Outlook }
 
 // An item that nothing calls for has no demands.
@@ -17,45 +17,249 @@ pub data Expansion { demands: SideTable<ItemId, List<Demand>>, doubts: Doubts }
 // The rules that might have called for more, each with the first time that it lacked a forecast.
 pub type Doubts = Map<RuleId, Minute>
 
+// The uses of each activity, and of each item that has been worked out.
+type InUse = Map<Subject, List<Usage>>
+
 // Each of these rules needs the next one's subject, and the last needs the first one's.
 pub data CircularRules { rules: List<RuleId> }
 
 // This item's amounts are too large, or too finely divided, to work out exactly.
 pub data Uncountable { item: ItemId }
 
+pub spec fn takes_part(trip: Trip, cause: Cause) -> Bool {
+  trip.timetable.get(Int(cause.event)) is some(event) and event.people.has(cause.person)
+}
+
+pub spec fn is_under_way(trip: Trip, cause: Cause, minute: Int) -> Bool {
+  trip.timetable.get(Int(cause.event)) is some(event)
+    and event.span.start <= minute < event.span.end
+}
+
+spec fn is_for(rule: Rule, person: PersonId) -> Bool {
+  if rule.per_person is some(people) { people.has(person) } else { true }
+}
+
+// Whether a rule calls for its item at a minute of someone's event, if they're using its subject.
+pub spec fn applies(trip: Trip, rule: Rule, cause: Cause, minute: Int) -> Bool {
+  is_under_way(trip, cause, minute)
+    and is_for(rule, cause.person)
+    and if rule.condition is some(condition) {
+      condition.holds_at(trip.forecasts, minute)
+    } else {
+      true
+    }
+}
+
+pub spec fn is_personal(trip: Trip, id: ItemId) -> Bool {
+  trip.items.get(Int(id)) is some(item) and item.is_personal
+}
+
+// Whether a usage goes back to at least one person, and only to those who take part in its events.
+// If it has an owner, it's for that person alone.
+pub spec fn has_true_causes(trip: Trip, usage: Usage) -> Bool {
+  opaque
+  (any cause: Cause { usage.causes.has(cause) }) and every cause: Cause {
+    if usage.causes.has(cause) {
+      takes_part(trip, cause) and (usage.owner is none or usage.owner == cause.person)
+    }
+  }
+}
+
+// Whether the needs have one from this rule for each use of its subject that it applies to.
+spec fn is_followed(trip: Trip, id: RuleId, in_use: [Usage], needs: [Need]) -> Bool {
+  opaque
+  trip.rules.get(Int(id)) is some(rule) and every cause: Cause {
+    every minute: Minute {
+      if in_use.any(usage => usage.serves(cause, minute)) and applies(trip, rule, cause, minute) {
+        needs.any(need => need.rule == id and need.usage.serves(cause, minute))
+      }
+    }
+  }
+}
+
+pub spec fn is_scheduled(trip: Trip, activity: ActivityId, cause: Cause) -> Bool {
+  takes_part(trip, cause) and trip.timetable[Int(cause.event)].activity == activity
+}
+
+// Whether someone's part in an event needs the item whose demands these are, at a minute.
+pub spec fn is_needed(demands: [Demand], cause: Cause, minute: Int) -> Bool {
+  opaque
+  demands.any(each => each.needs.any(need => need.usage.serves(cause, minute)))
+}
+
+// The same, with a rule as its reason, and in a demand that isn't someone else's.
+pub spec fn is_needed_by(id: RuleId, demands: [Demand], cause: Cause, minute: Int) -> Bool {
+  opaque
+  any each in demands {
+    (each.owner is none or each.owner == cause.person)
+      and each.needs.any(need => need.rule == id and need.usage.serves(cause, minute))
+  }
+}
+
+// Whether an item has at most one demand for the family, or if it's personal for each person, whose
+// amount comes from needs that are really that owner's.
+pub spec fn are_right_for(trip: Trip, id: ItemId, demands: [Demand]) -> Bool {
+  opaque
+  demands.all_distinct(each => each.owner) and every each in demands {
+    trip.items.get(Int(id)) is some(item)
+      and each.is_counted_as(item)
+      and (each.owner is not none) == item.is_personal
+      and each.needs.size > 0
+      and each.needs.all(need => need.usage.owner == each.owner and is_need_for(trip, id, need))
+  }
+}
+
+spec fn is_need_for(trip: Trip, id: ItemId, need: Need) -> Bool {
+  trip.rules.get(Int(need.rule)) is some(rule)
+    and rule.item == id
+    and has_true_causes(trip, need.usage)
+}
+
+pub spec fn Expansion.demands_for(self, id: ItemId) -> [Demand] {
+  if Int(id) < @demands.items.size { @demands.items[Int(id)] } else { [] }
+}
+
+pub spec fn Expansion.is_using(
+  self,
+  trip: Trip,
+  subject: Subject,
+  cause: Cause,
+  minute: Int,
+) -> Bool {
+  match subject {
+    :activity(activity) => is_scheduled(trip, activity, cause) and is_under_way(trip, cause, minute)
+    :item(item) => is_needed(@demands_for(item), cause, minute)
+  }
+}
+
 pub fn expand(trip: Trip) -> Expansion {
-  var rules_for = SideTable<ItemId, List<RuleId>>.filled(trip.items, [])
-  for id: RuleId, rule in trip.rules { rules_for[rule.item].push(id) }
+  // Whenever someone uses a rule's subject and the rule applies, its item is needed for them.
+  claim if succeeds {
+    every id: RuleId {
+      every cause: Cause {
+        every minute: Minute {
+          if trip.rules.get(Int(id)) is some(rule)
+              and result.is_using(trip, rule.subject, cause, minute)
+              and applies(trip, rule, cause, minute) {
+            is_needed_by(id, result.demands_for(rule.item), cause, minute)
+          }
+        }
+      }
+    }
+  }
 
+  claim if succeeds { result.demands.items.size == trip.items.size }
+  claim if succeeds {
+    every id: ItemId { are_right_for(trip, id, result.demands_for(id)) }
+  }
+
+  rules_for = rules_by_item(trip)
+  order = items_in_order(trip)
   var in_use = scheduled_activities(trip)
-  var demands = SideTable<ItemId, List<Demand>>.filled(trip.items, [])
-  var doubts: Doubts = Map()
-  for item in items_in_order(trip) {
-    {
-      needs = rules_for[item].flat_map(rule => {
-        needs_from(trip, rule, in_use.get(trip.rules[rule].subject) else [], edit doubts)
-      })
+  var expansion = Expansion { demands: SideTable.filled(trip.items, []), doubts: Map() }
+  proof nothing_is_done(expansion, trip, in_use, order)
+  for done, item in order {
+    invariant expansion.has_done(order[..done], trip, in_use)
 
-      demands[item] = demand.combine(trip.items[item], needs)
-    } catch TooLarge(_) {
+    demands = demands_from(
+      trip,
+      item,
+      rules_for[item],
+      in_use,
+      edit expansion.doubts,
+    ) catch TooLarge(_) {
       fail Uncountable { item }
     }
 
-    in_use[:item(item)] = demands[item].flat_map(each => each.in_use)
+    spec before = expansion
+    spec used_before = in_use
+    in_use[:item(item)] = uses_of(demands)
+    expansion.demands[item] = demands
+    proof one_more_item(before, used_before, expansion, in_use, trip, order, done)
   }
 
-  Expansion { demands, doubts }
+  expansion
 }
 
-fn scheduled_activities(trip: Trip) -> Map<Subject, List<Usage>> {
-  var in_use = Map<Subject, List<Usage>>()
+fn rules_by_item(trip: Trip) -> SideTable<ItemId, List<RuleId>> {
+  claim trip.rules.all(rule => Int(rule.item) < trip.items.size)
+  claim every item: ItemId {
+    if result.get(item) is some(rules) { lists_rules(rules, trip, item) }
+  }
+
+  var rules_for = SideTable<ItemId, List<RuleId>>.filled(trip.items, [])
+  for id: RuleId, rule in trip.rules {
+    invariant every item, rules in rules_for.items {
+      every other: RuleId {
+        rules.has(other) == (Int(other) < Int(id) and Int(trip.rules[Int(other)].item) == item)
+      }
+    }
+
+    rules_for[rule.item].push(id)
+  }
+
+  rules_for
+}
+
+// `rules` are those that call for the item.
+fn demands_from(
+  trip: Trip,
+  item: ItemId,
+  rules: [RuleId],
+  in_use: InUse,
+  edit doubts: Doubts,
+) -> List<Demand> {
+  proved require lists_rules(rules, trip, item), all_have_true_causes(trip, in_use)
+  claim if succeeds { are_worked_out(result, trip, item, in_use) }
+
+  var needs = List<Need>()
+  for done, id in rules {
+    invariant needs.all(
+      need => is_need_for(trip, item, need)
+        and (need.usage.owner is not none) == is_personal(trip, item)
+    )
+    invariant every earlier in rules[..done] {
+      is_followed(trip, earlier, sources_of(trip, earlier, in_use), needs)
+    }
+
+    needs.append(needs_from(trip, id, in_use.get(trip.rules[id].subject) else [], edit doubts))
+  }
+
+  demands = demand.combine(trip.items[item], needs)
+  proof combined_needs(demands, needs, trip, item, in_use)
+  demands
+}
+
+fn uses_of(demands: [Demand]) -> List<Usage> {
+  claim are_uses_of(result, demands)
+
+  demands.flat_map(each => each.in_use)
+}
+
+fn scheduled_activities(trip: Trip) -> InUse {
+  claim all_have_true_causes(trip, result) and has_events(result, trip, trip.timetable.size)
+
+  var in_use: InUse = Map()
   for id: EventId, event in trip.timetable {
-    causes = Set.of(event.people.map(person => Cause { event: id, person }))
-    usage = Usage { span: event.span, amount: amount.whole(1), causes }
-    in_use.get_or_insert(:activity(event.activity), []).push(usage)
+    invariant all_have_true_causes(trip, in_use) and has_events(in_use, trip, Int(id))
+
+    in_use.get_or_insert(:activity(event.activity), []).push(whole_event(trip, id))
   }
 
   in_use
+}
+
+fn whole_event(trip: Trip, id: EventId) -> Usage {
+  claim has_true_causes(trip, result) and serves_event(trip, result, id)
+
+  event = trip.timetable[id]
+  causes = event.people.keys().map(person => Cause { event: id, person })
+  prove every cause: Cause {
+    causes.has(cause) == (cause.event == id and event.people.has(cause.person))
+  }
+
+  prove causes.has(causes[0])
+  Usage { span: event.span, amount: amount.whole(1), causes: Set.of(causes) }
 }
 
 // Whether each item comes once, and after all the items that need it.
@@ -121,6 +325,12 @@ fn links_in(trip: Trip) -> Map<(Int, Int), RuleId> {
 
 // Applies a rule to each use of its subject.
 fn needs_from(trip: Trip, id: RuleId, in_use: [Usage], edit doubts: Doubts) -> List<Need> {
+  proved require in_use.all(usage => has_true_causes(trip, usage))
+  claim if succeeds { is_followed(trip, id, in_use, result) }
+  claim if succeeds {
+    result.all(need => need.rule == id and has_true_causes(trip, need.usage))
+  }
+
   // A need for a personal item is always somebody's own.
   claim if succeeds {
     every need in result {
@@ -133,9 +343,14 @@ fn needs_from(trip: Trip, id: RuleId, in_use: [Usage], edit doubts: Doubts) -> L
   is_per_person =
     rule.per_person is not none or (item.is_personal and in_use.any(usage => usage.owner is none))
   sources = if is_per_person { people_using(trip, rule, in_use) } else { copy in_use }
+  prove sources.all(source => has_true_causes(trip, source))
+  prove serves_users(trip, rule, sources, in_use)
 
   var needs = List<Need>()
-  for source in sources {
+  for done, source in sources {
+    invariant needs.all(need => need.rule == id and has_true_causes(trip, need.usage))
+    invariant is_followed(trip, id, sources[..done], needs)
+
     outlook = outlook_for(trip, rule, source.span)
     if outlook.first_unknown is some(minute) and (rule.is_per_minute or outlook.minutes == 0) {
       doubts[id] = min(minute, doubts.get(id) else minute)
@@ -148,60 +363,128 @@ fn needs_from(trip: Trip, id: RuleId, in_use: [Usage], edit doubts: Doubts) -> L
     if is_per_person or item.kind is not :shared { wanted = wanted.times(source.amount) }
     if rule.is_per_minute { wanted = wanted.times(amount.whole(outlook.minutes)) }
     owner = if item.is_personal { source.owner } else { none }
-    needs.push(Need { rule: id, usage: Usage { ..source, amount: wanted, owner } })
+    need = Need { rule: id, usage: Usage { ..source, amount: wanted, owner } }
+    proof one_more_source(trip, sources, done, needs, need)
+    needs.push(need)
   }
 
+  proof sources_will_do(trip, id, sources, in_use, needs)
   needs
 }
 
 fn outlook_for(trip: Trip, rule: Rule, span: Span) -> Outlook {
+  claim every cause: Cause {
+    every minute in span.start..span.end {
+      if applies(trip, rule, cause, minute) { result.minutes > 0 }
+    }
+  }
+
   condition = rule.condition else return Outlook { minutes: span.minutes() }
   condition.outlook(trip.forecasts, span)
 }
 
 // Counts the people whom a rule is for, each time that they use its subject.
 fn people_using(trip: Trip, rule: Rule, in_use: [Usage]) -> List<Usage> {
+  proved require in_use.all(usage => has_true_causes(trip, usage))
+  claim result.all(usage => has_true_causes(trip, usage))
+  claim serves_users(trip, rule, result, in_use)
   claim if trip.items[rule.item].is_personal {
     every usage in result { usage.owner is not none }
   }
 
-  var causes = Set.of(in_use.flat_map(usage => usage.causes.keys())).keys()
+  var causes = demand.causes_of(in_use).keys()
   if rule.per_person is some(people) { causes.retain(cause => people.has(cause.person)) }
+  prove every cause: Cause {
+    causes.has(cause)
+      == (is_for(rule, cause.person) and in_use.any(usage => usage.causes.has(cause)))
+  }
 
   item = trip.items[rule.item]
   if item.kind is :reusable { return joined_turns(trip, causes) }
-  if item.is_personal { return causes.map(cause => turn(trip, cause)) }
+  if item.is_personal { single_turns(trip, causes) } else { turns_by_event(trip, causes) }
+}
 
-  causes.group_by(cause => cause.event).map((event, present) => Usage {
-    span: trip.timetable[event].span,
-    amount: amount.whole(present.size),
-    causes: Set.of(present),
-  })
+// Whether the usages serve each of the causes for all of its event.
+spec fn are_turns_of(trip: Trip, usages: [Usage], causes: [Cause]) -> Bool {
+  usages.all(usage => has_true_causes(trip, usage))
+    and causes.all(cause => usages.any(usage => serves_throughout(trip, usage, cause)))
 }
 
 // One person's part in one event.
 fn turn(trip: Trip, cause: Cause) -> Usage {
+  claim serves_throughout(trip, result, cause)
+  claim if takes_part(trip, cause) { has_true_causes(trip, result) }
+
   span = trip.timetable[cause.event].span
   Usage { span, amount: amount.whole(1), owner: cause.person, causes: Set.of([cause]) }
+}
+
+fn single_turns(trip: Trip, causes: [Cause]) -> List<Usage> {
+  proved require causes.all(cause => takes_part(trip, cause))
+  claim are_turns_of(trip, result, causes)
+  claim every usage in result { usage.owner is not none }
+
+  causes.map(cause => turn(trip, cause))
+}
+
+fn turns_by_event(trip: Trip, causes: [Cause]) -> List<Usage> {
+  proved require causes.all(cause => takes_part(trip, cause))
+  claim are_turns_of(trip, result, causes)
+
+  causes.group_by(cause => cause.event).map((event, present) => turn_together(trip, event, present))
+}
+
+fn turn_together(trip: Trip, event: EventId, present: [Cause]) -> Usage {
+  claim every cause in present {
+    if cause.event == event { serves_throughout(trip, result, cause) }
+  }
+
+  claim if present.all(cause => takes_part(trip, cause)) { has_true_causes(trip, result) } by {
+    prove result.causes.has(present[0])
+  }
+
+  span = trip.timetable[event].span
+  Usage { span, amount: amount.whole(present.size), causes: Set.of(present) }
 }
 
 // Joins each person's overlapping turns. Someone who is at the table for both pancakes and coffee
 // needs one chair.
 fn joined_turns(trip: Trip, causes: [Cause]) -> List<Usage> {
+  proved require causes.all(cause => takes_part(trip, cause))
+  claim are_turns_of(trip, result, causes)
   claim every usage in result { usage.owner is not none }
 
   var turns = List<Usage>()
-  for cause in causes.sorted_by(each => (each.person, trip.timetable[each.event].span.start)) {
-    next = turn(trip, cause)
-    if edit turns.last() is some(last)
-        and last.owner == next.owner
-        and next.span.start < last.span.end {
-      last.span = Span { start: last.span.start, end: max(last.span.end, next.span.end) }
-      last.causes.add(cause)
-    } else {
-      turns.push(next)
-    }
+  in_order = causes.sorted_by(each => (each.person, trip.timetable[each.event].span.start))
+  for done, cause in in_order {
+    invariant are_turns_of(trip, turns, in_order[..done])
+
+    add_turn(trip, edit turns, cause)
   }
 
   turns
+}
+
+fn add_turn(trip: Trip, edit turns: List<Usage>, cause: Cause) {
+  proved require takes_part(trip, cause)
+  proved require turns.all(usage => has_true_causes(trip, usage) and usage.owner is not none)
+  claim turns.all(usage => has_true_causes(trip, usage) and usage.owner is not none)
+  claim turns.size >= old turns.size
+    and turns.size > 0
+    and serves_throughout(trip, turns[turns.size - 1], cause)
+  claim every i, usage in old turns {
+    every other: Cause {
+      if serves_throughout(trip, usage, other) { serves_throughout(trip, turns[i], other) }
+    }
+  }
+
+  next = turn(trip, cause)
+  if edit turns.last() is some(last)
+      and last.owner == next.owner
+      and last.span.covers(next.span.start) {
+    last.span = Span { start: last.span.start, end: max(last.span.end, next.span.end) }
+    last.causes.add(cause)
+  } else {
+    turns.push(next)
+  }
 }

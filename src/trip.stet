@@ -24,7 +24,7 @@ pub data Trip {
 // This activity is built in. It lasts from start to end, and everyone takes part.
 pub const whole_trip = "trip"
 
-pub data Event { activity: ActivityId, span: Span, people: Set<PersonId> }
+pub data Event { activity: ActivityId, span: Span, people: Set<PersonId> } where people.size > 0
 
 // How the needs for an item combine. A personal item's are combined separately for each person.
 pub type Kind =
@@ -69,7 +69,7 @@ pub data Rule {
   condition: Condition? = none,
   text: Text = "",  // The rule in its author's words.
   place: Text,
-}
+} where amount.numerator > 0
 
 // Something that the family already has. If it has no owner, anyone may be given it.
 pub data Stock { item: ItemId, owner: PersonId?, amount: Amount }

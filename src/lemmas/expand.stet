@@ -37,3 +37,237 @@ proof fn reversed_order(items: [ItemId], nodes: [u32], links: [(Int, Int)], trip
   prove every i, node in nodes { Int(items[nodes.size - 1 - i]) == Int(node) }
   prove every link in links { nodes.has(u32(link.0)) }
 }
+
+spec fn serves_throughout(trip: Trip, usage: Usage, cause: Cause) -> Bool {
+  opaque
+  usage.causes.has(cause)
+    and trip.timetable.get(Int(cause.event)) is some(event)
+    and usage.span.start <= event.span.start
+    and event.span.end <= usage.span.end
+}
+
+// Whether the sources serve each person whom a rule is for, whenever they use its subject.
+spec fn serves_users(trip: Trip, rule: Rule, sources: [Usage], in_use: [Usage]) -> Bool {
+  opaque
+  every cause: Cause {
+    every minute: Minute {
+      if in_use.any(usage => usage.serves(cause, minute))
+          and is_under_way(trip, cause, minute)
+          and is_for(rule, cause.person) {
+        sources.any(source => source.serves(cause, minute))
+      }
+    }
+  }
+}
+
+proof fn one_more_source(trip: Trip, sources: [Usage], done: Int, needs: [Need], need: Need) {
+  require 0 <= done < sources.size, has_true_causes(trip, sources[done])
+  require is_followed(trip, need.rule, sources[..done], needs)
+  require need.usage.span == sources[done].span, identical(need.usage.causes, sources[done].causes)
+  require need.usage.owner is none or need.usage.owner == sources[done].owner
+  claim has_true_causes(trip, need.usage)
+  claim is_followed(trip, need.rule, sources[..done + 1], needs + [need])
+}
+
+proof fn sources_will_do(trip: Trip, id: RuleId, sources: [Usage], in_use: [Usage], needs: [Need]) {
+  require is_followed(trip, id, sources, needs)
+  require trip.rules.get(Int(id)) is some(rule) and serves_users(trip, rule, sources, in_use)
+  claim is_followed(trip, id, in_use, needs)
+}
+
+spec fn lists_rules(rules: [RuleId], trip: Trip, item: ItemId) -> Bool {
+  every id: RuleId {
+    rules.has(id) == (trip.rules.get(Int(id)) is some(rule) and rule.item == item)
+  }
+}
+
+spec fn all_have_true_causes(trip: Trip, in_use: InUse) -> Bool {
+  every subject: Subject {
+    (in_use.get(subject) else []).all(usage => has_true_causes(trip, usage))
+  }
+}
+
+spec fn serves_event(trip: Trip, usage: Usage, id: EventId) -> Bool {
+  opaque
+  every cause: Cause {
+    if cause.event == id and takes_part(trip, cause) { serves_throughout(trip, usage, cause) }
+  }
+}
+
+// Whether the first `count` events are among the uses of their activities.
+spec fn has_events(in_use: InUse, trip: Trip, count: Int) -> Bool {
+  every id: EventId {
+    if Int(id) < count and trip.timetable.get(Int(id)) is some(event) {
+      (in_use.get(:activity(event.activity)) else []).any(usage => serves_event(trip, usage, id))
+    }
+  }
+}
+
+spec fn sources_of(trip: Trip, id: RuleId, in_use: InUse) -> [Usage] {
+  rule = trip.rules.get(Int(id)) else return []
+  in_use.get(rule.subject) else []
+}
+
+spec fn are_uses_of(usages: [Usage], demands: [Demand]) -> Bool {
+  opaque
+  (every usage in usages {
+    demands.any(each => each.in_use.any(other => identical(other, usage)))
+  })
+    and every each in demands {
+      each.in_use.all(usage => usages.any(other => identical(other, usage)))
+    }
+}
+
+spec fn is_met(trip: Trip, id: RuleId, sources: [Usage], demands: [Demand]) -> Bool {
+  opaque
+  trip.rules.get(Int(id)) is some(rule) and every cause: Cause {
+    every minute: Minute {
+      if sources.any(usage => usage.serves(cause, minute)) and applies(trip, rule, cause, minute) {
+        is_needed_by(id, demands, cause, minute)
+      }
+    }
+  }
+}
+
+spec fn are_worked_out(demands: [Demand], trip: Trip, item: ItemId, in_use: InUse) -> Bool {
+  opaque
+  are_right_for(trip, item, demands)
+    and demands.all(each => demand.stand_in_for(each.in_use, each.needs.map(need => need.usage)))
+    and every id: RuleId {
+      if trip.rules.get(Int(id)) is some(rule) and rule.item == item {
+        is_met(trip, id, sources_of(trip, id, in_use), demands)
+      }
+    }
+}
+
+proof fn combined_needs(demands: [Demand], needs: [Need], trip: Trip, item: ItemId, in_use: InUse) {
+  require Int(item) < trip.items.size
+  require needs.all(
+    need => is_need_for(trip, item, need)
+      and (need.usage.owner is not none) == is_personal(trip, item)
+  )
+  require every id: RuleId {
+    if trip.rules.get(Int(id)) is some(rule) and rule.item == item {
+      is_followed(trip, id, sources_of(trip, id, in_use), needs)
+    }
+  }
+
+  require needs.all(need => demands.any(each => each.owner == need.usage.owner))
+  require demands.all_distinct(each => each.owner)
+  require every each in demands {
+    each.needs.size > 0
+      and identical(each.needs, needs.filter(need => need.usage.owner == each.owner))
+      and each.is_counted_as(trip.items[Int(item)])
+      and demand.stand_in_for(each.in_use, each.needs.map(need => need.usage))
+  }
+
+  claim are_worked_out(demands, trip, item, in_use)
+
+  prove are_right_for(trip, item, demands)
+  prove every need in needs {
+    every cause: Cause {
+      every minute: Minute {
+        if need.usage.serves(cause, minute) { is_needed_by(need.rule, demands, cause, minute) }
+      }
+    }
+  }
+}
+
+// Whether all that's in use so far is recorded, and the rules for the items in `done` are met.
+spec fn Expansion.has_done(self, done: [ItemId], trip: Trip, in_use: InUse) -> Bool {
+  opaque
+  @demands.items.size == trip.items.size
+    and all_have_true_causes(trip, in_use)
+    and (every item: ItemId { are_right_for(trip, item, @demands_for(item)) })
+    and @is_recorded(trip, in_use)
+    and @meets_rules_for(done, trip, in_use)
+}
+
+spec fn Expansion.is_recorded(self, trip: Trip, in_use: InUse) -> Bool {
+  every subject: Subject {
+    every cause: Cause {
+      every minute: Minute {
+        if @is_using(trip, subject, cause, minute) {
+          (in_use.get(subject) else []).any(usage => usage.serves(cause, minute))
+        }
+      }
+    }
+  }
+}
+
+spec fn Expansion.meets_rules_for(self, done: [ItemId], trip: Trip, in_use: InUse) -> Bool {
+  every id: RuleId {
+    if trip.rules.get(Int(id)) is some(rule) and done.has(rule.item) {
+      is_met(trip, id, sources_of(trip, id, in_use), @demands_for(rule.item))
+    }
+  }
+}
+
+proof fn nothing_is_done(expansion: Expansion, trip: Trip, in_use: InUse, order: [ItemId]) {
+  require expansion.demands.items.size == trip.items.size,
+    expansion.demands.items.all(each => each.size == 0)
+  require all_have_true_causes(trip, in_use), has_events(in_use, trip, trip.timetable.size)
+  claim expansion.has_done(order[..0], trip, in_use)
+}
+
+proof fn uses_stand_in(usages: [Usage], demands: [Demand], trip: Trip, item: ItemId) {
+  require are_uses_of(usages, demands), are_right_for(trip, item, demands)
+  require demands.all(each => demand.stand_in_for(each.in_use, each.needs.map(need => need.usage)))
+  claim usages.all(usage => has_true_causes(trip, usage))
+  claim every cause: Cause {
+    every minute: Minute {
+      if is_needed(demands, cause, minute) { usages.any(usage => usage.serves(cause, minute)) }
+    }
+  }
+
+  prove every each in demands { each.in_use.all(usage => has_true_causes(trip, usage)) } by {
+    causes_stay_true(each.in_use, each.needs.map(need => need.usage), each.owner, trip)
+  }
+}
+
+proof fn causes_stay_true(usages: [Usage], sources: [Usage], owner: PersonId?, trip: Trip) {
+  require sources.all(source => source.owner == owner)
+  require demand.stand_in_for(usages, sources), sources.all(source => has_true_causes(trip, source))
+  claim every usage in usages { has_true_causes(trip, usage) } by {
+    prove usage.comes_from(sources)
+  }
+}
+
+proof fn one_more_item(
+  before: Expansion,
+  used_before: InUse,
+  after: Expansion,
+  in_use: InUse,
+  trip: Trip,
+  order: [ItemId],
+  done: Int,
+) {
+  require 0 <= done < order.size, is_in_order(order, trip)
+  require before.has_done(order[..done], trip, used_before)
+  require are_worked_out(after.demands_for(order[done]), trip, order[done], used_before)
+  require are_uses_of(in_use.get(:item(order[done])) else [], after.demands_for(order[done]))
+  require after.demands.items.size == before.demands.items.size
+  require every item: ItemId {
+    item == order[done] or identical(after.demands_for(item), before.demands_for(item))
+  }
+
+  require every subject: Subject {
+    subject == :item(order[done]) or identical(in_use.get(subject), used_before.get(subject))
+  }
+
+  claim after.has_done(order[..done + 1], trip, in_use)
+
+  uses_stand_in(
+    in_use.get(:item(order[done])) else [],
+    after.demands_for(order[done]),
+    trip,
+    order[done],
+  )
+  prove all_have_true_causes(trip, in_use)
+  prove after.is_recorded(trip, in_use)
+  prove every rule in trip.rules {
+    if order[..done + 1].has(rule.item) { rule.subject != :item(order[done]) }
+  }
+
+  prove after.meets_rules_for(order[..done + 1], trip, in_use)
+}
