@@ -128,6 +128,12 @@ test "there has to be a trip, and someone on it" {
   expect mistakes_in("trip A: 2027-02-30 10:00 to 2027-03-01 10:00", "")[0].contains("a real date")
 }
 
+test "a trip has a title, a start and an end" {
+  heading =
+    each("trip Lake", "trip Lake: 2027-07-09 17:00", "trip Lake: 2027-07-09 17:00 to Sun 14:00")
+  expect mistakes_in(heading, "") is [message] and message.ends_with(heading_help)
+}
+
 test "a weekday has to name one day" {
   expect mistakes_in("Sat swim", weekend.replace("07-11", "07-17"))
     == ["a:1: the trip has more than one Sat, so write the date"]
@@ -216,6 +222,8 @@ table BadRule    | line: Str                           | message: Str {
   no_degrees     | "swim needs a cup if below ten"     | "whole number of degrees"
   odd_forecast   | "forecast Sat: rian"                | "no weather called"
   stale_forecast | "forecast 2026-07-10: 5 degrees"    | "isn't within the trip"
+  no_day         | "forecast tomorrow: 5 degrees"      | "expected a weekday"
+  late_verb      | "swim with Ann needs a cup"         | "expected \"needs\""
   person_first   | "each child needs a cup"            | "needs a towel for each child"
   same_name      | "consumable swims"                  | "already an activity"
 }
@@ -223,4 +231,25 @@ table BadRule    | line: Str                           | message: Str {
 test "refuses a mistaken rule or stock" {
   bad = each(BadRule.all)
   expect mistakes_in(bad.line, kitchen) is [message] and message.contains(bad.message)
+}
+
+const example_rules: [u8] = embed "../../examples/camping.pack"
+const example_trip: [u8] = embed "../../examples/lake.pack"
+
+// Declarations are left out, since a slip there may just give something an odd name.
+test "a slip in any word of the example's plans is pointed out, with its line" {
+  statements = statements_in(SourceFile {
+    name: "a",
+    text: concat([example_rules, example_trip]).utf8_lossy(),
+  })
+
+  declarations = statements.filter(one => one.kind.pass != :plans).map(one => one.text).join("\n")
+  words = each(statements.filter(one => one.kind.pass == :plans)).text.words().map(word => "{word}")
+  expect mistakes_in(words.join(" "), declarations).is_empty()
+  for position in 0..words.size {
+    var slipped = copy words
+    slipped[position] += "q"
+    expect mistakes_in(slipped.join(" "), declarations) is [message]
+      and message.starts_with("a:1: ")
+  }
 }
