@@ -158,10 +158,7 @@ fn helpings(item: Item, wanted: [Usage]) -> List<Usage> {
   if item.unit is none { return in_use }
 
   // Coffee needs a filter each time that it's made, and not for each gram.
-  once_each = in_use.map(usage => Usage { ..usage, amount: amount.whole(1) })
-  proof amounts_do_not_matter(once_each, in_use)
-  proof stand_in_again(once_each, in_use, wanted)
-  once_each
+  in_use.map(usage => Usage { ..usage, amount: amount.whole(1) })
 }
 
 fn reused(item: Item, owner: PersonId?, needs: [Need], take in_use: List<Usage>) -> Demand {
@@ -173,10 +170,6 @@ fn reused(item: Item, owner: PersonId?, needs: [Need], take in_use: List<Usage>)
   }
 
   bookings = in_use.map(usage => Booking { span: usage.span, pieces: usage.amount.rounded_up() })
-  prove every minute: Int {
-    peak.busy_at(bookings, item.rest_minutes, minute)
-      == in_use_or_resting(in_use, item.rest_minutes, minute)
-  }
 
   most = peak.busiest(bookings, item.rest_minutes)
   Demand { owner, needs, amount: amount.whole(most.pieces), busiest: most.at, in_use }
@@ -205,7 +198,6 @@ fn merged_by_span(wanted: [Usage]) -> List<Usage> {
 
   groups = wanted.group_by(usage => usage.span)
   merged = groups.map((span, usages) => merge(span, usages))
-  prove every i, group in groups.entry_list() { merged[i].is_merger_of(group.value, group.key) }
   proof mergers_stand_in(merged, groups, wanted)
   proof mergers_add_up(merged, groups, wanted)
   merged

@@ -188,15 +188,7 @@ fn rules_by_item(trip: Trip) -> SideTable<ItemId, List<RuleId>> {
   }
 
   var rules_for = SideTable<ItemId, List<RuleId>>.filled(trip.items, [])
-  for id: RuleId, rule in trip.rules {
-    invariant every item, rules in rules_for.items {
-      every other: RuleId {
-        rules.has(other) == (Int(other) < Int(id) and Int(trip.rules[Int(other)].item) == item)
-      }
-    }
-
-    rules_for[rule.item].push(id)
-  }
+  for id: RuleId, rule in trip.rules { rules_for[rule.item].push(id) }
 
   rules_for
 }
@@ -214,10 +206,6 @@ fn demands_from(
 
   var needs = List<Need>()
   for done, id in rules {
-    invariant needs.all(
-      need => is_need_for(trip, item, need)
-        and (need.usage.owner is not none) == is_personal(trip, item)
-    )
     invariant every earlier in rules[..done] {
       is_followed(trip, earlier, sources_of(trip, earlier, in_use), needs)
     }
@@ -254,11 +242,7 @@ fn whole_event(trip: Trip, id: EventId) -> Usage {
 
   event = trip.timetable[id]
   causes = event.people.keys().map(person => Cause { event: id, person })
-  prove every cause: Cause {
-    causes.has(cause) == (cause.event == id and event.people.has(cause.person))
-  }
 
-  prove causes.has(causes[0])
   Usage { span: event.span, amount: amount.whole(1), causes: Set.of(causes) }
 }
 
@@ -288,19 +272,6 @@ fn items_in_order(trip: Trip) -> List<ItemId> {
         i => links[(Int(nodes[i]), Int(nodes[(i + 1) % nodes.size]))],
       ),
     }
-  }
-
-  prove every node in 0..trip.items.size { order.has(u32(node)) }
-  prove every link in links.keys() {
-    every i in 0..order.size {
-      if Int(order[i]) == link.0 {
-        any j in 0..i { Int(order[j]) == link.1 }
-      }
-    }
-  }
-
-  prove every rule in trip.rules {
-    if rule.subject is :item(subject) { links.keys().has((Int(subject), Int(rule.item))) }
   }
 
   items = order.reversed().map(node => ItemId(node))
@@ -343,8 +314,6 @@ fn needs_from(trip: Trip, id: RuleId, in_use: [Usage], edit doubts: Doubts) -> L
   is_per_person =
     rule.per_person is not none or (item.is_personal and in_use.any(usage => usage.owner is none))
   sources = if is_per_person { people_using(trip, rule, in_use) } else { copy in_use }
-  prove sources.all(source => has_true_causes(trip, source))
-  prove serves_users(trip, rule, sources, in_use)
 
   var needs = List<Need>()
   for done, source in sources {
@@ -368,7 +337,6 @@ fn needs_from(trip: Trip, id: RuleId, in_use: [Usage], edit doubts: Doubts) -> L
     needs.push(need)
   }
 
-  proof sources_will_do(trip, id, sources, in_use, needs)
   needs
 }
 
@@ -439,9 +407,7 @@ fn turn_together(trip: Trip, event: EventId, present: [Cause]) -> Usage {
     if cause.event == event { serves_throughout(trip, result, cause) }
   }
 
-  claim if present.all(cause => takes_part(trip, cause)) { has_true_causes(trip, result) } by {
-    prove result.causes.has(present[0])
-  }
+  claim if present.all(cause => takes_part(trip, cause)) { has_true_causes(trip, result) }
 
   span = trip.timetable[event].span
   Usage { span, amount: amount.whole(present.size), causes: Set.of(present) }

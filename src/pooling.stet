@@ -80,7 +80,6 @@ pub fn pool(requests: [Request], overlap: Overlap) -> List<Pooled> {
 
   changes = changes_in_order(requests)
   var sweep = Sweep {}
-  proof sweep_begins(sweep, requests, overlap, changes)
   for done, change in changes {
     invariant sweep.is_right_until(time_of(changes, done), requests, overlap)
 
@@ -138,6 +137,7 @@ fn starts_by_time(requests: [Request]) -> Map<Minute, List<Size>> {
 // `active` has the positions of the requests that have started and not yet ended.
 data Sweep { pooled: List<Pooled> = [], held: List<Held> = [], active: List<Size> = [] }
 
+// Ends the requests that end at a change, and begins those that start then.
 fn Sweep.advance(edit self, change: Change, requests: [Request], overlap: Overlap) {
   proved require @is_right_until(change.now, requests, overlap)
   proved require lists_starts(change.starting, requests, change.now)
@@ -151,18 +151,11 @@ fn Sweep.advance(edit self, change: Change, requests: [Request], overlap: Overla
   // Pieces are released before any are taken, so that gear that's wanted twice in a row is booked
   // twice, and gets its rest in between.
   @active.retain(position => requests[position].span.end > now)
-  prove lists_active(@active, requests, 2 * now)
   kept = pieces_for(requests, @active, overlap)
   @pooled.append(release(edit @held, kept, now))
 
   @active.extend(change.starting)
-  prove lists_active(@active, requests, 2 * now + 1)
   wanted = pieces_for(requests, @active, overlap)
-  prove every tick: Int {
-    if tick < 2 * now {
-      booked_at(@pooled, tick) + held_at(@held, tick) == wanted_at(requests, overlap, tick)
-    }
-  }
 
   prove @pooled.all(each => each.is_for(requests) and each.booking.span.end <= now)
   prove @held.all(each => each.since < now)

@@ -220,7 +220,6 @@ fn packages_for(needed: Amount, at_home: Amount, size: Amount) -> Count {
         and (result == 0 or supply - scale.parts(size) < scale.parts(needed))
     }
   } by {
-    enough_in_parts(scale, result, needed, at_home, size)
     enough_in_parts(scale, result - 1, needed, at_home, size)
   }
 
@@ -258,8 +257,6 @@ fn unshared_packages_for(shortfalls: [Amount], at_home: Amount, size: Amount) ->
         and scale.parts(all_rounded)
           == lacking.sum(each => in_full_packages(each, scale.parts(size)))
     }
-  } by {
-    prove rounded.all(each => scale.fits(each))
   }
 
   var totals = List<Amount>()

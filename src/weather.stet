@@ -99,10 +99,7 @@ proof fn steady_weather(
     == range_list(first, from).count(minute => condition.holds_at(forecasts, minute))
       + if condition.holds_at(forecasts, from) { until - from } else { 0 }
 
-  if from < until {
-    steady_weather(condition, forecasts, first, from, until - 1)
-    prove condition.holds_at(forecasts, until - 1) == condition.holds_at(forecasts, from)
-  }
+  if from < until { steady_weather(condition, forecasts, first, from, until - 1) }
 }
 
 // Returns the span's ends, and each time between them when a forecast starts or ends, in order.
@@ -119,7 +116,6 @@ fn changes_within(span: Span, forecasts: [Forecast]) -> List<Minute> {
     changes.extend([overlap.start, overlap.end])
   }
 
-  prove changes.has(span.start) and changes.has(span.end)
   prove changes.all(minute => span.start <= minute <= span.end)
   prove every each in forecasts {
     (not span.covers(each.span.start) or changes.has(each.span.start))

@@ -17,7 +17,6 @@ proof fn rounding_in_parts(scale: Scale, amount: Amount, rounded: Int) {
   claim rounded == scale.parts(amount).ceil_div(scale.parts_in_one)
 
   prove scale.parts(amount) * amount.denominator == amount.numerator * scale.parts_in_one
-  prove (rounded - 1) * scale.parts_in_one < scale.parts(amount)
   prove scale.parts(amount) <= rounded * scale.parts_in_one
 }
 
@@ -33,7 +32,6 @@ proof fn excess_in_parts(scale: Scale, a: Amount, b: Amount, excess: Amount) {
   prove parts * both == gap * scale.parts_in_one
   prove max(parts, 0) * both == max(gap, 0) * scale.parts_in_one
   cancel(max(parts, 0) * excess.denominator, excess.numerator * scale.parts_in_one, both)
-  has_parts(scale, excess, max(parts, 0))
 }
 
 proof fn sum_in_parts(scale: Scale, amounts: [Amount], sum: Amount) {
@@ -87,24 +85,14 @@ pub proof fn multiple_in_parts(scale: Scale, amount: Amount, count: Int, multipl
   require scale.fits(amount)
   require multiple.numerator * amount.denominator == amount.numerator * count * multiple.denominator
   claim scale.fits(multiple) and scale.parts(multiple) == count * scale.parts(amount)
-
-  parts = count * scale.parts(amount)
-  cancel(parts * multiple.denominator, multiple.numerator * scale.parts_in_one, amount.denominator)
-  has_parts(scale, multiple, parts)
 }
 
 pub proof fn whole_in_parts(scale: Scale, amount: Amount) {
   require amount.is_whole()
   claim scale.parts(amount) == scale.parts_in_one * amount.rounded_up()
-
-  prove amount.numerator == amount.rounded_up() * amount.denominator
-
-  has_parts(scale, amount, scale.parts_in_one * amount.rounded_up())
 }
 
 pub proof fn scales_agree(a: Scale, b: Scale, amount: Amount) {
   require a.fits(amount), b.fits(amount)
   claim b.parts_in_one * a.parts(amount) == a.parts_in_one * b.parts(amount)
-
-  cancel(b.parts_in_one * a.parts(amount), a.parts_in_one * b.parts(amount), amount.denominator)
 }

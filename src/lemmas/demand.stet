@@ -54,17 +54,6 @@ proof fn stand_in_again(last: [Usage], middle: [Usage], first: [Usage]) {
   claim stand_in_for(last, first)
 }
 
-proof fn amounts_do_not_matter(usages: [Usage], sources: [Usage]) {
-  require usages.size == sources.size
-  require every i, usage in usages {
-    usage.span == sources[i].span
-      and usage.owner == sources[i].owner
-      and identical(usage.causes, sources[i].causes)
-  }
-
-  claim stand_in_for(usages, sources)
-}
-
 spec fn are_mergers(merged: [Usage], groups: Map<Span, List<Usage>>, wanted: [Usage]) -> Bool {
   merged.size == groups.size
     and (every usage in wanted { groups.has(usage.span) })
@@ -85,8 +74,6 @@ proof fn mergers_stand_in(merged: [Usage], groups: Map<Span, List<Usage>>, wante
   } by {
     merger_stands_in(merged[i], wanted, group.key)
   }
-
-  prove every source in wanted { merged.any(usage => usage.span == source.span) }
 }
 
 spec fn Usage.has_causes_from(self, wanted: [Usage]) -> Bool {
@@ -155,7 +142,6 @@ proof fn merger_adds_up(merger: Usage, wanted: [Usage], span: Span, scale: Scale
   claim merger.parts_at(scale, tick) == group.sum(usage => usage.parts_at(scale, tick))
 
   prove all_fit(group, scale)
-  cases span.has_tick(tick)
 }
 
 proof fn pools_stand_in(in_use: [Usage], pools: [Pooled], wanted: [Usage], overlap: Overlap) {
@@ -170,7 +156,6 @@ proof fn pools_stand_in(in_use: [Usage], pools: [Pooled], wanted: [Usage], overl
   claim stand_in_for(in_use, wanted) and is_just_enough(in_use, wanted, overlap)
 
   prove every tick: Int { pieces_at(in_use, tick) == pooling.booked_at(pools, tick) }
-  prove in_use.all(usage => usage.comes_from(wanted))
   prove every position, source in wanted {
     every cause: Cause {
       every minute: Minute {
@@ -183,7 +168,6 @@ proof fn pools_stand_in(in_use: [Usage], pools: [Pooled], wanted: [Usage], overl
     prove pools.any(pool => pool.booking.span.has_tick(2 * minute + 1))
     if pools.find_where(pool => pool.booking.span.has_tick(2 * minute + 1)) is some(i) {
       prove pools[i].serves.has(position)
-      prove in_use[i].serves(cause, minute)
     }
   }
 }
@@ -192,7 +176,6 @@ proof fn wholes_and_pools_stand_in(merged: [Usage], pools: [Usage]) {
   require stand_in_for(pools, merged.filter(usage => not usage.amount.is_whole()))
   claim stand_in_for(merged.filter(usage => usage.amount.is_whole()) + pools, merged)
 
-  prove merged.all(usage => usage.comes_from(merged))
   prove every pool in pools { pool.comes_from(merged) } by {
     prove pool.comes_from(merged.filter(usage => not usage.amount.is_whole()))
   }
@@ -212,7 +195,6 @@ proof fn wholes_and_pools_are_enough(wanted: [Usage], merged: [Usage], pools: [U
   prove every tick: Int {
     pieces_at(whole + pools, tick) == pooling.wanted_at(as_requests(wanted), :adds_up, tick)
   } by {
-    wanted_in_parts(wanted, scale, tick)
     wanted_in_parts(partial, scale, tick)
     wholes_in_parts(whole, scale, tick)
     filter_sum(merged, usage => usage.amount.is_whole(), usage => usage.parts_at(scale, tick))

@@ -7,9 +7,6 @@ proof fn none_twice(nodes: [u32]) {
     every i in 0..j { nodes[i] != nodes[j] }
   } by {
     others = nodes.without(j).map(node => Int(node))
-    prove every k, node in nodes { others.has(Int(node)) } by {
-      prove others[if k < j { k } else if k == j { i } else { k - 1 }] == Int(node)
-    }
 
     pigeonhole(range_list(0, nodes.size), node => node, others)
   }
@@ -34,7 +31,6 @@ proof fn reversed_order(items: [ItemId], nodes: [u32], links: [(Int, Int)], trip
 
   claim is_in_order(items, trip)
 
-  prove every i, node in nodes { Int(items[nodes.size - 1 - i]) == Int(node) }
   prove every link in links { nodes.has(u32(link.0)) }
 }
 
@@ -67,12 +63,6 @@ proof fn one_more_source(trip: Trip, sources: [Usage], done: Int, needs: [Need],
   require need.usage.owner is none or need.usage.owner == sources[done].owner
   claim has_true_causes(trip, need.usage)
   claim is_followed(trip, need.rule, sources[..done + 1], needs + [need])
-}
-
-proof fn sources_will_do(trip: Trip, id: RuleId, sources: [Usage], in_use: [Usage], needs: [Need]) {
-  require is_followed(trip, id, sources, needs)
-  require trip.rules.get(Int(id)) is some(rule) and serves_users(trip, rule, sources, in_use)
-  claim is_followed(trip, id, in_use, needs)
 }
 
 spec fn lists_rules(rules: [RuleId], trip: Trip, item: ItemId) -> Bool {
@@ -164,13 +154,6 @@ proof fn combined_needs(demands: [Demand], needs: [Need], trip: Trip, item: Item
   claim are_worked_out(demands, trip, item, in_use)
 
   prove are_right_for(trip, item, demands)
-  prove every need in needs {
-    every cause: Cause {
-      every minute: Minute {
-        if need.usage.serves(cause, minute) { is_needed_by(need.rule, demands, cause, minute) }
-      }
-    }
-  }
 }
 
 // Whether all that's in use so far is recorded, and the rules for the items in `done` are met.
@@ -228,9 +211,7 @@ proof fn uses_stand_in(usages: [Usage], demands: [Demand], trip: Trip, item: Ite
 proof fn causes_stay_true(usages: [Usage], sources: [Usage], owner: PersonId?, trip: Trip) {
   require sources.all(source => source.owner == owner)
   require demand.stand_in_for(usages, sources), sources.all(source => has_true_causes(trip, source))
-  claim every usage in usages { has_true_causes(trip, usage) } by {
-    prove usage.comes_from(sources)
-  }
+  claim every usage in usages { has_true_causes(trip, usage) }
 }
 
 proof fn one_more_item(
@@ -263,11 +244,9 @@ proof fn one_more_item(
     trip,
     order[done],
   )
-  prove all_have_true_causes(trip, in_use)
-  prove after.is_recorded(trip, in_use)
+
+  // This is why the order matters: no rule that has been applied is about the new item.
   prove every rule in trip.rules {
     if order[..done + 1].has(rule.item) { rule.subject != :item(order[done]) }
   }
-
-  prove after.meets_rules_for(order[..done + 1], trip, in_use)
 }

@@ -48,24 +48,10 @@ spec fn Sweep.is_right_until(self, until: Int, requests: [Request], overlap: Ove
     }
 }
 
-proof fn sweep_begins(sweep: Sweep, requests: [Request], overlap: Overlap, changes: [Change]) {
-  require sweep.pooled.size == 0, sweep.held.size == 0, sweep.active.size == 0
-  require requests.all(request => time_of(changes, 0) <= request.span.start)
-  claim sweep.is_right_until(time_of(changes, 0), requests, overlap)
-
-  prove every tick: Int {
-    if tick < 2 * time_of(changes, 0) { wanted_at(requests, overlap, tick) == 0 }
-  } by {
-    none_wanted(requests, overlap, tick)
-  }
-}
-
 proof fn only_held(sweep: Sweep, requests: [Request], overlap: Overlap, until: Int, tick: Int) {
   require sweep.is_right_until(until, requests, overlap), 2 * until - 1 <= tick
   claim booked_at(sweep.pooled, tick) == 0
   claim held_at(sweep.held, tick) == sweep.held.sum(each => each.pieces)
-
-  prove sweep.held.all(each => each.since < until)
 }
 
 proof fn sweep_waits(sweep: Sweep, requests: [Request], overlap: Overlap, from: Int, until: Int) {
@@ -74,12 +60,10 @@ proof fn sweep_waits(sweep: Sweep, requests: [Request], overlap: Overlap, from: 
   claim sweep.is_right_until(until, requests, overlap)
 
   only_held(sweep, requests, overlap, from, 2 * from - 1)
-  prove sweep.held.all(each => each.is_for(requests, until))
   prove every tick in 2 * from..2 * until {
     booked_at(sweep.pooled, tick) + held_at(sweep.held, tick) == wanted_at(requests, overlap, tick)
   } by {
     only_held(sweep, requests, overlap, from, tick)
-    fewer_want_fewer(requests, overlap, tick, 2 * from - 1)
     fewer_want_fewer(requests, overlap, 2 * from - 1, tick)
   }
 }
@@ -91,13 +75,7 @@ proof fn sweep_ends(sweep: Sweep, requests: [Request], overlap: Overlap) {
     booked_at(sweep.pooled, tick) == wanted_at(requests, overlap, tick)
   } by {
     last = 2 * end_of_time - 1
-    only_held(sweep, requests, overlap, end_of_time, last)
     none_wanted(requests, overlap, last)
-    prove 0 <= held_at(sweep.held, tick) <= sweep.held.sum(each => each.pieces)
-    if tick > last {
-      only_held(sweep, requests, overlap, end_of_time, tick)
-      none_wanted(requests, overlap, tick)
-    }
   }
 }
 
@@ -112,9 +90,6 @@ proof fn fewer_want_fewer(requests: [Request], overlap: Overlap, quieter: Int, b
   }
 
   claim wanted_at(requests, overlap, quieter) <= wanted_at(requests, overlap, busier)
-
-  scale = amount.scale_for(requests.map(request => request.amount))
-  prove parts_at(requests, scale, quieter) <= parts_at(requests, scale, busier)
 }
 
 proof fn active_parts(active: [Size], requests: [Request], scale: Scale, tick: Int) {
@@ -170,8 +145,6 @@ proof fn active_amounts(active: [Size], requests: [Request], tick: Int, amounts:
   claim amounts.sum(each => scale.parts(each)) == parts_at(requests, scale, tick)
 
   active_parts(active, requests, scale, tick)
-  prove every i, each in requests { active.has(i) == each.span.has_tick(tick) }
-  prove requests.all(each => scale.fits(each.amount))
 }
 
 // The pieces that are taken at a change serve all that's active after it.
@@ -192,10 +165,6 @@ pub proof fn some_wanted(requests: [Request], overlap: Overlap, tick: Int, posit
   require 0 <= position < requests.size
   require requests[position].span.has_tick(tick), requests[position].amount.numerator > 0
   claim wanted_at(requests, overlap, tick) > 0
-
-  scale = amount.scale_for(requests.map(request => request.amount))
-  prove scale.fits(requests[position].amount)
-  prove parts_at(requests, scale, tick) >= scale.parts(requests[position].amount) > 0
 }
 
 pub proof fn any_scale_will_do(requests: [Request], scale: Scale, tick: Int) {
@@ -206,8 +175,6 @@ pub proof fn any_scale_will_do(requests: [Request], scale: Scale, tick: Int) {
   own = amount.scale_for(requests.map(request => request.amount))
   prove every each in requests {
     own.parts_in_one * scale.parts(each.amount) == scale.parts_in_one * own.parts(each.amount)
-  } by {
-    amount.scales_agree(scale, own, each.amount)
   }
 
   sum_scaled(

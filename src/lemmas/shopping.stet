@@ -67,12 +67,4 @@ proof fn enough_in_parts(
 proof fn fewest_covers_all(packages: Int, item: Item, lacking: [Int], at_home: Int, size: Int) {
   require is_fewest(packages, item, lacking, at_home, size), packages >= 0, at_home >= 0, size >= 0
   claim lacking.sum() <= at_home + packages * size
-
-  prove every taker in 0..lacking.size {
-    lacking.sum() <= handed_out(lacking, lacking[taker], size)
-  } by {
-    sum_without(lacking, taker, each => each)
-    sum_without(lacking, taker, each => in_full_packages(each, size))
-    sum_le(lacking.without(taker), each => each, each => in_full_packages(each, size))
-  }
 }
