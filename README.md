@@ -112,11 +112,20 @@ Activities and forecasts take the same times: `Sat`, `Sat 22:00 to 07:00`, `Fri 
 
 ## What's proved, and what's tested
 
-Amounts are exact fractions. If one has too many digits for 64 bits, the command says so and prints no list. Otherwise, these are proved:
+Amounts are exact fractions. If one has too many digits for 64 bits, the command says so and prints no list. These are proved of every plan that it makes. The proofs begin once the files have been read, and end before the plan is printed.
 
-- A consumable's total is the exact sum of the needs that were found for it, and the amount to pack is never less.
-- Given the times when pieces of gear are in use, the count is enough for every minute, including what's drying, and there's a minute that takes them all.
-- Each need that a rule makes for a personal item belongs to a person. Needs are combined separately for each person, and none is left out of that grouping.
-- For an item that has a package and isn't personal, the packages to buy and what's at home cover the total needed, and one package fewer wouldn't.
+- **Nothing is forgotten.** Suppose that at some minute of their event, someone takes part in a rule's activity or needs the item that's its subject. If the rule is for them and its weather holds then, what it calls for is in the plan, with that rule as a reason. That goes for chains of any length.
+- **Nobody shares a personal item.** Each person who needs one has their own amount of it, and that amount is only for events that they take part in.
+- **Consumables add up.** A total is the exact sum of the needs that were found. The amount to pack is that total, rounded up to a whole piece if it's counted.
+- **Gear is counted at its busiest.** At every moment, the pieces in use are the fewest that meet the needs that were found. The count covers those and the pieces that are still drying, by the item's own drying time, and there's a minute that takes them all.
+- **We buy the fewest packages that will do,** or single pieces or units if there's no package. That's worked out once for each item, from all that's to be packed and all that's at home. One person's spares never cover another's shortfall, and a package of something personal and measured isn't split.
+- **Weather is counted exactly:** each minute in which a condition holds counts once, however the forecasts overlap.
 
-The rest is only tested: reading the files, finding the needs and whose they are, applying the forecast, working out when gear is in use, buying personal and unpackaged items, and printing. The tests compare generated trips with a separate hour-by-hour model. They also run 500 people for two months, and a chain of 100,000 rules.
+The rest is only tested:
+
+- Reading the files, with their names, units and times, and pointing out mistakes.
+- How large each need is and how long it lasts, and that there are no needs beyond those that the rules call for.
+- Warnings about the forecast, `--why`, and printing, which includes what the shopping list says about who has a personal item and who lacks it.
+- That a sound trip gets a plan at all, with no error or crash.
+
+The tests run the command on generated trips, and compare its lists, reasons and warnings with a separate hour-by-hour model. Those trips have three people, four items and whole hours. They leave out the built-in activity `trip`, rates such as `per 3 people` or `per day`, and `--why`, which only have examples. The tests also run 500 people for two months, and a chain of 100,000 rules.
