@@ -166,6 +166,11 @@ test "two people can't be taken for one" {
   expect trip_of("person Mary Andrews").people.last() == "Mary Andrews"
 }
 
+test "a group can't be declared again in the plural" {
+  expect mistakes_in("group children\nperson Di: children")
+    == [`a:1: "children" is already declared, as "child"`]
+}
+
 const kitchen = weekend + """
 
   unit cup = 240 ml
