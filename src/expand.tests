@@ -1,4 +1,5 @@
 import ./helpers { weekend }
+import ./reader/reader { Mistakes }
 
 fn needed(statements: Str) -> Text {
   trip = weekend(statements)
@@ -114,4 +115,34 @@ test "a gap in the forecast is noted only if it could matter" {
   expect doubts_in("{gear}; trip needs cream per day if sun") == ["Sat 00:00"]
   expect doubts_in("{gear}; trip needs a tarp if sun").is_empty()
   expect doubts_in("{gear}; Fri cook; cook needs a tarp if rain and below 5").is_empty()
+}
+
+// `first` is the name that's declared and that the rule uses, and `second` is the one in the plans.
+table NamedThing | keyword: Str | statements: Str {
+  group          | "group"      | "person Di: second; trip needs a hat per first"
+  activity       | "activity"   | "Sat second; first needs a hat"
+  weather        | "weather"    | "forecast Sat: second; Sat swim; swim needs a hat if first"
+}
+
+test "a rule applies in the singular and the plural, and no declaration can part them" {
+  thing = each(NamedThing.all)
+  (one, many) = each(
+    ("shower", "showers"),
+    ("lunch", "Lunches"),
+    ("baby", "babies"),
+    ("grandchild", "grandchildren"),
+    ("game of tag", "games of tag"),
+  )
+  (first, second) = each((one, many), (many, one))
+  plans = thing.statements.replace("first", first).replace("second", second)
+  statements = "shared hat; {thing.keyword} {first}; {plans}"
+  expect needed(statements) == "1 hat"
+  expect needed("{statements}; {thing.keyword} {second}") fails Mistakes { messages: [_] }
+  if thing is :group {
+    expect needed("{statements}; person {second}") fails Mistakes { messages: [_] }
+  }
+}
+
+test "nor can one part a built-in name from its plural" {
+  expect needed(each("group people", "group persons", "activity trips")) fails Mistakes { .. }
 }
