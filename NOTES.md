@@ -29,7 +29,7 @@
 - Where forecasts overlap, all of them count. Weather that they don't name is taken not to happen, but a temperature that they don't give is unknown.
 - A rule doesn't apply while its weather is unknown. That gets a warning, and the exit code is still 0.
 - One person's spares of a personal item never go to another. Those under `we have` are dealt out, each to one person. If it's measured and has a package, they're taken to be full packages and at most one open one.
-- Names that differ only as singular and plural, such as `glass` and `glasses`, are different things if both are declared.
+- Items or units whose names differ only as singular and plural, such as `glass` and `glasses`, are different things if both are declared. For a group, an activity or weather that's a mistake, and so is a person who's named like a group.
 - An item with no package is bought in whole pieces or whole units.
 - Amounts are shown to three decimal places, rounded up. Items are listed in the order of their declarations.
 - A person's name can't have the word `and` or `&`, so that `people Ann, Ben and Cy` isn't taken for two people.

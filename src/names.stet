@@ -7,7 +7,19 @@ pub type Names<T> { noun: Text, meanings: Map<Text, T> }
 
 pub fn new<T>(take noun: Text) -> Names<T> { Names { noun, meanings: Map() } }
 
+// Declares a name along with its singular or plural, so a rule can't miss what's written that way.
 pub fn Names.declare(edit self, name: Str, take meaning: T) {
+  for form in forms(unicode.name_key(name))[1..] {
+    if @meanings.has(form) {
+      fail Mistake("\"{name}\" is already declared, as \"{form}\"")
+    }
+  }
+
+  @declare_apart(name, meaning)
+}
+
+// Declares a name even if its singular or plural is something else, as with "glass" and "glasses".
+pub fn Names.declare_apart(edit self, name: Str, take meaning: T) {
   key = unicode.name_key(name)
   if @meanings.has(key) { fail Mistake("\"{name}\" is already declared") }
   @meanings[key] = meaning
@@ -15,7 +27,7 @@ pub fn Names.declare(edit self, name: Str, take meaning: T) {
 
 pub fn Names.count(self) -> Size { @meanings.size }
 
-// An exact match comes first, so "glass" and "glasses" can be different things.
+// An exact match comes first.
 pub fn Names.find(self, name: Str) -> read T? {
   for form in forms(unicode.name_key(name)) {
     if @meanings.get(form) is some(meaning) { return meaning }

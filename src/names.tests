@@ -1,6 +1,6 @@
 fn numbered(declared: [Str]) -> Names<Int> {
   var names = new<Int>("item")
-  for number, name in declared { names.declare(name, number) }
+  for number, name in declared { names.declare_apart(name, number) }
   names
 }
 

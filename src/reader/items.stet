@@ -36,7 +36,7 @@ fn Reader.read_unit(edit self, edit line: Line) {
   size = @read_size(line.phrase("a size"))
   known = size.unit else fail Mistake("a unit's size has to be in another unit, such as g or ml")
   line.expect_end()  // A line that fails is read again, so it mustn't have declared anything.
-  @units.declare(name, Unit { name, base: known.base, size: size.amount.times(known.size) })
+  @units.declare_apart(name, Unit { name, base: known.base, size: size.amount.times(known.size) })
 }
 
 // Reads "230 g" or "6".
@@ -92,7 +92,7 @@ fn Reader.read_items(edit self, edit line: Line) {
     }
 
     item = with_properties(Item { name, kind, is_personal }, properties)
-    @items.declare(name, ItemId(@trip.items.size))
+    @items.declare_apart(name, ItemId(@trip.items.size))
     @trip.items.push(item)
   }
 }

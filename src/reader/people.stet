@@ -21,6 +21,8 @@ fn Reader.read_people(edit self, edit line: Line) {
       fail Mistake("\"{name}\" would count as one person, so put just a comma between names")
     }
 
+    if @who.find(name) is some(:group(_)) { fail Mistake("\"{name}\" is already a group") }
+
     person = PersonId(@trip.people.size)
     @trip.people.push(name)
     for group in groups {
@@ -28,7 +30,7 @@ fn Reader.read_people(edit self, edit line: Line) {
       @members[position].add(person)
     }
 
-    @who.declare(name, :person(person))
+    @who.declare_apart(name, :person(person))
   }
 }
 
