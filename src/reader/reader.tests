@@ -207,6 +207,10 @@ test "stock belongs to the family, or to each person who's named" {
   expect trip.stock.map(stock => "{stock.amount}") == ["0.5", "1", "1"]
 }
 
+test "one stove between the children isn't counted as one each" {
+  expect mistakes_in("the children have a stove", kitchen) is [message] and message.contains("each")
+}
+
 table BadRule    | line: Str                           | message: Str {
   no_subject     | "stvoe needs an egg"                | "no such activity or item"
   no_item        | "swim needs a towl"                 | "no item called \"towl\""
