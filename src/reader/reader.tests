@@ -211,6 +211,20 @@ test "one stove between the children isn't counted as one each" {
   expect mistakes_in("the children have a stove", kitchen) is [message] and message.contains("each")
 }
 
+test "we never seem to have more than a line says, unless it says that each has it" {
+  (name, count) =
+    each(("Ann", 1), ("child", 2), ("children", 2), ("dogs", 0), ("person", 3), ("people", 3))
+  article = each("", "a ", "The ", "each ", "Each ")
+  statement = "{article}{name} {each("has", "have")} 5 cups"
+  if article.lower_ascii() == "each " or name == "Ann" {
+    expect trip_of(statement, kitchen).stock.sum(stock => stock.amount.rounded_up()) == 5 * count
+  } else {
+    expect mistakes_in(statement, kitchen).size == 1
+  }
+
+  expect trip_of("Everyone has 5 cups", kitchen).stock.size == 3
+}
+
 table BadRule    | line: Str                           | message: Str {
   no_subject     | "stvoe needs an egg"                | "no such activity or item"
   no_item        | "swim needs a towl"                 | "no item called \"towl\""
