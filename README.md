@@ -106,7 +106,7 @@ A rule begins with an activity or an item, and then `needs`, `uses` or `burns`, 
 | `Sat 10:00 to 11:30 swimming with Ann, children` | An activity. Without `with`, everyone takes part. |
 | `weather sun, rain` | Declares kinds of weather. |
 | `forecast Sat: sun, 11 to 26 degrees` | Whole degrees, on the scale that your rules use. |
-| `we have 2 tents, 100 g fuel`, `Ann has a towel` | What needn't be bought. |
+| `we have 2 tents, 100 g fuel`, `Ann has a towel` | What needn't be bought. For a group, write `each child has` or `everyone has`. |
 
 Activities and forecasts take the same times: `Sat`, `Sat 22:00 to 07:00`, `Fri 18:00 to Sun 09:00` or `daily 08:00 to 09:00`. A date can stand for a weekday, and has to if that weekday comes twice. If the forecast leaves a rule unsettled, a warning comes before the lists.
 

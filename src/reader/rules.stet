@@ -107,14 +107,7 @@ fn Reader.scale_by_time(self, edit rule: Rule) {
 // we have a stove, 100 g fuel
 // Ann has 2 towels
 fn Reader.read_stock(edit self, edit line: Line) {
-  who = line.phrase("\"we\", a person or a group")
-  var owners = List<PersonId?>()
-  if who.equals_no_case_ascii("we") {
-    owners.push(none)
-  } else {
-    for person in @people_called(without_article(who)) { owners.push(person) }
-  }
-
+  owners = @owners_called(line.phrase("\"we\", a person or a group"))
   _ = read_verb(edit line, stock_verbs)
   for phrase in line.phrases("an item") {
     (item, quantity) = @read_quantity(phrase)
@@ -124,4 +117,17 @@ fn Reader.read_stock(edit self, edit line: Line) {
 
     for owner in owners { @trip.stock.push(Stock { item, owner, amount: quantity }) }
   }
+}
+
+// "The adults have a tent" may mean one between them, so a group has to say "each".
+fn Reader.owners_called(self, phrase: Str) -> List<PersonId?> {
+  if phrase.equals_no_case_ascii("we") { return [none] }
+
+  name = without_article(phrase)
+  says_each = Line(phrase).peek_word().lower_ascii() is "each" | "everyone"
+  if @who.lookup(name) is :group(_) and not says_each {
+    fail Mistake(`begin with "each" if each of them has this, or "we have" if it's between them`)
+  }
+
+  @people_called(name).map(person => some(person))
 }
