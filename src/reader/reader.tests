@@ -166,6 +166,11 @@ test "two people can't be taken for one" {
   expect trip_of("person Mary Andrews").people.last() == "Mary Andrews"
 }
 
+test "a count of people isn't taken for a name" {
+  expect mistakes_in("people 2 adults, 3 kids") is [message]
+    and message.contains("would count as one person")
+}
+
 test "a group can't be declared again in the plural" {
   expect mistakes_in("group children\nperson Di: children")
     == [`a:1: "children" is already declared, as "child"`]
