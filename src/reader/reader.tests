@@ -166,6 +166,33 @@ test "two people can't be taken for one" {
   expect trip_of("person Mary Andrews").people.last() == "Mary Andrews"
 }
 
+test "nothing but a comma parts two people, and no other list of them is taken for fewer" {
+  mark = each("!%&*+/:;<=>?@\\|~，、；＆＋•".char_list())
+  listed = each("person Di{mark}Ed", "people Cal, Di{mark} Ed", "people Di {mark} Ed: child")
+  expect mistakes_in(listed).size == 1
+}
+
+test "nor is a number of people, or a list with no commas" {
+  listed = each("4", "Di, 2 kids", "Di, ２ kids", "two kids", "Di Ed Flo", "Di. Ed", "Di plus Ed")
+  expect mistakes_in("people {listed}").size == 1
+}
+
+test "a name may have several words, and the marks that names do" {
+  name = each(
+    "Mary-Ann",
+    "O'Neil",
+    "D’Arcy",
+    "J. R. Ewing",
+    "Sam (cousin)",
+    "Kid 2",
+    "kid_2",
+    "Rex 🐕",
+    "Zoe\u{308}",
+    "メアリー・アン",
+  )
+  expect trip_of(each("person {name}", "people Di, {name}")).people.last() == name
+}
+
 test "a count of people isn't taken for a name" {
   expect mistakes_in("people 2 adults, 3 kids") is [message]
     and message.contains("would count as one person")
