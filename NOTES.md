@@ -32,7 +32,7 @@
 - Items or units whose names differ only as singular and plural, such as `glass` and `glasses`, are different things if both are declared. For a group, an activity or weather that's a mistake, and so is a person who's named like a group.
 - An item with no package is bought in whole pieces or whole units.
 - Amounts are shown to three decimal places, rounded up. Items are listed in the order of their declarations.
-- A person's name can't have the word `and` or `&`, so that `people Ann, Ben and Cy` isn't taken for two people.
+- So that several people aren't taken for one, a person's name can't begin with a digit, or have the word `and` or a mark such as `&`, `;`, `/` or `+`. After `people`, a lone name of several words is a mistake too.
 - Lines end with LF or CR LF. Any other line ending between two statements is a mistake, even after a comment.
 - Statements of what we have add up, but a file that's named twice on the command line counts once.
 - Mistakes in declarations are reported before, and in place of, those in the statements that could depend on them.

@@ -12,15 +12,14 @@ fn Reader.read_groups(edit self, edit line: Line) {
 
 // person Ann, Ben: adult, swimmer
 fn Reader.read_people(edit self, edit line: Line) {
-  _ = line.word()
+  says_people = line.word().equals_no_case_ascii("people")
   people = line.phrases("a person's name")
+  if says_people and people is [only] and only.has(' ') { fail taken_for_one(only) }
+
   var groups = copy names_for_everyone
   if line.eat_mark(":") { groups.append(line.phrases("a group")) }
   for name in people {
-    if name.words().any(word => word.lower_ascii() is "and" | "&") {
-      fail Mistake("\"{name}\" would count as one person, so put just a comma between names")
-    }
-
+    if may_be_several(name) { fail taken_for_one(name) }
     if @who.find(name) is some(:group(_)) { fail Mistake("\"{name}\" is already a group") }
 
     person = PersonId(@trip.people.size)
@@ -32,6 +31,22 @@ fn Reader.read_people(edit self, edit line: Line) {
 
     @who.declare_apart(name, :person(person))
   }
+}
+
+// Whether a name reads like a count of people or a list of them, as "2 adults" and "Ann; Ben" do.
+fn may_be_several(name: Str) -> Bool {
+  (name.chars.first() is some(first) and unicode.is_digit(first))
+    or name.words().any(word => word.equals_no_case_ascii("and"))
+    or name.chars.any(c => may_part_names(c))
+}
+
+fn may_part_names(c: Char) -> Bool {
+  unicode.category(c) is :other_punctuation | :math_symbol
+    and c is not '.' | '\'' | '"' | '·' | '・'
+}
+
+fn taken_for_one(name: Str) -> Mistake {
+  Mistake("\"{name}\" would count as one person; write \"person Mary Ann\" or \"people Mary, Ann\"")
 }
 
 fn Reader.declare_group(edit self, name: Str) {
