@@ -146,3 +146,10 @@ test "a rule applies in the singular and the plural, and no declaration can part
 test "nor can one part a built-in name from its plural" {
   expect needed(each("group people", "group persons", "activity trips")) fails Mistakes { .. }
 }
+
+test "weather can't be called \"rain and wind\", which a rule would read as two kinds" {
+  expect needed(
+    "weather rain, wind, rain and wind; forecast Sat: rain and wind; "
+      + "shared tarp; Sat cook; cook needs a tarp if rain and wind"
+  ) fails Mistakes { messages: [_] }
+}
