@@ -153,3 +153,17 @@ test "weather can't be called \"rain and wind\", which a rule would read as two 
       + "shared tarp; Sat cook; cook needs a tarp if rain and wind"
   ) fails Mistakes { messages: [_] }
 }
+
+test "any weather that can be declared means the same in a forecast and in a rule" {
+  words: List<Text> = ["hail", "fog", "and", "Or", "below", "above", "5", "degree", "degrees"]
+  name = "{each(words)} {each(words)} {each(words + [""])}".trim()
+  declaration = "weather hail, fog, {name}"
+  _ = weekend(declaration) catch _ {
+    expect name.words().any(word => word is not "hail" | "fog" | "5")
+    return
+  }
+
+  plans = "shared tarp; Sat cook; cook needs a tarp if {name}"
+  expect needed("{declaration}; {plans}; forecast Sat: {name}") == "1 tarp"
+  expect needed("{declaration}; {plans}; forecast Sat: hail, fog, 0 to 9 degrees") == ""
+}
