@@ -104,7 +104,7 @@ A rule begins with an activity or an item, and then `needs`, `uses` or `burns`, 
 | `group adult, swimmer` | Declares groups. |
 | `person Ann: adult, swimmer`, `people Ben, Cy` | Who's coming, and their groups. |
 | `Sat 10:00 to 11:30 swimming with Ann, children` | An activity. Without `with`, everyone takes part. |
-| `weather sun, rain` | Declares kinds of weather. |
+| `weather sun, rain` | Declares kinds of weather. Their names can't contain `and`, `or`, `below`, `above` or `degrees`. |
 | `forecast Sat: sun, 11 to 26 degrees` | Whole degrees, on the scale that your rules use. |
 | `we have 2 tents, 100 g fuel`, `Ann has a towel` | What needn't be bought. For a group, write `each child has` or `everyone has`. |
 

@@ -1,10 +1,17 @@
 // Reads the forecast, and the conditions that rules put on it.
 part of reader
 
+// A forecast or a condition would take a name apart at one of these.
+const condition_words: List<Text> = ["and", "or", "below", "above", "degree", "degrees"]
+
 // weather rain, sun
 fn Reader.read_weather_kinds(edit self, edit line: Line) {
   _ = line.eat("weather")
   for name in line.phrases("a kind of weather") {
+    if name.words().first_where(word => condition_words.has(word.lower_ascii())) is some(word) {
+      fail Mistake("a kind of weather can't have \"{word}\" in its name, since conditions use that")
+    }
+
     @weather.declare(name, WeatherId(@weather.count()))
   }
 }
