@@ -257,6 +257,13 @@ test "we never seem to have more than a line says, unless it says that each has 
   expect trip_of("Everyone has 5 cups", kitchen).stock.size == 3
 }
 
+test "a name that isn't declared isn't taken for the plural of another" {
+  expect mistakes_in("reusable tub\nswim needs 2 tubes")
+    == [`a:2: no item called "tubes" is declared`]
+  expect mistakes_in("person Luca\nSat swim with Luca, Lucas")
+    == [`a:2: no person or group called "Lucas" is declared`]
+}
+
 table BadRule    | line: Str                           | message: Str {
   no_subject     | "stvoe needs an egg"                | "no such activity or item"
   no_item        | "swim needs a towl"                 | "no item called \"towl\""
