@@ -23,3 +23,12 @@ test "a name has to be declared, and only once" {
 
   expect numbered(["stove", "Stove"]) fails Mistake { message: `"Stove" is already declared` }
 }
+
+test "a word and the same word with an e are only confused if they have the same plural" {
+  ending = each("b c d g k l m n p r t v w th s x z ch sh o i".words().list())
+  (short, long) = ("ta{ending}", "ta{ending}e")
+  takes_es = ending is "s" | "x" | "z" | "ch" | "sh" | "o" | "i"
+  expect numbered([long]).find("{long}s") == 0 and numbered(["{long}s"]).find(long) == 0
+  expect (numbered([short]).find("{long}s") is not none) == takes_es
+  expect (numbered(["{long}s"]).find(short) is not none) == takes_es
+}

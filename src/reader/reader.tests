@@ -264,6 +264,22 @@ test "a name that isn't declared isn't taken for the plural of another" {
     == [`a:2: no person or group called "Lucas" is declared`]
 }
 
+// Each place where a statement can name someone.
+const mentions: List<Text> = [
+  "Sat swim with WHO",
+  "swim needs a cup for WHO",
+  "swim needs a cup per WHO",
+  "each WHO has a cup",
+]
+
+test "a person has no plural" {
+  (one, other) = each(("Luca", "Lucas"), ("Franc", "Frances"), ("Mary", "Maries"))
+  (declared, written) = each((one, other), (other, one))
+  statements = "person {declared}\n{each(mentions).replace("WHO", written)}"
+  expect mistakes_in(statements, kitchen).size == 1
+  expect mistakes_in("{statements}\nperson {written}", kitchen).is_empty()
+}
+
 table BadRule    | line: Str                           | message: Str {
   no_subject     | "stvoe needs an egg"                | "no such activity or item"
   no_item        | "swim needs a towl"                 | "no item called \"towl\""
