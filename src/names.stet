@@ -43,7 +43,13 @@ pub fn Names.lookup(self, name: Str) -> read T {
 // Singular endings, each with its plural.
 const endings: List<(Text, Text)> = [
   ("", "s"),
-  ("", "es"),
+  ("s", "ses"),
+  ("x", "xes"),
+  ("z", "zes"),
+  ("ch", "ches"),
+  ("sh", "shes"),
+  ("o", "oes"),
+  ("i", "ies"),
   ("y", "ies"),
   ("f", "ves"),
   ("fe", "ves"),

@@ -20,16 +20,20 @@ fn Reader.read_people(edit self, edit line: Line) {
   if line.eat_mark(":") { groups.append(line.phrases("a group")) }
   for name in people {
     if may_be_several(name) { fail taken_for_one(name) }
-    if @who.find(name) is some(:group(_)) { fail Mistake("\"{name}\" is already a group") }
+    match @find_who(name) {
+      some(:person(_)) => fail Mistake("\"{name}\" is already declared")
+      some(:group(_)) => fail Mistake("\"{name}\" is already a group")
+      none => {}
+    }
 
     person = PersonId(@trip.people.size)
     @trip.people.push(name)
     for group in groups {
-      :group(position) = @who.lookup(group) else fail Mistake("{group} is a person, not a group")
+      :group(position) = @who_called(group) else fail Mistake("{group} is a person, not a group")
       @members[position].add(person)
     }
 
-    @who.declare_apart(name, :person(person))
+    @people[unicode.name_key(name)] = person
   }
 }
 
@@ -50,13 +54,22 @@ fn taken_for_one(name: Str) -> Mistake {
 }
 
 fn Reader.declare_group(edit self, name: Str) {
-  @who.declare(name, :group(@members.size))
+  @groups.declare(name, @members.size)
   @members.push(Set())
+}
+
+fn Reader.find_who(self, name: Str) -> Who? {
+  if @people.get(unicode.name_key(name)) is some(person) { return :person(person) }
+  :group(try @groups.find(name))
+}
+
+fn Reader.who_called(self, name: Str) -> Who {
+  @find_who(name) else fail Mistake("no person or group called \"{name}\" is declared")
 }
 
 // Returns a group's members, or just the person with that name.
 fn Reader.people_called(self, name: Str) -> Set<PersonId> {
-  match @who.lookup(name) {
+  match @who_called(name) {
     :person(person) => Set.of([person])
     :group(position) => @members[position]
   }

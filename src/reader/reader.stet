@@ -48,7 +48,8 @@ type Reader {
   // The title and the span mean nothing until `has_heading` is set.
   trip: Trip = Trip { title: "", span: Span { start: 0, end: 1 } },
   has_heading: Bool = false,
-  who: Names<Who> = names.new("person or group"),
+  people: Map<Text, PersonId> = Map(),  // By `unicode.name_key`, since a person has no plural.
+  groups: Names<Size> = names.new("group"),
   members: List<Set<PersonId>> = [],
   activities: Names<ActivityId> = names.new("activity"),
   weather: Names<WeatherId> = names.new("weather"),

@@ -33,7 +33,7 @@ fn Reader.subject_called(self, phrase: Str) -> Subject {
     if @items.find(name) is some(item) { return :item(item) }
   }
 
-  if @who.find(without_article(phrase)) is not none {
+  if @find_who(without_article(phrase)) is not none {
     fail Mistake(
       "a rule begins with an activity or an item, as in: trip needs a towel for {phrase}"
     )
@@ -125,7 +125,7 @@ fn Reader.owners_called(self, phrase: Str) -> List<PersonId?> {
 
   name = without_article(phrase)
   says_each = Line(phrase).peek_word().lower_ascii() is "each" | "everyone"
-  if @who.lookup(name) is :group(_) and not says_each {
+  if @who_called(name) is :group(_) and not says_each {
     fail Mistake(`begin with "each" if each of them has this, or "we have" if it's between them`)
   }
 
