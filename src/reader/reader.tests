@@ -280,6 +280,11 @@ test "a person has no plural" {
   expect mistakes_in("{statements}\nperson {written}", kitchen).is_empty()
 }
 
+test "An Nguyen's cup doesn't go to all the Nguyens" {
+  trip = trip_of("group Nguyen\npeople An Nguyen, Bo: Nguyen\nAn Nguyen has a cup", kitchen)
+  expect trip.stock.map(stock => stock.owner) == [PersonId(3)]
+}
+
 table BadRule    | line: Str                           | message: Str {
   no_subject     | "stvoe needs an egg"                | "no such activity or item"
   no_item        | "swim needs a towl"                 | "no item called \"towl\""
