@@ -280,6 +280,22 @@ test "a person has no plural" {
   expect mistakes_in("{statements}\nperson {written}", kitchen).is_empty()
 }
 
+test "a person or a group is found by its whole name, however that begins" {
+  (declaration, name) = each(
+    ("person An Li", "An Li"),
+    ("person The Baby", "the baby"),
+    ("group A team\nperson Di: A team", "A team"),
+    ("group 3 year olds\nperson Di: 3 year olds", "3 year old"),
+  )
+  others = each("", "group Li, baby, team, year old")
+  statement = each(mentions).replace("WHO", name)
+  trip = trip_of("{declaration}\n{others}\n{statement}", kitchen)
+  named = trip.timetable[1..].flat_map(event => event.people.keys())
+    + trip.rules.flat_map(rule => rule.per_person?.keys() else [])
+    + trip.stock.filter_map(stock => stock.owner)
+  expect named == [PersonId(3)] and trip.rules.all(rule => rule.amount == amount.whole(1))
+}
+
 test "An Nguyen's cup doesn't go to all the Nguyens" {
   trip = trip_of("group Nguyen\npeople An Nguyen, Bo: Nguyen\nAn Nguyen has a cup", kitchen)
   expect trip.stock.map(stock => stock.owner) == [PersonId(3)]
