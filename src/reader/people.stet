@@ -67,6 +67,11 @@ fn Reader.who_called(self, name: Str) -> Who {
   @find_who(name) else fail Mistake("no person or group called \"{name}\" is declared")
 }
 
+// Drops an article, unless it's part of a name, as in "An Li".
+fn Reader.name_in(self, phrase: Str) -> Text {
+  if @find_who(phrase) is none { without_article(phrase) } else { phrase }
+}
+
 // Returns a group's members, or just the person with that name.
 fn Reader.people_called(self, name: Str) -> Set<PersonId> {
   match @who_called(name) {

@@ -33,7 +33,7 @@ fn Reader.subject_called(self, phrase: Str) -> Subject {
     if @items.find(name) is some(item) { return :item(item) }
   }
 
-  if @find_who(without_article(phrase)) is not none {
+  if @find_who(@name_in(phrase)) is not none {
     fail Mistake(
       "a rule begins with an activity or an item, as in: trip needs a towel for {phrase}"
     )
@@ -68,7 +68,7 @@ fn Reader.read_measured_item(self, phrase: Str) -> (ItemId, Measure) {
 fn Reader.read_scales(self, edit rule: Rule, edit line: Line) {
   loop {
     if line.eat("for") {
-      @scale_by_people(edit rule, without_article(line.phrase("a person or a group")))
+      @scale_by_people(edit rule, @name_in(line.phrase("a person or a group")))
     } else if line.eat("per") {
       @read_rate(edit rule, line.phrase("a person, a group or a length of time"))
     } else {
@@ -84,6 +84,8 @@ fn Reader.read_rate(self, edit rule: Rule, phrase: Str) {
   if read_minutes(phrase) is some(minutes) {
     @scale_by_time(edit rule)
     rule.amount = rule.amount.divided_by(minutes)
+  } else if @find_who(phrase) is not none {
+    @scale_by_people(edit rule, phrase)
   } else {
     @scale_by_people(edit rule, name)
     rule.amount = rule.amount.divided_by(count)
@@ -123,7 +125,7 @@ fn Reader.read_stock(edit self, edit line: Line) {
 fn Reader.owners_called(self, phrase: Str) -> List<PersonId?> {
   if phrase.equals_no_case_ascii("we") { return [none] }
 
-  name = without_article(phrase)
+  name = @name_in(phrase)
   says_each = Line(phrase).peek_word().lower_ascii() is "each" | "everyone"
   if @who_called(name) is :group(_) and not says_each {
     fail Mistake(`begin with "each" if each of them has this, or "we have" if it's between them`)
