@@ -134,6 +134,10 @@ test "a trip has a title, a start and an end" {
   expect mistakes_in(heading, "") is [message] and message.ends_with(heading_help)
 }
 
+test "a trip's title may have a verb in it" {
+  expect trip_of("", weekend.replace("Lake", "We have a boat")).title == "We have a boat"
+}
+
 test "a weekday has to name one day" {
   expect mistakes_in("Sat swim", weekend.replace("07-11", "07-17"))
     == ["a:1: the trip has more than one Sat, so write the date"]
