@@ -134,6 +134,12 @@ test "a trip has a title, a start and an end" {
   expect mistakes_in(heading, "") is [message] and message.ends_with(heading_help)
 }
 
+test "no word of the language stops a title from being read" {
+  word = each(rule_verbs + stock_verbs + ["per", "for", "if", "with", "to", "daily", "Sat", "trip"])
+  title = each("{word}", "{word} a boat", "What we {word}")
+  expect trip_of("", weekend.replace("Lake", title)).title == title
+}
+
 test "a trip's title may have a verb in it" {
   expect trip_of("", weekend.replace("Lake", "We have a boat")).title == "We have a boat"
 }
