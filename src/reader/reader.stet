@@ -113,13 +113,18 @@ fn has_stray_line_ending(line: Str) -> Bool {
 }
 
 fn kind_of(text: Str) -> StatementKind {
-  // The verbs come first, since a rule may be about a "weather radio" or a "sun hat".
   lower = text.lower_ascii()
+  first = Line(lower).peek_word()
+
+  // A title may have any words in it, and only a heading has a date after a colon.
+  after_colon = Line(lower.cut(':').1 else "").peek_word()
+  if first == "trip" and time.Date.parse(after_colon) is not none { return :heading }
+
+  // The verbs come next, since a rule may be about a "weather radio" or a "sun hat".
   words = lower.words().list()
   if words.any(word => rule_verbs.has(word)) { return :rule }
   if words.any(word => stock_verbs.has(word)) { return :stock }
 
-  first = Line(lower).peek_word()
   match first {
     "trip" => :heading
     "group" => :group
