@@ -41,3 +41,11 @@ test "a tube of something personal isn't split" {
 test "what has no package is bought in whole units" {
   expect packages("personal consumable water: measured in l; trip needs 0.5 l water") == 2
 }
+
+test "water can be listed in US cups and bought in litres" {
+  expect packages(
+    "unit gallon = 3.785411784 l; unit cup = 1/16 gallon; "
+      + "consumable water: measured in cups, sold by the jug of 5 l; "
+      + "trip needs 2 l water per person per day; we have 1 l water"
+  ) == 3
+}
