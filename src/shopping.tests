@@ -49,3 +49,56 @@ test "water can be listed in US cups and bought in litres" {
       + "trip needs 2 l water per person per day; we have 1 l water"
   ) == 3
 }
+
+// Sizes are exact, in hundred-billionths of a ml or a g. An amount is drawn as some `step`s.
+table KitchenUnit | base: Str | size: Int           | step: Int {
+  ml              | "ml"      | 100_000_000_000     | 35
+  l               | "ml"      | 100_000_000_000_000 | 1
+  tsp             | "ml"      | 492_892_159_375     | 1
+  cup             | "ml"      | 23_658_823_650_000  | 1
+  gallon          | "ml"      | 378_541_178_400_000 | 1
+  g               | "g"       | 100_000_000_000     | 35
+  kg              | "g"       | 100_000_000_000_000 | 1
+  oz              | "g"       | 2_834_952_312_500   | 1
+  lb              | "g"       | 45_359_237_000_000  | 1
+}
+
+const us_units = "unit gallon = 3.785411784 l; unit cup = 1/16 gallon; unit tsp = 1/48 cup; "
+  + "unit lb = 453.59237 g; unit oz = 1/16 lb"
+
+type Twelfths = Int where 1 <= it <= 60
+type MinutesPast = Int where 1 <= it <= 59
+data Quantity { twelfths: Twelfths, unit: u8 }
+
+fn Quantity.unit_in(self, units: [KitchenUnit]) -> KitchenUnit { units[Int(@unit) % units.size] }
+
+fn Quantity.written(self, units: [KitchenUnit]) -> Text {
+  "{@twelfths * @unit_in(units).step}/12 {@unit_in(units).name}"
+}
+
+fn Quantity.size(self, units: [KitchenUnit]) -> i128 {
+  i128(@twelfths) * @unit_in(units).step * @unit_in(units).size
+}
+
+test "everyday amounts get an exact answer in any mix of metric and US units" (
+  drawn: [Quantity; 5],
+  minutes: MinutesPast,
+) {
+  base = each("ml", "g")
+  units = KitchenUnit.all.filter(unit => unit.base == base)
+  [package, at_home, daily, hourly, each_time] = drawn
+  listed_in = each(units).name
+  statements = "{us_units}; Sat 8:00-8:{minutes.zero_pad(2)} cook; "
+    + "consumable mix: measured in {listed_in}, sold by the pack of {package.written(units)}; "
+    + "we have {at_home.written(units)} mix; "
+    + "trip needs {daily.written(units)} mix per person per day; "
+    + "cook needs {hourly.written(units)} mix per hour, {each_time.written(units)} mix per 7 people"
+
+  // Three people are away for 45 hours. Each term is multiplied by 840, to keep it whole.
+  short = daily.size(units) * 3 * 45 * (840 / 24)
+    + hourly.size(units) * minutes * (840 / 60)
+    + each_time.size(units) * 3 * (840 / 7)
+    - at_home.size(units) * 840
+  size = package.size(units) * 840
+  expect packages(statements) == Int(max(short + size - 1, 0) / size)
+}
