@@ -86,7 +86,10 @@ pub fn Amount.times(self, other: Amount) -> Amount {
       == @numerator * other.numerator * result.denominator
   }
 
-  ratio(product(@numerator, other.numerator), product(@denominator, other.denominator))
+  // Canceling first keeps a conversion to cups and back from overflowing along the way.
+  left = ratio(@numerator, other.denominator)
+  right = ratio(other.numerator, @denominator)
+  ratio(product(left.numerator, right.numerator), product(left.denominator, right.denominator))
 }
 
 pub fn Amount.divided_by(self, other: Amount) -> Amount {
@@ -111,8 +114,12 @@ pub fn Amount.excess_over(self, other: Amount) -> Amount {
     excess_in_parts(scale, self, other, result)
   }
 
-  difference = product(@numerator, other.denominator) - product(other.numerator, @denominator)
-  ratio(max(difference, 0), product(@denominator, other.denominator))
+  denominator = common_denominator([self, other])
+  own = product(@numerator, denominator / @denominator)
+  others = product(other.numerator, denominator / other.denominator)
+  excess = ratio(max(own - others, 0), denominator)
+  proof excess_over_common(self, other, denominator, own, others, excess)
+  excess
 }
 
 fn common_denominator(amounts: [Amount]) -> Positive {

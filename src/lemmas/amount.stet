@@ -20,6 +20,29 @@ proof fn rounding_in_parts(scale: Scale, amount: Amount, rounded: Int) {
   prove scale.parts(amount) <= rounded * scale.parts_in_one
 }
 
+// `a` and `b` are `own` and `others` parts of a common denominator.
+proof fn excess_over_common(
+  a: Amount,
+  b: Amount,
+  common: Int,
+  own: Int,
+  others: Int,
+  excess: Amount,
+) {
+  require common > 0
+  require own * a.denominator == a.numerator * common,
+    others * b.denominator == b.numerator * common
+  require excess.numerator * common == max(own - others, 0) * excess.denominator
+  claim excess.numerator * (a.denominator * b.denominator)
+    == max(a.numerator * b.denominator - b.numerator * a.denominator, 0) * excess.denominator
+
+  both = a.denominator * b.denominator
+  gap = a.numerator * b.denominator - b.numerator * a.denominator
+  prove (own - others) * both == gap * common
+  prove max(own - others, 0) * both == max(gap, 0) * common
+  cancel(excess.numerator * both, max(gap, 0) * excess.denominator, common)
+}
+
 proof fn excess_in_parts(scale: Scale, a: Amount, b: Amount, excess: Amount) {
   require scale.fits(a), scale.fits(b)
   require excess.numerator * (a.denominator * b.denominator)
