@@ -128,4 +128,4 @@ The rest is only tested:
 - Warnings about the forecast, `--why`, and printing, which includes what the shopping list says about who has a personal item and who lacks it.
 - That a sound trip gets a plan at all, with no error or crash.
 
-The tests run the command on generated trips, and compare its lists, reasons and warnings with a separate hour-by-hour model. Those trips have three people, four items and whole hours. They leave out the built-in activity `trip`, rates such as `per 3 people` or `per day`, and `--why`, which only have examples. The tests also run 500 people for two months, and a chain of 100,000 rules.
+The tests run the command on generated trips, and compare its lists, reasons and warnings with a separate hour-by-hour model. Those trips have three people, four items and whole hours. They also check the amounts that `--why` gives, and the built-in activity `trip`. Rates such as `per day` and `per 7 people` are generated for one consumable, in metric and US units, and for gear they only have examples. The tests also run 500 people for two months, and a chain of 100,000 rules.

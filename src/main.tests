@@ -2,7 +2,7 @@
 import server/scenarios { CommandResult, run_command, write_file }
 import ./helpers { family }
 import ./model { Printout }
-import ./world { World }
+import ./world { UpTo3, World }
 
 const rules = """
   activity pancakes, swimming
@@ -219,6 +219,37 @@ test "the order of the statements doesn't change any amount" (world: World) with
   with_tool(() => {
     expect by_section(printout(statements.reversed()).lists)
       == by_section(printout(statements).lists)
+  })
+}
+
+test "--why gives the model's amounts to pack and to buy" (world: World, item: UpTo3)
+    with scenarios {
+  lists = model.printout(world).lists
+  shopping_start = lists.find("SHOPPING LIST") else panic("there's no shopping list")
+  to_pack = lists[..shopping_start].filter_map(line => line.strip_prefix("[ ] item{item} "))
+  to_buy = lists[shopping_start..].filter_map(line => line.strip_prefix("[ ] item{item} "))
+  with_tool(() => {
+    write_file("world", "{family}\n{world.statements().join("\n")}")
+    why = run_command("world --why item{item}").stdout
+    lines = why.lines().filter(line => line.starts_with("item{item}"))
+    expect amounts_after(": pack ", lines) == to_pack.map(each => "{each}").sorted()
+    expect amounts_after(": buy ", lines).filter(each => each != "nothing")
+      == to_buy.map(each => "{each}")
+    expect why.contains("not needed") == to_pack.is_empty()
+  })
+}
+
+fn amounts_after(label: Str, lines: [Str]) -> List<Text> {
+  lines.filter_map(line => line.cut_text(label).1).map(rest => "{rest.cut(';').0}").sorted()
+}
+
+test "the built-in activity needs what one from start to end does" (world: World) with scenarios {
+  built_in = world.statements().map(line => line.replace("cook needs", "trip needs"))
+  spelled_out = built_in.map(line => line.replace("trip needs", "sleep needs"))
+    + ["Fri 17:00 to Sun 14:00 sleep"]
+  with_tool(() => {
+    expect printout(built_in).lists.filter(line => line.starts_with("[ ]"))
+      == printout(spelled_out).lists.filter(line => line.starts_with("[ ]"))
   })
 }
 
