@@ -1,9 +1,12 @@
 # Notes
 
 ## Open questions
+- **Should a long need keep personal or shared gear from ever drying?** Here it does, since such gear is in use until the last of its overlapping needs ends. Two swims five hours apart call for two towels that dry in six, but adding `trip needs a towel` makes that one. Likewise `trip needs a grill` cuts a shared grill's charcoal to one load. Declaring it `reusable` avoids this, and gives three towels. The alternative is for each need to count as a use of its own.
+- **Who uses a thing that was counted per adult?** Here it's just the adults. So after `a canoe per adult`, `a canoe needs a life jacket` gives the children none, even with `per child`. The alternative is everyone in the activity, but then the adults would get what `a tent per 2 children` needs.
+- **Should two items be allowed to differ only by a plural?** Here they may, for `glass` and `glasses`. But if `egg` and `eggs` are both declared, a rule for one misses the other, with no warning. The alternative is to refuse that, as for groups.
 - **Can a package of a personal item be split between people?** SPEC.md says both that personal items are never shared and that packages are rounded up once. Here a pack of counted things, such as four toothbrushes, is dealt out, and a package of something measured, such as a tube of lip balm, goes whole to one person.
 - **How does "shared" differ from "reusable"?** SPEC.md names both, and only says how to count reusable gear. Here a shared thing, such as a lantern, serves everything that needs it at the same time, so its largest need counts and not their sum.
-- **Are two activities with exactly the same start and end one use of a measured consumable, or two?** Here they're one, so their coffee shares a filter and a pot. If their times differ by a minute, they're two.
+- **Are two activities with exactly the same start and end one use of a measured consumable, or two?** Here they're one, so their coffee shares a filter and a pot, even if different people take part. If their times differ by a minute, they're two.
 
 ## Rules that must always hold
 1. Nothing is forgotten: whatever our plans need, and whatever that needs in turn, is on the packing list with its reason.
@@ -17,7 +20,8 @@
 - Gear is free again in the minute that its use, or its drying, ends.
 - Parts of a reusable item combine across activities at the same time, and its own rules then apply to whole pieces: five people in tents for four bring pegs for two tents.
 - Needs for reusable gear that have the same times, and come to whole pieces, keep those pieces to themselves. Of other pieces, the last to be taken is the first to be put down.
-- The people who use an item are those whom it was needed for. After `a canoe per adult`, `a canoe needs a life jacket` is only for the adults.
+- The people who use an item are those whom it was needed for.
+- An item's need that says `per` or `for` someone goes by people, and not by pieces: `a ski needs a strap for children` is one strap for each child.
 - Gear needs other things only while it's in use, and not while it dries.
 - Gear uses a consumable that has no rate once each time that a piece is taken into use. Shared gear isn't taken again while it's still in use.
 - A counted consumable's rules apply to each piece (a bun for each sausage). A measured one's apply once each time that it's used (a filter for each brew of coffee).

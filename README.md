@@ -76,7 +76,7 @@ Properties follow a colon, with commas between them:
 |-|-|
 | `sold by the box of 6`, `sold by the bag of 1 kg` | The package to buy. A unit here makes a consumable measured, and not counted. |
 | `measured in g` | The unit that a consumable is listed in. |
-| `dries in 6 hours`, `recharges in 1 day`, `ready again in 30 minutes` | How long gear is out of action after each use. |
+| `dries in 6 hours`, `recharges in 1 day`, `ready again in 30 minutes` | How long gear is out of action after each use. For `shared` and plain `personal` gear, needs that overlap are one use. So a towel that the whole `trip` needs never starts to dry, unless it's `personal reusable`. |
 
 The units are `g`, `kg`, `ml` and `l`. Add your own with `unit cup = 240 ml`.
 
@@ -112,14 +112,14 @@ Activities and forecasts take the same times: `Sat`, `Sat 22:00 to 07:00`, `Fri 
 
 ## What's proved, and what's tested
 
-Amounts are exact fractions. If one has too many digits for 64 bits, the command says so and prints no list. These are proved of every plan that it makes. The proofs begin once the files have been read, and end before the plan is printed.
+Amounts are exact fractions. If one, or a step in working it out, has too many digits for 64 bits, the command says so and prints no list. These are proved of every plan that it makes. The proofs begin once the files have been read, and end before the plan is printed.
 
-- **Nothing is forgotten.** Suppose that at some minute of their event, someone takes part in a rule's activity or needs the item that's its subject. If the rule is for them and its weather holds then, what it calls for is in the plan, with that rule as a reason. That goes for chains of any length.
+- **Nothing is forgotten.** Suppose that at some minute of their event, someone takes part in a rule's activity or needs the item that's its subject. If the rule is for them and its weather holds then, some of what it calls for is in the plan, with that rule as a reason. That goes for chains of any length.
 - **Nobody shares a personal item.** Each person who needs one has their own amount of it, and that amount is only for events that they take part in.
 - **Consumables add up.** A total is the exact sum of the needs that were found. The amount to pack is that total, rounded up to a whole piece if it's counted.
 - **Gear is counted at its busiest.** At every moment, the pieces in use are the fewest that meet the needs that were found. The count covers those and the pieces that are still drying, by the item's own drying time, and there's a minute that takes them all.
 - **We buy the fewest packages that will do,** or single pieces or units if there's no package. That's worked out once for each item, from all that's to be packed and all that's at home. One person's spares never cover another's shortfall, and a package of something personal and measured isn't split.
-- **Weather is counted exactly:** each minute in which a condition holds counts once, however the forecasts overlap.
+- **Weather is counted exactly:** each minute in which a condition holds counts once, however the forecasts overlap. Multiplying a rate by those minutes is only tested.
 
 The rest is only tested:
 
