@@ -39,8 +39,6 @@ proof fn excess_over_common(
   both = a.denominator * b.denominator
   gap = a.numerator * b.denominator - b.numerator * a.denominator
   prove (own - others) * both == gap * common
-  prove max(own - others, 0) * both == max(gap, 0) * common
-  cancel(excess.numerator * both, max(gap, 0) * excess.denominator, common)
 }
 
 proof fn excess_in_parts(scale: Scale, a: Amount, b: Amount, excess: Amount) {
