@@ -162,6 +162,7 @@ table BadPlan | line: Str                     | message: Str {
   empty_group | "Sat swim with dogs"          | "nobody would take part"
   no_group    | "person Di: swimer"           | "no person or group called"
   not_a_group | "person Di: Ann"              | "not a group"
+  same_person | "person ANN"                  | "already declared"
   second_trip | "trip B: 2027-01-01 10:00"    | "already a trip"
 }
 
