@@ -4,8 +4,6 @@
 - **Should a long need keep personal or shared gear from ever drying?** Here it does, since such gear is in use until the last of its overlapping needs ends. Two swims five hours apart call for two towels that dry in six, but adding `trip needs a towel` makes that one. Likewise `trip needs a grill` cuts a shared grill's charcoal to one load. Declaring it `reusable` avoids this, and gives three towels. The alternative is for each need to count as a use of its own.
 - **Who uses a thing that was counted per adult?** Here it's just the adults. So after `a canoe per adult`, `a canoe needs a life jacket` gives the children none, even with `per child`. The alternative is everyone in the activity, but then the adults would get what `a tent per 2 children` needs.
 - **Should two items be allowed to differ only by a plural?** Here they may, for `glass` and `glasses`. But if `egg` and `eggs` are both declared, a rule for one misses the other, with no warning. The alternative is to refuse that, as for groups.
-- **Can a package of a personal item be split between people?** SPEC.md says both that personal items are never shared and that packages are rounded up once. Here a pack of counted things, such as four toothbrushes, is dealt out, and a package of something measured, such as a tube of lip balm, goes whole to one person.
-- **How does "shared" differ from "reusable"?** SPEC.md names both, and only says how to count reusable gear. Here a shared thing, such as a lantern, serves everything that needs it at the same time, so its largest need counts and not their sum.
 - **Are two activities with exactly the same start and end one use of a measured consumable, or two?** Here they're one, so their coffee shares a filter and a pot, even if different people take part. If their times differ by a minute, they're two.
 
 ## Rules that must always hold
@@ -17,6 +15,7 @@
 6. A mistake in our files is pointed out, and never silently shortens a list.
 
 ## Other rules that a user would notice
+- A shared thing, such as a lantern, serves everything that needs it at the same time, so its largest need counts and not their sum.
 - Gear is free again in the minute that its use, or its drying, ends.
 - Parts of a reusable item combine across activities at the same time, and its own rules then apply to whole pieces: five people in tents for four bring pegs for two tents.
 - Needs for reusable gear that have the same times, and come to whole pieces, keep those pieces to themselves. Of other pieces, the last to be taken is the first to be put down.
@@ -32,6 +31,7 @@
 - A timetable entry has to lie within the trip, and a forecast has to overlap it. Whole days and `daily` times are cut to fit.
 - Where forecasts overlap, all of them count. Weather that they don't name is taken not to happen, but a temperature that they don't give is unknown.
 - A rule doesn't apply while its weather is unknown. That gets a warning, and the exit code is still 0.
+- A pack of a counted personal item, such as four toothbrushes, is dealt out. A package of a measured one, such as a tube of lip balm, goes whole to one person.
 - One person's spares of a personal item never go to another. Those under `we have` are dealt out, each to one person. If it's measured and has a package, they're taken to be full packages and at most one open one.
 - Items or units whose names differ only as singular and plural, such as `glass` and `glasses`, are different things if both are declared. For a group, an activity or weather that's a mistake, and so is a person who's named like a group.
 - An item with no package is bought in whole pieces or whole units.
