@@ -261,3 +261,82 @@ fn by_section(lines: [Text]) -> List<Text> {
 
   rows.sorted()
 }
+
+// Runs the command on the lake weekend's dates, and returns what it prints below the heading.
+fn lists_for(statements: Str, options: Str = "") -> Text {
+  write_file("t.pack", "{lake.lines()[0]}\n{statements}")
+  run = run_command("t.pack {options}".trim())
+  expect run.exit_code == 0 and run.stderr == ""
+  run.stdout.cut_text("\n\n").1?.trim_suffix("\n") else panic("there's nothing below the heading")
+}
+
+test "asking for a towel for the whole trip doesn't lose one" with scenarios {
+  statements = """
+    person Ann
+    activity swimming
+    personal towel: dries in 6 hours
+    swimming needs a towel
+    trip needs a towel
+    Sat 10:00 to 11:00 swimming
+    Sat 15:00 to 16:00 swimming
+    """
+  lists = """
+    PACKING LIST
+
+    Ann
+      [ ] towel  2  swimming needs a towel (Sat 10:00, Sat 15:00)
+                    trip needs a towel
+                    busiest on Sat 15:00: 1 in use, 1 not ready again yet
+
+    SHOPPING LIST
+
+      [ ] towel  2  swimming, trip: need 2 (for Ann)
+    """
+  with_tool(() => { expect lists_for(statements) == lists })
+}
+
+test "a day at the beach takes a second towel only for swims that are close" with scenarios {
+  statements = """
+    people Ann, Ben, Cy
+    activity swimming, beach
+    personal towel: dries in 6 hours
+    swimming needs a towel
+    beach needs a towel
+    Sat 09:00 to 19:00 beach
+    Sat 10:00 to 11:00 swimming
+    Sat 16:59 to 18:00 swimming with Ann
+    Sat 17:00 to 18:00 swimming with Ben
+    everyone has a towel
+    """
+  with_tool(() => {
+    expect lists_for(statements, "--only shopping")
+      == "SHOPPING LIST\n\n  [ ] towel  1  swimming, beach: need 4, have 3 (for Ann)"
+  })
+}
+
+test "lamps that are never put down still recharge, but their own rules apply once" with scenarios {
+  statements = """
+    person Ann
+    activity caving
+    shared lamp: recharges in 4 hours
+    consumable wipe
+    trip needs 2 lamps
+    caving needs a lamp
+    a lamp uses a wipe
+    Sat 09:00 to 10:00 caving
+    Sat 11:00 to 12:00 caving
+    Sat 13:00 to 14:00 caving
+    """
+  list = """
+    PACKING LIST
+
+    Gear
+      [ ] lamp  3  trip needs 2 lamps
+                   caving needs a lamp (3 times)
+                   busiest on Sat 13:00: 2 in use, 1 not ready again yet
+
+    Supplies
+      [ ] wipe  2  a lamp uses a wipe (for trip, caving)
+    """
+  with_tool(() => { expect lists_for(statements, "--only packing") == list })
+}
