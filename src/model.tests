@@ -217,6 +217,11 @@ fn Gear.busy(self) -> Int { @in_use + @resting }
 fn moments(item: DrawnItem, needs: [Use]) -> List<Gear> {
   pieces = hourly(needs, item.kind is :shared)
   List.filled_by(hours, hour => {
+    if item.kind is :shared {
+      busy = most_apart(needs.filter(need => need.when.start <= hour < need.when.end + item.rest))
+      return Gear { hour, in_use: pieces.wanted[hour], resting: busy - pieces.wanted[hour] }
+    }
+
     var resting = 0
     for put_down in max(hour + 1 - item.rest, 1)..=hour {
       resting += pieces.wanted[put_down - 1] - pieces.carried[put_down]
@@ -224,6 +229,17 @@ fn moments(item: DrawnItem, needs: [Use]) -> List<Gear> {
 
     Gear { hour, in_use: pieces.wanted[hour], resting }
   })
+}
+
+// The most pieces in any choice of needs that don't overlap. It tries each need as the first.
+fn most_apart(needs: [Use]) -> Int {
+  needs
+      .map(first => {
+        first.parts.ceil_div(one)
+          + most_apart(needs.filter(need => first.when.end <= need.when.start))
+      })
+      .max()
+    else 0
 }
 
 // The warnings are sorted. The lists have single spaces, and each reason is on a line of its own.
