@@ -1,7 +1,6 @@
 # Notes
 
 ## Open questions
-- **Should a long need keep personal or shared gear from ever drying?** Here it does, since such gear is in use until the last of its overlapping needs ends. Two swims five hours apart call for two towels that dry in six, but adding `trip needs a towel` makes that one. Likewise `trip needs a grill` cuts a shared grill's charcoal to one load. Declaring it `reusable` avoids this, and gives three towels. The alternative is for each need to count as a use of its own.
 - **Who uses a thing that was counted per adult?** Here it's just the adults. So after `a canoe per adult`, `a canoe needs a life jacket` gives the children none, even with `per child`. The alternative is everyone in the activity, but then the adults would get what `a tent per 2 children` needs.
 - **Should two items be allowed to differ only by a plural?** Here they may, for `glass` and `glasses`. But if `egg` and `eggs` are both declared, a rule for one misses the other, with no warning. The alternative is to refuse that, as for groups.
 - **Are two activities with exactly the same start and end one use of a measured consumable, or two?** Here they're one, so their coffee shares a filter and a pot, even if different people take part. If their times differ by a minute, they're two.
@@ -9,14 +8,16 @@
 ## Rules that must always hold
 1. Nothing is forgotten: whatever our plans need, and whatever that needs in turn, is on the packing list with its reason.
 2. We never run out: a consumable's needs add up exactly, across the whole trip.
-3. There's enough gear at every moment, counting what's still drying, and no more than the busiest moment needs.
+3. There's enough gear at every moment, counting what's still drying, and no more than the busiest moment needs. For shared and plain personal gear, that's the busiest moment of any choice of its needs that don't overlap.
 4. Nobody has to share a personal item.
 5. We buy enough, and not one package too many: rounding up comes once, after all needs are combined.
 6. A mistake in our files is pointed out, and never silently shortens a list.
+7. One more need for shared or plain personal gear never lowers how many of it we pack.
 
 ## Other rules that a user would notice
 - A shared thing, such as a lantern, serves everything that needs it at the same time, so its largest need counts and not their sum.
 - Gear is free again in the minute that its use, or its drying, ends.
+- In the "busiest on" line for shared or plain personal gear, the minute is the first that takes them all, "in use" is the largest need at that minute, and the rest are "not ready again yet".
 - Parts of a reusable item combine across activities at the same time, and its own rules then apply to whole pieces: five people in tents for four bring pegs for two tents.
 - Needs for reusable gear that have the same times, and come to whole pieces, keep those pieces to themselves. Of other pieces, the last to be taken is the first to be put down.
 - The people who use an item are those whom it was needed for.

@@ -76,7 +76,9 @@ Properties follow a colon, with commas between them:
 |-|-|
 | `sold by the box of 6`, `sold by the bag of 1 kg` | The package to buy. A unit here makes a consumable measured, and not counted. |
 | `measured in g` | The unit that a consumable is listed in. |
-| `dries in 6 hours`, `recharges in 1 day`, `ready again in 30 minutes` | How long gear is out of action after each use. For `shared` and plain `personal` gear, needs that overlap are one use. So a towel that the whole `trip` needs never starts to dry, unless it's `personal reusable`. |
+| `dries in 6 hours`, `recharges in 1 day`, `ready again in 30 minutes` | How long gear is out of action after each use. |
+
+For `shared` and plain `personal` gear, we pack the most that any choice of its needs, none overlapping another, would have in use or drying at one minute. So two swims that are close together take two towels, even if the whole `trip` needs a towel too. But the item's own rules see needs that overlap as one use, so a shared grill that's never put down is lit only once. Write `barbecue needs charcoal`, and not `a grill needs charcoal`.
 
 The units are `g`, `kg`, `ml` and `l`. Add your own with `unit cup = 240 ml`.
 
@@ -117,7 +119,8 @@ Amounts are exact fractions. If one, or a step in working it out, has too many d
 - **Nothing is forgotten.** Suppose that at some minute of their event, someone takes part in a rule's activity or needs the item that's its subject. If the rule is for them and its weather holds then, some of what it calls for is in the plan, with that rule as a reason. That goes for chains of any length.
 - **Nobody shares a personal item.** Each person who needs one has their own amount of it, and that amount is only for events that they take part in.
 - **Consumables add up.** A total is the exact sum of the needs that were found. The amount to pack is that total, rounded up to a whole piece if it's counted.
-- **Gear is counted at its busiest.** At every moment, the pieces in use are the fewest that meet the needs that were found. The count covers those and the pieces that are still drying, by the item's own drying time, and there's a minute that takes them all.
+- **Gear is counted at its busiest.** At every moment, the pieces in use are the fewest that meet the needs that were found. The count covers those and the pieces that are still drying, by the item's own drying time. For reusable gear, there's a minute that takes them all.
+- **One more need never lowers the count of shared or plain personal gear.** The count is exactly the most that any choice of the needs that were found, none overlapping another, has in use or drying at one minute. Its busiest minute is the first that takes them all.
 - **We buy the fewest packages that will do,** or single pieces or units if there's no package. That's worked out once for each item, from all that's to be packed and all that's at home. One person's spares never cover another's shortfall, and a package of something personal and measured isn't split.
 - **Weather is counted exactly:** each minute in which a condition holds counts once, however the forecasts overlap. Multiplying a rate by those minutes is only tested.
 

@@ -1,9 +1,10 @@
 // Combines all the needs for one item, in the way that suits its kind.
 part lemmas/demand
 
-import ./amount { Amount, Scale }
+import ./amount { Amount, Count, Scale }
+import ./apart
 import ./calendar { Minute, Span }
-import ./peak { Booking }
+import ./peak { Booking, Peak }
 import ./pooling { Overlap, Pooled, Request }
 import ./trip { EventId, Item, PersonId, RuleId }
 
@@ -58,6 +59,10 @@ spec fn as_requests(usages: [Usage]) -> List<Request> {
   usages.map(usage => Request { span: usage.span, amount: usage.amount })
 }
 
+spec fn as_bookings(usages: [Usage]) -> List<Booking> {
+  usages.map(usage => Booking { span: usage.span, pieces: usage.amount.rounded_up() })
+}
+
 spec fn pieces_at(in_use: [Usage], tick: Int) -> Int {
   in_use.sum(usage => if usage.span.has_tick(tick) { Int(usage.amount.rounded_up()) } else { 0 })
 }
@@ -80,13 +85,31 @@ spec fn in_use_or_resting(in_use: [Usage], rest: Int, minute: Int) -> Int {
   })
 }
 
+spec fn Demand.is_always_enough(self, rest: Int) -> Bool {
+  @amount.denominator == 1 and every minute: Int {
+    in_use_or_resting(@in_use, rest, minute) <= @amount.numerator
+  }
+}
+
 // Whether the amount is enough for every minute, and is all taken at the busiest one.
 spec fn Demand.is_peak(self, rest: Int) -> Bool {
   opaque
   pieces = @amount.numerator
-  @amount.denominator == 1
-    and (every minute: Int { in_use_or_resting(@in_use, rest, minute) <= pieces })
+  @is_always_enough(rest)
     and (pieces == 0 or (@busiest is some(at) and in_use_or_resting(@in_use, rest, at) == pieces))
+}
+
+// Whether the amount is enough for every minute, and is the most that any choice of the needs, none
+// overlapping another, has in use or resting. The busiest minute is the first that takes it all.
+spec fn Demand.is_busiest_choice(self, rest: Int) -> Bool {
+  opaque
+  @is_always_enough(rest)
+    and @busiest is some(at)
+    and apart.is_busiest(
+      Peak { pieces: @amount.numerator, at },
+      as_bookings(@needs.map(need => need.usage)),
+      rest,
+    )
 }
 
 // Whether the amount follows from the needs, in the way that suits the item's kind.
@@ -96,7 +119,8 @@ pub spec fn Demand.is_counted_as(self, item: Item) -> Bool {
   match item.kind {
     :consumable => amount.is_exact_sum(@amount, @needs.map(need => need.usage.amount))
     :reusable => is_just_enough(@in_use, wanted, :adds_up) and @is_peak(item.rest_minutes)
-    :shared => is_just_enough(@in_use, wanted, :largest_serves_all) and @is_peak(item.rest_minutes)
+    :shared =>
+      is_just_enough(@in_use, wanted, :largest_serves_all) and @is_busiest_choice(item.rest_minutes)
   }
 }
 
@@ -146,8 +170,17 @@ fn combine_own(item: Item, owner: PersonId?, needs: [Need]) -> Demand {
       total = amount.total(needs.map(need => need.usage.amount))
       Demand { owner, needs, amount: total, busiest: none, in_use: helpings(item, wanted) }
     }
-    :reusable => reused(item, owner, needs, separate_pieces(wanted))
-    :shared => reused(item, owner, needs, pooled(wanted, :largest_serves_all))
+    :reusable => {
+      in_use = separate_pieces(wanted)
+      gear(owner, needs, peak.busiest(bookings_for(in_use), item.rest_minutes), in_use)
+    }
+    :shared => {
+      // The pieces in use can't give the count, since a long need joins the short ones there.
+      in_use = pooled(wanted, :largest_serves_all)
+      most = apart.busiest(bookings_for(wanted), item.rest_minutes)
+      proof choices_cover_use(most, in_use, wanted, item.rest_minutes)
+      gear(owner, needs, most, in_use)
+    }
   }
 }
 
@@ -161,17 +194,13 @@ fn helpings(item: Item, wanted: [Usage]) -> List<Usage> {
   in_use.map(usage => Usage { ..usage, amount: amount.whole(1) })
 }
 
-fn reused(item: Item, owner: PersonId?, needs: [Need], take in_use: List<Usage>) -> Demand {
-  claim if succeeds { result.is_peak(item.rest_minutes) }
-  claim if succeeds {
-    result.owner == owner
-      and identical(result.needs, needs)
-      and identical(result.in_use, old in_use)
-  }
+fn bookings_for(usages: [Usage]) -> List<Booking> {
+  claim result == as_bookings(usages)
 
-  bookings = in_use.map(usage => Booking { span: usage.span, pieces: usage.amount.rounded_up() })
+  usages.map(usage => Booking { span: usage.span, pieces: usage.amount.rounded_up() })
+}
 
-  most = peak.busiest(bookings, item.rest_minutes)
+fn gear(owner: PersonId?, needs: [Need], most: Peak, take in_use: List<Usage>) -> Demand {
   Demand { owner, needs, amount: amount.whole(most.pieces), busiest: most.at, in_use }
 }
 

@@ -230,3 +230,21 @@ proof fn wholes_round_alone(pieces: Int, parts: Int, one: Int) {
   require one > 0
   claim (one * pieces + parts).ceil_div(one) == pieces + parts.ceil_div(one)
 }
+
+proof fn choices_cover_use(most: Peak, in_use: [Usage], wanted: [Usage], rest: Count) {
+  spec held = as_bookings(in_use)
+  spec needs = as_bookings(wanted)
+
+  require is_just_enough(in_use, wanted, :largest_serves_all), apart.is_busiest(most, needs, rest)
+
+  claim every minute: Int { in_use_or_resting(in_use, rest, minute) <= most.pieces }
+
+  prove every tick: Int { apart.follows_largest(held, needs, tick) } by {
+    prove apart.held_at(held, tick) == pieces_at(in_use, tick)
+    pooling.largest_is_wanted(as_requests(wanted), tick)
+  }
+
+  prove every minute: Int { in_use_or_resting(in_use, rest, minute) <= most.pieces } by {
+    apart.covers_pieces_in_use(most.pieces, held, needs, rest, minute)
+  }
+}

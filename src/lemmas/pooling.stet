@@ -203,3 +203,15 @@ proof fn equal_fractions_round_alike(a: Int, b: Int, c: Int, d: Int) {
 
   prove (a.ceil_div(b) - 1) * d < c <= a.ceil_div(b) * d
 }
+
+pub proof fn largest_is_wanted(requests: [Request], tick: Int) {
+  spec wanted = wanted_at(requests, :largest_serves_all, tick)
+
+  claim every each in requests {
+    if each.span.has_tick(tick) { each.amount.rounded_up() <= wanted }
+  }
+
+  claim wanted == 0 or any each in requests {
+    each.span.has_tick(tick) and each.amount.rounded_up() == wanted
+  }
+}
