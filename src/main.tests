@@ -340,3 +340,52 @@ test "lamps that are never put down still recharge, but their own rules apply on
     """
   with_tool(() => { expect lists_for(statements, "--only packing") == list })
 }
+
+test "children in canoes that are counted per adult get life jackets" with scenarios {
+  statements = """
+    group adult, child
+    people Ann, Ben: adult
+    people Cleo, Dev: child
+    person Eli: child
+    activity paddling
+    reusable canoe, cushion
+    personal life jacket
+    paddling needs a canoe per adult
+    a canoe needs a life jacket, a cushion per child
+    Sat 10:00 to 11:00 paddling with adults, Cleo, Dev
+    Sat 14:00 to 15:00 paddling with Eli
+    """
+  list = """
+    SHOPPING LIST
+
+      [ ] canoe        2  paddling: need 2
+      [ ] cushion      2  canoe: need 2
+      [ ] life jacket  4  canoe: need 4 (for Ann, Ben, Cleo, Dev)
+    """
+  with_tool(() => { expect lists_for(statements, "--only shopping") == list })
+}
+
+test "a bike for each child is theirs alone, and so is a tea bag per adult" with scenarios {
+  statements = """
+    group adult, child
+    people Ann, Ben: adult
+    people Cleo, Dev: child
+    activity outing
+    reusable bike
+    consumable tea bag
+    personal helmet, mug
+    outing needs a bike for each child, a tea bag per adult
+    a bike needs a helmet
+    a tea bag needs a mug
+    Sat 10:00 to 12:00 outing
+    """
+  list = """
+    SHOPPING LIST
+
+      [ ] bike     2  outing: need 2
+      [ ] tea bag  2  outing: need 2
+      [ ] helmet   2  bike: need 2 (for Cleo, Dev)
+      [ ] mug      2  tea bag: need 2 (for Ann, Ben)
+    """
+  with_tool(() => { expect lists_for(statements, "--only shopping") == list })
+}
