@@ -43,6 +43,40 @@ test "gear knows who is using it" {
     == "1 canoe, 1 paddle, 1 life jacket (Ann), 1 life jacket (Cy)"
 }
 
+// Who is in each of some overlapping swims, which begin an hour apart.
+type Crew = ann | children | ann_and_ben | everyone
+
+test "whoever is in a canoe gets what it calls for, however canoes are counted" (crews: [Crew; 3]) {
+  (counting, counted) = each(
+    ("", "Ann Ben Cy"),
+    ("per 2 people", "Ann Ben Cy"),
+    ("per adult", "Ann"),
+    ("per 2 children", "Ben Cy"),
+    ("per Cy", "Cy"),
+  )
+  var statements = "{each("shared", "reusable")} canoe; reusable trailer; personal jacket, float; "
+    + "swim needs a trailer; {each("swim", "trailer")} needs a canoe {counting}; "
+    + "canoe needs a jacket, a float per child"
+  var afloat = Set<Text>()
+  for hour, crew in crews {
+    people: List<Text> = match crew {
+      :ann => ["Ann"]
+      :children => ["Ben", "Cy"]
+      :ann_and_ben => ["Ann", "Ben"]
+      :everyone => ["Ann", "Ben", "Cy"]
+    }
+
+    statements += "; Sat {9 + hour}:00-{11 + hour}:00 swim with {people.join(", ")}"
+    if people.any(name => counted.contains(name)) { afloat.extend(people) }
+  }
+
+  found = needed(statements)
+  for name in ["Ann", "Ben", "Cy"] {
+    expect found.contains("1 jacket ({name})") == afloat.has(name)
+    expect found.contains("1 float ({name})") == (afloat.has(name) and name != "Ann")
+  }
+}
+
 test "someone who uses gear for two things at once is one person" {
   rules =
     "shared table; reusable chair; consumable napkin; cook needs a table; swim needs a table; "

@@ -97,9 +97,9 @@ fn in_use(item: DrawnItem, needs: [Use]) -> List<Use> {
 }
 
 table is_for(whom: Whom, person: Int) -> Bool {
-  :ann   | _ => person == 0
-  :child | _ => person != 0
-  _      | _ => true
+  :ann or :adult      | _ => person == 0
+  :child or :children | _ => person != 0
+  _                   | _ => true
 }
 
 fn people_using(item: DrawnItem, whom: Whom, uses: [Use]) -> List<Use> {
@@ -122,6 +122,16 @@ fn people_using(item: DrawnItem, whom: Whom, uses: [Use]) -> List<Use> {
     owner: family,
     turns: Set.of(present),
   })
+}
+
+// Gear that `per` has counted is used by all who use the subject in the same entries.
+fn with_everyone(counted: Use, uses: [Use]) -> Use {
+  turns = all_turns(uses)
+    .keys()
+    .filter(
+      turn => counted.turns.any(other => other.event == turn.event and other.when == turn.when)
+    )
+  Use { ..counted, turns: Set.of(turns) }
 }
 
 // `guess` stands in for a test that no forecast settles.
@@ -168,7 +178,11 @@ fn needs_from(
   is_subject_personal = behind is some(i) and world.items[i].is_personal
   is_per_person = rule.whom is not :anyone or (item.is_personal and not is_subject_personal)
   var sources = behind.map(i => earlier[i].in_use) else timetable(world, rule.subject_name())
-  if is_per_person { sources = people_using(item, rule.whom, sources) }
+  if rule.whom is :child | :adult and not item.is_personal and item.kind is not :consumable {
+    sources = people_using(item, rule.whom, sources).map(use => with_everyone(use, sources))
+  } else if is_per_person {
+    sources = people_using(item, rule.whom, sources)
+  }
 
   weather = weather_for(world, rule)
   var needs = List<Use>(), doubts = List<Int>()

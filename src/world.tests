@@ -38,7 +38,9 @@ pub table Whom | clause: Str {
   anyone       | ""
   person       | " per person"
   child        | " per child"
+  adult        | " per adult"
   ann          | " for Ann"
+  children     | " for each child"
 }
 
 pub data DrawnRule {
