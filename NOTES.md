@@ -1,7 +1,6 @@
 # Notes
 
 ## Open questions
-- **Who uses a thing that was counted per adult?** Here it's just the adults. So after `a canoe per adult`, `a canoe needs a life jacket` gives the children none, even with `per child`. The alternative is everyone in the activity, but then the adults would get what `a tent per 2 children` needs.
 - **Should two items be allowed to differ only by a plural?** Here they may, for `glass` and `glasses`. But if `egg` and `eggs` are both declared, a rule for one misses the other, with no warning. The alternative is to refuse that, as for groups.
 - **Are two activities with exactly the same start and end one use of a measured consumable, or two?** Here they're one, so their coffee shares a filter and a pot, even if different people take part. If their times differ by a minute, they're two.
 
@@ -13,6 +12,7 @@
 5. We buy enough, and not one package too many: rounding up comes once, after all needs are combined.
 6. A mistake in our files is pointed out, and never silently shortens a list.
 7. One more need for shared or plain personal gear never lowers how many of it we pack.
+8. Whoever is in the canoe gets what the canoe's rules call for, however the canoes were counted.
 
 ## Other rules that a user would notice
 - A shared thing, such as a lantern, serves everything that needs it at the same time, so its largest need counts and not their sum.
@@ -20,7 +20,7 @@
 - In the "busiest on" line for shared or plain personal gear, the minute is the first that takes them all, "in use" is the largest need at that minute, and the rest are "not ready again yet".
 - Parts of a reusable item combine across activities at the same time, and its own rules then apply to whole pieces: five people in tents for four bring pegs for two tents.
 - Needs for reusable gear that have the same times, and come to whole pieces, keep those pieces to themselves. Of other pieces, the last to be taken is the first to be put down.
-- The people who use an item are those whom it was needed for.
+- The people who use an item are those whom it was needed for. Gear that isn't personal, and is counted `per` a group or a person, is needed for everyone who uses the rule's subject in that timetable entry. An entry with nobody to count gets none.
 - An item's need that says `per` or `for` someone goes by people, and not by pieces: `a ski needs a strap for children` is one strap for each child.
 - Gear needs other things only while it's in use, and not while it dries.
 - Gear uses a consumable that has no rate once each time that a piece is taken into use. Shared gear isn't taken again while it's still in use.

@@ -96,6 +96,13 @@ A rule begins with an activity or an item, and then `needs`, `uses` or `burns`, 
 | `hiking needs a raincoat if rain` | If it rains at any time in the hike. A rate counts only the time that it rains. |
 | `a tent needs a heater if snow or wind and below 5 degrees` | `and` binds more tightly than `or`. There's also `above`. |
 
+For gear that isn't personal, `per` only counts, and `for` says whose it is. Personal items and consumables stay with those whom they were counted for. If two adults and two children take part:
+
+| Rules | Result |
+|-|-|
+| `paddling needs a canoe per adult`, `a canoe needs a life jacket` | Two canoes, which everyone uses, and four life jackets. |
+| `cycling needs a bike for each child`, `a bike needs a helmet` | Two bikes, which only the children use, and two helmets. |
+
 `per`, `for` and `if` belong to one need, and not to the whole line. So write `a plate per person, a fork per person`.
 
 ### The trip
@@ -116,7 +123,7 @@ Activities and forecasts take the same times: `Sat`, `Sat 22:00 to 07:00`, `Fri 
 
 Amounts are exact fractions. If one, or a step in working it out, has too many digits for 64 bits, the command says so and prints no list. These are proved of every plan that it makes. The proofs begin once the files have been read, and end before the plan is printed.
 
-- **Nothing is forgotten.** Suppose that at some minute of their event, someone takes part in a rule's activity or needs the item that's its subject. If the rule is for them and its weather holds then, some of what it calls for is in the plan, with that rule as a reason. That goes for chains of any length.
+- **Nothing is forgotten.** Suppose that at some minute of their event, someone takes part in a rule's activity or needs the item that's its subject. If the rule is for them and its weather holds then, some of what it calls for is in the plan, with that rule as a reason. That goes for chains of any length. Gear that isn't personal, and is counted `per` some people, is for everyone who's using the subject in the same event as one of them, so its own rules reach them all.
 - **Nobody shares a personal item.** Each person who needs one has their own amount of it, and that amount is only for events that they take part in.
 - **Consumables add up.** A total is the exact sum of the needs that were found. The amount to pack is that total, rounded up to a whole piece if it's counted.
 - **Gear is counted at its busiest.** At every moment, the pieces in use are the fewest that meet the needs that were found. The count covers those and the pieces that are still drying, by the item's own drying time. For reusable gear, there's a minute that takes them all.

@@ -39,10 +39,24 @@ spec fn is_for(rule: Rule, person: PersonId) -> Bool {
   if rule.per_person is some(people) { people.has(person) } else { true }
 }
 
-// Whether a rule calls for its item at a minute of someone's event, if they're using its subject.
-pub spec fn applies(trip: Trip, rule: Rule, cause: Cause, minute: Int) -> Bool {
+// Whether a rule's item is gear that everyone uses, whomever the rule counts.
+spec fn is_for_all(trip: Trip, rule: Rule) -> Bool {
+  rule.only_counts
+    and trip.items.get(Int(rule.item)) is some(item)
+    and not item.is_personal
+    and item.kind is not :consumable
+}
+
+// Whether a rule calls for its item at a minute of someone's event, if they and `counted` are using
+// its subject. That's the same person, unless the item is for all who are there.
+pub spec fn applies(trip: Trip, rule: Rule, cause: Cause, counted: Cause, minute: Int) -> Bool {
+  is_due(trip, rule, cause, minute)
+    and is_for(rule, counted.person)
+    and (counted == cause or (is_for_all(trip, rule) and counted.event == cause.event))
+}
+
+spec fn is_due(trip: Trip, rule: Rule, cause: Cause, minute: Int) -> Bool {
   is_under_way(trip, cause, minute)
-    and is_for(rule, cause.person)
     and if rule.condition is some(condition) {
       condition.holds_at(trip.forecasts, minute)
     } else {
@@ -65,12 +79,20 @@ pub spec fn has_true_causes(trip: Trip, usage: Usage) -> Bool {
   }
 }
 
+spec fn calls_for(trip: Trip, rule: Rule, in_use: [Usage], cause: Cause, minute: Int) -> Bool {
+  opaque
+  in_use.any(usage => usage.serves(cause, minute)) and any counted: Cause {
+    in_use.any(usage => usage.serves(counted, minute))
+      and applies(trip, rule, cause, counted, minute)
+  }
+}
+
 // Whether the needs have one from this rule for each use of its subject that it applies to.
 spec fn is_followed(trip: Trip, id: RuleId, in_use: [Usage], needs: [Need]) -> Bool {
   opaque
   trip.rules.get(Int(id)) is some(rule) and every cause: Cause {
     every minute: Minute {
-      if in_use.any(usage => usage.serves(cause, minute)) and applies(trip, rule, cause, minute) {
+      if calls_for(trip, rule, in_use, cause, minute) {
         needs.any(need => need.rule == id and need.usage.serves(cause, minute))
       }
     }
@@ -140,7 +162,10 @@ pub fn expand(trip: Trip) -> Expansion {
         every minute: Minute {
           if trip.rules.get(Int(id)) is some(rule)
               and result.is_using(trip, rule.subject, cause, minute)
-              and applies(trip, rule, cause, minute) {
+              and (any counted: Cause {
+                result.is_using(trip, rule.subject, counted, minute)
+                  and applies(trip, rule, cause, counted, minute)
+              }) {
             is_needed_by(id, result.demands_for(rule.item), cause, minute)
           }
         }
@@ -318,7 +343,7 @@ fn needs_from(trip: Trip, id: RuleId, in_use: [Usage], edit doubts: Doubts) -> L
   var needs = List<Need>()
   for done, source in sources {
     invariant needs.all(need => need.rule == id and has_true_causes(trip, need.usage))
-    invariant is_followed(trip, id, sources[..done], needs)
+    invariant each_has_need(trip, id, sources[..done], needs)
 
     outlook = outlook_for(trip, rule, source.span)
     if outlook.first_unknown is some(minute) and (rule.is_per_minute or outlook.minutes == 0) {
@@ -343,7 +368,7 @@ fn needs_from(trip: Trip, id: RuleId, in_use: [Usage], edit doubts: Doubts) -> L
 fn outlook_for(trip: Trip, rule: Rule, span: Span) -> Outlook {
   claim every cause: Cause {
     every minute in span.start..span.end {
-      if applies(trip, rule, cause, minute) { result.minutes > 0 }
+      if is_due(trip, rule, cause, minute) { result.minutes > 0 }
     }
   }
 
@@ -351,7 +376,7 @@ fn outlook_for(trip: Trip, rule: Rule, span: Span) -> Outlook {
   condition.outlook(trip.forecasts, span)
 }
 
-// Counts the people whom a rule is for, each time that they use its subject.
+// Counts the people whom a rule names, each time that they use its subject.
 fn people_using(trip: Trip, rule: Rule, in_use: [Usage]) -> List<Usage> {
   proved require in_use.all(usage => has_true_causes(trip, usage))
   claim result.all(usage => has_true_causes(trip, usage))
@@ -360,16 +385,70 @@ fn people_using(trip: Trip, rule: Rule, in_use: [Usage]) -> List<Usage> {
     every usage in result { usage.owner is not none }
   }
 
-  var causes = demand.causes_of(in_use).keys()
-  if rule.per_person is some(people) { causes.retain(cause => people.has(cause.person)) }
+  users = demand.causes_of(in_use).keys()
+  counted = users.filter(cause => counts(rule, cause.person))
   prove every cause: Cause {
-    causes.has(cause)
+    counted.has(cause)
       == (is_for(rule, cause.person) and in_use.any(usage => usage.causes.has(cause)))
   }
 
   item = trip.items[rule.item]
-  if item.kind is :reusable { return joined_turns(trip, causes) }
-  if item.is_personal { single_turns(trip, causes) } else { turns_by_event(trip, causes) }
+  turns = if item.kind is :reusable {
+    joined_turns(trip, counted)
+  } else if item.is_personal {
+    single_turns(trip, counted)
+  } else {
+    turns_by_event(trip, counted)
+  }
+
+  if not rule.only_counts or item.is_personal or item.kind is :consumable { return turns }
+  passengers = users.filter(cause => not counts(rule, cause.person))
+  joined = with_passengers(trip, turns, passengers)
+  proof passengers_are_served(trip, rule, joined, turns, counted, passengers, in_use)
+  joined
+}
+
+fn counts(rule: Rule, person: PersonId) -> Bool {
+  if rule.per_person is some(people) { people.has(person) } else { true }
+}
+
+// Adds those who weren't counted to the turns in their events, as with children in canoes that are
+// counted per adult. Turns with the same span fare alike, so one of them can take all of an event's
+// passengers, which saves listing every child with every adult.
+fn with_passengers(trip: Trip, turns: [Usage], passengers: [Cause]) -> List<Usage> {
+  proved require turns.all(usage => has_true_causes(trip, usage))
+  proved require passengers.all(cause => takes_part(trip, cause))
+  claim result.all(usage => has_true_causes(trip, usage))
+  claim carry(trip, result, turns, passengers)
+
+  waiting = passengers.group_by(cause => cause.event)
+  carriers = last_turns(turns)
+  var joined = turns.map(turn => Usage { ..turn, owner: none })
+  for (event, _), position in carriers {
+    invariant are_widened(trip, joined, turns)
+    invariant every key, at in carriers {
+      _rest.has(key) or every cause in passengers {
+        if cause.event == key.0 { joined[at].causes.has(cause) }
+      }
+    }
+
+    joined[position].causes.extend(waiting.get(event) else [])
+  }
+
+  proof all_aboard(trip, joined, turns, passengers, carriers)
+  joined
+}
+
+// Returns the position of each event's last turn with each span.
+fn last_turns(turns: [Usage]) -> Map<(EventId, Span), Size> {
+  claim are_last_turns(result, turns)
+
+  var last = Map<(EventId, Span), Size>()
+  for position, turn in turns {
+    for cause in turn.causes { last[(cause.event, turn.span)] = position }
+  }
+
+  last
 }
 
 // Whether the usages serve each of the causes for all of its event.

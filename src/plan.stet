@@ -38,14 +38,17 @@ spec fn Entry.is_bought_at_once(self, trip: Trip) -> Bool {
 pub fn make(trip: Trip) -> Plan {
   // Nothing is forgotten. Whenever someone takes part in a rule's activity, or needs the item
   // that's its subject, and the rule applies, what it calls for is listed for them with it as a
-  // reason.
+  // reason. Gear that's counted "per" some people is listed for all who are with them.
   claim if succeeds {
     every id: RuleId {
       every cause: Cause {
         every minute: Minute {
           if trip.rules.get(Int(id)) is some(rule)
               and result.is_using(trip, rule.subject, cause, minute)
-              and expand.applies(trip, rule, cause, minute) {
+              and (any counted: Cause {
+                result.is_using(trip, rule.subject, counted, minute)
+                  and expand.applies(trip, rule, cause, counted, minute)
+              }) {
             any entry in result.entries {
               entry.item == rule.item and expand.is_needed_by(id, entry.demands, cause, minute)
             }

@@ -47,10 +47,110 @@ spec fn serves_users(trip: Trip, rule: Rule, sources: [Usage], in_use: [Usage]) 
   opaque
   every cause: Cause {
     every minute: Minute {
-      if in_use.any(usage => usage.serves(cause, minute))
-          and is_under_way(trip, cause, minute)
-          and is_for(rule, cause.person) {
+      if calls_for(trip, rule, in_use, cause, minute) {
         sources.any(source => source.serves(cause, minute))
+      }
+    }
+  }
+}
+
+spec fn are_last_turns(last: Map<(EventId, Span), Size>, turns: [Usage]) -> Bool {
+  (every key, position in last { position < turns.size and turns[position].span == key.1 })
+    and every turn in turns {
+      every cause: Cause {
+        if turn.causes.has(cause) { last.has((cause.event, turn.span)) }
+      }
+    }
+}
+
+// Whether the usages are the turns, with no owner, and perhaps with more people.
+spec fn are_widened(trip: Trip, usages: [Usage], turns: [Usage]) -> Bool {
+  usages.size == turns.size and every i, usage in usages {
+    usage.span == turns[i].span and usage.owner is none and every cause: Cause {
+      (if turns[i].causes.has(cause) { usage.causes.has(cause) })
+        and if usage.causes.has(cause) { takes_part(trip, cause) }
+    }
+  }
+}
+
+// Whether the usages serve all whom the turns do, and the passengers in the same events.
+spec fn carry(trip: Trip, usages: [Usage], turns: [Usage], passengers: [Cause]) -> Bool {
+  opaque
+  every counted: Cause {
+    every cause: Cause {
+      if turns.any(turn => serves_throughout(trip, turn, counted))
+          and (cause == counted or (passengers.has(cause) and cause.event == counted.event)) {
+        usages.any(usage => serves_throughout(trip, usage, cause))
+      }
+    }
+  }
+}
+
+proof fn all_aboard(
+  trip: Trip,
+  usages: [Usage],
+  turns: [Usage],
+  passengers: [Cause],
+  carriers: Map<(EventId, Span), Size>,
+) {
+  require are_widened(trip, usages, turns), are_last_turns(carriers, turns)
+  require every key, at in carriers {
+    every cause in passengers {
+      if cause.event == key.0 { usages[at].causes.has(cause) }
+    }
+  }
+
+  claim carry(trip, usages, turns, passengers)
+
+  prove every i, turn in turns {
+    every counted: Cause {
+      every cause: Cause {
+        if serves_throughout(trip, turn, counted)
+            and (cause == counted or (passengers.has(cause) and cause.event == counted.event)) {
+          usages.any(usage => serves_throughout(trip, usage, cause))
+        }
+      }
+    }
+  } by {
+    at = if cause == counted { i } else { carriers[(counted.event, turn.span)] }
+    prove serves_throughout(trip, usages[at], cause)
+  }
+}
+
+proof fn passengers_are_served(
+  trip: Trip,
+  rule: Rule,
+  usages: [Usage],
+  turns: [Usage],
+  counted: [Cause],
+  passengers: [Cause],
+  in_use: [Usage],
+) {
+  require are_turns_of(trip, turns, counted), carry(trip, usages, turns, passengers)
+  require every cause: Cause {
+    if in_use.any(usage => usage.causes.has(cause)) {
+      if is_for(rule, cause.person) { counted.has(cause) } else { passengers.has(cause) }
+    }
+  }
+
+  claim serves_users(trip, rule, usages, in_use)
+
+  prove every cause: Cause {
+    every minute: Minute {
+      if calls_for(trip, rule, in_use, cause, minute) {
+        usages.any(usage => serves_throughout(trip, usage, cause))
+      }
+    }
+  }
+}
+
+// Whether the needs have one from this rule for everyone whom the sources serve, while it's due.
+spec fn each_has_need(trip: Trip, id: RuleId, sources: [Usage], needs: [Need]) -> Bool {
+  opaque
+  trip.rules.get(Int(id)) is some(rule) and every cause: Cause {
+    every minute: Minute {
+      if sources.any(usage => usage.serves(cause, minute)) and is_due(trip, rule, cause, minute) {
+        needs.any(need => need.rule == id and need.usage.serves(cause, minute))
       }
     }
   }
@@ -58,11 +158,11 @@ spec fn serves_users(trip: Trip, rule: Rule, sources: [Usage], in_use: [Usage]) 
 
 proof fn one_more_source(trip: Trip, sources: [Usage], done: Int, needs: [Need], need: Need) {
   require 0 <= done < sources.size, has_true_causes(trip, sources[done])
-  require is_followed(trip, need.rule, sources[..done], needs)
+  require each_has_need(trip, need.rule, sources[..done], needs)
   require need.usage.span == sources[done].span, identical(need.usage.causes, sources[done].causes)
   require need.usage.owner is none or need.usage.owner == sources[done].owner
   claim has_true_causes(trip, need.usage)
-  claim is_followed(trip, need.rule, sources[..done + 1], needs + [need])
+  claim each_has_need(trip, need.rule, sources[..done + 1], needs + [need])
 }
 
 spec fn lists_rules(rules: [RuleId], trip: Trip, item: ItemId) -> Bool {
@@ -112,9 +212,7 @@ spec fn is_met(trip: Trip, id: RuleId, sources: [Usage], demands: [Demand]) -> B
   opaque
   trip.rules.get(Int(id)) is some(rule) and every cause: Cause {
     every minute: Minute {
-      if sources.any(usage => usage.serves(cause, minute)) and applies(trip, rule, cause, minute) {
-        is_needed_by(id, demands, cause, minute)
-      }
+      if calls_for(trip, rule, sources, cause, minute) { is_needed_by(id, demands, cause, minute) }
     }
   }
 }

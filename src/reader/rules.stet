@@ -84,7 +84,11 @@ fn Reader.read_rate(self, edit rule: Rule, phrase: Str) {
   if read_minutes(phrase) is some(minutes) {
     @scale_by_time(edit rule)
     rule.amount = rule.amount.divided_by(minutes)
-  } else if @find_who(phrase) is not none {
+    return
+  }
+
+  rule.only_counts = true
+  if @find_who(phrase) is not none {
     @scale_by_people(edit rule, phrase)
   } else {
     @scale_by_people(edit rule, name)
