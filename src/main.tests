@@ -389,3 +389,19 @@ test "a bike for each child is theirs alone, and so is a tea bag per adult" with
     """
   with_tool(() => { expect lists_for(statements, "--only shopping") == list })
 }
+
+test "a stove's fuel isn't dropped because stoves are declared too" with scenarios {
+  statements = """
+    person Ann
+    activity cooking
+    reusable stove, stoves
+    consumable fuel: measured in g
+    cooking needs 2 stoves
+    a stove burns 100 g fuel per hour
+    Sat 10:00 to 11:00 cooking
+    """
+  with_tool(() => {
+    write_file("t.pack", "{lake.lines()[0]}\n{statements}")
+    expect run_command("t.pack") == refused(1, `t.pack:4: "stoves" is already declared, as "stove"`)
+  })
+}
