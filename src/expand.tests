@@ -177,6 +177,39 @@ test "a rule applies in the singular and the plural, and no declaration can part
   }
 }
 
+const item_kinds: List<Text> = ["shared", "reusable", "consumable", "personal"]
+
+test "nor can a second item of any kind, and a rule about an item never misses it" {
+  (one, many) = each(
+    ("stove", "Stoves"),
+    ("glass", "glasses"),
+    ("battery", "batteries"),
+    ("knife", "knives"),
+    ("can of beans", "cans of beans"),
+  )
+  (first, second) = each((one, many), (many, one))
+  statements = "shared hat; {each(item_kinds)} {first}; trip needs {second}; {first} needs a hat"
+  expect needed(statements).starts_with("1 hat")
+  expect needed("{statements}; {each(item_kinds)} {second}") fails Mistakes { messages: [_] }
+}
+
+// Neither of the two is the other's plural, but the third name could be either of them.
+test "a rule that could be about either of two things is refused" {
+  (one, other, either) =
+    each(("scarfs", "scarves", "scarf"), ("mangos", "mangoes", "mango"), ("ax", "axe", "axes"))
+  (first, second) = each((one, other), (other, one))
+  items = "shared hat; reusable {first}, {second}"
+  expect needed("{items}; trip needs {first}; {first} needs a hat") == "1 hat, 1 {first}"
+  plans = each(
+    "trip needs {first}; a {either} needs a hat",
+    "trip needs {each("", "2 ")}{either}; {first} needs a hat",
+  )
+  expect needed("{items}; {plans}") fails Mistakes { messages: [_] }
+  expect needed("shared hat, {first}; activity {second}; {either} needs a hat") fails Mistakes {
+    messages: [_],
+  }
+}
+
 test "nor can one part a built-in name from its plural" {
   expect needed(each("group people", "group persons", "activity trips")) fails Mistakes { .. }
 }
