@@ -1,7 +1,6 @@
 # Notes
 
 ## Open questions
-- **Should two items be allowed to differ only by a plural?** Here they may, for `glass` and `glasses`. But if `egg` and `eggs` are both declared, a rule for one misses the other, with no warning. The alternative is to refuse that, as for groups.
 - **Are two activities with exactly the same start and end one use of a measured consumable, or two?** Here they're one, so their coffee shares a filter and a pot, even if different people take part. If their times differ by a minute, they're two.
 
 ## Rules that must always hold
@@ -13,6 +12,7 @@
 6. A mistake in our files is pointed out, and never silently shortens a list.
 7. One more need for shared or plain personal gear never lowers how many of it we pack.
 8. Whoever is in the canoe gets what the canoe's rules call for, however the canoes were counted.
+9. A rule about an item never misses it because of a plural.
 
 ## Other rules that a user would notice
 - A shared thing, such as a lantern, serves everything that needs it at the same time, so its largest need counts and not their sum.
@@ -34,7 +34,8 @@
 - A rule doesn't apply while its weather is unknown. That gets a warning, and the exit code is still 0.
 - A pack of a counted personal item, such as four toothbrushes, is dealt out. A package of a measured one, such as a tube of lip balm, goes whole to one person.
 - One person's spares of a personal item never go to another. Those under `we have` are dealt out, each to one person. If it's measured and has a package, they're taken to be full packages and at most one open one.
-- Items or units whose names differ only as singular and plural, such as `glass` and `glasses`, are different things if both are declared. For a group, an activity or weather that's a mistake, and so is a person who's named like a group.
+- Two items, groups, activities or kinds of weather whose names differ only as singular and plural are a mistake, and so is a person who's named like a group. Two such units are different things.
+- A name that could be the singular or the plural of two items, as `scarf` is of `scarfs` and `scarves`, is a mistake where it's used. So is a rule's subject that could be an item or an activity.
 - An item with no package is bought in whole pieces or whole units.
 - Amounts are shown to three decimal places, rounded up. Items are listed in the order of their declarations.
 - So that several people aren't taken for one, a person's name can't begin with a digit, or have the word `and` or a mark such as `&`, `;`, `/` or `+`. After `people`, a lone name of several words is a mistake too.

@@ -10,7 +10,7 @@ import ./trip { Item, ItemId, Kind, Trip }
 
 pub fn item_called(trip: Trip, name: Str) -> ItemId {
   var items = names.new<ItemId>("item")
-  for id: ItemId, item in trip.items { items.declare_apart(item.name, id) }
+  for id: ItemId, item in trip.items { items.declare(item.name, id) }
   items.lookup(name)
 }
 

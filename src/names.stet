@@ -18,7 +18,7 @@ pub fn Names.declare(edit self, name: Str, take meaning: T) {
   @declare_apart(name, meaning)
 }
 
-// Declares a name even if its singular or plural is something else, as with "glass" and "glasses".
+// Declares a name even if its singular or plural is something else, as with the units "m" and "ms".
 pub fn Names.declare_apart(edit self, name: Str, take meaning: T) {
   key = unicode.name_key(name)
   if @meanings.has(key) { fail Mistake("\"{name}\" is already declared") }
@@ -38,6 +38,16 @@ pub fn Names.find(self, name: Str) -> read T? {
 
 pub fn Names.lookup(self, name: Str) -> read T {
   @find(name) else fail Mistake("no {@noun} called \"{name}\" is declared")
+}
+
+// As `lookup`, but refuses a name that could be either of two, as "axes" is with "ax" and "axe".
+pub fn Names.lookup_only(self, name: Str) -> read T {
+  key = unicode.name_key(name)
+  if not @meanings.has(key) and forms(key).filter(form => @meanings.has(form)) is [one, other, ..] {
+    fail Mistake("\"{name}\" could be \"{one}\" or \"{other}\"")
+  }
+
+  @lookup(name)
 }
 
 // Singular endings, each with its plural.

@@ -92,7 +92,7 @@ fn Reader.read_items(edit self, edit line: Line) {
     }
 
     item = with_properties(Item { name, kind, is_personal }, properties)
-    @items.declare_apart(name, ItemId(@trip.items.size))
+    @items.declare(name, ItemId(@trip.items.size))
     @trip.items.push(item)
   }
 }

@@ -238,6 +238,12 @@ test "each need in a line is a rule, in its author's words" {
     ]
 }
 
+test "two units may still differ only by a plural" {
+  trip =
+    trip_of("unit m = 1 g\nunit ms = 2 g\nconsumable salt: measured in g\nswim needs 3 ms salt")
+  expect trip.rules[0].amount == amount.whole(6)
+}
+
 test "a name may look like a unit, a number or a weekday" {
   trip = trip_of("sun shade needs 2 cups, a cup of milk, 9V battery, 3 9V batteries", kitchen)
   expect trip.rules.map(rule => "{rule.amount} {trip.items[rule.item].name}")

@@ -29,8 +29,13 @@ fn read_verb(edit line: Line, verbs: [Text]) -> Text {
 
 fn Reader.subject_called(self, phrase: Str) -> Subject {
   for name in [phrase, without_article(phrase)] {
-    if @activities.find(name) is some(activity) { return :activity(activity) }
-    if @items.find(name) is some(item) { return :item(item) }
+    is_item = @items.find(name) is not none
+    if @activities.find(name) is some(activity) {
+      if is_item { fail Mistake("\"{name}\" could be an activity or an item") }
+      return :activity(activity)
+    }
+
+    if is_item { return :item(@items.lookup_only(name)) }
   }
 
   if @find_who(@name_in(phrase)) is not none {
@@ -44,23 +49,25 @@ fn Reader.subject_called(self, phrase: Str) -> Subject {
 
 // Reads "a stove", "2 eggs" or "60 g of flour", and gives the amount in the item's own unit.
 fn Reader.read_quantity(self, phrase: Str) -> (ItemId, Amount) {
-  (item, measure) = @read_measured_item(phrase)
+  (name, measure) = @read_measure(phrase)
+  item = @items.lookup_only(name)
   (item, measure.in_unit_of(@trip.items[item]))
 }
 
-// A name may begin like a number or a unit, as "9V battery" and "cup" do, so names are tried first.
-fn Reader.read_measured_item(self, phrase: Str) -> (ItemId, Measure) {
-  if @items.find(phrase) is some(item) { return (item, Measure { amount: amount.whole(1) }) }
+// Returns the item's name and its measure. A name may begin like a number or a unit, as "9V
+// battery" and "cup" do, so names are tried first.
+fn Reader.read_measure(self, phrase: Str) -> (Text, Measure) {
+  if @items.find(phrase) is not none { return (phrase, Measure { amount: amount.whole(1) }) }
 
   (number, after_number) = split_number(phrase)
   if after_number.is_empty() { fail Mistake("expected an item after \"{phrase}\"") }
   if @items.find(after_number) is none
       and after_number.cut(' ') is (unit_name, some(name))
       and @units.find(unit_name) is some(unit) {
-    return (@items.lookup(name.trim_prefix("of ")), Measure { amount: number, unit })
+    return (name.trim_prefix("of "), Measure { amount: number, unit })
   }
 
-  (@items.lookup(after_number), Measure { amount: number })
+  (after_number, Measure { amount: number })
 }
 
 // Reads clauses such as "per hour", "per 3 people" and "for Ann". "For 2 hours" and "for 3 people"
