@@ -405,3 +405,49 @@ test "a stove's fuel isn't dropped because stoves are declared too" with scenari
     expect run_command("t.pack") == refused(1, `t.pack:4: "stoves" is already declared, as "stove"`)
   })
 }
+
+test "two parties at the same time get a filter and a flask each" with scenarios {
+  statements = """
+    people Ann, Ben
+    activity hiking, fishing
+    consumable coffee: measured in g
+    consumable filter
+    reusable flask
+    hiking needs 20 g coffee
+    fishing needs 20 g coffee, 10 g coffee for Ben
+    coffee needs a filter, a flask
+    Sat 10:00 to 12:00 hiking with Ann
+    Sat {each("10:00", "10:01")} to 12:00 fishing with Ben
+    """
+  list = """
+    SHOPPING LIST
+
+      [ ] coffee  50 g  hiking, fishing: need 50 g
+      [ ] filter  2     coffee: need 2
+      [ ] flask   2     coffee: need 2
+    """
+  with_tool(() => { expect lists_for(statements, "--only shopping") == list })
+}
+
+test "two parties with a pot each get a filter each" with scenarios {
+  statements = """
+    people Ann, Ben
+    activity breakfast
+    reusable pot
+    consumable coffee: measured in g
+    consumable filter
+    breakfast needs a pot
+    a pot uses 20 g coffee
+    coffee needs a filter
+    Sat 08:00 to 09:00 breakfast with Ann
+    Sat 08:00 to 09:00 breakfast with Ben
+    """
+  list = """
+    SHOPPING LIST
+
+      [ ] pot     2     breakfast: need 2
+      [ ] coffee  40 g  pot: need 40 g
+      [ ] filter  2     coffee: need 2
+    """
+  with_tool(() => { expect lists_for(statements, "--only shopping") == list })
+}
