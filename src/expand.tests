@@ -98,6 +98,63 @@ test "a consumable's rules apply to each piece, or to each time that it's measur
   expect needed(rules) == "12 sausage, 12 bun, 2 filter, 60 coffee, 1 tongs"
 }
 
+// The ways in which an activity can come to need coffee.
+table Route | need: Str {
+  direct    | "20 g coffee"
+  by_people | "5 g coffee per person"
+  own_pot   | "a pot"
+  both      | "a pot, 20 g coffee"
+  pots      | "a pot per person"
+  lids      | "2 lids"
+  part_pan  | "a pan per 4 people"
+  kettle    | "a kettle"
+  mugs      | "a mug"
+  capsule   | "1/2 capsule"
+}
+
+type PartySize = Int where 1 <= it <= 4
+
+// Each party starts `step` minutes after the one before.
+fn outings(parties: [(Route, PartySize)], step: Int) -> Text {
+  var statements = "consumable coffee, water: measured in g; consumable filter, capsule, tablet; "
+    + "reusable pot, pan, lid, flask; shared kettle; personal mug; lid needs a pot; "
+    + "coffee needs a filter, a flask, 200 g water; water needs a tablet"
+  for gear in ["pot", "pan", "kettle", "mug", "capsule"] {
+    statements += "; {gear} uses 9 g coffee"
+  }
+
+  for i, (route, size) in parties {
+    people = List.filled_by(size, n => "P{i}x{n}").join(", ")
+    statements += "; people {people}; activity outing{i}; outing{i} needs {route.need}"
+    statements += "; Sat 10:0{i * step}-12:00 outing{i} with {people}"
+  }
+
+  statements
+}
+
+test "entries with the same times need just what they would a minute apart" (
+  parties: [(Route, PartySize); 5],
+) {
+  expect needed(outings(parties, 0)) == needed(outings(parties, 1))
+}
+
+test "a piece that entries share is no extra use, and doesn't join their own uses" {
+  rules = "consumable filter; consumable coffee: measured in g; shared kettle; "
+    + "kettle uses 1 g coffee; coffee needs a filter; cook needs a kettle; swim needs a kettle; "
+    + "Sat 8:00-9:00 cook with Ann; Sat 8:00-9:00 swim with Ben"
+  expect needed(rules) == "1 filter, 1 coffee, 1 kettle"
+  expect needed("{rules}; cook needs 1 g coffee; swim needs 1 g coffee")
+    == "2 filter, 3 coffee, 1 kettle"
+}
+
+test "a shorter entry along the way neither parts one use nor joins two" {
+  rules = "consumable filter; consumable coffee: measured in g; reusable pot; "
+    + "pot uses 1 g coffee; coffee needs a filter; cook needs a pot per person; "
+    + "Sat 8:00-10:00 cook with Ann; Sat 8:30-9:00 cook with Ann, Ben"
+  expect needed("{rules}; Sat 8:00-10:00 cook with Ben") == "2 filter, 2 coffee, 2 pot"
+  expect needed("{rules}; cook needs 1 g coffee") == "2 filter, 4 coffee, 2 pot"
+}
+
 fn diamonds(count: Int) -> Text {
   var rules = "reusable top0; trip needs top0"
   for i in 0..count {

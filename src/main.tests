@@ -214,6 +214,12 @@ test "they match when everything is crowded into one afternoon" (drawn: World) w
   with_tool(() => { expect printout(world.statements()) == model.printout(world) })
 }
 
+test "they match when entries have the same times" (drawn: World) with scenarios {
+  var world = copy drawn
+  for edit event in world.events { event.time = drawn.events[event.time.start % 2].time }
+  with_tool(() => { expect printout(world.statements()) == model.printout(world) })
+}
+
 test "the order of the statements doesn't change any amount" (world: World) with scenarios {
   statements = world.statements()
   with_tool(() => {

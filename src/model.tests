@@ -11,8 +11,8 @@ const one = 6 * 6 * 6 * 6
 // One person's part in one event.
 data Turn { event: Int, activity: Text, when: Hours, person: Int }
 
-// Some of an item is needed, or is in use.
-data Use { when: Hours, parts: Int, owner: Int, turns: Set<Turn> }
+// Some of an item is needed, or is in use, by some parties who each have their own.
+data Use { when: Hours, parts: Int, owner: Int, turns: Set<Turn>, parties: Int = 1 }
 
 // Each need has the position of its rule.
 data Tally { needs: List<(Int, Use)>, in_use: List<Use> }
@@ -67,11 +67,13 @@ fn whole_pieces(uses: [Use], is_shared: Bool) -> List<Use> {
       lasting = min(lasting, carried[end])
       if count <= 0 { continue }
       turns = all_turns(uses.filter(use => use.when.start < end and start < use.when.end))
+      takers = uses.filter(use => use.when.start == start).map(use => use.parties)
       pieces.push(Use {
         when: Hours { start, end },
         parts: count * one,
         owner: uses[0].owner,
         turns,
+        parties: if is_shared { 1 } else { min(count, takers.max() else 1) },
       })
     }
   }
@@ -79,20 +81,55 @@ fn whole_pieces(uses: [Use], is_shared: Bool) -> List<Use> {
   pieces
 }
 
+// The entries that have a use's own times, or else all of those that it goes back to.
+fn entries(use: Use) -> Set<(Int, Hours)> {
+  all = use.turns.map(turn => (turn.event, turn.when))
+  exact = all.filter(((_, when)) => when == use.when)
+  Set.of(if exact.is_empty() { all } else { exact })
+}
+
+// Joins needs that have the same times and an entry in common, until there are no more.
+fn by_party(needs: [Use]) -> List<Use> {
+  var groups = List<List<Use>>()
+  for need in needs {
+    own = entries(need)
+    met = groups.filter(
+      group => group.any(use => use.when == need.when and entries(use).has_any(own))
+    )
+    groups.retain(group => not met.has(group))
+    groups.push(met.flat_map(group => group) + [need])
+  }
+
+  groups.map(group => {
+    alone = Set.of(group.flat_map(use => {
+      if use.parties >= entries(use).size { entries(use).keys() } else { [] }
+    }))
+
+    others = group.any(use => not alone.has_all(entries(use)))
+    parties = max(alone.size + Int(others), group.map(use => use.parties).max() else 1)
+    Use { ..added_up(group), parties }
+  })
+}
+
+fn added_up(uses: [Use]) -> Use {
+  Use {
+    ..uses[0],
+    parts: uses.sum(use => use.parts),
+    turns: all_turns(uses),
+    parties: uses.sum(use => use.parties),
+  }
+}
+
 // What an item's own rules apply to, given one owner's needs for it.
 fn in_use(item: DrawnItem, needs: [Use]) -> List<Use> {
-  together = needs.group_by(need => need.when).map((_, same) => Use {
-    ..same[0],
-    parts: same.sum(need => need.parts),
-    turns: all_turns(same),
-  })
-
+  together = by_party(needs).group_by(use => use.when).map((_, same) => added_up(same))
+  gear = together.map(use => Use { ..use, parties: min(use.parties, use.parts.ceil_div(one)) })
   match item.kind {
     :consumable if item.measure() is none => together
-    :consumable => together.map(use => Use { ..use, parts: one })
+    :consumable => by_party(needs).map(use => Use { ..use, parts: use.parties * one })
     :shared => whole_pieces(needs, true)
-    :reusable => together.filter(use => use.parts % one == 0)
-      + whole_pieces(together.filter(use => use.parts % one != 0), false)
+    :reusable => gear.filter(use => use.parts % one == 0)
+      + whole_pieces(gear.filter(use => use.parts % one != 0), false)
   }
 }
 
