@@ -1,7 +1,7 @@
 # Notes
 
 ## Open questions
-- **Are two activities with exactly the same start and end one use of a measured consumable, or two?** Here they're one, so their coffee shares a filter and a pot, even if different people take part. If their times differ by a minute, they're two.
+- **Is a line with two activities, such as `Sat 10:00 to 12:00 hiking, fishing`, one timetable entry or two?** Here it's two, as if each had its own line, so their coffee takes two filters. The alternative is one filter, since the same people take part.
 
 ## Rules that must always hold
 1. Nothing is forgotten: whatever our plans need, and whatever that needs in turn, is on the packing list with its reason.
@@ -25,6 +25,8 @@
 - Gear needs other things only while it's in use, and not while it dries.
 - Gear uses a consumable that has no rate once each time that a piece is taken into use. Shared gear isn't taken again while it's still in use.
 - A counted consumable's rules apply to each piece (a bun for each sausage). A measured one's apply once each time that it's used (a filter for each brew of coffee).
+- Needs for a measured consumable that have the same times are one use within a timetable entry, and separate uses in separate entries. That also holds where they come through a counted consumable, or through a reusable pot of each entry's own.
+- Entries with the same times that reach a measured consumable only through one shared pot are one use between them. If they pool parts of reusable pots, they're a use each, but no more uses than there are pots.
 - A need for shared gear isn't multiplied by the pieces that have it: three tents need one mallet.
 - Two rules that call for the same reusable item at the same time add up, even within one activity.
 - Someone who uses a thing for two activities at once counts once for its reusable needs per person, and twice for its consumable ones.

@@ -93,6 +93,7 @@ A rule begins with an activity or an item, and then `needs`, `uses` or `burns`, 
 | `trip needs an inhaler for Ann` | Just for that person, or for each member of a group. |
 | `hiking needs a sun hat` | A personal item is for each person who takes part. |
 | `a stove burns 150 g fuel per hour` | In proportion to the time. It may also be `per 20 minutes` or `per day`, which is 24 hours. |
+| `coffee needs a filter` | For each use of a measured consumable. Two timetable entries are two uses, even if their times are the same. |
 | `hiking needs a raincoat if rain` | If it rains at any time in the hike. A rate counts only the time that it rains. |
 | `a tent needs a heater if snow or wind and below 5 degrees` | `and` binds more tightly than `or`. There's also `above`. |
 
@@ -134,8 +135,8 @@ Amounts are exact fractions. If one, or a step in working it out, has too many d
 The rest is only tested:
 
 - Reading the files, with their names, units and times, and pointing out mistakes.
-- How large each need is and how long it lasts, and that there are no needs beyond those that the rules call for.
+- How large each need is and how long it lasts, how many uses a measured consumable has, and that there are no needs beyond those that the rules call for.
 - Warnings about the forecast, `--why`, and printing, which includes what the shopping list says about who has a personal item and who lacks it.
 - That a sound trip gets a plan at all, with no error or crash.
 
-The tests run the command on generated trips, and compare its lists, reasons and warnings with a separate hour-by-hour model. Those trips have three people, four items and whole hours. They also check the amounts that `--why` gives, and the built-in activity `trip`. Rates such as `per day` and `per 7 people` are generated for one consumable, in metric and US units, and for gear they only have examples. The tests also run 500 people for two months, and a chain of 100,000 rules.
+The tests run the command on generated trips, and compare its lists, reasons and warnings with a separate hour-by-hour model. Those trips have three people, four items and whole hours. They also check the amounts that `--why` gives, the built-in activity `trip`, and that entries with the same times need what they would a minute apart. Rates such as `per day` and `per 7 people` are generated for one consumable, in metric and US units, and for gear they only have examples. The tests also run 500 people for two months, and a chain of 100,000 rules.

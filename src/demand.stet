@@ -4,16 +4,23 @@ part lemmas/demand
 import ./amount { Amount, Count, Scale }
 import ./apart
 import ./calendar { Minute, Span }
+import ./parties { Group }
 import ./peak { Booking, Peak }
 import ./pooling { Overlap, Pooled, Request }
-import ./trip { EventId, Item, PersonId, RuleId }
+import ./trip { Event, EventId, Item, PersonId, RuleId }
 
 // One person at one event in the timetable. Every need goes back to some of these.
 pub data Cause { event: EventId, person: PersonId }
 
 // An amount of something that's wanted, or in use, for a span. Only what's personal has an owner.
-pub data Usage { span: Span, amount: Amount, owner: PersonId? = none, causes: Set<Cause> }
-  where amount.numerator > 0
+pub data Usage {
+  span: Span,
+  amount: Amount,
+  owner: PersonId? = none,
+  causes: Set<Cause>,
+  // How many have some of their own, if entries with the same times are merged.
+  parties: Count = 1,
+} where amount.numerator > 0
 
 pub data Need { rule: RuleId, usage: Usage }
 
@@ -124,7 +131,7 @@ pub spec fn Demand.is_counted_as(self, item: Item) -> Bool {
   }
 }
 
-pub fn combine(item: Item, needs: [Need]) -> List<Demand> {
+pub fn combine(item: Item, needs: [Need], timetable: [Event]) -> List<Demand> {
   // No need is dropped, and nobody's need is counted along with another person's.
   claim if succeeds {
     every need in needs {
@@ -153,13 +160,13 @@ pub fn combine(item: Item, needs: [Need]) -> List<Demand> {
 
   var demands = List<Demand>()
   for owner, own_needs in needs.group_by(need => need.usage.owner) {
-    demands.push(combine_own(item, owner, own_needs))
+    demands.push(combine_own(item, owner, own_needs, timetable))
   }
 
   demands
 }
 
-fn combine_own(item: Item, owner: PersonId?, needs: [Need]) -> Demand {
+fn combine_own(item: Item, owner: PersonId?, needs: [Need], timetable: [Event]) -> Demand {
   claim if succeeds { result.owner == owner and identical(result.needs, needs) }
   claim if succeeds { result.is_counted_as(item) }
   claim if succeeds { stand_in_for(result.in_use, needs.map(need => need.usage)) }
@@ -168,10 +175,11 @@ fn combine_own(item: Item, owner: PersonId?, needs: [Need]) -> Demand {
   match item.kind {
     :consumable => {
       total = amount.total(needs.map(need => need.usage.amount))
-      Demand { owner, needs, amount: total, busiest: none, in_use: helpings(item, wanted) }
+      in_use = helpings(item, wanted, timetable)
+      Demand { owner, needs, amount: total, busiest: none, in_use }
     }
     :reusable => {
-      in_use = separate_pieces(wanted)
+      in_use = separate_pieces(item, wanted, timetable)
       gear(owner, needs, peak.busiest(bookings_for(in_use), item.rest_minutes), in_use)
     }
     :shared => {
@@ -184,14 +192,32 @@ fn combine_own(item: Item, owner: PersonId?, needs: [Need]) -> Demand {
   }
 }
 
-fn helpings(item: Item, wanted: [Usage]) -> List<Usage> {
+fn helpings(item: Item, wanted: [Usage], timetable: [Event]) -> List<Usage> {
   claim if succeeds { stand_in_for(result, wanted) }
 
-  in_use = merged_by_span(wanted)
-  if item.unit is none { return in_use }
+  if item.unit is none { return merged_by_span(item, wanted, timetable) }
+  parties.groups(wanted, timetable).map(group => times_made(group, wanted))
+}
 
-  // Coffee needs a filter each time that it's made, and not for each gram.
-  in_use.map(usage => Usage { ..usage, amount: amount.whole(1) })
+// Coffee needs a filter each time that a party makes it, and not for each gram.
+fn times_made(group: Group, wanted: [Usage]) -> Usage {
+  proved require group.is_of(wanted)
+  claim result.span == group.span and result.comes_from(wanted)
+  claim every position in group.positions {
+    every cause: Cause {
+      if wanted[position].causes.has(cause) { result.causes.has(cause) }
+    }
+  }
+
+  var causes = Set<Cause>()
+  for position in group.positions { causes.add_all(wanted[position].causes) }
+  Usage {
+    span: group.span,
+    amount: amount.whole(group.parties),
+    owner: wanted[group.positions[0]].owner,
+    causes,
+    parties: group.parties,
+  }
 }
 
 fn bookings_for(usages: [Usage]) -> List<Booking> {
@@ -205,12 +231,12 @@ fn gear(owner: PersonId?, needs: [Need], most: Peak, take in_use: List<Usage>) -
 }
 
 // Needs for whole pieces have nothing to share, so they keep their own spans and causes.
-fn separate_pieces(wanted: [Usage]) -> List<Usage> {
+fn separate_pieces(item: Item, wanted: [Usage], timetable: [Event]) -> List<Usage> {
   claim if succeeds {
     stand_in_for(result, wanted) and is_just_enough(result, wanted, :adds_up)
   }
 
-  merged = merged_by_span(wanted)
+  merged = merged_by_span(item, wanted, timetable)
   whole = merged.filter(usage => usage.amount.is_whole())
   pools = pooled(merged.filter(usage => not usage.amount.is_whole()), :adds_up)
   proof wholes_and_pools_stand_in(merged, pools)
@@ -220,28 +246,28 @@ fn separate_pieces(wanted: [Usage]) -> List<Usage> {
 }
 
 // Without this, rules that branch and join again would double the needs at every join.
-fn merged_by_span(wanted: [Usage]) -> List<Usage> {
+fn merged_by_span(item: Item, wanted: [Usage], timetable: [Event]) -> List<Usage> {
   claim if succeeds {
     stand_in_for(result, wanted) and add_up_alike(result, wanted)
   }
 
   groups = wanted.group_by(usage => usage.span)
-  merged = groups.map((span, usages) => merge(span, usages))
+  merged = groups.map((span, usages) => merge(item, span, usages, timetable))
   proof mergers_stand_in(merged, groups, wanted)
   proof mergers_add_up(merged, groups, wanted)
   merged
 }
 
-fn merge(span: Span, usages: [Usage]) -> Usage {
+fn merge(item: Item, span: Span, usages: [Usage], timetable: [Event]) -> Usage {
   require usages.size > 0
   claim if succeeds { result.is_merger_of(usages, span) }
 
-  Usage {
-    span,
-    amount: amount.total(usages.map(usage => usage.amount)),
-    owner: usages[0].owner,
-    causes: causes_of(usages),
-  }
+  total = amount.total(usages.map(usage => usage.amount))
+  var count = parties.count(usages, timetable)
+
+  // Two parties that each want half a pot have one between them.
+  if item.kind is :reusable { count = min(count, total.rounded_up()) }
+  Usage { span, amount: total, owner: usages[0].owner, causes: causes_of(usages), parties: count }
 }
 
 pub fn causes_of(usages: [Usage]) -> Set<Cause> {
@@ -261,16 +287,26 @@ fn pooled(wanted: [Usage], overlap: Overlap) -> List<Usage> {
 
   requests = wanted.map(usage => Request { span: usage.span, amount: usage.amount })
   pools = pooling.pool(requests, overlap)
-  in_use = pools.map(pool => usage_of(pool, wanted))
+  in_use = pools.map(pool => usage_of(pool, wanted, overlap))
   proof pools_stand_in(in_use, pools, wanted, overlap)
   in_use
 }
 
-fn usage_of(pool: Pooled, wanted: [Usage]) -> Usage {
+fn usage_of(pool: Pooled, wanted: [Usage], overlap: Overlap) -> Usage {
   claim result.is_use_of(pool, wanted)
 
-  var causes = Set<Cause>()
-  for position in pool.serves { causes.add_all(wanted[position].causes) }
+  Booking { span, pieces } = pool.booking
+  var causes = Set<Cause>(), count: Count = 1
+  for position in pool.serves {
+    served = wanted[position]
+    causes.add_all(served.causes)
+
+    // Parties that take reusable pieces together have one each, as far as those go.
+    if overlap is :adds_up and served.span.start == span.start {
+      count = max(count, min(served.parties, pieces))
+    }
+  }
+
   owner = wanted[pool.serves[0]].owner
-  Usage { span: pool.booking.span, amount: amount.whole(pool.booking.pieces), owner, causes }
+  Usage { span, amount: amount.whole(pieces), owner, causes, parties: count }
 }
