@@ -26,6 +26,38 @@ expect_line 'stove +72 '
 expect_line 'fuel +971 .* need 223200 g'
 expect_line 'towel +1000 '
 
+# The same camp, where 10 more adults paddle with everyone, and each camper also has outings alone.
+cat > outings.pack <<'END'
+activity paddling, hiking, caving
+group adult
+people A0, A1, A2, A3, A4, A5, A6, A7, A8, A9: adult
+reusable canoe, pot
+personal life jacket
+shared lamp: recharges in 1 day
+consumable coffee: measured in g
+consumable filter
+trip needs a towel, a lamp
+paddling needs a canoe per adult
+a canoe needs a life jacket
+hiking needs a pot
+a pot uses 20 g coffee
+coffee needs a filter
+caving needs a lamp
+daily 12:00 to 13:00 paddling
+END
+awk 'BEGIN {
+  for (i = 0; i < 500; i++) {
+    print "daily 17:00 to 18:00 hiking with Camper" i
+    from = 7 * 60 + i
+    printf "daily %d:%02d to %d:%02d caving with Camper%d\n", from / 60, from % 60, (from + 1) / 60, (from + 1) % 60, i
+  }
+}' >> outings.pack
+"$PROGRAM" camp.pack campers.pack outings.pack --only shopping > out
+expect_line 'towel +1020 '
+expect_line 'life jacket +510 '
+expect_line 'lamp +501 '
+expect_line 'filter +31000 '
+
 # A chain of rules that's deeper than any stack.
 awk 'BEGIN {
   print "reusable link0"
