@@ -43,8 +43,6 @@ pub proof fn more_needs_take_no_fewer(
   require is_busiest(before, needs, rest), is_busiest(after, more_needs, rest)
   require needs.all(need => more_needs.has(need))
   claim after.pieces >= before.pieces
-
-  prove is_enough_at(after.pieces, more_needs, rest, before.at)
 }
 
 // `rest` is how many minutes a piece takes to be ready again after a need.
@@ -59,7 +57,6 @@ pub fn busiest(needs: [Booking], rest: Count) -> Peak {
 
   // The count only rises when a need starts, so each is tried as the last of the choice.
   for done, last in by_start {
-    invariant resting.is_right(by_end)
     invariant is_busiest_after(peak, by_start[..done], by_end, rest)
 
     first = ended_by(by_end, i128(last.span.start) - rest)
@@ -99,7 +96,6 @@ fn Resting.most_among(
   proved require @is_right(by_end)
   claim if succeeds { @is_right(by_end) and is_most(result, by_end, first, end) }
 
-  proof most_of_none(by_end, first)
   if first != @first { self = Resting { first } }
   while first + @most.size <= end {
     invariant @first == first and @is_right(by_end)

@@ -105,14 +105,6 @@ proof fn with_or_without(choice: Choice, by_end: [Booking], first: Int, earlier:
   claim choice.is_from(by_end[first..next])
     or (choice.without_last().is_from(by_end[first..earlier])
       and choice.pieces() == choice.without_last().pieces() + by_end[next].pieces)
-
-  if choice.chosen.find(by_end[next]) is some(at) {
-    prove choice.chosen[choice.chosen.size - 1].span.end <= by_end[next].span.end
-    prove at == choice.chosen.size - 1
-    prove choice.without_last().is_from(by_end[first..earlier])
-  } else {
-    prove choice.is_from(by_end[first..next])
-  }
 }
 
 // Whether a choice ends with a need, and all of it is still busy when that one starts.
@@ -148,9 +140,6 @@ proof fn best_ending_with(
     if choice.is_from(by_end) and choice.is_busy_with(last, rest) {
       choice.pieces() <= last.pieces + drying
     }
-  } by {
-    prove choice.without_last().is_from(by_end[first..ended])
-    prove choice.pieces() == choice.without_last().pieces() + last.pieces
   }
 
   prove every choice: Choice {
@@ -160,8 +149,6 @@ proof fn best_ending_with(
   } by {
     longer = choice.followed_by(last)
     prove longer.is_from(by_end)
-    prove longer.chosen.all(each => each.span.start <= last.span.start < each.span.end + rest)
-    prove busy_at(longer.chosen, rest, last.span.start) == longer.pieces()
   }
 }
 
@@ -191,9 +178,6 @@ proof fn trimmed(choice: Choice, pieces: Int, needs: [Booking], rest: Count, min
     trimmed(choice.without_last(), pieces, needs, rest, minute)
   } else if choice.chosen[0].span.end + rest <= minute {
     trimmed(Choice { chosen: choice.chosen[1..] }, pieces, needs, rest, minute)
-  } else {
-    prove choice.is_busy_with(last, rest) and is_enough_with(pieces, last, needs, rest)
-    prove busy_at(choice.chosen, rest, minute) <= choice.pieces()
   }
 }
 
@@ -239,10 +223,6 @@ proof fn all_were_tried(
   } by {
     enough_with_each(peak.pieces - 1, by_end, needs, rest, minute)
   }
-
-  prove every choice: Choice {
-    if choice.is_from(by_end) { choice.is_from(needs) }
-  }
 }
 
 // The pieces that are in use at a tick.
@@ -275,12 +255,10 @@ pub proof fn covers_pieces_in_use(
   claim busy_at(in_use, rest, minute) <= pieces
 
   held = held_at(in_use, 2 * minute + 1)
-  prove busy_at(in_use, rest, minute) == put_down(in_use, minute - rest, minute) + held
   if needs.first_where(need => need.span.has_tick(2 * minute + 1) and need.pieces == held)
       is some(largest) {
     going_back(Choice { chosen: [largest] }, minute, pieces, in_use, needs, rest, minute)
   } else {
-    prove held == 0
     going_back(Choice { chosen: [] }, minute, pieces, in_use, needs, rest, minute)
   }
 }
@@ -303,10 +281,7 @@ proof fn going_back(
   claim put_down(in_use, minute - rest, now) + choice.pieces() <= pieces
   decreases now - (minute - rest)
 
-  if now == minute - rest {
-    prove busy_at(choice.chosen, rest, minute) == choice.pieces()
-    return
-  }
+  if now == minute - rest { return }
 
   (before, after) = (held_at(in_use, 2 * now - 1), held_at(in_use, 2 * now))
   prove put_down(in_use, minute - rest, now) + after
@@ -316,15 +291,13 @@ proof fn going_back(
     return
   }
 
-  prove follows_largest(in_use, needs, 2 * now - 1) and follows_largest(in_use, needs, 2 * now)
   ended =
     needs.first_where(need => need.span.has_tick(2 * now - 1) and need.pieces == before) else return
-  prove ended.span.end == now
   overlaps = choice.chosen.first() is some(first) and first.span.start < now
   kept = Choice { chosen: if overlaps { choice.chosen[1..] } else { choice.chosen } }
-  prove choice.pieces() <= kept.pieces() + after
-  prove kept.chosen.all(each => now <= each.span.start)
   longer = Choice { chosen: [ended] + kept.chosen }
-  prove longer.is_from(needs) and longer.pieces() == before + kept.pieces()
+
+  // The swap gains at least the pieces that were put down now.
+  prove longer.pieces() >= choice.pieces() + before - after
   going_back(longer, now - 1, pieces, in_use, needs, rest, minute)
 }

@@ -240,7 +240,6 @@ proof fn choices_cover_use(most: Peak, in_use: [Usage], wanted: [Usage], rest: C
   claim every minute: Int { in_use_or_resting(in_use, rest, minute) <= most.pieces }
 
   prove every tick: Int { apart.follows_largest(held, needs, tick) } by {
-    prove apart.held_at(held, tick) == pieces_at(in_use, tick)
     pooling.largest_is_wanted(as_requests(wanted), tick)
   }
 

@@ -101,20 +101,6 @@ proof fn all_aboard(
   }
 
   claim carry(trip, usages, turns, passengers)
-
-  prove every i, turn in turns {
-    every counted: Cause {
-      every cause: Cause {
-        if serves_throughout(trip, turn, counted)
-            and (cause == counted or (passengers.has(cause) and cause.event == counted.event)) {
-          usages.any(usage => serves_throughout(trip, usage, cause))
-        }
-      }
-    }
-  } by {
-    at = if cause == counted { i } else { carriers[(counted.event, turn.span)] }
-    prove serves_throughout(trip, usages[at], cause)
-  }
 }
 
 proof fn passengers_are_served(
@@ -134,14 +120,6 @@ proof fn passengers_are_served(
   }
 
   claim serves_users(trip, rule, usages, in_use)
-
-  prove every cause: Cause {
-    every minute: Minute {
-      if calls_for(trip, rule, in_use, cause, minute) {
-        usages.any(usage => serves_throughout(trip, usage, cause))
-      }
-    }
-  }
 }
 
 // Whether the needs have one from this rule for everyone whom the sources serve, while it's due.
