@@ -77,6 +77,13 @@ test "whoever is in a canoe gets what it calls for, however canoes are counted" 
   }
 }
 
+test "a canoe that one child keeps from a windy swim is for everyone in the next" {
+  rules = "weather wind; reusable canoe; personal jacket; canoe needs a jacket; "
+    + "swim needs a canoe {each("per child", "per person")} if wind; forecast Sat 9:00-10:00: wind"
+  expect needed("{rules}; Sat 9:00-11:00 swim with Cy; Sat 10:00-12:00 swim with Ben, Cy")
+    == "1 canoe, 1 jacket (Cy), 1 jacket (Ben)"
+}
+
 test "someone who uses gear for two things at once is one person" {
   rules =
     "shared table; reusable chair; consumable napkin; cook needs a table; swim needs a table; "
