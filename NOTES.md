@@ -20,7 +20,7 @@
 - In the "busiest on" line for shared or plain personal gear, the minute is the first that takes them all, "in use" is the largest need at that minute, and the rest are "not ready again yet".
 - Parts of a reusable item combine across activities at the same time, and its own rules then apply to whole pieces: five people in tents for four bring pegs for two tents.
 - Needs for reusable gear that have the same times, and come to whole pieces, keep those pieces to themselves. Of other pieces, the last to be taken is the first to be put down.
-- The people who use an item are those whom it was needed for. Gear that isn't personal, and is counted `per` a group or a person, is needed for everyone who uses the rule's subject in that timetable entry. An entry with nobody to count gets none.
+- The people who use an item are those whom it was needed for. Gear that isn't personal, and is counted `per` a group or a person, is needed for everyone who uses the rule's subject in that timetable entry. Someone who's counted uses their own piece, if the weather gives them one, and the rest use everyone's. An entry with nobody to count gets none.
 - An item's need that says `per` or `for` someone goes by people, and not by pieces: `a ski needs a strap for children` is one strap for each child.
 - Gear needs other things only while it's in use, and not while it dries.
 - Gear uses a consumable that has no rate once each time that a piece is taken into use. Shared gear isn't taken again while it's still in use.

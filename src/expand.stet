@@ -386,6 +386,7 @@ fn people_using(trip: Trip, rule: Rule, in_use: [Usage]) -> List<Usage> {
   }
 
   users = demand.causes_of(in_use).keys()
+  prove users.all(cause => takes_part(trip, cause))
   counted = users.filter(cause => counts(rule, cause.person))
   prove every cause: Cause {
     counted.has(cause)
@@ -402,7 +403,10 @@ fn people_using(trip: Trip, rule: Rule, in_use: [Usage]) -> List<Usage> {
   }
 
   if not rule.only_counts or item.is_personal or item.kind is :consumable { return turns }
-  passengers = users.filter(cause => not counts(rule, cause.person))
+
+  // Someone who counts is a passenger too, if the weather gives them no piece of their own.
+  unmet = demand.causes_of(turns.filter(turn => outlook_for(trip, rule, turn.span).minutes == 0))
+  passengers = users.filter(cause => not counts(rule, cause.person) or unmet.has(cause))
   joined = with_passengers(trip, turns, passengers)
   proof passengers_are_served(trip, rule, joined, turns, counted, passengers, in_use)
   joined
@@ -412,9 +416,9 @@ fn counts(rule: Rule, person: PersonId) -> Bool {
   if rule.per_person is some(people) { people.has(person) } else { true }
 }
 
-// Adds those who weren't counted to the turns in their events, as with children in canoes that are
-// counted per adult. Turns with the same span fare alike, so one of them can take all of an event's
-// passengers, which saves listing every child with every adult.
+// Adds those with no piece of their own to the turns in their events, as with children in canoes
+// that are counted per adult. Turns with the same span fare alike, so one of them can take all of
+// an event's passengers, which saves listing every child with every adult.
 fn with_passengers(trip: Trip, turns: [Usage], passengers: [Cause]) -> List<Usage> {
   proved require turns.all(usage => has_true_causes(trip, usage))
   proved require passengers.all(cause => takes_part(trip, cause))

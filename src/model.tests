@@ -161,14 +161,16 @@ fn people_using(item: DrawnItem, whom: Whom, uses: [Use]) -> List<Use> {
   })
 }
 
-// Gear that `per` has counted is used by all who use the subject in the same entries.
-fn with_everyone(counted: Use, uses: [Use]) -> Use {
-  turns = all_turns(uses)
-    .keys()
-    .filter(
-      turn => counted.turns.any(other => other.event == turn.event and other.when == turn.when)
+// Gear that `per` has counted is used by all who use the subject in the same entries. Whoever has
+// no piece of their own joins the others.
+fn with_everyone(needs: [Use], uses: [Use]) -> List<Use> {
+  left_out = all_turns(uses).difference(all_turns(needs)).keys()
+  needs.map(need => {
+    joining = left_out.filter(
+      turn => need.turns.any(other => other.event == turn.event and other.when == turn.when)
     )
-  Use { ..counted, turns: Set.of(turns) }
+    Use { ..need, turns: need.turns.union(Set.of(joining)) }
+  })
 }
 
 // `guess` stands in for a test that no forecast settles.
@@ -214,12 +216,8 @@ fn needs_from(
   behind = rule.item_behind()
   is_subject_personal = behind is some(i) and world.items[i].is_personal
   is_per_person = rule.whom is not :anyone or (item.is_personal and not is_subject_personal)
-  var sources = behind.map(i => earlier[i].in_use) else timetable(world, rule.subject_name())
-  if rule.whom is :child | :adult and not item.is_personal and item.kind is not :consumable {
-    sources = people_using(item, rule.whom, sources).map(use => with_everyone(use, sources))
-  } else if is_per_person {
-    sources = people_using(item, rule.whom, sources)
-  }
+  uses = behind.map(i => earlier[i].in_use) else timetable(world, rule.subject_name())
+  sources = if is_per_person { people_using(item, rule.whom, uses) } else { copy uses }
 
   weather = weather_for(world, rule)
   var needs = List<Use>(), doubts = List<Int>()
@@ -238,6 +236,8 @@ fn needs_from(
   }
 
   if doubts.min() is some(hour) { warnings.push("{time_text(hour)}  {world.rule_text(rule)}") }
+  is_family_gear = not item.is_personal and item.kind is not :consumable
+  if is_family_gear and rule.whom is :person | :child | :adult { return with_everyone(needs, uses) }
   needs
 }
 
