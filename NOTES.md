@@ -1,18 +1,21 @@
 # Notes
 
 ## Open questions
-- **Is a line with two activities, such as `Sat 10:00 to 12:00 hiking, fishing`, one timetable entry or two?** Here it's two, as if each had its own line, so their coffee takes two filters. The alternative is one filter, since the same people take part.
+- **Should a rule that a spare skips get a warning while its weather is unknown?** Here it's listed with the lines about the forecast, but only if its item is missing from the packing list. The alternative is no warning, since no forecast could make the spare bring that item.
 
 ## Rules that must always hold
 1. Nothing is forgotten: whatever our plans need, and whatever that needs in turn, is on the packing list with its reason.
 2. We never run out: a consumable's needs add up exactly, across the whole trip.
-3. There's enough gear at every moment, counting what's still drying, and no more than the busiest moment needs. For shared and plain personal gear, that's the busiest moment of any choice of its needs that don't overlap.
+3. There's enough gear at every moment, counting what's still drying, and apart from spares no more than the busiest moment needs. For shared and plain personal gear, that's the busiest moment of any choice of its needs that don't overlap.
 4. Nobody has to share a personal item.
 5. We buy enough, and not one package too many: rounding up comes once, after all needs are combined.
 6. A mistake in our files is pointed out, and never silently shortens a list.
 7. One more need for shared or plain personal gear never lowers how many of it we pack.
 8. Whoever is in the canoe gets what the canoe's rules call for, however the canoes were counted.
 9. A rule about an item never misses it because of a plural.
+10. Spares and margins never change what's counted for use, so asking for one never shortens a list.
+11. If the trip goes to plan, every spare comes home unused, even after the busiest moment.
+12. Whatever a spare needs is on the packing list or in a warning. For spares, this takes the place of rule 1.
 
 ## Other rules that a user would notice
 - A shared thing, such as a lantern, serves everything that needs it at the same time, so its largest need counts and not their sum.
@@ -25,21 +28,28 @@
 - Gear needs other things only while it's in use, and not while it dries.
 - Gear uses a consumable that has no rate once each time that a piece is taken into use. Shared gear isn't taken again while it's still in use.
 - A counted consumable's rules apply to each piece (a bun for each sausage). A measured one's apply once each time that it's used (a filter for each brew of coffee).
+- A line with two activities, such as `Sat 10:00 to 12:00 hiking, fishing`, is two timetable entries.
 - Needs for a measured consumable that have the same times are one use within a timetable entry, and separate uses in separate entries. That also holds where they come through a counted consumable, or through a reusable pot of each entry's own.
 - Entries with the same times that reach a measured consumable only through one shared pot are one use between them. If they pool parts of reusable pots, they're a use each, but no more uses than there are pots.
 - A need for shared gear isn't multiplied by the pieces that have it: three tents need one mallet.
 - Two rules that call for the same reusable item at the same time add up, even within one activity.
 - Someone who uses a thing for two activities at once counts once for its reusable needs per person, and twice for its consumable ones.
-- Rules that go round in a circle are refused, even if this trip doesn't use them.
+- A spare need is as large, and lasts as long, as it would without `spare`. So `10 g spare fuel per hour` is 20 g that stands by for all of a two-hour use.
+- A spare's own rules see it as they would see the same needs in use: whole pieces of gear, the exact amount of a counted consumable, and each use of a measured one.
+- A spare skips a rule that goes by time or by people even if that rule says `spare`.
+- Where the shared or plain personal gear that's packed for use covers a spare's need, the rule isn't quoted for that spare, and that gear's own rules apply only to its use.
+- `spare` belongs only in a need. `we have a spare stove` is a mistake, unless an item has that name.
+- A personal consumable's margin is worked out, and rounded up, for each person.
+- Rules that go round in a circle are refused, even if this trip doesn't use them, or they only ask for spares.
 - A timetable entry has to lie within the trip, and a forecast has to overlap it. Whole days and `daily` times are cut to fit.
 - Where forecasts overlap, all of them count. Weather that they don't name is taken not to happen, but a temperature that they don't give is unknown.
 - A rule doesn't apply while its weather is unknown. That gets a warning, and the exit code is still 0.
 - A pack of a counted personal item, such as four toothbrushes, is dealt out. A package of a measured one, such as a tube of lip balm, goes whole to one person.
-- One person's spares of a personal item never go to another. Those under `we have` are dealt out, each to one person. If it's measured and has a package, they're taken to be full packages and at most one open one.
+- What one person owns of a personal item never goes to another. What's under `we have` is dealt out. If it's measured and has a package, that's taken to be full packages and at most one open one.
 - Two items, groups, activities or kinds of weather whose names differ only as singular and plural are a mistake, and so is a person who's named like a group. Two such units are different things.
 - A name that could be the singular or the plural of two items, as `scarf` is of `scarfs` and `scarves`, is a mistake where it's used. So is a rule's subject that could be an item or an activity.
 - An item with no package is bought in whole pieces or whole units.
-- Amounts are shown to three decimal places, rounded up. Items are listed in the order of their declarations.
+- Amounts and margins are shown to three decimal places, rounded up. Items are listed in the order of their declarations.
 - So that several people aren't taken for one, a person's name can't begin with a digit, or have the word `and` or a mark such as `&`, `;`, `/` or `+`. After `people`, a lone name of several words is a mistake too.
 - Lines end with LF or CR LF. Any other line ending between two statements is a mistake, even after a comment.
 - Statements of what we have add up, but a file that's named twice on the command line counts once.
