@@ -1,11 +1,10 @@
 // Traces one item back to the timetable, a need at a time.
 import unicode
 import ./calendar
-import ./demand { Demand }
 import ./names
+import ./packing { Lot }
 import ./plan { Entry, Plan }
 import ./report
-import ./shopping
 import ./trip { Item, ItemId, Kind, Trip }
 
 pub fn item_called(trip: Trip, name: Str) -> ItemId {
@@ -42,7 +41,7 @@ fn entry_text(trip: Trip, entry: Entry) -> Text {
   item = trip.items[entry.item]
   packages = entry.purchase.packages
   to_buy = if packages == 0 { "nothing" } else { report.packages_text(item, packages) }
-  entry.demands.map(demand => demand_text(trip, item, demand)).join("")
+  entry.lots.map(lot => lot_text(trip, item, lot)).join("")
     + "{item.name}: buy {to_buy}; {report.balance_text(trip, entry)}\n"
 }
 
@@ -52,11 +51,11 @@ table how_needs_combine(kind: Kind) -> Str {
   :shared     => "those at the same time share"
 }
 
-fn demand_text(trip: Trip, item: Item, demand: Demand) -> Text {
-  owner = demand.owner.map(person => " for {trip.people[person]}") else ""
-  quantity = item.quantity_text(shopping.to_pack(item, demand))
+fn lot_text(trip: Trip, item: Item, lot: Lot) -> Text {
+  owner = lot.owner.map(person => " for {trip.people[person]}") else ""
+  quantity = item.quantity_text(lot.to_pack)
   var rows = List<List<Text>>()
-  for need in demand.needs.sorted_by(each => each.usage.span.start) {
+  for need in lot.used.needs.sorted_by(each => each.usage.span.start) {
     rule = trip.rules[need.rule]
     rows.push([
       "  {calendar.span_text(need.usage.span, trip.span)}",
@@ -65,7 +64,9 @@ fn demand_text(trip: Trip, item: Item, demand: Demand) -> Text {
     ])
   }
 
-  busiest = report.busiest_text(trip, demand).map(text => "  {text}\n") else ""
+  var notes = report.spare_lines(item, lot)
+  if report.busiest_text(trip, lot.used) is some(busiest) { notes.insert(0, busiest) }
   "{item.name}{owner}: pack {quantity}; {how_needs_combine(item.kind)}\n"
-    + "{unicode.format_table(rows, [:left, :right])}{busiest}"
+    + unicode.format_table(rows, [:left, :right])
+    + notes.map(note => "  {note}\n").join("")
 }

@@ -457,3 +457,40 @@ test "two parties with a pot each get a filter each" with scenarios {
     """
   with_tool(() => { expect lists_for(statements, "--only shopping") == list })
 }
+
+test "a margin is added before rounding, and calls for nothing" with scenarios {
+  statements = """
+    people Ann, Ben, Cy, Dee
+    activity pancakes, barbecue
+    consumable egg: sold by the box of 6, 10% extra
+    consumable sausage: 25% extra
+    consumable bun
+    pancakes need 2/3 egg per person
+    barbecue needs 2 sausages per person
+    a sausage needs a bun
+    daily 08:00 to 09:00 pancakes
+    daily 18:00 to 19:00 barbecue
+    """
+  list = """
+    SHOPPING LIST
+
+      [ ] egg      1 × box of 6  pancakes: need 6
+      [ ] sausage  20            barbecue: need 20
+      [ ] bun      16            sausage: need 16
+    """
+  with_tool(() => {
+    expect lists_for(statements, "--only shopping") == list
+    expect lists_for(statements, "--why sausage").contains("\n  25% extra\n  16 to use, 4 spare\n")
+  })
+}
+
+test "a margin on gear is a mistake" with scenarios {
+  with_tool(() => {
+    write_file(
+      "t.pack",
+      "{lake.lines()[0]}\nperson Ann\nreusable peg: 25% extra\ntrip needs 8 pegs",
+    )
+    expect run_command("t.pack")
+      == refused(1, "t.pack:3: peg is gear, and only a consumable has 25% extra: ask for a spare")
+  })
+}

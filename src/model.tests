@@ -5,8 +5,9 @@ import ./world {
   people, time_text,
 }
 
-// The parts in one piece. A chain has at most four rules, and each asks for some sixths.
-const one = 6 * 6 * 6 * 6
+// The parts in one piece. A chain has at most four rules, and each asks for some sixths. A margin
+// is some eighths.
+const one = 6 * 6 * 6 * 6 * 8
 
 // One person's part in one event.
 data Turn { event: Int, activity: Text, when: Hours, person: Int }
@@ -245,13 +246,21 @@ fn Tally.needs_of(self, owner: Int) -> List<Use> {
   @needs.map(need => need.1).filter(use => use.owner == owner)
 }
 
-fn Tally.parts_to_pack(self, item: DrawnItem, owner: Int) -> Int {
+fn Tally.parts_to_use(self, item: DrawnItem, owner: Int) -> Int {
   needs = @needs_of(owner)
   if item.kind is not :consumable {
     return one * (moments(item, needs).map(moment => moment.busy()).max() else 0)
   }
 
   parts = needs.sum(need => need.parts)
+  if item.measure() is none { parts.round_up(one) } else { parts }
+}
+
+fn Tally.parts_to_pack(self, item: DrawnItem, owner: Int) -> Int {
+  if item.kind is not :consumable { return @parts_to_use(item, owner) }
+
+  used = @needs_of(owner).sum(need => need.parts)
+  parts = used + used * (item.eighths_extra() else 0) / 8
   if item.measure() is none { parts.round_up(one) } else { parts }
 }
 
@@ -333,11 +342,24 @@ fn packing_list(world: World, tallies: [Tally]) -> List<Text> {
         }
 
         if busiest(item, tallies[i].needs_of(owner)) is some(line) { lines.push(line) }
+        lines.append(spare_lines(item, tallies[i], owner))
       }
     }
   }
 
   if lines.size == 1 { lines.push("Nothing to pack.") }
+  lines
+}
+
+fn spare_lines(item: DrawnItem, tally: Tally, owner: Int) -> List<Text> {
+  var lines = List<Text>()
+  if item.eighths_extra() is some(eighths) { lines.push("{12.5 * F64(eighths)}% extra") }
+  to_use = tally.parts_to_use(item, owner)
+  more = tally.parts_to_pack(item, owner) - to_use
+  if more > 0 {
+    lines.push("{quantity_text(item, to_use)} to use, {quantity_text(item, more)} spare")
+  }
+
   lines
 }
 

@@ -3,33 +3,37 @@ import ./amount { TooLarge }
 import ./calendar { Minute }
 import ./demand { Cause, Demand }
 import ./expand { Doubts, Expansion, Uncountable }
+import ./packing { Lot }
 import ./shopping { Purchase }
-import ./trip { ItemId, RuleId, Subject, Trip }
+import ./trip { ItemId, Item, RuleId, Stock, Subject, Trip }
 
 // The entries are in the order in which their items were declared.
 pub data Plan { entries: List<Entry>, doubts: Doubts }
 
-pub data Entry { item: ItemId, demands: List<Demand>, purchase: Purchase }
+pub data Entry { item: ItemId, lots: List<Lot>, purchase: Purchase }
+
+spec fn Entry.demands(self) -> List<Demand> { @lots.map(lot => lot.used) }
 
 // Returns the activities and items that call for this item directly.
 pub fn Entry.needed_by(self, trip: Trip) -> Set<Subject> {
-  Set.of(@demands.flat_map(demand => demand.needs.map(need => trip.rules[need.rule].subject)))
+  Set.of(@lots.flat_map(lot => lot.used.needs.map(need => trip.rules[need.rule].subject)))
 }
 
 spec fn Plan.is_using(self, trip: Trip, subject: Subject, cause: Cause, minute: Int) -> Bool {
   match subject {
     :activity(activity) => expand.is_scheduled(trip, activity, cause)
     :item(item) =>
-      @entries.any(entry => entry.item == item and expand.is_needed(entry.demands, cause, minute))
+      @entries.any(entry => entry.item == item and expand.is_needed(entry.demands(), cause, minute))
   }
 }
 
-// What to buy is worked out once, from all of an item's demands and all that we have of it.
+// What to buy is worked out once, from all that's packed of an item and all that we have of it.
 spec fn Entry.is_bought_at_once(self, trip: Trip) -> Bool {
   trip.items.get(Int(@item)) is some(item)
+    and @lots.all(lot => lot.is_added_up(item))
     and shopping.purchase(
       item,
-      @demands,
+      @lots,
       trip.stock.filter(each => each.item == @item),
     ) returns purchase
     and identical(@purchase, purchase)
@@ -50,7 +54,7 @@ pub fn make(trip: Trip) -> Plan {
                   and expand.applies(trip, rule, cause, counted, minute)
               }) {
             any entry in result.entries {
-              entry.item == rule.item and expand.is_needed_by(id, entry.demands, cause, minute)
+              entry.item == rule.item and expand.is_needed_by(id, entry.demands(), cause, minute)
             }
           }
         }
@@ -61,7 +65,7 @@ pub fn make(trip: Trip) -> Plan {
   // Nobody shares a personal item: all that it's needed for is its owner's part in some events.
   claim if succeeds {
     every entry in result.entries {
-      every demand in entry.demands {
+      every demand in entry.demands() {
         every cause: Cause {
           if expand.is_personal(trip, entry.item)
               and demand.needs.any(need => need.usage.causes.has(cause)) {
@@ -76,7 +80,7 @@ pub fn make(trip: Trip) -> Plan {
   claim if succeeds { result.entries.all_distinct(entry => entry.item) }
   claim if succeeds {
     every entry in result.entries {
-      expand.are_right_for(trip, entry.item, entry.demands) and entry.is_bought_at_once(trip)
+      expand.are_right_for(trip, entry.item, entry.demands()) and entry.is_bought_at_once(trip)
     }
   }
 
@@ -95,7 +99,7 @@ fn entries_for(trip: Trip, expansion: Expansion) -> List<Entry> {
 
   claim if succeeds { result.all_distinct(entry => entry.item) }
   claim if succeeds {
-    result.all(entry => identical(entry.demands, expansion.demands_for(entry.item)))
+    result.all(entry => identical(entry.demands(), expansion.demands_for(entry.item)))
   }
 
   claim if succeeds { result.all(entry => entry.is_bought_at_once(trip)) }
@@ -107,12 +111,16 @@ fn entries_for(trip: Trip, expansion: Expansion) -> List<Entry> {
 
     demands = expansion.demands[id]
     if demands.is_empty() { continue }
-    purchase = shopping.purchase(item, demands, stock.get(id) else []) catch TooLarge(_) {
+    entries.push(entry_for(id, item, demands, stock.get(id) else []) catch TooLarge(_) {
       fail Uncountable { item: id }
-    }
-
-    entries.push(Entry { item: id, demands, purchase })
+    })
   }
 
   entries
+}
+
+fn entry_for(id: ItemId, item: Item, demands: [Demand], stock: [Stock]) -> Entry {
+  lots = packing.lots(item, demands)
+  purchase = shopping.purchase(item, lots, stock)
+  Entry { item: id, lots, purchase }
 }

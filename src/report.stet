@@ -3,8 +3,8 @@ import unicode
 import ./amount { Count }
 import ./calendar
 import ./demand { Demand, Need }
+import ./packing { Lot }
 import ./plan { Entry, Plan }
-import ./shopping
 import ./trip { Item, Rule, Trip, whole_trip }
 
 type Row = List<Text>
@@ -30,10 +30,9 @@ pub fn packing_list(trip: Trip, plan: Plan) -> Text {
   var personal = List.filled(trip.people.size, List<Row>())
   for entry in plan.entries {
     item = trip.items[entry.item]
-    for demand in entry.demands {
-      quantity = item.quantity_text(shopping.to_pack(item, demand))
-      rows = checklist_rows(item, quantity, reasons(trip, demand))
-      match demand.owner {
+    for lot in entry.lots {
+      rows = checklist_rows(item, item.quantity_text(lot.to_pack), reasons(trip, item, lot))
+      match lot.owner {
         some(person) => personal[Int(person)].append(rows)
         none if item.kind is :consumable => supplies.append(rows)
         none => gear.append(rows)
@@ -59,13 +58,24 @@ fn checklist_rows(item: Item, quantity: Str, reasons: [Text]) -> List<Row> {
   rows
 }
 
-fn reasons(trip: Trip, demand: Demand) -> List<Text> {
-  by_rule = demand.needs.group_by(need => need.rule)
+fn reasons(trip: Trip, item: Item, lot: Lot) -> List<Text> {
+  by_rule = lot.used.needs.group_by(need => need.rule)
   var lines = by_rule.map((rule, needs) => reason(trip, trip.rules[rule], needs))
-  if demand.needs.size > 1
-      and demand.amount.rounded_up() > 1
-      and busiest_text(trip, demand) is some(busiest) {
+  if lot.used.needs.size > 1
+      and lot.used.amount.rounded_up() > 1
+      and busiest_text(trip, lot.used) is some(busiest) {
     lines.push(busiest)
+  }
+
+  lines + spare_lines(item, lot)
+}
+
+// Gives the item's margin, and says how much is packed beyond what's used.
+pub fn spare_lines(item: Item, lot: Lot) -> List<Text> {
+  var lines = List<Text>()
+  if item.percent_extra is some(percent) { lines.push("{percent}% extra") }
+  if not lot.to_spare.is_zero() {
+    lines.push("{item.quantity_text(lot.to_use)} to use, {item.quantity_text(lot.to_spare)} spare")
   }
 
   lines

@@ -2,39 +2,23 @@
 part lemmas/shopping
 
 import ./amount { Amount, Count, Scale }
-import ./demand { Demand }
+import ./packing { Lot }
 import ./trip { Item, PersonId, Stock }
 
 pub data Purchase {
   packages: Count,  // If the item has no package, this counts single pieces or units.
   needed: Amount,
-  at_home: Amount,  // This leaves out a person's spares, which are no use to anyone else.
+  at_home: Amount,  // This leaves out a person's surplus, which is no use to anyone else.
   short_of_it: List<PersonId> = [],  // Who has too little of a personal item.
-}
-
-// A counted thing is packed in whole pieces, so 2.5 eggs are 3.
-pub fn to_pack(item: Item, demand: Demand) -> Amount {
-  // We never pack less than we need.
-  claim result.numerator * demand.amount.denominator >= demand.amount.numerator * result.denominator
-
-  // Nor do we pack more, except to make up a last whole piece.
-  claim if item.unit is none {
-    result.denominator == 1
-      and (result.numerator - 1) * demand.amount.denominator < demand.amount.numerator
-  } else {
-    result == demand.amount
-  }
-
-  if item.unit is none { amount.whole(demand.amount.rounded_up()) } else { demand.amount }
 }
 
 spec fn sold_in(item: Item) -> Amount {
   if item.package is some(package) { package.size } else { Amount { numerator: 1, denominator: 1 } }
 }
 
-spec fn fits_all(scale: Scale, item: Item, demands: [Demand], stock: [Stock]) -> Bool {
+spec fn fits_all(scale: Scale, item: Item, lots: [Lot], stock: [Stock]) -> Bool {
   scale.fits(sold_in(item))
-    and demands.all(demand => scale.fits(to_pack(item, demand)))
+    and lots.all(lot => scale.fits(lot.to_pack))
     and stock.all(each => scale.fits(each.amount))
 }
 
@@ -43,8 +27,8 @@ spec fn owned(scale: Scale, stock: [Stock], owner: PersonId?) -> Int {
 }
 
 // What one person has to pack, beyond what's their own.
-spec fn lacks(scale: Scale, item: Item, demand: Demand, stock: [Stock]) -> Int {
-  max(scale.parts(to_pack(item, demand)) - owned(scale, stock, demand.owner), 0)
+spec fn lacks(scale: Scale, lot: Lot, stock: [Stock]) -> Int {
+  max(scale.parts(lot.to_pack) - owned(scale, stock, lot.owner), 0)
 }
 
 spec fn is_fewest(packages: Int, item: Item, lacking: [Int], at_home: Int, size: Int) -> Bool {
@@ -78,9 +62,9 @@ spec fn in_full_packages(parts: Int, size: Int) -> Int {
 }
 
 // `stock` is what the family has of this item.
-pub fn purchase(item: Item, demands: [Demand], stock: [Stock]) -> Purchase {
+pub fn purchase(item: Item, lots: [Lot], stock: [Stock]) -> Purchase {
   claim if succeeds {
-    amount.is_exact_sum(result.needed, demands.map(demand => to_pack(item, demand)))
+    amount.is_exact_sum(result.needed, lots.map(lot => lot.to_pack))
   }
 
   // Of something that isn't personal, we buy the fewest packages that make up what we lack.
@@ -93,8 +77,8 @@ pub fn purchase(item: Item, demands: [Demand], stock: [Stock]) -> Purchase {
 
   // Of something personal, we buy the fewest packages that go round.
   claim every scale: Scale {
-    if succeeds and item.is_personal and fits_all(scale, item, demands, stock) {
-      lacking = demands.map(demand => lacks(scale, item, demand, stock))
+    if succeeds and item.is_personal and fits_all(scale, item, lots, stock) {
+      lacking = lots.map(lot => lacks(scale, lot, stock))
       is_fewest(
         result.packages,
         item,
@@ -105,15 +89,15 @@ pub fn purchase(item: Item, demands: [Demand], stock: [Stock]) -> Purchase {
     }
   }
 
-  // One person's spares never cover another's shortfall: what we buy, and what belongs to nobody,
+  // One person's surplus never covers another's shortfall: what we buy, and what belongs to nobody,
   // make up all that each person lacks.
   claim every scale: Scale {
-    if succeeds and item.is_personal and fits_all(scale, item, demands, stock) {
+    if succeeds and item.is_personal and fits_all(scale, item, lots, stock) {
       owned(scale, stock, none) + result.packages * scale.parts(sold_in(item))
-        >= demands.sum(demand => lacks(scale, item, demand, stock))
+        >= lots.sum(lot => lacks(scale, lot, stock))
     }
   } by {
-    lacking = demands.map(demand => lacks(scale, item, demand, stock))
+    lacking = lots.map(lot => lacks(scale, lot, stock))
     fewest_covers_all(
       result.packages,
       item,
@@ -123,39 +107,40 @@ pub fn purchase(item: Item, demands: [Demand], stock: [Stock]) -> Purchase {
     )
   }
 
-  needed = amount.total(demands.map(demand => to_pack(item, demand)))
+  needed = amount.total(lots.map(lot => lot.to_pack))
   size = item.package?.size else amount.whole(1)
   if not item.is_personal {
     at_home = amount.total(stock.map(each => each.amount))
     return Purchase { packages: packages_for(needed, at_home, size), needed, at_home }
   }
 
-  shortfalls = shortfalls_of(item, demands, stock)
+  shortfalls = shortfalls_of(lots, stock)
   unclaimed = owned_by(stock, none)
   Purchase {
     packages: personal_packages_for(item, shortfalls, unclaimed, size),
     needed,
     at_home: amount.total([needed.excess_over(amount.total(shortfalls)), unclaimed]),
-    short_of_it: people_short(demands, shortfalls),
+    short_of_it: people_short(lots, shortfalls),
   }
 }
 
-fn shortfalls_of(item: Item, demands: [Demand], stock: [Stock]) -> List<Amount> {
+fn shortfalls_of(lots: [Lot], stock: [Stock]) -> List<Amount> {
   claim every scale: Scale {
-    if succeeds and fits_all(scale, item, demands, stock) {
+    if succeeds
+        and lots.all(lot => scale.fits(lot.to_pack))
+        and stock.all(each => scale.fits(each.amount)) {
       result.all(each => scale.fits(each))
-        and result.map(each => scale.parts(each))
-          == demands.map(demand => lacks(scale, item, demand, stock))
+        and result.map(each => scale.parts(each)) == lots.map(lot => lacks(scale, lot, stock))
     }
   }
 
-  demands.map(demand => to_pack(item, demand).excess_over(owned_by(stock, demand.owner)))
+  lots.map(lot => lot.to_pack.excess_over(owned_by(stock, lot.owner)))
 }
 
-fn people_short(demands: [Demand], shortfalls: [Amount]) -> List<PersonId> {
+fn people_short(lots: [Lot], shortfalls: [Amount]) -> List<PersonId> {
   var people = List<PersonId>()
-  for position, demand in demands {
-    if demand.owner is some(person) and not shortfalls[position].is_zero() { people.push(person) }
+  for position, lot in lots {
+    if lot.owner is some(person) and not shortfalls[position].is_zero() { people.push(person) }
   }
 
   people

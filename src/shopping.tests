@@ -1,11 +1,10 @@
-import ./expand
 import ./helpers { weekend }
-import ./trip { ItemId }
+import ./plan
 
 // The statements declare just one item.
 fn packages(statements: Str) -> Int {
   trip = weekend(statements)
-  purchase(trip.items[0], expand.expand(trip).demands[ItemId(0)], trip.stock).packages
+  plan.make(trip).entries[0].purchase.packages
 }
 
 test "packages are rounded up once, after what's at home is taken off" {

@@ -38,7 +38,8 @@ pub data Item {
   is_personal: Bool = false,
   unit: Unit? = none,  // All of its amounts are in this unit. Without one, it's counted in pieces.
   package: Package? = none,
-  rest_minutes: Count = 0,  // How long gear takes to be ready again after each use.
+  rest_minutes: Count = 0,        // How long gear takes to be ready again after each use.
+  percent_extra: Amount? = none,  // A consumable's margin.
 }
 
 pub fn Item.quantity_text(self, quantity: Amount) -> Text {

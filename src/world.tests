@@ -31,6 +31,7 @@ pub data DrawnItem {
   rest: UpTo3,
   unit: DrawnUnit?,
   package: UpTo3?,
+  margin: UpTo7?,
   stock: [UpTo3; 4],
 }
 
@@ -73,6 +74,10 @@ pub fn DrawnItem.measure(self) -> DrawnUnit? {
   if @kind is :consumable { @unit } else { none }
 }
 
+pub fn DrawnItem.eighths_extra(self) -> Int? {
+  if @kind is :consumable { @margin.map(margin => 1 + 2 * margin) } else { none }
+}
+
 // What's measured may be at home in halves of a unit.
 pub fn DrawnItem.sixths_owned(self, owner: Int) -> Int {
   @stock[owner] * if @measure() is none { 6 } else { 3 }
@@ -90,6 +95,7 @@ fn DrawnItem.declaration(self, name: Str) -> Text {
   }
 
   if @measure() is some(unit) { properties.push("measured in {unit.name}") }
+  if @eighths_extra() is some(eighths) { properties.push("{100 * eighths}/8% extra") }
   if @kind is not :consumable { properties.push("dries in {@rest} hours") }
   kind: Text = if @is_personal {
     "personal {@kind.name}".trim_suffix(" shared")

@@ -68,6 +68,7 @@ data Properties {
   unit: Unit? = none,
   package: (Text, Measure)? = none,
   rest_minutes: Count? = none,
+  percent_extra: Amount? = none,
 }
 
 // personal towel, swimsuit: dries in 6 hours
@@ -108,9 +109,11 @@ fn Reader.read_properties(self, edit line: Line) -> Properties {
       minutes = read_minutes(line.phrase("a length of time"))
         else fail Mistake("a length of time is in minutes, hours or days, as in: 6 hours")
       set_once(edit properties.rest_minutes, minutes.rounded_up(), "time to be ready again")
+    } else if line.peek_word().chars.first() is some('0'..='9' | '.') {
+      set_once(edit properties.percent_extra, read_margin(edit line), "percentage extra")
     } else {
       fail line.expected(
-        `"measured in", "sold by the", "dries in", "recharges in" or "ready again in"`
+        `"measured in", "sold by the", "dries in", "recharges in", "ready again in" or "20% extra"`
       )
     }
 
@@ -128,6 +131,14 @@ fn Reader.read_package(self, phrase: Str) -> (Text, Measure) {
   (name, some(size)) = phrase.cut_text(" of ")
     else fail Mistake("a package has a name and a size, as in: sold by the canister of 230 g")
   (name, @read_size(size))
+}
+
+// Reads "20% extra", which has to begin with its number.
+fn read_margin(edit line: Line) -> Amount {
+  (percent, rest) = split_number(line.phrase("a margin"))
+  if rest.lower_ascii() is not "% extra" { fail Mistake("a margin is written as in: 20% extra") }
+  if percent.is_zero() { fail Mistake("a margin can't be 0% extra") }
+  percent
 }
 
 // Reads "6 hours" or "hour", and returns none if the phrase isn't a length of time.
@@ -165,6 +176,11 @@ fn with_properties(take item: Item, properties: Properties) -> Item {
     }
 
     item.rest_minutes = minutes
+  }
+
+  item.percent_extra = properties.percent_extra
+  if item.kind is not :consumable and item.percent_extra is some(percent) {
+    fail Mistake("{item.name} is gear, and only a consumable has {percent}% extra: ask for a spare")
   }
 
   item

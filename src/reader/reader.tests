@@ -40,6 +40,13 @@ test "reads an item's properties, with units that are declared later" {
   expect trip.items[1].rest_minutes == 90
 }
 
+test "a margin is any number above zero, anywhere among the properties" {
+  (margin, percent) = each(("20% extra", "20"), ("0.5 % Extra", "0.5"), ("1001/2% extra", "500.5"))
+  properties = each("{margin}", "{margin}, measured in g", "sold by the box of 6, {margin}")
+  expect trip_of("consumable egg, oil: {properties}").items.map(item => item.percent_extra)
+    == [amount.parse(percent), amount.parse(percent)]
+}
+
 test "a unit may be defined by a later one, but not by itself" {
   trip = trip_of(
     "consumable oil: measured in tsp\nunit tsp = 1/3 tbsp\nunit tbsp = 1/16 cup\nunit cup = 240 ml"
@@ -85,6 +92,13 @@ table BadDeclaration | line: Str                                  | message: Str
   long_unit          | "unit tea cup = 200 ml"                    | "with one word"
   after_unit         | "unit cup = 240 ml, mug"                   | "but found \", mug\""
   huge_unit          | "unit heap = 999999999999999999 kg"        | "too many digits"
+  gear_margin        | "personal hat: 25% extra"                  | "only a consumable has 25% extra"
+  two_margins        | "consumable egg: 5% extra, 5% extra"       | "given twice"
+  no_margin          | "consumable egg: 0% extra"                 | "can't be 0% extra"
+  minus_margin       | "consumable egg: -5% extra"                | "but found \"-5% extra\""
+  no_number          | "consumable egg: % extra"                  | "but found \"% extra\""
+  no_percent         | "consumable egg: 2 extra"                  | "as in: 20% extra"
+  no_extra           | "consumable egg: 20%"                      | "as in: 20% extra"
 }
 
 test "refuses a mistaken declaration" {
