@@ -122,7 +122,15 @@ pub fn Amount.excess_over(self, other: Amount) -> Amount {
   excess
 }
 
-fn common_denominator(amounts: [Amount]) -> Positive {
+// Returns the numerator that the amount has over a multiple of its denominator.
+pub fn Amount.numerator_over(self, denominator: Positive) -> Count {
+  require denominator % @denominator == 0
+  claim if succeeds { result == @numerator * (denominator / @denominator) }
+
+  product(@numerator, denominator / @denominator)
+}
+
+pub fn common_denominator(amounts: [Amount]) -> Positive {
   claim if succeeds {
     every amount in amounts { result % amount.denominator == 0 }
   }

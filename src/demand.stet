@@ -24,13 +24,14 @@ pub data Usage {
 
 pub data Need { rule: RuleId, usage: Usage }
 
-// All that the family needs of an item, or that one person needs of a personal item.
+// All that the family needs of an item, or that one person needs of a personal item. Its needs are
+// either all for use or all spare.
 pub data Demand {
   owner: PersonId?,
   needs: List<Need>,
   amount: Amount,
   busiest: Minute?,     // For gear, the first time that all of it is busy.
-  in_use: List<Usage>,  // What the item's own rules apply to.
+  in_use: List<Usage>,  // What the item's own rules apply to. Spares only stand by at these times.
 }
 
 pub spec fn Usage.serves(self, cause: Cause, minute: Int) -> Bool {
@@ -190,6 +191,90 @@ fn combine_own(item: Item, owner: PersonId?, needs: [Need], timetable: [Event]) 
       gear(owner, needs, most, in_use)
     }
   }
+}
+
+spec fn parts_wanted(wanted: [Usage], denominator: Int, minute: Int) -> Int {
+  wanted.sum(usage => {
+    if usage.span.start <= minute < usage.span.end {
+      usage.amount.numerator * (denominator / usage.amount.denominator)
+    } else {
+      0
+    }
+  })
+}
+
+// Whether `most` is exactly the most that's wanted at any one minute.
+spec fn is_most_at_once(most: Amount, wanted: [Usage]) -> Bool {
+  opaque
+  wanted.all(usage => most.denominator % usage.amount.denominator == 0)
+    and (every minute: Int {
+      parts_wanted(wanted, most.denominator, minute) <= most.numerator
+    })
+    and (most.numerator == 0 or any minute: Int {
+      parts_wanted(wanted, most.denominator, minute) == most.numerator
+    })
+}
+
+// Whether the amount is the most that's wanted at one minute, with nothing used up or left to dry.
+pub spec fn Demand.is_counted_as_spare(self, item: Item) -> Bool {
+  opaque
+  if item.kind is :consumable {
+    return is_most_at_once(@amount, @needs.map(need => need.usage))
+  }
+
+  @is_counted_as(Item { ..item, rest_minutes: 0 })
+}
+
+// As `combine`, for needs that are spare.
+pub fn combine_spares(item: Item, needs: [Need], timetable: [Event]) -> List<Demand> {
+  claim if succeeds {
+    needs.all(need => result.any(demand => demand.owner == need.usage.owner))
+  }
+
+  claim if succeeds { result.all_distinct(demand => demand.owner) }
+  claim if succeeds {
+    every demand in result {
+      demand.needs.size > 0
+        and identical(demand.needs, needs.filter(need => need.usage.owner == demand.owner))
+        and demand.is_counted_as_spare(item)
+        and stand_in_for(demand.in_use, demand.needs.map(need => need.usage))
+    }
+  }
+
+  var demands = List<Demand>()
+  for owner, own_needs in needs.group_by(need => need.usage.owner) {
+    demands.push(combine_own_spares(item, owner, own_needs, timetable))
+  }
+
+  demands
+}
+
+// A spare is never used up or left to dry, so the same one can stand by each time.
+fn combine_own_spares(item: Item, owner: PersonId?, needs: [Need], timetable: [Event]) -> Demand {
+  claim if succeeds { result.owner == owner and identical(result.needs, needs) }
+  claim if succeeds { result.is_counted_as_spare(item) }
+  claim if succeeds { stand_in_for(result.in_use, needs.map(need => need.usage)) }
+
+  if item.kind is not :consumable {
+    return combine_own(Item { ..item, rest_minutes: 0 }, owner, needs, timetable)
+  }
+
+  wanted = needs.map(need => need.usage)
+  in_use = helpings(item, wanted, timetable)
+  Demand { owner, needs, amount: most_at_once(wanted), busiest: none, in_use }
+}
+
+// Counts equal parts of the amounts, such as sixths, as if they were pieces of gear.
+fn most_at_once(wanted: [Usage]) -> Amount {
+  claim if succeeds { is_most_at_once(result, wanted) }
+
+  denominator = amount.common_denominator(wanted.map(usage => usage.amount))
+  parts = wanted.map(usage => Booking {
+    span: usage.span,
+    pieces: usage.amount.numerator_over(denominator),
+  })
+
+  Amount { numerator: peak.busiest(parts, 0).pieces, denominator }
 }
 
 fn helpings(item: Item, wanted: [Usage], timetable: [Event]) -> List<Usage> {

@@ -2,7 +2,7 @@
 //
 // An item's needs are all combined before its own rules apply. So five people in tents for four
 // bring the pegs for two tents, and not for one and a quarter.
-part lemmas/expand
+part spares, lemmas/expand
 
 import graph
 import ./amount { TooLarge }
@@ -12,7 +12,11 @@ import ./trip { ActivityId, EventId, ItemId, PersonId, Rule, RuleId, Subject, Tr
 import ./weather { Outlook }
 
 // An item that nothing calls for has no demands.
-pub data Expansion { demands: SideTable<ItemId, List<Demand>>, doubts: Doubts }
+pub data Expansion {
+  demands: SideTable<ItemId, List<Demand>>,  // What's for use.
+  spares: SideTable<ItemId, List<Demand>>,
+  doubts: Doubts,
+}
 
 // The rules that might have called for more, each with the first time that it lacked a forecast.
 pub type Doubts = Map<RuleId, Minute>
@@ -181,7 +185,8 @@ pub fn expand(trip: Trip) -> Expansion {
   rules_for = rules_by_item(trip)
   order = items_in_order(trip)
   var in_use = scheduled_activities(trip)
-  var expansion = Expansion { demands: SideTable.filled(trip.items, []), doubts: Map() }
+  nothing = SideTable<ItemId, List<Demand>>.filled(trip.items, [])
+  var expansion = Expansion { demands: nothing, spares: nothing, doubts: Map() }
   proof nothing_is_done(expansion, trip, in_use, order)
   for done, item in order {
     invariant expansion.has_done(order[..done], trip, in_use)
@@ -203,6 +208,7 @@ pub fn expand(trip: Trip) -> Expansion {
     proof one_more_item(before, used_before, expansion, in_use, trip, order, done)
   }
 
+  expansion.spares = all_spares(trip, order, rules_for, in_use, edit expansion.doubts)
   expansion
 }
 
@@ -235,6 +241,7 @@ fn demands_from(
       is_followed(trip, earlier, sources_of(trip, earlier, in_use), needs)
     }
 
+    if trip.rules[id].is_spare { continue }
     needs.append(needs_from(trip, id, in_use.get(trip.rules[id].subject) else [], edit doubts))
   }
 

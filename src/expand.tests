@@ -180,6 +180,8 @@ test "rules that branch and join are quick, until the amounts are too large" {
 test "rules can't go round in a circle" {
   expect needed("shared x; x needs x") fails CircularRules { rules: [_] }
   expect needed("shared x, y; x needs y; y needs x") fails CircularRules { .. }
+  expect needed("shared x; x needs a spare x") fails CircularRules { rules: [_] }
+  expect needed("shared x, y; x needs y; y needs a spare x") fails CircularRules { .. }
 }
 
 test "two showers call for a thing once, and a rate runs only while they last" {

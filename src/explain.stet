@@ -1,6 +1,7 @@
 // Traces one item back to the timetable, a need at a time.
 import unicode
 import ./calendar
+import ./demand { Need }
 import ./names
 import ./packing { Lot }
 import ./plan { Entry, Plan }
@@ -53,20 +54,32 @@ table how_needs_combine(kind: Kind) -> Str {
 
 fn lot_text(trip: Trip, item: Item, lot: Lot) -> Text {
   owner = lot.owner.map(person => " for {trip.people[person]}") else ""
-  quantity = item.quantity_text(lot.to_pack)
+  var how: Text = how_needs_combine(item.kind)
+  if lot.spare is not none { how += ", with the most spares at one time on top" }
+  rows = need_rows(trip, item, lot.used?.needs else [], "")
+    + need_rows(trip, item, lot.spare?.needs else [], " spare")
+
+  var notes = report.spare_lines(item, lot)
+  if lot.used is some(used) and report.busiest_text(trip, used) is some(busiest) {
+    notes.insert(0, busiest)
+  }
+
+  "{item.name}{owner}: pack {item.quantity_text(lot.to_pack)}; {how}\n"
+    + unicode.format_table(rows, [:left, :right])
+    + notes.map(note => "  {note}\n").join("")
+}
+
+// `mark` follows each amount.
+fn need_rows(trip: Trip, item: Item, needs: [Need], mark: Str) -> List<List<Text>> {
   var rows = List<List<Text>>()
-  for need in lot.used.needs.sorted_by(each => each.usage.span.start) {
+  for need in needs.sorted_by(each => each.usage.span.start) {
     rule = trip.rules[need.rule]
     rows.push([
       "  {calendar.span_text(need.usage.span, trip.span)}",
-      item.quantity_text(need.usage.amount),
+      "{item.quantity_text(need.usage.amount)}{mark}",
       "{rule.text} ({rule.place})",
     ])
   }
 
-  var notes = report.spare_lines(item, lot)
-  if report.busiest_text(trip, lot.used) is some(busiest) { notes.insert(0, busiest) }
-  "{item.name}{owner}: pack {quantity}; {how_needs_combine(item.kind)}\n"
-    + unicode.format_table(rows, [:left, :right])
-    + notes.map(note => "  {note}\n").join("")
+  rows
 }

@@ -494,3 +494,69 @@ test "a margin on gear is a mistake" with scenarios {
       == refused(1, "t.pack:3: peg is gear, and only a consumable has 25% extra: ask for a spare")
   })
 }
+
+test "--why marks the needs that are spare" with scenarios {
+  with_tool(() => {
+    write_file("more", "pancakes need 50 g spare fuel")
+    fuel = """
+      fuel: pack 450 g; all of these add up, with the most spares at one time on top
+        Sat 08:00 to 09:00       200 g  a stove burns 200 g fuel per hour (rules:7)
+        Sun 08:00 to 09:00       200 g  a stove burns 200 g fuel per hour (rules:7)
+        Sat 08:00 to 09:00  50 g spare  pancakes need 50 g spare fuel (more:1)
+        Sun 08:00 to 09:00  50 g spare  pancakes need 50 g spare fuel (more:1)
+        400 g to use, 50 g spare
+      fuel: buy 2 × canister of 230 g; need 450 g, have 100 g
+      """
+    expect run_command("rules lake more --why fuel").stdout.starts_with("{heading}\n\n{fuel}\n")
+  })
+}
+
+test "spare pegs come on top of those in use" with scenarios {
+  statements = """
+    people Ann, Ben, Cy
+    activity sleeping
+    reusable tent
+    reusable peg: sold by the bag of 10
+    shared mallet
+    sleeping needs a tent per 2 people
+    a tent needs 8 pegs, 2 spare pegs
+    pegs need a mallet
+    daily 22:00 to 07:00 sleeping
+    we have 2 tents, 16 pegs, a mallet
+    """
+  lists = """
+    PACKING LIST
+
+    Gear
+      [ ] tent     2  sleeping needs a tent per 2 people (Fri 22:00, Sat 22:00)
+                      busiest on Fri 22:00: 2 in use
+      [ ] peg     20  a tent needs 8 pegs (for sleeping)
+                      a tent needs 2 spare pegs (for sleeping)
+                      busiest on Fri 22:00: 16 in use
+                      16 to use, 4 spare
+      [ ] mallet   1  pegs need a mallet (for sleeping)
+
+    SHOPPING LIST
+
+      [ ] peg  1 × bag of 10  tent: need 20, have 16
+    """
+  with_tool(() => { expect lists_for(statements) == lists })
+}
+
+test "a spare key may be an item of its own" with scenarios {
+  statements = """
+    person Ann
+    shared key, spare key
+    reusable tent, peg
+    trip needs a key, a spare key
+    a tent needs 2 spare pegs
+    """
+  lists = """
+    PACKING LIST
+
+    Gear
+      [ ] key        1  trip needs a key
+      [ ] spare key  1  trip needs a spare key
+    """
+  with_tool(() => { expect lists_for(statements, "--only packing") == lists })
+}

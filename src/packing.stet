@@ -2,17 +2,27 @@
 // to whole pieces.
 import ./amount { Amount, Scale }
 import ./demand { Demand }
-import ./trip { Item, PersonId }
+import ./trip { Item, PersonId, RuleId }
 
 // All that the family packs of an item, or that one person packs of a personal item.
 pub data Lot {
   owner: PersonId?,
-  used: Demand,
+  used: Demand?,
+  spare: Demand?,
   margin: Amount,
   to_pack: Amount,
-  to_use: Amount,    // What would be packed with no margin.
+  to_use: Amount,    // What would be packed with no spares and no margin.
   to_spare: Amount,  // The rest of what's packed.
 }
+
+// Returns the rules that called for some of it, in the files' order.
+pub fn Lot.rules(self) -> List<RuleId> {
+  Set.of(rules_of(@used) + rules_of(@spare)).keys().sorted()
+}
+
+fn rules_of(wanted: Demand?) -> List<RuleId> { (wanted?.needs else []).map(need => need.rule) }
+
+fn amount_of(wanted: Demand?) -> Amount { wanted?.amount else amount.whole(0) }
 
 // Whether `margin` is the item's percentage of `used`, with the denominators multiplied out.
 spec fn is_margin(margin: Amount, item: Item, used: Amount) -> Bool {
@@ -26,35 +36,46 @@ spec fn rounded_parts(item: Item, parts: Int, scale: Scale) -> Int {
   if item.unit is none { parts.ceil_div(scale.parts_in_one) * scale.parts_in_one } else { parts }
 }
 
-// Whether the use and the margin are added exactly, and only then rounded up.
+// Whether the use, the margin and the spares are added exactly, and only then rounded up.
 pub spec fn Lot.is_added_up(self, item: Item) -> Bool {
   opaque
-  used = @used.amount
+  used = amount_of(@used)
+  spare = amount_of(@spare)
   is_margin(@margin, item, used) and every scale: Scale {
-    if scale.fits(used) and scale.fits(@margin) {
+    if scale.fits(used) and scale.fits(@margin) and scale.fits(spare) {
       scale.fits(@to_pack)
-        and scale.parts(@to_pack)
-          == rounded_parts(item, scale.parts(used) + scale.parts(@margin), scale)
+        and scale.parts(@to_pack) == rounded_parts(
+          item,
+          scale.parts(used) + scale.parts(@margin) + scale.parts(spare),
+          scale,
+        )
         and scale.parts(@to_use) == rounded_parts(item, scale.parts(used), scale)
         and scale.parts(@to_use) + scale.parts(@to_spare) == scale.parts(@to_pack)
     }
   }
 }
 
-pub fn lots(item: Item, demands: [Demand]) -> List<Lot> {
-  claim if succeeds { identical(result.map(lot => lot.used), demands) }
+// Pairs each owner's use of an item with their spares of it.
+pub fn lots(item: Item, demands: [Demand], spares: [Demand]) -> List<Lot> {
   claim if succeeds { result.all(lot => lot.is_added_up(item)) }
 
-  demands.map(used => lot_of(item, used))
+  var unpaired = Map.of(spares, spare => (spare.owner, spare))
+  var paired = List<Lot>()
+  for used in demands {
+    paired.push(lot_of(item, used.owner, used, unpaired.swap_remove(used.owner)))
+  }
+
+  for owner, spare in unpaired { paired.push(lot_of(item, owner, none, spare)) }
+  paired
 }
 
-fn lot_of(item: Item, used: Demand) -> Lot {
-  claim if succeeds { identical(result.used, used) and result.is_added_up(item) }
+fn lot_of(item: Item, owner: PersonId?, take used: Demand?, take spare: Demand?) -> Lot {
+  claim if succeeds { result.is_added_up(item) }
 
-  margin = margin_on(item, used.amount)
-  to_pack = rounded(item, amount.total([used.amount, margin]))
-  to_use = rounded(item, used.amount)
-  Lot { owner: used.owner, used, margin, to_pack, to_use, to_spare: to_pack.excess_over(to_use) }
+  margin = margin_on(item, amount_of(used))
+  to_pack = rounded(item, amount.total([amount_of(used), margin, amount_of(spare)]))
+  to_use = rounded(item, amount_of(used))
+  Lot { owner, used, spare, margin, to_pack, to_use, to_spare: to_pack.excess_over(to_use) }
 }
 
 fn margin_on(item: Item, used: Amount) -> Amount {

@@ -12,11 +12,12 @@ pub data Plan { entries: List<Entry>, doubts: Doubts }
 
 pub data Entry { item: ItemId, lots: List<Lot>, purchase: Purchase }
 
-spec fn Entry.demands(self) -> List<Demand> { @lots.map(lot => lot.used) }
+spec fn Entry.demands(self) -> List<Demand> { @lots.filter_map(lot => lot.used) }
 
 // Returns the activities and items that call for this item directly.
 pub fn Entry.needed_by(self, trip: Trip) -> Set<Subject> {
-  Set.of(@lots.flat_map(lot => lot.used.needs.map(need => trip.rules[need.rule].subject)))
+  rules = @lots.map(lot => lot.rules()).sorted_by(own => own[0])
+  Set.of(rules.flat_map(own => own.map(rule => trip.rules[rule].subject)))
 }
 
 spec fn Plan.is_using(self, trip: Trip, subject: Subject, cause: Cause, minute: Int) -> Bool {
@@ -110,8 +111,9 @@ fn entries_for(trip: Trip, expansion: Expansion) -> List<Entry> {
     invariant entries.all(entry => Int(entry.item) < Int(id))
 
     demands = expansion.demands[id]
-    if demands.is_empty() { continue }
-    entries.push(entry_for(id, item, demands, stock.get(id) else []) catch TooLarge(_) {
+    spares = expansion.spares[id]
+    if demands.is_empty() and spares.is_empty() { continue }
+    entries.push(entry_for(id, item, demands, spares, stock.get(id) else []) catch TooLarge(_) {
       fail Uncountable { item: id }
     })
   }
@@ -119,8 +121,8 @@ fn entries_for(trip: Trip, expansion: Expansion) -> List<Entry> {
   entries
 }
 
-fn entry_for(id: ItemId, item: Item, demands: [Demand], stock: [Stock]) -> Entry {
-  lots = packing.lots(item, demands)
+fn entry_for(id: ItemId, item: Item, demands: [Demand], spares: [Demand], stock: [Stock]) -> Entry {
+  lots = packing.lots(item, demands, spares)
   purchase = shopping.purchase(item, lots, stock)
   Entry { item: id, lots, purchase }
 }

@@ -59,11 +59,13 @@ fn checklist_rows(item: Item, quantity: Str, reasons: [Text]) -> List<Row> {
 }
 
 fn reasons(trip: Trip, item: Item, lot: Lot) -> List<Text> {
-  by_rule = lot.used.needs.group_by(need => need.rule)
-  var lines = by_rule.map((rule, needs) => reason(trip, trip.rules[rule], needs))
-  if lot.used.needs.size > 1
-      and lot.used.amount.rounded_up() > 1
-      and busiest_text(trip, lot.used) is some(busiest) {
+  var by_rule = (lot.used?.needs else []).group_by(need => need.rule)
+  for need in lot.spare?.needs else [] { by_rule.get_or_insert(need.rule, []).push(need) }
+  var lines = lot.rules().map(rule => reason(trip, trip.rules[rule], by_rule[rule]))
+  if lot.used is some(used)
+      and used.needs.size > 1
+      and used.amount.rounded_up() > 1
+      and busiest_text(trip, used) is some(busiest) {
     lines.push(busiest)
   }
 

@@ -68,6 +68,7 @@ pub data Rule {
   per_person: Set<PersonId>? = none,  // The amount is for each of these who takes part.
   only_counts: Bool = false,          // It says "per" of those people, and not "for".
   is_per_minute: Bool = false,
+  is_spare: Bool = false,
   condition: Condition? = none,
   text: Text = "",  // The rule in its author's words.
   place: Text,

@@ -264,6 +264,23 @@ test "a name may look like a unit, a number or a weekday" {
     == ["2 cup", "0.24 milk", "1 9V battery", "3 9V battery"]
 }
 
+test "\"spare\" comes just before an item's name, unless it's part of the name" {
+  trip = trip_of(
+    "shared key, spare key\nswim needs spare stove, 2 Spare cups per child, a cup of spare milk, "
+      + "3 spare 9V batteries, a spare key, 2 spare keys, a spare spare key",
+    kitchen,
+  )
+  expect trip.rules.map(rule => "{rule.amount} {trip.items[rule.item].name} {rule.is_spare}") == [
+    "1 stove true",
+    "2 cup true",
+    "0.24 milk true",
+    "3 9V battery true",
+    "1 spare key false",
+    "2 spare key false",
+    "1 spare key true",
+  ]
+}
+
 test "stock belongs to the family, or to each person who's named" {
   trip = trip_of("we have 500 ml milk\neach child has a cup", kitchen)
   expect trip.stock.map(stock => stock.owner) == [none, PersonId(1), PersonId(2)]
@@ -356,6 +373,12 @@ table BadRule    | line: Str                           | message: Str {
   late_verb      | "swim with Ann needs a cup"         | "expected \"needs\""
   person_first   | "each child needs a cup"            | "needs a towel for each child"
   same_name      | "consumable swims"                  | "already an activity"
+  spare_nothing  | "swim needs a spare"                | "no item called \"spare\""
+  spare_typo     | "swim needs a spare towl"           | "no item called \"towl\""
+  spare_twice    | "swim needs a spare spare egg"      | "no item called \"spare egg\""
+  spare_unit     | "swim needs 2 spare l milk"         | "no item called"
+  spare_subject  | "a spare stove needs an egg"        | "no such activity or item"
+  spare_stock    | "we have a spare stove"             | "no item called \"spare stove\""
 }
 
 test "refuses a mistaken rule or stock" {

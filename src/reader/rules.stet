@@ -8,9 +8,11 @@ fn Reader.read_rules(edit self, edit line: Line, place: Str) {
   verb = read_verb(edit line, rule_verbs)
   loop {
     before: Text = line.rest()
-    (item, quantity) = @read_quantity(line.phrase("an item"))
+    (name, measure) = @read_measure(line.phrase("an item"))
+    spare_name = @name_after_spare(name)
+    (item, quantity) = @quantity_of(spare_name else name, measure)
     if quantity.is_zero() { fail Mistake("a need can't be for 0 of something") }
-    var rule = Rule { subject, item, amount: quantity, place }
+    var rule = Rule { subject, item, amount: quantity, is_spare: spare_name is not none, place }
     @read_scales(edit rule, edit line)
     if line.eat("if") {
       rule.condition = @read_condition(line.phrase("some weather"))
@@ -47,15 +49,20 @@ fn Reader.subject_called(self, phrase: Str) -> Subject {
   fail Mistake("this reads as a rule for \"{phrase}\", but no such activity or item is declared")
 }
 
-// Reads "a stove", "2 eggs" or "60 g of flour", and gives the amount in the item's own unit.
-fn Reader.read_quantity(self, phrase: Str) -> (ItemId, Amount) {
-  (name, measure) = @read_measure(phrase)
+// Returns "pegs" for "spare pegs", unless an item is called that, as a "spare key" may be.
+fn Reader.name_after_spare(self, name: Str) -> Text? {
+  (first, some(rest)) = name.cut(' ') else return none
+  if first.equals_no_case_ascii("spare") and @items.find(name) is none { rest } else { none }
+}
+
+// Gives the amount in the item's own unit.
+fn Reader.quantity_of(self, name: Str, measure: Measure) -> (ItemId, Amount) {
   item = @items.lookup_only(name)
   (item, measure.in_unit_of(@trip.items[item]))
 }
 
-// Returns the item's name and its measure. A name may begin like a number or a unit, as "9V
-// battery" and "cup" do, so names are tried first.
+// Reads "a stove", "2 eggs" or "60 g of flour", and returns the item's name and its measure. A name
+// may begin like a number or a unit, as "9V battery" and "cup" do, so names are tried first.
 fn Reader.read_measure(self, phrase: Str) -> (Text, Measure) {
   if @items.find(phrase) is not none { return (phrase, Measure { amount: amount.whole(1) }) }
 
@@ -123,7 +130,8 @@ fn Reader.read_stock(edit self, edit line: Line) {
   owners = @owners_called(line.phrase("\"we\", a person or a group"))
   _ = read_verb(edit line, stock_verbs)
   for phrase in line.phrases("an item") {
-    (item, quantity) = @read_quantity(phrase)
+    (name, measure) = @read_measure(phrase)
+    (item, quantity) = @quantity_of(name, measure)
     if @trip.items[item].unit is none and not quantity.is_whole() {
       fail Mistake("{@trip.items[item].name} is packed in whole pieces")
     }

@@ -1,0 +1,42 @@
+import ./helpers { weekend }
+
+// Gives each lot as what's to use, plus the rest.
+fn packed(statements: Str) -> Text {
+  trip = weekend(statements)
+  lots = make(trip).entries.flat_map(entry => entry.lots.map(lot => {
+    owner = lot.owner.map(person => " ({trip.people[person]})") else ""
+    "{lot.to_use}+{lot.to_spare} {trip.items[entry.item].name}{owner}"
+  }))
+
+  lots.join(", ")
+}
+
+test "spares that are wanted together add up, unless the gear is shared" {
+  (kind, most) = each(("consumable", 5), ("reusable", 5), ("shared", 3))
+  rules = "{kind} x; cook needs 2 spare x; swim needs 3 spare x; Sat 8:00-9:00 cook"
+  expect packed("{rules}; Sat 8:59-10:00 swim") == "0+{most} x"
+  expect packed("{rules}; Sat 9:00-10:00 swim") == "0+3 x"
+}
+
+test "a spare never dries, and comes on top of what does" {
+  rules = "{each("reusable", "shared")} mop: dries in 9 hours; swim needs a mop, a spare mop"
+  expect packed("{rules}; Sat 8:00-9:00 swim; Sat 9:00-10:00 swim") == "2+1 mop"
+}
+
+test "spare gear is whole pieces of its own, but a consumable is rounded up once" {
+  rules = "trip needs 1/2 x, 1/4 spare x, 1/4 spare x"
+  expect packed("{each("reusable", "shared")} x; {rules}") == "1+1 x"
+  expect packed("consumable x; {rules}") == "1+0 x"
+  expect packed("consumable x: 1% extra; {rules}") == "1+1 x"
+}
+
+test "each person has their own spares and margin" {
+  rules = "personal consumable sock: 10% extra; trip needs 2 socks per child, a spare sock for Ann"
+  expect packed("{rules}; trip needs a spare sock for Cy")
+    == "2+1 sock (Ben), 2+2 sock (Cy), 0+1 sock (Ann)"
+}
+
+test "a margin leaves out spares, and a spare rate stands by for all of its use" {
+  rules = "consumable gas: measured in g, 50% extra; daily 8:00-10:00 cook"
+  expect packed("{rules}; cook needs 10 g gas, 7 g spare gas per hour") == "20+24 gas"
+}
