@@ -208,7 +208,8 @@ pub fn expand(trip: Trip) -> Expansion {
     proof one_more_item(before, used_before, expansion, in_use, trip, order, done)
   }
 
-  expansion.spares = all_spares(trip, order, rules_for, in_use, edit expansion.doubts)
+  expansion.spares =
+    all_spares(trip, order, rules_for, expansion.demands, in_use, edit expansion.doubts)
   expansion
 }
 

@@ -560,3 +560,134 @@ test "a spare key may be an item of its own" with scenarios {
     """
   with_tool(() => { expect lists_for(statements, "--only packing") == lists })
 }
+
+test "a spare stove burns no fuel, and shares the lighter" with scenarios {
+  statements = """
+    people Ann, Ben
+    activity cooking
+    reusable stove
+    shared lighter
+    consumable fuel: sold by the canister of 230 g, 20% extra
+    cooking needs a stove
+    trip needs a spare stove
+    a stove burns 150 g fuel per hour
+    a stove needs a lighter, 50 g spare fuel
+    daily 08:00 to 09:00 cooking
+    we have a stove, a lighter
+    """
+  lists = """
+    PACKING LIST
+
+    Gear
+      [ ] stove    2  cooking needs a stove (Sat 08:00, Sun 08:00)
+                      trip needs a spare stove
+                      1 to use, 1 spare
+      [ ] lighter  1  a stove needs a lighter (for cooking)
+
+    Supplies
+      [ ] fuel  460 g  a stove burns 150 g fuel per hour (for cooking)
+                       a stove needs 50 g spare fuel (for trip, cooking)
+                       20% extra
+                       300 g to use, 160 g spare
+
+    SHOPPING LIST
+
+      [ ] stove  1                      cooking, trip: need 2, have 1
+      [ ] fuel   2 × canister of 230 g  stove: need 460 g
+    """
+  with_tool(() => { expect lists_for(statements) == lists })
+}
+
+test "a spare headlamp brings batteries, and a spare towel never dries" with scenarios {
+  statements = """
+    group child
+    person Ann
+    person Cy: child
+    activity swimming
+    personal towel: dries in 6 hours
+    personal headlamp
+    personal reusable battery
+    swimming needs a towel, a spare towel for each child
+    trip needs a headlamp, a spare headlamp for Ann
+    a headlamp needs 3 batteries
+    Sat 10:00 to 11:00 swimming
+    Sat 15:00 to 16:00 swimming
+    """
+  lists = """
+    PACKING LIST
+
+    Ann
+      [ ] towel     2  swimming needs a towel (Sat 10:00, Sat 15:00)
+                       busiest on Sat 15:00: 1 in use, 1 not ready again yet
+      [ ] headlamp  2  trip needs a headlamp
+                       trip needs a spare headlamp for Ann
+                       1 to use, 1 spare
+      [ ] battery   6  a headlamp needs 3 batteries
+                       3 to use, 3 spare
+
+    Cy
+      [ ] towel     3  swimming needs a towel (Sat 10:00, Sat 15:00)
+                       swimming needs a spare towel for each child (Sat 10:00, Sat 15:00)
+                       busiest on Sat 15:00: 1 in use, 1 not ready again yet
+                       2 to use, 1 spare
+      [ ] headlamp  1  trip needs a headlamp
+      [ ] battery   3  a headlamp needs 3 batteries
+    """
+  with_tool(() => { expect lists_for(statements, "--only packing") == lists })
+}
+
+test "a spare sausage brings a bun, and an extra one does not" with scenarios {
+  statements = """
+    people Ann, Ben, Cy, Dee
+    activity pancakes, barbecue
+    consumable egg: sold by the box of 6, 10% extra
+    consumable sausage: 25% extra
+    consumable bun
+    pancakes need 2/3 egg per person
+    barbecue needs 2 sausages per person, 2 spare sausages
+    a sausage needs a bun
+    daily 08:00 to 09:00 pancakes
+    daily 18:00 to 19:00 barbecue
+    """
+  lists = """
+    PACKING LIST
+
+    Supplies
+      [ ] egg       6  pancakes need 2/3 egg per person (Sat 08:00, Sun 08:00)
+                       10% extra
+      [ ] sausage  22  barbecue needs 2 sausages per person (Fri 18:00, Sat 18:00)
+                       barbecue needs 2 spare sausages (Fri 18:00, Sat 18:00)
+                       25% extra
+                       16 to use, 6 spare
+      [ ] bun      18  a sausage needs a bun (for barbecue)
+                       16 to use, 2 spare
+
+    SHOPPING LIST
+
+      [ ] egg      1 × box of 6  pancakes: need 6
+      [ ] sausage  22            barbecue: need 22
+      [ ] bun      18            sausage: need 18
+    """
+  with_tool(() => { expect lists_for(statements) == lists })
+}
+
+test "a spare canoe brings a rope, but no paddles or life jackets" with scenarios {
+  statements = """
+    people Ann, Ben, Cy
+    activity paddling
+    reusable canoe, paddle, rope
+    personal life jacket
+    paddling needs a canoe per 2 people, a spare canoe
+    a canoe needs a life jacket, a paddle per person, a rope
+    daily 10:00 to 12:00 paddling
+    """
+  lists = """
+    SHOPPING LIST
+
+      [ ] canoe        3  paddling: need 3
+      [ ] paddle       3  canoe: need 3
+      [ ] rope         3  canoe: need 3
+      [ ] life jacket  3  canoe: need 3 (for Ann, Ben, Cy)
+    """
+  with_tool(() => { expect lists_for(statements, "--only shopping") == lists })
+}

@@ -14,7 +14,8 @@ pub data Entry { item: ItemId, lots: List<Lot>, purchase: Purchase }
 
 spec fn Entry.demands(self) -> List<Demand> { @lots.filter_map(lot => lot.used) }
 
-// Returns the activities and items that call for this item directly.
+// Returns the activities and items that call for this item directly. They're in the files' order,
+// an owner at a time, beginning with the owner whose rule comes first.
 pub fn Entry.needed_by(self, trip: Trip) -> Set<Subject> {
   rules = @lots.map(lot => lot.rules()).sorted_by(own => own[0])
   Set.of(rules.flat_map(own => own.map(rule => trip.rules[rule].subject)))

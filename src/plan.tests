@@ -40,3 +40,42 @@ test "a margin leaves out spares, and a spare rate stands by for all of its use"
   rules = "consumable gas: measured in g, 50% extra; daily 8:00-10:00 cook"
   expect packed("{rules}; cook needs 10 g gas, 7 g spare gas per hour") == "20+24 gas"
 }
+
+test "a spare comes complete, in whole pieces and all the way down" {
+  rules = "reusable tent, pole; consumable tie; tent needs 2 poles; pole needs 3 ties, a spare tie"
+  expect packed("{rules}; daily 22:00-7:00 sleep; sleep needs a spare tent per 2 people")
+    == "0+2 tent, 0+4 pole, 0+16 tie"
+}
+
+test "a spare's rules go by the weather while it stands by" {
+  rules = "weather rain; reusable stove, tarp; stove needs a tarp if rain; forecast Sat: rain; "
+    + "forecast Sun: 9 degrees; cook needs a spare stove"
+  expect packed("{rules}; Sat cook") == "0+1 stove, 0+1 tarp"
+  expect packed("{rules}; Sun cook") == "0+1 stove"
+}
+
+test "a spare calls only for the shared gear that isn't packed for use" {
+  rules = "reusable peg; shared mallet; consumable wedge; mallet needs a wedge; Sun cook; "
+    + "Sat sleep; sleep needs 4 spare pegs"
+  expect packed("{rules}; pegs need 2 mallets") == "0+4 peg, 0+2 mallet, 0+2 wedge"
+  expect packed("{rules}; pegs need 2 mallets; cook needs a mallet")
+    == "0+4 peg, 1+1 mallet, 1+1 wedge"
+  expect packed("{rules}; pegs need 2 mallets; cook needs 3 mallets")
+    == "0+4 peg, 3+0 mallet, 3+0 wedge"
+  expect packed("{rules}; pegs need a spare mallet; cook needs a mallet")
+    == "0+4 peg, 1+1 mallet, 1+1 wedge"
+}
+
+test "one person's gear doesn't cover another's spare" {
+  rules = "personal lamp, strap; lamp needs a strap; trip needs a spare lamp per child"
+  expect packed("{rules}; trip needs a strap for Cy")
+    == "0+1 lamp (Ben), 0+1 lamp (Cy), 1+0 strap (Cy), 0+1 strap (Ben)"
+}
+
+test "a spare skips the rules that go by time or by people" {
+  need =
+    each("an egg per hour", "a spare egg per day", "an egg per person", "an egg for Ann", "a hat")
+  expect packed(
+    "reusable stove; consumable egg; personal hat; trip needs a spare stove; stove needs {need}"
+  ) == "0+1 stove"
+}

@@ -1,30 +1,45 @@
 // Works out the spares, once all that's used is known. So they can't change what's counted for use.
 part of expand
 
-// Returns each item's spares.
+// Returns each item's spares. `demands` and `in_use` are what's for use.
 fn all_spares(
   trip: Trip,
   order: [ItemId],
   rules_for: SideTable<ItemId, List<RuleId>>,
+  demands: SideTable<ItemId, List<Demand>>,
   in_use: InUse,
   edit doubts: Doubts,
 ) -> SideTable<ItemId, List<Demand>> {
-  var spares = SideTable<ItemId, List<Demand>>.filled(trip.items, [])
+  var spares = SideTable<ItemId, List<Demand>>.filled(trip.items, []), standing_by: InUse = Map()
   for item in order {
-    spares[item] = spares_from(trip, item, rules_for[item], in_use, edit doubts) catch TooLarge(_) {
+    found = spares_from(
+      trip,
+      item,
+      rules_for[item],
+      demands[item],
+      in_use,
+      standing_by,
+      edit doubts,
+    ) catch TooLarge(_) {
       fail Uncountable { item }
     }
+
+    if found.is_empty() { continue }
+    standing_by[:item(item)] = uses_of(found)
+    spares[item] = found
   }
 
   spares
 }
 
-// `rules` are those that call for the item.
+// `rules` are those that call for the item, and `used` is what's packed of it for use.
 fn spares_from(
   trip: Trip,
   item: ItemId,
   rules: [RuleId],
+  used: [Demand],
   in_use: InUse,
+  standing_by: InUse,
   edit doubts: Doubts,
 ) -> List<Demand> {
   var needs = List<Need>()
@@ -33,7 +48,47 @@ fn spares_from(
     if rule.is_spare {
       needs.append(needs_from(trip, id, in_use.get(rule.subject) else [], edit doubts))
     }
+
+    if standing_by.get(rule.subject) is some(idle) and not is_skipped(trip, rule) {
+      needs.append(needs_of_spares(trip, id, idle, used, edit doubts))
+    }
   }
 
   demand.combine_spares(trip.items[item], needs, trip.timetable)
+}
+
+// A spare is idle, so it skips the rules that go by time or by people.
+fn is_skipped(trip: Trip, rule: Rule) -> Bool {
+  is_personal_subject = rule.subject is :item(subject) and trip.items[subject].is_personal
+  rule.is_per_minute
+    or rule.per_person is not none
+    or (trip.items[rule.item].is_personal and not is_personal_subject)
+}
+
+// Applies a rule to the spares of its subject. Shared gear isn't doubled unless the rule says so.
+fn needs_of_spares(
+  trip: Trip,
+  id: RuleId,
+  idle: [Usage],
+  used: [Demand],
+  edit doubts: Doubts,
+) -> List<Need> {
+  rule = trip.rules[id]
+  needs = needs_from(trip, id, idle, edit doubts)
+  if rule.is_spare or trip.items[rule.item].kind is not :shared { return needs }
+  beyond_use(needs, used)
+}
+
+// Takes what its owner packs for use off each need, and leaves out the needs that this covers.
+fn beyond_use(needs: [Need], used: [Demand]) -> List<Need> {
+  counts = Map.of(used, each => (each.owner, each.amount))
+  var left = List<Need>()
+  for need in needs {
+    more = need.usage.amount.excess_over(counts.get(need.usage.owner) else amount.whole(0))
+    if not more.is_zero() {
+      left.push(Need { ..need, usage: Usage { ..need.usage, amount: more } })
+    }
+  }
+
+  left
 }
