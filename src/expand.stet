@@ -15,6 +15,7 @@ import ./weather { Outlook }
 pub data Expansion {
   demands: SideTable<ItemId, List<Demand>>,  // What's for use.
   spares: SideTable<ItemId, List<Demand>>,
+  unmet: List<RuleId>,  // Spares skipped these, and their items are missing.
   doubts: Doubts,
 }
 
@@ -186,7 +187,7 @@ pub fn expand(trip: Trip) -> Expansion {
   order = items_in_order(trip)
   var in_use = scheduled_activities(trip)
   nothing = SideTable<ItemId, List<Demand>>.filled(trip.items, [])
-  var expansion = Expansion { demands: nothing, spares: nothing, doubts: Map() }
+  var expansion = Expansion { demands: nothing, spares: nothing, unmet: [], doubts: Map() }
   proof nothing_is_done(expansion, trip, in_use, order)
   for done, item in order {
     invariant expansion.has_done(order[..done], trip, in_use)
@@ -210,6 +211,7 @@ pub fn expand(trip: Trip) -> Expansion {
 
   expansion.spares =
     all_spares(trip, order, rules_for, expansion.demands, in_use, edit expansion.doubts)
+  expansion.unmet = unmet_rules(trip, expansion.demands, expansion.spares, edit expansion.doubts)
   expansion
 }
 
@@ -344,8 +346,7 @@ fn needs_from(trip: Trip, id: RuleId, in_use: [Usage], edit doubts: Doubts) -> L
 
   rule = trip.rules[id]
   item = trip.items[rule.item]
-  is_per_person =
-    rule.per_person is not none or (item.is_personal and in_use.any(usage => usage.owner is none))
+  is_per_person = goes_by_people(trip, rule, in_use)
   sources = if is_per_person { people_using(trip, rule, in_use) } else { copy in_use }
 
   var needs = List<Need>()
@@ -355,7 +356,7 @@ fn needs_from(trip: Trip, id: RuleId, in_use: [Usage], edit doubts: Doubts) -> L
 
     outlook = outlook_for(trip, rule, source.span)
     if outlook.first_unknown is some(minute) and (rule.is_per_minute or outlook.minutes == 0) {
-      doubts[id] = min(minute, doubts.get(id) else minute)
+      note_doubt(edit doubts, id, minute)
     }
 
     if outlook.minutes == 0 { continue }
@@ -371,6 +372,15 @@ fn needs_from(trip: Trip, id: RuleId, in_use: [Usage], edit doubts: Doubts) -> L
   }
 
   needs
+}
+
+fn goes_by_people(trip: Trip, rule: Rule, in_use: [Usage]) -> Bool {
+  rule.per_person is not none
+    or (trip.items[rule.item].is_personal and in_use.any(usage => usage.owner is none))
+}
+
+fn note_doubt(edit doubts: Doubts, id: RuleId, minute: Minute) {
+  doubts[id] = min(minute, doubts.get(id) else minute)
 }
 
 fn outlook_for(trip: Trip, rule: Rule, span: Span) -> Outlook {

@@ -28,7 +28,7 @@ fn answer(sources: [SourceFile], options: Options) -> Text {
   trip = reader.read_trip(sources)
   planned = plan_or_mistakes(trip)
   var parts: List<Text> = [report.heading(trip)]
-  if report.forecast_warning(trip, planned) is some(warning) { parts.push(warning) }
+  if report.warning(trip, planned) is some(warning) { parts.push(warning) }
 
   if options.why is some(name) {
     item = explain.item_called(trip, name) catch e { fail Mistakes { messages: [e.message] } }

@@ -691,3 +691,36 @@ test "a spare canoe brings a rope, but no paddles or life jackets" with scenario
     """
   with_tool(() => { expect lists_for(statements, "--only shopping") == lists })
 }
+
+test "warns of the paraffin that a spare lantern would burn" with scenarios {
+  statements = """
+    person Ann
+    weather rain
+    shared lantern, lighter, tarp
+    consumable mantle
+    consumable paraffin: measured in ml
+    trip needs a spare lantern, a spare tarp if rain
+    a lantern needs a mantle, a lighter
+    a lantern burns 30 ml paraffin per hour
+    """
+  lists = """
+    THE LISTS MAY BE SHORT
+    The forecast doesn't say enough at these times:
+      Fri 17:00  trip needs a spare tarp if rain
+    Nothing is packed for these needs of spares:
+      a lantern burns 30 ml paraffin per hour
+
+    PACKING LIST
+
+    Gear
+      [ ] lantern  1  trip needs a spare lantern
+                      0 to use, 1 spare
+      [ ] lighter  1  a lantern needs a lighter
+                      0 to use, 1 spare
+
+    Supplies
+      [ ] mantle  1  a lantern needs a mantle
+                     0 to use, 1 spare
+    """
+  with_tool(() => { expect lists_for(statements, "--only packing") == lists })
+}

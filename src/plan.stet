@@ -7,8 +7,9 @@ import ./packing { Lot }
 import ./shopping { Purchase }
 import ./trip { ItemId, Item, RuleId, Stock, Subject, Trip }
 
-// The entries are in the order in which their items were declared.
-pub data Plan { entries: List<Entry>, doubts: Doubts }
+// The entries are in the order in which their items were declared. `unmet` has the rules that
+// spares skipped, and whose items are missing.
+pub data Plan { entries: List<Entry>, unmet: List<RuleId>, doubts: Doubts }
 
 pub data Entry { item: ItemId, lots: List<Lot>, purchase: Purchase }
 
@@ -87,7 +88,7 @@ pub fn make(trip: Trip) -> Plan {
   }
 
   expansion = expand.expand(trip)
-  Plan { entries: entries_for(trip, expansion), doubts: expansion.doubts }
+  Plan { entries: entries_for(trip, expansion), unmet: expansion.unmet, doubts: expansion.doubts }
 }
 
 fn entries_for(trip: Trip, expansion: Expansion) -> List<Entry> {

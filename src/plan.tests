@@ -79,3 +79,41 @@ test "a spare skips the rules that go by time or by people" {
     "reusable stove; consumable egg; personal hat; trip needs a spare stove; stove needs {need}"
   ) == "0+1 stove"
 }
+
+fn warned(statements: Str) -> List<Text> {
+  trip = weekend(statements)
+  plan = make(trip)
+  plan.doubts.map((rule, _) => "maybe {trip.rules[rule].text}")
+    + plan.unmet.map(rule => trip.rules[rule].text)
+}
+
+test "a skipped rule gets one warning, in the files' order, if its item is missing" {
+  rules = "reusable canoe, paddle, bailer; canoe needs a bailer per child, a paddle per person; "
+    + "daily 10:00-11:00 swim; swim needs a spare canoe"
+  expect warned(rules) == ["canoe needs a bailer per child", "canoe needs a paddle per person"]
+  expect warned("{rules}; trip needs a {each("", "spare ")}paddle")
+    == ["canoe needs a bailer per child"]
+}
+
+test "a personal item has to be on the list of each person whom the spare stands by for" {
+  rules = "reusable canoe; personal jacket; canoe needs a jacket; swim needs a spare canoe; "
+    + "trip needs a jacket per child"
+  expect warned("{rules}; Sat swim") == ["canoe needs a jacket"]
+  expect warned("{rules}; Sat swim with children").is_empty()
+}
+
+test "a skipped rule that would have called for nothing gets no warning" {
+  rules = "weather rain; reusable canoe, bailer; swim needs a spare canoe; Sat swim with Ann"
+  expect warned("{rules}; canoe needs a bailer per child").is_empty()
+
+  rainy = "{rules}; canoe needs a bailer per person if rain"
+  expect warned("{rainy}; forecast Sat: 20 degrees").is_empty()
+  expect warned("{rainy}; forecast Sat: rain") == ["canoe needs a bailer per person if rain"]
+  expect warned(rainy) == ["maybe canoe needs a bailer per person if rain"]
+  expect warned("{rainy}; trip needs a bailer").is_empty()
+}
+
+test "a skipped rule's amount is never too large" {
+  rules = "reusable stove; consumable gas; trip needs 9 spare stoves"
+  expect warned("{rules}; stove burns 999999999999999999 gas per minute").size == 1
+}

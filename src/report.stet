@@ -14,13 +14,18 @@ pub fn heading(trip: Trip) -> Text {
   "{trip.title}\n{dates}\n{trip.people.join(", ")}\n"
 }
 
-pub fn forecast_warning(trip: Trip, plan: Plan) -> Text? {
-  if plan.doubts.is_empty() { return none }
-  lines = plan.doubts.map((rule, minute) => {
-    "  {calendar.minute_text(minute, trip.span)}  {trip.rules[rule].text}\n"
-  })
+pub fn warning(trip: Trip, plan: Plan) -> Text? {
+  if plan.doubts.is_empty() and plan.unmet.is_empty() { return none }
 
-  "THE LISTS MAY BE SHORT\nThe forecast doesn't say enough at these times:\n{lines.join("")}"
+  var text = "THE LISTS MAY BE SHORT\n"
+  if not plan.doubts.is_empty() { text += "The forecast doesn't say enough at these times:\n" }
+  for rule, minute in plan.doubts {
+    text += "  {calendar.minute_text(minute, trip.span)}  {trip.rules[rule].text}\n"
+  }
+
+  if not plan.unmet.is_empty() { text += "Nothing is packed for these needs of spares:\n" }
+  for rule in plan.unmet { text += "  {trip.rules[rule].text}\n" }
+  text
 }
 
 pub fn packing_list(trip: Trip, plan: Plan) -> Text {

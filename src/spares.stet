@@ -92,3 +92,49 @@ fn beyond_use(needs: [Need], used: [Demand]) -> List<Need> {
 
   left
 }
+
+// Returns the rules that spares skipped, and that would have called for something that's missing
+// from the list. One that only might have is a doubt.
+fn unmet_rules(
+  trip: Trip,
+  demands: SideTable<ItemId, List<Demand>>,
+  spares: SideTable<ItemId, List<Demand>>,
+  edit doubts: Doubts,
+) -> List<RuleId> {
+  var unmet = List<RuleId>()
+  for id: RuleId, rule in trip.rules {
+    :item(subject) = rule.subject else continue
+    if spares[subject].is_empty() or not is_skipped(trip, rule) { continue }
+
+    owners = owners_of(demands[rule.item]).union(owners_of(spares[rule.item]))
+    outlooks = outlooks_without(trip, rule, uses_of(spares[subject]), owners)
+    if outlooks.any(outlook => outlook.minutes > 0) {
+      unmet.push(id)
+    } else if outlooks.filter_map(outlook => outlook.first_unknown).min() is some(minute) {
+      note_doubt(edit doubts, id, minute)
+    }
+  }
+
+  unmet
+}
+
+fn owners_of(demands: [Demand]) -> Set<PersonId?> { Set.of(demands.map(each => each.owner)) }
+
+// Returns a rule's weather each time that it could call for its item for none of the `owners`.
+fn outlooks_without(
+  trip: Trip,
+  rule: Rule,
+  idle: [Usage],
+  owners: Set<PersonId?>,
+) -> List<Outlook> {
+  is_personal_item = trip.items[rule.item].is_personal
+  sources = if goes_by_people(trip, rule, idle) {
+    people_using(trip, rule, idle)
+  } else {
+    copy idle
+  }
+
+  sources
+    .filter(source => not owners.has(if is_personal_item { source.owner } else { none }))
+    .map(source => outlook_for(trip, rule, source.span))
+}
