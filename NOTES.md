@@ -1,6 +1,7 @@
 # Notes
 
 ## Open questions
+- **Does "asking for one never shortens a list" also compare two lists that both have spares?** Here a list is never shorter than with no spares and margins, and one more spare never lowers its own item or takes anything off. But it can regroup the other spares, as one more need can regroup what's in use, and so lower something further down. Say a kettle uses coffee, and coffee needs a filter. One spare kettle all trip, with a second at breakfast, is two brews and two filters, while two all trip are one brew and one filter. Likewise, once parts of a reusable spare make whole pieces, each has only the weather of its own times. The alternative is to give spares their own way of counting uses and weather.
 - **Should a rule that a spare skips get a warning while its weather is unknown?** Here it's listed with the lines about the forecast, but only if its item is missing from the packing list. The alternative is no warning, since no forecast could make the spare bring that item.
 
 ## Rules that must always hold

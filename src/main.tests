@@ -220,6 +220,21 @@ test "they match when entries have the same times" (drawn: World) with scenarios
   with_tool(() => { expect printout(world.statements()) == model.printout(world) })
 }
 
+// Most drawn rules go by people, so spares would seldom get far.
+test "they match when spares call for chains of things" (drawn: World) with scenarios {
+  var world = copy drawn
+  for position, edit rule in world.rules {
+    if rule.item_behind() is none {
+      if position % 2 == 0 { rule.purpose = 2 }
+    } else if position % 4 != 0 {
+      rule.whom = :anyone
+      rule.hourly = false
+    }
+  }
+
+  with_tool(() => { expect printout(world.statements()) == model.printout(world) })
+}
+
 test "the order of the statements doesn't change any amount" (world: World) with scenarios {
   statements = world.statements()
   with_tool(() => {

@@ -16,7 +16,12 @@ data Turn { event: Int, activity: Text, when: Hours, person: Int }
 data Use { when: Hours, parts: Int, owner: Int, turns: Set<Turn>, parties: Int = 1 }
 
 // Each need has the position of its rule.
-data Tally { needs: List<(Int, Use)>, in_use: List<Use> }
+data Tally {
+  needs: List<(Int, Use)> = [],
+  in_use: List<Use> = [],
+  spare_needs: List<(Int, Use)> = [],
+  standing_by: List<Use> = [],
+}
 
 fn all_turns(uses: [Use]) -> Set<Turn> { Set.of(uses.flat_map(use => use.turns.keys())) }
 
@@ -207,21 +212,20 @@ fn weather_for(world: World, rule: DrawnRule) -> List<Bool?> {
   })
 }
 
-fn needs_from(
-  world: World,
-  earlier: [Tally],
-  rule: DrawnRule,
-  edit warnings: List<Text>,
-) -> List<Use> {
+// Whether something that isn't personal needs something personal.
+fn turns_personal(world: World, rule: DrawnRule) -> Bool {
+  world.items[rule.item].is_personal
+    and not (rule.item_behind() is some(i) and world.items[i].is_personal)
+}
+
+// Applies a rule to its subject's uses. `doubts` gets the hours that lack a forecast.
+fn needs_from(world: World, rule: DrawnRule, uses: [Use], edit doubts: List<Int>) -> List<Use> {
   item = world.items[rule.item]
-  behind = rule.item_behind()
-  is_subject_personal = behind is some(i) and world.items[i].is_personal
-  is_per_person = rule.whom is not :anyone or (item.is_personal and not is_subject_personal)
-  uses = behind.map(i => earlier[i].in_use) else timetable(world, rule.subject_name())
+  is_per_person = rule.whom is not :anyone or turns_personal(world, rule)
   sources = if is_per_person { people_using(item, rule.whom, uses) } else { copy uses }
 
   weather = weather_for(world, rule)
-  var needs = List<Use>(), doubts = List<Int>()
+  var needs = List<Use>()
   for source in sources {
     answers = weather[source.when.start..source.when.end]
     length = answers.count(answer => answer == true)
@@ -236,7 +240,6 @@ fn needs_from(
     needs.push(Use { ..source, parts, owner: if item.is_personal { source.owner } else { family } })
   }
 
-  if doubts.min() is some(hour) { warnings.push("{time_text(hour)}  {world.rule_text(rule)}") }
   is_family_gear = not item.is_personal and item.kind is not :consumable
   if is_family_gear and rule.whom is :person | :child | :adult { return with_everyone(needs, uses) }
   needs
@@ -245,6 +248,14 @@ fn needs_from(
 fn Tally.needs_of(self, owner: Int) -> List<Use> {
   @needs.map(need => need.1).filter(use => use.owner == owner)
 }
+
+fn Tally.spares_of(self, owner: Int) -> List<Use> {
+  @spare_needs.map(need => need.1).filter(use => use.owner == owner)
+}
+
+fn Tally.all_needs(self) -> List<(Int, Use)> { (@needs + @spare_needs).sorted_by(need => need.0) }
+
+fn Tally.lists(self, owner: Int) -> Bool { @all_needs().any(need => need.1.owner == owner) }
 
 fn Tally.parts_to_use(self, item: DrawnItem, owner: Int) -> Int {
   needs = @needs_of(owner)
@@ -257,10 +268,18 @@ fn Tally.parts_to_use(self, item: DrawnItem, owner: Int) -> Int {
 }
 
 fn Tally.parts_to_pack(self, item: DrawnItem, owner: Int) -> Int {
-  if item.kind is not :consumable { return @parts_to_use(item, owner) }
+  spares = @spares_of(owner)
+  spare = spares
+      .map(first => {
+        together = spares.filter(use => use.when.start <= first.when.start < use.when.end)
+        if item.kind is :shared { first.parts } else { together.sum(use => use.parts) }
+      })
+      .max()
+    else 0
+  if item.kind is not :consumable { return @parts_to_use(item, owner) + spare.round_up(one) }
 
   used = @needs_of(owner).sum(need => need.parts)
-  parts = used + used * (item.eighths_extra() else 0) / 8
+  parts = used + used * (item.eighths_extra() else 0) / 8 + spare
   if item.measure() is none { parts.round_up(one) } else { parts }
 }
 
@@ -305,19 +324,71 @@ fn most_apart(needs: [Use]) -> Int {
 // The warnings are sorted. The lists have single spaces, and each reason is on a line of its own.
 pub data Printout { warnings: List<Text>, lists: List<Text> }
 
-pub fn printout(world: World) -> Printout {
-  var tallies = List<Tally>(), warnings = List<Text>()
-  for i, item in world.items {
-    var tally = Tally { needs: [], in_use: [] }
-    for position, rule in world.rules {
-      if rule.item != i { continue }
-      for need in needs_from(world, tallies, rule, edit warnings) {
-        tally.needs.push((position, need))
-      }
-    }
+fn is_skipped(world: World, rule: DrawnRule) -> Bool {
+  world.is_hourly(rule) or rule.whom is not :anyone or turns_personal(world, rule)
+}
 
-    for owner in 0..=family { tally.in_use.append(in_use(item, tally.needs_of(owner))) }
-    tallies.push(tally)
+// Works out the next item. `doubts` has each rule's hours that lack a forecast.
+fn next_tally(world: World, earlier: [Tally], edit doubts: List<List<Int>>) -> Tally {
+  item = world.items[earlier.size]
+  var tally = Tally {}
+  for position, rule in world.rules {
+    if rule.item != earlier.size { continue }
+    uses = rule.item_behind().map(i => earlier[i].in_use) else timetable(world, rule.subject_name())
+    needs = needs_from(world, rule, uses, edit doubts[position]).map(need => (position, need))
+    if rule.is_spare() { tally.spare_needs.append(needs) } else { tally.needs.append(needs) }
+  }
+
+  for position, rule in world.rules {
+    behind = rule.item_behind() else continue
+    if rule.item != earlier.size or is_skipped(world, rule) { continue }
+    for need in needs_from(world, rule, earlier[behind].standing_by, edit doubts[position]) {
+      var parts = need.parts
+      if item.kind is :shared and not rule.is_spare() {
+        parts -= tally.parts_to_use(item, need.owner)
+      }
+
+      if parts > 0 { tally.spare_needs.push((position, Use { ..need, parts })) }
+    }
+  }
+
+  for owner in 0..=family {
+    tally.in_use.append(in_use(item, tally.needs_of(owner)))
+    tally.standing_by.append(in_use(item, tally.spares_of(owner)))
+  }
+
+  tally
+}
+
+// Whether a rule that spares skip would have called for something that's missing.
+fn is_unmet(world: World, tallies: [Tally], rule: DrawnRule, edit doubts: List<Int>) -> Bool {
+  behind = rule.item_behind() else return false
+  if not is_skipped(world, rule) { return false }
+
+  // Those who have their own anyway are left out.
+  is_personal = world.items[rule.item].is_personal
+  idle = tallies[behind].standing_by.filter_map(use => {
+    turns = use.turns.filter(
+      turn => not tallies[rule.item].lists(if is_personal { turn.person } else { family })
+    )
+    if turns.is_empty() { none } else { some(Use { ..use, turns }) }
+  })
+
+  var gaps = List<Int>()
+  if not needs_from(world, rule, idle, edit gaps).is_empty() { return true }
+  doubts.append(gaps)
+  false
+}
+
+pub fn printout(world: World) -> Printout {
+  var tallies = List<Tally>(), doubts = List.filled(world.rules.size, List<Int>())
+  for _ in world.items { tallies.push(next_tally(world, tallies, edit doubts)) }
+
+  var warnings = List<Text>()
+  for position, rule in world.rules {
+    text = world.rule_text(rule)
+    if is_unmet(world, tallies, rule, edit doubts[position]) { warnings.push(text) }
+    if doubts[position].min() is some(hour) { warnings.push("{time_text(hour)}  {text}") }
   }
 
   lists = packing_list(world, tallies) + shopping_list(world, tallies)
@@ -333,7 +404,7 @@ fn packing_list(world: World, tallies: [Tally]) -> List<Text> {
   var lines: List<Text> = ["PACKING LIST"]
   for section in ["Gear", "Supplies", "Ann", "Ben", "Cy"] {
     for i, item in world.items {
-      for owner, needs in tallies[i].needs.group_by(need => need.1.owner) {
+      for owner, needs in tallies[i].all_needs().group_by(need => need.1.owner) {
         if section_of(item, owner) != section { continue }
         lines.push_unique(section)
         lines.push("[ ] item{i} {quantity_text(item, tallies[i].parts_to_pack(item, owner))}")
@@ -364,7 +435,7 @@ fn spare_lines(item: DrawnItem, tally: Tally, owner: Int) -> List<Text> {
 }
 
 fn busiest(item: DrawnItem, needs: [Use]) -> Text? {
-  if item.kind is :consumable or needs.size == 1 { return none }
+  if item.kind is :consumable or needs.size <= 1 { return none }
   gear = try moments(item, needs).max_by(moment => (moment.busy(), -moment.hour))
   if gear.busy() == 1 { return none }
   text = "busiest on {time_text(gear.hour)}: {gear.in_use} in use"
@@ -416,7 +487,7 @@ fn shopping_list(world: World, tallies: [Tally]) -> List<Text> {
       }
     )
 
-    subjects = Set.of(tallies[i].needs.map(need => world.rules[need.0].subject_name()))
+    subjects = Set.of(tallies[i].all_needs().map(need => world.rules[need.0].subject_name()))
     var why = "{subjects.keys().sorted().join(", ")}: need {quantity_text(item, needed)}"
     if have > 0 { why += ", have {quantity_text(item, have)}" }
     if not lacking.is_empty() { why += " (for {lacking.join(", ")})" }

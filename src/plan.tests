@@ -1,4 +1,5 @@
 import ./helpers { weekend }
+import ./world { UpTo7, World }
 
 // Gives each lot as what's to use, plus the rest.
 fn packed(statements: Str) -> Text {
@@ -116,4 +117,46 @@ test "a skipped rule that would have called for nothing gets no warning" {
 test "a skipped rule's amount is never too large" {
   rules = "reusable stove; consumable gas; trip needs 9 spare stoves"
   expect warned("{rules}; stove burns 999999999999999999 gas per minute").size == 1
+}
+
+fn plan_for(world: World, keeps: fn(Str) -> Bool) -> Plan {
+  make(weekend(world.statements().filter(line => keeps(line)).join("; ")))
+}
+
+test "spares and margins never change what's counted for use, or shorten a list" (world: World) {
+  var bare = copy world
+  for edit item in bare.items { item.margin = none }
+  without = plan_for(bare, line => not line.contains(" spare "))
+  entries = Map.of(plan_for(world, _ => true).entries, entry => (entry.item, entry))
+
+  for before in without.entries {
+    after = entries[before.item]
+    expect after.purchase.packages >= before.purchase.packages
+    for lot in before.lots {
+      expect after.lots.first_where(other => other.owner == lot.owner) is some(same)
+        and same.to_use == lot.to_pack
+        and same.used?.busiest == lot.used?.busiest
+        and lot.to_pack.excess_over(same.to_pack).is_zero()
+    }
+  }
+
+  expect entries.values().sum(entry => entry.lots.count(lot => not lot.to_use.is_zero()))
+    == without.entries.sum(entry => entry.lots.size)
+}
+
+// It can regroup the other spares' needs further down, which NOTES.md asks about.
+test "one more spare never lowers its item, or takes anything off a list" (
+  drawn: World,
+  at: UpTo7,
+) {
+  var world = copy drawn
+  world.rules[at].purpose = 2
+  added = world.rules[at]
+  entries = Map.of(plan_for(world, _ => true).entries, entry => (entry.item, entry))
+  for before in plan_for(world, line => line != world.rule_text(added)).entries {
+    for lot in before.lots {
+      expect entries[before.item].lots.first_where(other => other.owner == lot.owner) is some(same)
+        and (Int(before.item) > added.item or lot.to_pack.excess_over(same.to_pack).is_zero())
+    }
+  }
 }

@@ -50,6 +50,7 @@ pub data DrawnRule {
   size: UpTo7,
   whom: Whom,
   hourly: Bool,
+  purpose: UpTo3,
   condition: [[DrawnTest?; 2]; 2]?,
 }
 
@@ -65,7 +66,7 @@ pub data DrawnForecast { time: DrawnTime, rain: Bool, wind: Bool, degrees: [Temp
 
 pub data World {
   items: [DrawnItem; 4],
-  rules: [DrawnRule; 7],
+  rules: [DrawnRule; 10],
   events: [DrawnEvent; 5],
   forecasts: [DrawnForecast?; 6],
 }
@@ -157,6 +158,9 @@ fn DrawnForecast.statement(self) -> Text {
 
 pub fn DrawnRule.sixths(self) -> Int { 1 + @size }
 
+// About one rule in four asks for spares.
+pub fn DrawnRule.is_spare(self) -> Bool { @purpose == 2 }
+
 // An item may need any later item, so there are no circles. Other rules are for an activity.
 pub fn DrawnRule.item_behind(self) -> Int? {
   if @subject / 2 < @item { @subject / 2 } else { none }
@@ -171,7 +175,7 @@ pub fn World.is_hourly(self, rule: DrawnRule) -> Bool {
 }
 
 pub fn World.rule_text(self, rule: DrawnRule) -> Text {
-  quantity = @items[rule.item].written(rule.sixths())
+  quantity = @items[rule.item].written(rule.sixths()) + if rule.is_spare() { " spare" } else { "" }
   var text = "{rule.subject_name()} needs {quantity} item{rule.item}{rule.whom.clause}"
   if @is_hourly(rule) { text += " per hour" }
   alternatives = rule.alternatives().map(tests => tests.map(drawn => drawn.written()).join(" and "))
