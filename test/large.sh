@@ -58,6 +58,23 @@ expect_line 'life jacket +510 '
 expect_line 'lamp +501 '
 expect_line 'filter +31000 '
 
+# The same again, with spares and a margin.
+cat > spares.pack <<'END'
+consumable match: 10% extra
+swimming needs a spare towel
+breakfast needs a spare stove
+a stove needs a match, 50 g spare fuel
+hiking needs a spare pot
+caving needs a spare lamp
+paddling needs a spare canoe per 4 adults
+END
+"$PROGRAM" camp.pack campers.pack outings.pack spares.pack --only shopping > out
+expect_line 'towel +1530 '
+expect_line 'lamp +502 '
+expect_line 'canoe +13 '
+expect_line 'filter +31500 '
+expect_line 'match +4980 '  # 73 stoves on 62 days, a tenth more, and one for the spare stove.
+
 # A chain of rules that's deeper than any stack.
 awk 'BEGIN {
   print "reusable link0"
@@ -67,6 +84,10 @@ awk 'BEGIN {
 echo "person Ann" > ann.pack
 "$PROGRAM" camp.pack ann.pack chain.pack --why link100000 > out
 expect_line 'trip needs link0'
+
+echo "trip needs 2 spare link0" > spare.pack
+"$PROGRAM" camp.pack ann.pack chain.pack spare.pack --only shopping > out
+expect_line 'link100000 +3 '
 
 # Closing that chain into a circle is a mistake, and no list is printed.
 echo "link100000 needs link0" > circle.pack
