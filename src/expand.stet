@@ -12,9 +12,11 @@ import ./trip { ActivityId, EventId, ItemId, PersonId, Rule, RuleId, Subject, Tr
 import ./weather { Outlook }
 
 // An item that nothing calls for has no demands.
+pub type ByItem = SideTable<ItemId, List<Demand>>
+
 pub data Expansion {
-  demands: SideTable<ItemId, List<Demand>>,  // What's for use.
-  spares: SideTable<ItemId, List<Demand>>,
+  demands: ByItem,  // What's for use.
+  spares: ByItem,
   unmet: List<RuleId>,  // Spares skipped these, and their items are missing.
   doubts: Doubts,
 }
@@ -186,7 +188,7 @@ pub fn expand(trip: Trip) -> Expansion {
   rules_for = rules_by_item(trip)
   order = items_in_order(trip)
   var in_use = scheduled_activities(trip)
-  nothing = SideTable<ItemId, List<Demand>>.filled(trip.items, [])
+  nothing = ByItem.filled(trip.items, [])
   var expansion = Expansion { demands: nothing, spares: nothing, unmet: [], doubts: Map() }
   proof nothing_is_done(expansion, trip, in_use, order)
   for done, item in order {

@@ -6,27 +6,23 @@ fn all_spares(
   trip: Trip,
   order: [ItemId],
   rules_for: SideTable<ItemId, List<RuleId>>,
-  demands: SideTable<ItemId, List<Demand>>,
+  demands: ByItem,
   in_use: InUse,
   edit doubts: Doubts,
-) -> SideTable<ItemId, List<Demand>> {
-  var spares = SideTable<ItemId, List<Demand>>.filled(trip.items, []), standing_by: InUse = Map()
+) -> ByItem {
+  var spares = ByItem.filled(trip.items, [])
   for item in order {
-    found = spares_from(
+    spares[item] = spares_from(
       trip,
       item,
       rules_for[item],
       demands[item],
       in_use,
-      standing_by,
+      spares,
       edit doubts,
     ) catch TooLarge(_) {
       fail Uncountable { item }
     }
-
-    if found.is_empty() { continue }
-    standing_by[:item(item)] = uses_of(found)
-    spares[item] = found
   }
 
   spares
@@ -39,7 +35,7 @@ fn spares_from(
   rules: [RuleId],
   used: [Demand],
   in_use: InUse,
-  standing_by: InUse,
+  spares: ByItem,
   edit doubts: Doubts,
 ) -> List<Demand> {
   var needs = List<Need>()
@@ -49,8 +45,8 @@ fn spares_from(
       needs.append(needs_from(trip, id, in_use.get(rule.subject) else [], edit doubts))
     }
 
-    if standing_by.get(rule.subject) is some(idle) and not is_skipped(trip, rule) {
-      needs.append(needs_of_spares(trip, id, idle, used, edit doubts))
+    if rule.subject is :item(subject) and not is_skipped(trip, rule) {
+      needs.append(needs_of_spares(trip, id, spares[subject], used, edit doubts))
     }
   }
 
@@ -69,12 +65,13 @@ fn is_skipped(trip: Trip, rule: Rule) -> Bool {
 fn needs_of_spares(
   trip: Trip,
   id: RuleId,
-  idle: [Usage],
+  idle: [Demand],
   used: [Demand],
   edit doubts: Doubts,
 ) -> List<Need> {
+  if idle.is_empty() { return [] }
   rule = trip.rules[id]
-  needs = needs_from(trip, id, idle, edit doubts)
+  needs = needs_from(trip, id, uses_of(idle), edit doubts)
   if rule.is_spare or trip.items[rule.item].kind is not :shared { return needs }
   beyond_use(needs, used)
 }
@@ -95,12 +92,7 @@ fn beyond_use(needs: [Need], used: [Demand]) -> List<Need> {
 
 // Returns the rules that spares skipped, and that would have called for something that's missing
 // from the list. One that only might have is a doubt.
-fn unmet_rules(
-  trip: Trip,
-  demands: SideTable<ItemId, List<Demand>>,
-  spares: SideTable<ItemId, List<Demand>>,
-  edit doubts: Doubts,
-) -> List<RuleId> {
+fn unmet_rules(trip: Trip, demands: ByItem, spares: ByItem, edit doubts: Doubts) -> List<RuleId> {
   var unmet = List<RuleId>()
   for id: RuleId, rule in trip.rules {
     :item(subject) = rule.subject else continue
