@@ -274,7 +274,13 @@ fn most_at_once(wanted: [Usage]) -> Amount {
     pieces: usage.amount.numerator_over(denominator),
   })
 
-  Amount { numerator: peak.busiest(parts, 0).pieces, denominator }
+  most = peak.busiest(parts, 0)
+  prove every minute: Int {
+    parts_wanted(wanted, denominator, minute) == peak.busy_at(parts, 0, minute)
+  }
+
+  prove most.pieces == 0 or parts_wanted(wanted, denominator, most.at) == most.pieces
+  Amount { numerator: most.pieces, denominator }
 }
 
 fn helpings(item: Item, wanted: [Usage], timetable: [Event]) -> List<Usage> {

@@ -2,7 +2,7 @@
 //
 // An item's needs are all combined before its own rules apply. So five people in tents for four
 // bring the pegs for two tents, and not for one and a quarter.
-part spares, lemmas/expand
+part spares, lemmas/expand, lemmas/spares
 
 import graph
 import ./amount { TooLarge }
@@ -126,7 +126,7 @@ pub spec fn is_needed_by(id: RuleId, demands: [Demand], cause: Cause, minute: In
 }
 
 // Whether an item has at most one demand for the family, or if it's personal for each person, whose
-// amount comes from needs that are really that owner's.
+// amount comes from needs that are really that owner's, and aren't spare.
 pub spec fn are_right_for(trip: Trip, id: ItemId, demands: [Demand]) -> Bool {
   opaque
   demands.all_distinct(each => each.owner) and every each in demands {
@@ -135,7 +135,12 @@ pub spec fn are_right_for(trip: Trip, id: ItemId, demands: [Demand]) -> Bool {
       and (each.owner is not none) == item.is_personal
       and each.needs.size > 0
       and each.needs.all(need => need.usage.owner == each.owner and is_need_for(trip, id, need))
+      and each.needs.all(need => not is_spare(trip, need.rule))
   }
+}
+
+spec fn is_spare(trip: Trip, id: RuleId) -> Bool {
+  trip.rules.get(Int(id)) is some(rule) and rule.is_spare
 }
 
 spec fn is_need_for(trip: Trip, id: ItemId, need: Need) -> Bool {
@@ -144,9 +149,9 @@ spec fn is_need_for(trip: Trip, id: ItemId, need: Need) -> Bool {
     and has_true_causes(trip, need.usage)
 }
 
-pub spec fn Expansion.demands_for(self, id: ItemId) -> [Demand] {
-  if Int(id) < @demands.items.size { @demands.items[Int(id)] } else { [] }
-}
+pub spec fn Expansion.demands_for(self, id: ItemId) -> [Demand] { demands_in(@demands, id) }
+
+pub spec fn Expansion.spares_for(self, id: ItemId) -> [Demand] { demands_in(@spares, id) }
 
 pub spec fn Expansion.is_using(
   self,
@@ -161,29 +166,57 @@ pub spec fn Expansion.is_using(
   }
 }
 
-pub fn expand(trip: Trip) -> Expansion {
-  // Whenever someone uses a rule's subject and the rule applies, its item is needed for them.
-  claim if succeeds {
-    every id: RuleId {
-      every cause: Cause {
-        every minute: Minute {
-          if trip.rules.get(Int(id)) is some(rule)
-              and result.is_using(trip, rule.subject, cause, minute)
-              and (any counted: Cause {
-                result.is_using(trip, rule.subject, counted, minute)
-                  and applies(trip, rule, cause, counted, minute)
-              }) {
-            is_needed_by(id, result.demands_for(rule.item), cause, minute)
-          }
+// Whenever someone uses a rule's subject and the rule applies, its item is needed for them, as a
+// spare if the rule says so.
+pub spec fn Expansion.follows_rules(self, trip: Trip) -> Bool {
+  opaque
+  every id: RuleId {
+    every cause: Cause {
+      every minute: Minute {
+        if trip.rules.get(Int(id)) is some(rule)
+            and @is_using(trip, rule.subject, cause, minute)
+            and (any counted: Cause {
+              @is_using(trip, rule.subject, counted, minute)
+                and applies(trip, rule, cause, counted, minute)
+            }) {
+          listed = if rule.is_spare { @spares_for(rule.item) } else { @demands_for(rule.item) }
+          is_needed_by(id, listed, cause, minute)
         }
       }
     }
   }
+}
 
-  claim if succeeds { result.demands.items.size == trip.items.size }
-  claim if succeeds {
-    every id: ItemId { are_right_for(trip, id, result.demands_for(id)) }
+pub spec fn Expansion.has_complete_spares(self, trip: Trip) -> Bool {
+  opaque
+  every id: RuleId {
+    if trip.rules.get(Int(id)) is some(rule) and rule.subject is :item(subject) {
+      leaves_spares_complete(
+        trip,
+        id,
+        @spares_for(subject),
+        @demands_for(rule.item),
+        @spares_for(rule.item),
+        @unmet,
+      )
+    }
   }
+}
+
+pub spec fn Expansion.is_right_for(self, trip: Trip) -> Bool {
+  @demands.items.size == trip.items.size
+    and @spares.items.size == trip.items.size
+    and every id: ItemId {
+      are_right_for(trip, id, @demands_for(id)) and are_spares_for(trip, id, @spares_for(id))
+    }
+}
+
+pub fn expand(trip: Trip) -> Expansion {
+  claim if succeeds {
+    result.follows_rules(trip) and result.has_complete_spares(trip)
+  }
+
+  claim if succeeds { result.is_right_for(trip) }
 
   rules_for = rules_by_item(trip)
   order = items_in_order(trip)
@@ -211,9 +244,11 @@ pub fn expand(trip: Trip) -> Expansion {
     proof one_more_item(before, used_before, expansion, in_use, trip, order, done)
   }
 
+  spec used = expansion
   expansion.spares =
     all_spares(trip, order, rules_for, expansion.demands, in_use, edit expansion.doubts)
   expansion.unmet = unmet_rules(trip, expansion.demands, expansion.spares, edit expansion.doubts)
+  proof all_is_done(expansion, used, trip, in_use, order)
   expansion
 }
 
@@ -243,7 +278,8 @@ fn demands_from(
   var needs = List<Need>()
   for done, id in rules {
     invariant every earlier in rules[..done] {
-      is_followed(trip, earlier, sources_of(trip, earlier, in_use), needs)
+      is_spare(trip, earlier)
+        or is_followed(trip, earlier, sources_of(trip, earlier, in_use), needs)
     }
 
     if trip.rules[id].is_spare { continue }

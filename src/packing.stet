@@ -1,5 +1,7 @@
 // Works out how much of an item to pack. This is the only place where a consumable is rounded up
 // to whole pieces.
+part lemmas/packing
+
 import ./amount { Amount, Scale }
 import ./demand { Demand }
 import ./trip { Item, PersonId, RuleId }
@@ -33,6 +35,10 @@ spec fn is_margin(margin: Amount, item: Item, used: Amount) -> Bool {
 }
 
 spec fn rounded_parts(item: Item, parts: Int, scale: Scale) -> Int {
+  opaque
+
+  claim result >= parts
+
   if item.unit is none { parts.ceil_div(scale.parts_in_one) * scale.parts_in_one } else { parts }
 }
 
@@ -55,26 +61,105 @@ pub spec fn Lot.is_added_up(self, item: Item) -> Bool {
   }
 }
 
+// Whether the spares are all still there once all that's for use has been taken.
+pub spec fn Lot.leaves_spares(self) -> Bool {
+  opaque
+  every scale: Scale {
+    if scale.fits(amount_of(@used)) and scale.fits(@margin) and scale.fits(amount_of(@spare)) {
+      scale.parts(@to_pack) - scale.parts(amount_of(@used)) >= scale.parts(amount_of(@spare))
+        and scale.parts(@to_pack) >= scale.parts(@to_use)
+    }
+  }
+}
+
+spec fn Lot.is_one_owners(self) -> Bool {
+  (@used is not none or @spare is not none)
+    and (if @used is some(used) { used.owner == @owner })
+    and if @spare is some(spare) { spare.owner == @owner }
+}
+
+// Whether each owner has one lot, and nobody's use or spares are in another's.
+pub spec fn are_by_owner(all: [Lot]) -> Bool {
+  opaque
+  all.all_distinct(lot => lot.owner) and all.all(lot => lot.is_one_owners())
+}
+
 // Pairs each owner's use of an item with their spares of it.
 pub fn lots(item: Item, demands: [Demand], spares: [Demand]) -> List<Lot> {
-  claim if succeeds { result.all(lot => lot.is_added_up(item)) }
+  proved require demands.all_distinct(each => each.owner), spares.all_distinct(each => each.owner)
+  claim if succeeds {
+    result.all(lot => lot.is_added_up(item) and lot.leaves_spares())
+  }
+
+  claim if succeeds { are_by_owner(result) }
+  claim if succeeds { identical(result.filter_map(lot => lot.used), demands) }
+  claim if succeeds { are_same(result.filter_map(lot => lot.spare), spares) }
 
   var unpaired = Map.of(spares, spare => (spare.owner, spare))
   var paired = List<Lot>()
-  for used in demands {
+  for done, used in demands {
+    invariant paired.size == done and every i, lot in paired { lot.owner == demands[i].owner }
+    invariant identical(paired.filter_map(lot => lot.used), demands[..done])
+    invariant paired.all(lot => lot.is_one_owners() and not unpaired.has(lot.owner))
+    invariant every owner, spare in unpaired { spare.owner == owner and is_among(spare, spares) }
+    invariant every lot in paired {
+      if lot.spare is some(spare) { is_among(spare, spares) }
+    }
+
+    invariant every spare in spares {
+      identical(unpaired.get(spare.owner), some(spare)) or has_spare(paired, spare)
+    }
+
     paired.push(lot_of(item, used.owner, used, unpaired.swap_remove(used.owner)))
   }
 
-  for owner, spare in unpaired { paired.push(lot_of(item, owner, none, spare)) }
+  for owner, spare in unpaired {
+    invariant paired.all_distinct(lot => lot.owner)
+    invariant identical(paired.filter_map(lot => lot.used), demands)
+    invariant paired.all(lot => lot.is_one_owners() and not _rest.has(lot.owner))
+    invariant every lot in paired {
+      if lot.spare is some(one) { is_among(one, spares) }
+    }
+
+    invariant every one in spares {
+      (_rest.has(one.owner) and identical(unpaired.get(one.owner), some(one)))
+        or has_spare(paired, one)
+    }
+
+    paired.push(lot_of(item, owner, none, spare))
+  }
+
   paired
 }
 
 fn lot_of(item: Item, owner: PersonId?, take used: Demand?, take spare: Demand?) -> Lot {
-  claim if succeeds { result.is_added_up(item) }
+  claim if succeeds { result.is_added_up(item) and result.leaves_spares() }
+  claim if succeeds {
+    result.owner == owner
+      and identical(result.used, old used)
+      and identical(result.spare, old spare)
+  }
 
   margin = margin_on(item, amount_of(used))
-  to_pack = rounded(item, amount.total([amount_of(used), margin, amount_of(spare)]))
+  exact = amount.total([amount_of(used), margin, amount_of(spare)])
+  to_pack = rounded(item, exact)
   to_use = rounded(item, amount_of(used))
+  prove every scale: Scale {
+    if scale.fits(amount_of(used)) and scale.fits(margin) and scale.fits(amount_of(spare)) {
+      scale.fits(exact)
+        and scale.parts(exact)
+          == scale.parts(amount_of(used)) + scale.parts(margin) + scale.parts(amount_of(spare))
+    }
+  }
+
+  prove every scale: Scale {
+    if scale.fits(amount_of(used)) and scale.fits(margin) and scale.fits(amount_of(spare)) {
+      scale.parts(to_use) <= scale.parts(to_pack)
+    }
+  } by {
+    rounding_keeps_order(item, scale.parts(amount_of(used)), scale.parts(exact), scale)
+  }
+
   Lot { owner, used, spare, margin, to_pack, to_use, to_spare: to_pack.excess_over(to_use) }
 }
 
@@ -95,6 +180,12 @@ fn rounded(item: Item, exact: Amount) -> Amount {
     result.denominator == 1 and (result.numerator - 1) * exact.denominator < exact.numerator
   } else {
     result == exact
+  }
+
+  claim every scale: Scale {
+    if scale.fits(exact) {
+      scale.fits(result) and scale.parts(result) == rounded_parts(item, scale.parts(exact), scale)
+    }
   }
 
   if item.unit is none { amount.whole(exact.rounded_up()) } else { exact }

@@ -1,6 +1,50 @@
 // Works out the spares, once all that's used is known. So they can't change what's counted for use.
 part of expand
 
+// Whether some spares of an item are the family's, or if it's personal one person's, and their
+// amount comes from needs that are really that owner's.
+pub spec fn is_spare_for(trip: Trip, id: ItemId, spare: Demand) -> Bool {
+  trip.items.get(Int(id)) is some(item)
+    and spare.is_counted_as_spare(item)
+    and (spare.owner is not none) == item.is_personal
+    and spare.needs.size > 0
+    and spare.needs.all(need => need.usage.owner == spare.owner and is_need_for(trip, id, need))
+    and demand.stand_in_for(spare.in_use, spare.needs.map(need => need.usage))
+}
+
+pub spec fn are_spares_for(trip: Trip, id: ItemId, spares: [Demand]) -> Bool {
+  opaque
+  spares.all_distinct(each => each.owner) and spares.all(each => is_spare_for(trip, id, each))
+}
+
+// Whether a rule applies to someone at a minute when spares of its subject stand by for them.
+pub spec fn spare_calls_for(
+  trip: Trip,
+  rule: Rule,
+  idle: [Demand],
+  cause: Cause,
+  minute: Int,
+) -> Bool {
+  opaque
+  is_needed(idle, cause, minute) and any counted: Cause {
+    is_needed(idle, counted, minute) and applies(trip, rule, cause, counted, minute)
+  }
+}
+
+pub spec fn goes_by_time_or_people(trip: Trip, rule: Rule) -> Bool {
+  rule.is_per_minute
+    or rule.per_person is not none
+    or (is_personal(trip, rule.item) and not (rule.subject is :item(id) and is_personal(trip, id)))
+}
+
+pub spec fn is_not_doubled(trip: Trip, rule: Rule) -> Bool {
+  not rule.is_spare and trip.items.get(Int(rule.item)) is some(item) and item.kind is :shared
+}
+
+pub spec fn is_packed_for(person: PersonId, demands: [Demand]) -> Bool {
+  demands.any(each => each.owner is none or each.owner == person)
+}
+
 // Returns each item's spares. `demands` and `in_use` are what's for use.
 fn all_spares(
   trip: Trip,
@@ -10,8 +54,18 @@ fn all_spares(
   in_use: InUse,
   edit doubts: Doubts,
 ) -> ByItem {
+  proved require is_in_order(order, trip), all_have_true_causes(trip, in_use)
+  proved require every item: ItemId {
+    if rules_for.get(item) is some(rules) { lists_rules(rules, trip, item) }
+  }
+
+  claim if succeeds { spares_are_done(result, order, trip, demands, in_use) }
+
   var spares = ByItem.filled(trip.items, [])
-  for item in order {
+  for done, item in order {
+    invariant spares_are_done(spares, order[..done], trip, demands, in_use)
+
+    spec before = spares
     spares[item] = spares_from(
       trip,
       item,
@@ -23,6 +77,8 @@ fn all_spares(
     ) catch TooLarge(_) {
       fail Uncountable { item }
     }
+
+    proof spares_of_one_more(before, spares, trip, demands, in_use, order, done)
   }
 
   spares
@@ -38,8 +94,21 @@ fn spares_from(
   spares: ByItem,
   edit doubts: Doubts,
 ) -> List<Demand> {
+  proved require lists_rules(rules, trip, item), all_have_true_causes(trip, in_use)
+  proved require all_are_spares(trip, spares)
+  claim if succeeds {
+    spares_are_worked_out(result, trip, item, used, in_use, spares)
+  }
+
   var needs = List<Need>()
-  for id in rules {
+  for done, id in rules {
+    invariant rules[..done].all(
+      earlier => has_spare_needs(trip, earlier, used, in_use, spares, needs)
+    )
+    invariant every need in needs {
+      is_need_for(trip, item, need) and (need.usage.owner is not none) == is_personal(trip, item)
+    }
+
     rule = trip.rules[id]
     if rule.is_spare {
       needs.append(needs_from(trip, id, in_use.get(rule.subject) else [], edit doubts))
@@ -50,11 +119,15 @@ fn spares_from(
     }
   }
 
-  demand.combine_spares(trip.items[item], needs, trip.timetable)
+  found = demand.combine_spares(trip.items[item], needs, trip.timetable)
+  proof combined_spares(found, needs, trip, item, used, in_use, spares)
+  found
 }
 
 // A spare is idle, so it skips the rules that go by time or by people.
 fn is_skipped(trip: Trip, rule: Rule) -> Bool {
+  claim result == goes_by_time_or_people(trip, rule)
+
   is_personal_subject = rule.subject is :item(subject) and trip.items[subject].is_personal
   rule.is_per_minute
     or rule.per_person is not none
@@ -69,15 +142,35 @@ fn needs_of_spares(
   used: [Demand],
   edit doubts: Doubts,
 ) -> List<Need> {
+  proved require Int(id) < trip.rules.size, can_stand_by(trip, idle)
+  claim if succeeds {
+    are_needs_from(trip, id, result) and is_followed_idle(trip, id, idle, used, result)
+  }
+
   if idle.is_empty() { return [] }
   rule = trip.rules[id]
-  needs = needs_from(trip, id, uses_of(idle), edit doubts)
+  standing_by = uses_of(idle)
+  proof spares_stand_by(standing_by, idle, trip)
+  needs = needs_from(trip, id, standing_by, edit doubts)
   if rule.is_spare or trip.items[rule.item].kind is not :shared { return needs }
-  beyond_use(needs, used)
+  left = beyond_use(needs, used)
+  proof the_rest_is_packed(trip, id, idle, standing_by, used, needs, left)
+  left
 }
 
 // Takes what its owner packs for use off each need, and leaves out the needs that this covers.
 fn beyond_use(needs: [Need], used: [Demand]) -> List<Need> {
+  claim if succeeds {
+    result.all(kept => needs.any(need => is_same_but_amount(kept, need)))
+  }
+
+  claim if succeeds {
+    every need in needs {
+      result.any(kept => is_same_but_amount(kept, need))
+        or used.any(each => each.owner == need.usage.owner)
+    }
+  }
+
   counts = Map.of(used, each => (each.owner, each.amount))
   var left = List<Need>()
   for need in needs {
@@ -93,13 +186,30 @@ fn beyond_use(needs: [Need], used: [Demand]) -> List<Need> {
 // Returns the rules that spares skipped, and that would have called for something that's missing
 // from the list. One that only might have is a doubt.
 fn unmet_rules(trip: Trip, demands: ByItem, spares: ByItem, edit doubts: Doubts) -> List<RuleId> {
+  proved require all_are_spares(trip, spares)
+  claim every id: RuleId {
+    if trip.rules.get(Int(id)) is some(rule) and goes_by_time_or_people(trip, rule) {
+      result.has(id) or is_packed_anyway(trip, id, demands, spares)
+    }
+  }
+
   var unmet = List<RuleId>()
   for id: RuleId, rule in trip.rules {
+    invariant every earlier: RuleId {
+      if Int(earlier) < Int(id)
+          and trip.rules.get(Int(earlier)) is some(other)
+          and goes_by_time_or_people(trip, other) {
+        unmet.has(earlier) or is_packed_anyway(trip, earlier, demands, spares)
+      }
+    }
+
     :item(subject) = rule.subject else continue
     if spares[subject].is_empty() or not is_skipped(trip, rule) { continue }
 
     owners = owners_of(demands[rule.item]).union(owners_of(spares[rule.item]))
-    outlooks = outlooks_without(trip, rule, uses_of(spares[subject]), owners)
+    outlooks = outlooks_without(trip, rule, spares[subject], owners)
+    prove outlooks.any(outlook => outlook.minutes > 0)
+      or is_packed_anyway(trip, id, demands, spares)
     if outlooks.any(outlook => outlook.minutes > 0) {
       unmet.push(id)
     } else if outlooks.filter_map(outlook => outlook.first_unknown).min() is some(minute) {
@@ -110,15 +220,32 @@ fn unmet_rules(trip: Trip, demands: ByItem, spares: ByItem, edit doubts: Doubts)
   unmet
 }
 
-fn owners_of(demands: [Demand]) -> Set<PersonId?> { Set.of(demands.map(each => each.owner)) }
+fn owners_of(demands: [Demand]) -> Set<PersonId?> {
+  claim every owner: PersonId? {
+    result.has(owner) == demands.any(each => each.owner == owner)
+  }
+
+  Set.of(demands.map(each => each.owner))
+}
 
 // Returns a rule's weather each time that it could call for its item for none of the `owners`.
 fn outlooks_without(
   trip: Trip,
   rule: Rule,
-  idle: [Usage],
+  spares: [Demand],
   owners: Set<PersonId?>,
 ) -> List<Outlook> {
+  proved require can_stand_by(trip, spares)
+  claim every cause: Cause {
+    every minute: Minute {
+      if spare_calls_for(trip, rule, spares, cause, minute) {
+        owners.has(none) or owners.has(cause.person) or result.any(outlook => outlook.minutes > 0)
+      }
+    }
+  }
+
+  idle = uses_of(spares)
+  proof spares_stand_by(idle, spares, trip)
   is_personal_item = trip.items[rule.item].is_personal
   sources = if goes_by_people(trip, rule, idle) {
     people_using(trip, rule, idle)
@@ -126,7 +253,24 @@ fn outlooks_without(
     copy idle
   }
 
-  sources
-    .filter(source => not owners.has(if is_personal_item { source.owner } else { none }))
-    .map(source => outlook_for(trip, rule, source.span))
+  prove serves_users(trip, rule, sources, idle)
+    and sources.all(source => has_true_causes(trip, source))
+  var outlooks = List<Outlook>()
+  for done, source in sources {
+    invariant every cause: Cause {
+      every minute: Minute {
+        if sources[..done].any(each => each.serves(cause, minute))
+            and is_due(trip, rule, cause, minute) {
+          owners.has(none)
+            or owners.has(cause.person)
+            or outlooks.any(outlook => outlook.minutes > 0)
+        }
+      }
+    }
+
+    owner = if is_personal_item { source.owner } else { none }
+    if not owners.has(owner) { outlooks.push(outlook_for(trip, rule, source.span)) }
+  }
+
+  outlooks
 }

@@ -200,7 +200,7 @@ spec fn are_worked_out(demands: [Demand], trip: Trip, item: ItemId, in_use: InUs
   are_right_for(trip, item, demands)
     and demands.all(each => demand.stand_in_for(each.in_use, each.needs.map(need => need.usage)))
     and every id: RuleId {
-      if trip.rules.get(Int(id)) is some(rule) and rule.item == item {
+      if trip.rules.get(Int(id)) is some(rule) and rule.item == item and not rule.is_spare {
         is_met(trip, id, sources_of(trip, id, in_use), demands)
       }
     }
@@ -210,10 +210,11 @@ proof fn combined_needs(demands: [Demand], needs: [Need], trip: Trip, item: Item
   require Int(item) < trip.items.size
   require needs.all(
     need => is_need_for(trip, item, need)
+      and not is_spare(trip, need.rule)
       and (need.usage.owner is not none) == is_personal(trip, item)
   )
   require every id: RuleId {
-    if trip.rules.get(Int(id)) is some(rule) and rule.item == item {
+    if trip.rules.get(Int(id)) is some(rule) and rule.item == item and not rule.is_spare {
       is_followed(trip, id, sources_of(trip, id, in_use), needs)
     }
   }
@@ -256,7 +257,7 @@ spec fn Expansion.is_recorded(self, trip: Trip, in_use: InUse) -> Bool {
 
 spec fn Expansion.meets_rules_for(self, done: [ItemId], trip: Trip, in_use: InUse) -> Bool {
   every id: RuleId {
-    if trip.rules.get(Int(id)) is some(rule) and done.has(rule.item) {
+    if trip.rules.get(Int(id)) is some(rule) and done.has(rule.item) and not rule.is_spare {
       is_met(trip, id, sources_of(trip, id, in_use), @demands_for(rule.item))
     }
   }
