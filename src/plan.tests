@@ -160,3 +160,19 @@ test "one more spare never lowers its item, or takes anything off a list" (
     }
   }
 }
+
+test "one more need for shared gear never lowers it, with the spares that it covers" (
+  drawn: World,
+  at: UpTo7,
+) {
+  var world = copy drawn
+  added = drawn.rules[at]
+  world.items[added.item].kind = :shared
+  entries = Map.of(plan_for(world, _ => true).entries, entry => (entry.item, entry))
+  without = plan_for(world, line => line != world.rule_text(added))
+  before = without.entries.first_where(entry => Int(entry.item) == added.item) else return
+  for lot in before.lots {
+    expect entries[before.item].lots.first_where(other => other.owner == lot.owner) is some(same)
+      and same.to_pack.rounded_up() >= lot.to_pack.rounded_up()
+  }
+}
