@@ -76,6 +76,7 @@ Properties follow a colon, with commas between them:
 |-|-|
 | `sold by the box of 6`, `sold by the bag of 1 kg` | The package to buy. A unit here makes a consumable measured, and not counted. |
 | `measured in g` | The unit that a consumable is listed in. |
+| `20% extra` | A consumable's margin. It may be any number above zero. |
 | `dries in 6 hours`, `recharges in 1 day`, `ready again in 30 minutes` | How long gear is out of action after each use. |
 
 For `shared` and plain `personal` gear, we pack the most that any choice of its needs, none overlapping another, would have in use or drying at one minute. So two swims that are close together take two towels, even if the whole `trip` needs a towel too. But the item's own rules see needs that overlap as one use, so a shared grill that's never put down is lit only once. Write `barbecue needs charcoal`, and not `a grill needs charcoal`.
@@ -106,6 +107,48 @@ For gear that isn't personal, `per` only counts, and `for` says whose it is. Per
 
 `per`, `for` and `if` belong to one need, and not to the whole line. So write `a plate per person, a fork per person`.
 
+### Spares and margins
+
+Any need may say `spare` just before the item's name, unless an item is called that, as a `spare key` may be. A consumable may have a margin.
+
+```
+activity cooking
+reusable stove
+shared lighter
+consumable fuel: sold by the canister of 230 g, 20% extra
+
+cooking needs a stove
+trip needs a spare stove
+a stove burns 150 g fuel per hour
+a stove needs a lighter, 50 g spare fuel
+daily 08:00 to 09:00 cooking
+```
+
+For a weekend, that packs:
+
+```
+Gear
+  [ ] stove    2  cooking needs a stove (Sat 08:00, Sun 08:00)
+                  trip needs a spare stove
+                  1 to use, 1 spare
+  [ ] lighter  1  a stove needs a lighter (for cooking)
+
+Supplies
+  [ ] fuel  460 g  a stove burns 150 g fuel per hour (for cooking)
+                   a stove needs 50 g spare fuel (for trip, cooking)
+                   20% extra
+                   300 g to use, 160 g spare
+```
+
+Spares come on top of what's used, for each person if the item is personal. They're never used up or left to dry, so we pack the most that are wanted at one minute. Those wanted together add up, except for `shared` and plain `personal` gear, where the largest need decides. Spare gear is whole pieces of its own.
+
+A margin is a share of the exact amount that's used, and calls for nothing. A consumable's use, margin and spares are added before it's rounded up.
+
+A spare comes complete. Its own rules apply, for the times and people that it stands by for, and what they call for is spare too. There are two exceptions:
+
+- `shared` and plain `personal` gear isn't doubled. Unless the rule says `spare`, it calls only for what's beyond the count that's packed for use. So the spare stove brings no second lighter.
+- A spare is idle, so it skips rules with `per` or `for`, and those by which something that isn't personal needs something personal. So the spare stove burns nothing. If that leaves an item off the packing list, or off the list of someone who'd need it, a warning before the lists quotes the rule.
+
 ### The trip
 
 | Statement | Meaning |
@@ -124,19 +167,22 @@ Activities and forecasts take the same times: `Sat`, `Sat 22:00 to 07:00`, `Fri 
 
 Amounts are exact fractions. If one, or a step in working it out, has too many digits for 64 bits, the command says so and prints no list. These are proved of every plan that it makes. The proofs begin once the files have been read, and end before the plan is printed.
 
-- **Nothing is forgotten.** Suppose that at some minute of their event, someone takes part in a rule's activity or needs the item that's its subject. If the rule is for them and its weather holds then, some of what it calls for is in the plan, with that rule as a reason. That goes for chains of any length. Gear that isn't personal, and is counted `per` some people, is for everyone who's using the subject in the same event as one of them, so its own rules reach them all.
-- **Nobody shares a personal item.** Each person who needs one has their own amount of it, and that amount is only for events that they take part in.
-- **Consumables add up.** A total is the exact sum of the needs that were found. The amount to pack is that total, rounded up to a whole piece if it's counted.
-- **Gear is counted at its busiest.** At every moment, the pieces in use are the fewest that meet the needs that were found. The count covers those and the pieces that are still drying, by the item's own drying time. For reusable gear, there's a minute that takes them all.
-- **One more need never lowers the count of shared or plain personal gear.** The count is exactly the most that any choice of the needs that were found, none overlapping another, has in use or drying at one minute. Its busiest minute is the first that takes them all.
-- **We buy the fewest packages that will do,** or single pieces or units if there's no package. That's worked out once for each item, from all that's to be packed and all that's at home. One person's spares never cover another's shortfall, and a package of something personal and measured isn't split.
+- **Nothing is forgotten.** Suppose that at some minute of their event, someone takes part in a rule's activity or needs the item that's its subject for use. If the rule is for them and its weather holds then, some of what it calls for is in the plan, with that rule as a reason. It's for use, unless the rule says `spare`. That goes for chains of any length. Gear that isn't personal, and is counted `per` some people, is for everyone who's using the subject in the same event as one of them, so its own rules reach them all.
+- **Nobody shares a personal item.** Each person who needs one, to use or as a spare, has their own amount of it, and that amount is only for events that they take part in.
+- **Consumables add up.** What's used is the exact sum of the needs for use that were found, and a margin is exactly its share of that. The amount to pack is the use, the margin and the spares, rounded up once to a whole piece if it's counted.
+- **Gear for use is counted at its busiest.** At every moment, the pieces in use are the fewest that meet the needs that were found. The count covers those and the pieces that are still drying, by the item's own drying time. For reusable gear, there's a minute that takes them all.
+- **One more need never lowers the count of shared or plain personal gear for use.** The count is exactly the most that any choice of the needs that were found, none overlapping another, has in use or drying at one minute. Its busiest minute is the first that takes them all.
+- **Spares are left over.** They're exactly the most that the spare needs that were found want at one minute, in whole pieces for gear. All of them are still there once the whole count for use has been taken. No rule that says `spare` is counted for use.
+- **Whatever a spare needs is packed, or in a warning.** If a rule applies to a spare while it stands by for someone, some of its item is a spare for them, or is shared or plain personal gear that they have for use. If spares skip the rule, its item is on the list for them anyway, or the rule is among those to warn of.
+- **We buy the fewest packages that will do,** or single pieces or units if there's no package. That's worked out once for each item, from all that's to be packed and all that's at home. What one person owns never covers another's shortfall, and a package of something personal and measured isn't split.
 - **Weather is counted exactly:** each minute in which a condition holds counts once, however the forecasts overlap. Multiplying a rate by those minutes is only tested.
 
 The rest is only tested:
 
 - Reading the files, with their names, units and times, and pointing out mistakes.
 - How large each need is and how long it lasts, how many uses a measured consumable has, and that there are no needs beyond those that the rules call for.
-- Warnings about the forecast, `--why`, and printing, which includes what the shopping list says about who has a personal item and who lacks it.
+- That spares and margins change nothing in what's counted for use, how much shared gear a spare calls for beyond that, and that one more need never lowers the two together.
+- Warnings about the forecast, that no warning about spares is needless, `--why`, and printing, which includes what the shopping list says about who has a personal item and who lacks it.
 - That a sound trip gets a plan at all, with no error or crash.
 
-The tests run the command on generated trips, and compare its lists, reasons and warnings with a separate hour-by-hour model. Those trips have three people, four items and whole hours. They also check the amounts that `--why` gives, the built-in activity `trip`, and that entries with the same times need what they would a minute apart. Rates such as `per day` and `per 7 people` are generated for one consumable, in metric and US units, and for gear they only have examples. The tests also run 500 people for two months, and a chain of 100,000 rules.
+The tests run the command on generated trips, and compare its lists, reasons and warnings with a separate hour-by-hour model. Those trips have three people, four items and whole hours, with spares and margins. They also check the amounts that `--why` gives, the built-in activity `trip`, and that entries with the same times need what they would a minute apart. Rates such as `per day` and `per 7 people` are generated for one consumable, in metric and US units, and for gear they only have examples. The tests also run 500 people for two months, and a chain of 100,000 rules.
