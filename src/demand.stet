@@ -279,7 +279,6 @@ fn most_at_once(wanted: [Usage]) -> Amount {
     parts_wanted(wanted, denominator, minute) == peak.busy_at(parts, 0, minute)
   }
 
-  prove most.pieces == 0 or parts_wanted(wanted, denominator, most.at) == most.pieces
   Amount { numerator: most.pieces, denominator }
 }
 

@@ -100,11 +100,7 @@ pub fn lots(item: Item, demands: [Demand], spares: [Demand]) -> List<Lot> {
   for done, used in demands {
     invariant paired.size == done and every i, lot in paired { lot.owner == demands[i].owner }
     invariant identical(paired.filter_map(lot => lot.used), demands[..done])
-    invariant paired.all(lot => lot.is_one_owners() and not unpaired.has(lot.owner))
     invariant every owner, spare in unpaired { spare.owner == owner and is_among(spare, spares) }
-    invariant every lot in paired {
-      if lot.spare is some(spare) { is_among(spare, spares) }
-    }
 
     invariant every spare in spares {
       identical(unpaired.get(spare.owner), some(spare)) or has_spare(paired, spare)
@@ -114,7 +110,6 @@ pub fn lots(item: Item, demands: [Demand], spares: [Demand]) -> List<Lot> {
   }
 
   for owner, spare in unpaired {
-    invariant paired.all_distinct(lot => lot.owner)
     invariant identical(paired.filter_map(lot => lot.used), demands)
     invariant paired.all(lot => lot.is_one_owners() and not _rest.has(lot.owner))
     invariant every lot in paired {

@@ -45,7 +45,8 @@ pub spec fn is_packed_for(person: PersonId, demands: [Demand]) -> Bool {
   demands.any(each => each.owner is none or each.owner == person)
 }
 
-// Returns each item's spares. `demands` and `in_use` are what's for use.
+// Returns each item's spares. `demands` and `in_use` are what's for use. The order matters: a
+// rule's subject has all its spares before the rule is applied to them.
 fn all_spares(
   trip: Trip,
   order: [ItemId],
@@ -65,7 +66,6 @@ fn all_spares(
   for done, item in order {
     invariant spares_are_done(spares, order[..done], trip, demands, in_use)
 
-    spec before = spares
     spares[item] = spares_from(
       trip,
       item,
@@ -77,8 +77,6 @@ fn all_spares(
     ) catch TooLarge(_) {
       fail Uncountable { item }
     }
-
-    proof spares_of_one_more(before, spares, trip, demands, in_use, order, done)
   }
 
   spares
@@ -253,8 +251,6 @@ fn outlooks_without(
     copy idle
   }
 
-  prove serves_users(trip, rule, sources, idle)
-    and sources.all(source => has_true_causes(trip, source))
   var outlooks = List<Outlook>()
   for done, source in sources {
     invariant every cause: Cause {

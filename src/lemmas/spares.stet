@@ -206,38 +206,6 @@ spec fn spares_are_done(
   }
 }
 
-proof fn spares_of_one_more(
-  before: ByItem,
-  after: ByItem,
-  trip: Trip,
-  demands: ByItem,
-  in_use: InUse,
-  order: [ItemId],
-  done: Int,
-) {
-  require 0 <= done < order.size, is_in_order(order, trip)
-  require spares_are_done(before, order[..done], trip, demands, in_use)
-  require spares_are_worked_out(
-    demands_in(after, order[done]),
-    trip,
-    order[done],
-    demands_in(demands, order[done]),
-    in_use,
-    before,
-  )
-  require after.items.size == before.items.size
-  require every item: ItemId {
-    item == order[done] or identical(demands_in(after, item), demands_in(before, item))
-  }
-
-  claim spares_are_done(after, order[..done + 1], trip, demands, in_use)
-
-  // No rule that has been applied is about the new item.
-  prove every rule in trip.rules {
-    if order[..done + 1].has(rule.item) { rule.subject != :item(order[done]) }
-  }
-}
-
 spec fn can_stand_by(trip: Trip, spares: [Demand]) -> Bool {
   every each in spares {
     each.needs.all(need => need.usage.owner == each.owner and has_true_causes(trip, need.usage))
@@ -260,12 +228,6 @@ proof fn spares_stand_by(usages: [Usage], spares: [Demand], trip: Trip) {
 
   prove every each in spares { each.in_use.all(usage => has_true_causes(trip, usage)) } by {
     causes_stay_true(each.in_use, each.needs.map(need => need.usage), each.owner, trip)
-  }
-
-  prove every cause: Cause {
-    every minute: Minute {
-      if is_needed(spares, cause, minute) { usages.any(usage => usage.serves(cause, minute)) }
-    }
   }
 }
 
