@@ -101,3 +101,26 @@ test "everyday amounts get an exact answer in any mix of metric and US units" (
   size = package.size(units) * 840
   expect packages(statements) == Int(max(short + size - 1, 0) / size)
 }
+
+type Percent = Int where 1 <= it <= 100
+
+test "so do their margins and spares" (
+  drawn: [Quantity; 5],
+  minutes: MinutesPast,
+  percent: Percent,
+) {
+  base = each("ml", "g")
+  units = KitchenUnit.all.filter(unit => unit.base == base)
+  [package, at_home, daily, hourly, spare] = drawn
+  statements = "{us_units}; Sat 8:00-8:{minutes.zero_pad(2)} cook; "
+    + "consumable mix: measured in {each(units).name}, {percent}% extra, "
+    + "sold by the pack of {package.written(units)}; we have {at_home.written(units)} mix; "
+    + "trip needs {daily.written(units)} mix per person per day; "
+    + "cook needs {hourly.written(units)} mix per hour, {spare.written(units)} spare mix"
+
+  // Each term is multiplied by 120, and then by 100, to keep it whole.
+  used = daily.size(units) * 3 * 45 * (120 / 24) + hourly.size(units) * minutes * (120 / 60)
+  short = used * (100 + percent) + (spare.size(units) - at_home.size(units)) * 12_000
+  size = package.size(units) * 12_000
+  expect packages(statements) == Int(max(short + size - 1, 0) / size)
+}
