@@ -1,8 +1,8 @@
 # Notes
 
 ## Open questions
-- **Does "asking for one never shortens a list" also compare two lists that both have spares?** Here a list is never shorter than with no spares and margins, and one more spare never lowers its own item or takes anything off. But it can regroup the other spares, as one more need can regroup what's in use, and so lower something further down. Say a kettle uses coffee, and coffee needs a filter. One spare kettle all trip, with a second at breakfast, is two brews and two filters, while two all trip are one brew and one filter. Likewise, once parts of a reusable spare make whole pieces, each has only the weather of its own times. The alternative is to give spares their own way of counting uses and weather.
-- **Should a rule that a spare skips get a warning while its weather is unknown?** Here it's listed with the lines about the forecast, but only if its item is missing from the packing list. The alternative is no warning, since no forecast could make the spare bring that item.
+- **Whose is a personal item once it has been dealt out?** Here what's bought for someone, or given to them from `we have`, is theirs in the leftovers, and only the rest is the family's. So a used toothbrush never goes to someone else next time (rule 4), but nor does a family towel. The alternative is to put whatever came from `we have` back there, and keep only what was bought.
+- **May leftovers have more than three decimal places?** Here they're exact, as in `0.0625 l` or `200/3 g`, since the next trip is planned from them. Rounding up, as the lists do, could leave that trip short, and rounding down could buy a package too many (rule 5). The alternative is to round down, which is easier to read.
 
 ## Rules that must always hold
 1. Nothing is forgotten: whatever our plans need, and whatever that needs in turn, is on the packing list with its reason.
@@ -17,6 +17,8 @@
 10. Spares and margins never change what's counted for use, so asking for one never shortens a list.
 11. If the trip goes to plan, every spare comes home unused, even after the busiest moment.
 12. Whatever a spare needs is on the packing list or in a warning. For spares, this takes the place of rule 1.
+13. The leftovers can be read back as they are, with the same declarations and people.
+14. No gear that we had or bought is missing from the leftovers.
 
 ## Other rules that a user would notice
 - A shared thing, such as a lantern, serves everything that needs it at the same time, so its largest need counts and not their sum.
@@ -39,6 +41,8 @@
 - A spare's own rules see it as they would see the same needs in use: whole pieces of gear, the exact amount of a counted consumable, and each use of a measured one.
 - A spare skips a rule that goes by time or by people even if that rule says `spare`.
 - Where the shared or plain personal gear that's packed for use covers a spare's need, the rule isn't quoted for that spare, and that gear's own rules apply only to its use.
+- One more spare never lowers its own item or takes anything off a list, but it can regroup the other spares, and so lower something further down. If a kettle uses coffee and coffee needs a filter, one spare kettle all trip and a second at breakfast are two filters, while two all trip are one. Once parts of a reusable spare make whole pieces, each has only the weather of its own times.
+- A rule that a spare skips, and whose weather is unknown, is listed with the lines about the forecast only if its item is missing from the packing list.
 - `spare` belongs only in a need. `we have a spare stove` is a mistake, unless an item has that name.
 - A personal consumable's margin is worked out, and rounded up, for each person.
 - Rules that go round in a circle are refused, even if this trip doesn't use them, or they only ask for spares.
@@ -47,10 +51,12 @@
 - A rule doesn't apply while its weather is unknown. That gets a warning, and the exit code is still 0.
 - A pack of a counted personal item, such as four toothbrushes, is dealt out. A package of a measured one, such as a tube of lip balm, goes whole to one person.
 - What one person owns of a personal item never goes to another. What's under `we have` is dealt out. If it's measured and has a package, that's taken to be full packages and at most one open one.
+- The family's open package of something personal goes to the first person in the heading for whom it takes the place of a full one. If there's nobody like that, it stays the family's.
 - Two items, groups, activities or kinds of weather whose names differ only as singular and plural are a mistake, and so is a person who's named like a group. Two such units are different things.
 - A name that could be the singular or the plural of two items, as `scarf` is of `scarfs` and `scarves`, is a mistake where it's used. So is a rule's subject that could be an item or an activity.
 - An item with no package is bought in whole pieces or whole units.
-- Amounts and margins are shown to three decimal places, rounded up. Items are listed in the order of their declarations.
+- Except in the leftovers, amounts and margins are shown to three decimal places, rounded up. Items are listed in the order of their declarations.
+- If a statement of leftovers would be misread, it's spelled another way: `06 pack` if there's also an item called `6 pack`, `2 cup of rice` or `2 cups rice` if there's one called `cup rice`, `each We has` for a person called We, and with one more full stop after a name that ends in one. If none of those will do, it's a mistake, and nothing is printed.
 - So that several people aren't taken for one, a person's name can't begin with a digit, or have the word `and` or a mark such as `&`, `;`, `/` or `+`. After `people`, a lone name of several words is a mistake too.
 - Lines end with LF or CR LF. Any other line ending between two statements is a mistake, even after a comment.
 - Statements of what we have add up, but a file that's named twice on the command line counts once.
