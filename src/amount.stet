@@ -179,6 +179,23 @@ pub Amount is Shown {
   }
 }
 
+// `parse` reads no more decimal places than this, since the next power of ten isn't an Int.
+const most_places = 18
+
+// Writes the amount so that `parse` gives it back: as a decimal if one is exact, or else as "1/3".
+pub fn Amount.exact_text(self) -> Text {
+  lowest = ratio(@numerator, @denominator)
+  for places in 0..=most_places {
+    scale = Int(10).pow(places)
+    if scale % lowest.denominator == 0
+        and lowest.numerator.checked_mul(scale / lowest.denominator) is some(digits) {
+      return "{digits / scale}.{(digits % scale).zero_pad(places)}".without_trailing_zeros()
+    }
+  }
+
+  "{lowest.numerator}/{lowest.denominator}"
+}
+
 // Reads "3", "0.25" or "1/3".
 pub fn parse(text: Str) -> Amount? {
   if text.cut('/') is (above, some(below)) {

@@ -40,3 +40,21 @@ test "never shows less than there is" {
   expect "{whole(0)} {whole(120)} {ratio(3, 2)}" == "0 120 1.5"
   expect "{ratio(1, 3)} {ratio(1, 5000)}" == "0.334 0.001"
 }
+
+test "an exact text is a decimal where one will do" {
+  expect [whole(0), whole(1100), ratio(3, 4), ratio(1, 16)].map(each => each.exact_text())
+    == ["0", "1100", "0.75", "0.0625"]
+  expect Amount { numerator: 9, denominator: 6 }.exact_text() == "1.5"
+  expect Amount { numerator: 400, denominator: 6 }.exact_text() == "200/3"
+  expect ratio(1, 1 << 18).exact_text() == "0.000003814697265625"
+  expect ratio(1, 1 << 19).exact_text() == "1/524288"
+  expect ratio(Int.max_value(), 2).exact_text() == "9223372036854775807/2"
+}
+
+type Power = Int where 0 <= it <= 18
+
+test "any amount is read back from its exact text" (drawn: Amount, twos: Power, fives: Power) {
+  denominator = each(drawn.denominator, Int(2).pow(twos) * Int(5).pow(fives))
+  text = Amount { numerator: drawn.numerator, denominator }.exact_text()
+  expect parse(text) == ratio(drawn.numerator, denominator)
+}
