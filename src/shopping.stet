@@ -1,9 +1,10 @@
-// Works out what to buy. This is the only place where amounts are rounded up to packages.
+// Works out what to buy, and who gets it. This is the only place where amounts are rounded up to
+// packages.
 part lemmas/shopping
 
 import ./amount { Amount, Count, Scale }
 import ./packing { Lot }
-import ./trip { Item, PersonId, Stock }
+import ./trip { Item, PersonId, Stock, owner_order }
 
 pub data Purchase {
   packages: Count,  // If the item has no package, this counts single pieces or units.
@@ -108,7 +109,7 @@ pub fn purchase(item: Item, lots: [Lot], stock: [Stock]) -> Purchase {
   }
 
   needed = amount.total(lots.map(lot => lot.to_pack))
-  size = item.package?.size else amount.whole(1)
+  size = package_size(item)
   if not item.is_personal {
     at_home = amount.total(stock.map(each => each.amount))
     return Purchase { packages: packages_for(needed, at_home, size), needed, at_home }
@@ -122,6 +123,34 @@ pub fn purchase(item: Item, lots: [Lot], stock: [Stock]) -> Purchase {
     at_home: amount.total([needed.excess_over(amount.total(shortfalls)), unclaimed]),
     short_of_it: people_short(lots, shortfalls),
   }
+}
+
+// What has no package is sold in single pieces or units.
+pub fn package_size(item: Item) -> Amount { item.package?.size else amount.whole(1) }
+
+// Returns how much of a personal item each lot's owner is given, from what's bought and what
+// belongs to nobody. That's what they lack, or the packages that hold it if those aren't split.
+pub fn shares(item: Item, lots: [Lot], stock: [Stock]) -> List<Amount> {
+  require item.is_personal
+
+  shortfalls = shortfalls_of(lots, stock)
+  if not is_package_personal(item) { return shortfalls }
+
+  size = package_size(item)
+  at_home = owned_by(stock, none)
+  gone_from_open = rounded_to_packages(at_home, size).excess_over(at_home)
+  var given = shortfalls.map(short => rounded_to_packages(short, size))
+  var takers = List<Size>()
+  for position, short in shortfalls {
+    unneeded = given[position].excess_over(short)
+    if gone_from_open.excess_over(unneeded).is_zero() { takers.push(position) }
+  }
+
+  if takers.min_by(position => owner_order(lots[position].owner)) is some(taker) {
+    given[taker] = given[taker].excess_over(gone_from_open)
+  }
+
+  given
 }
 
 fn shortfalls_of(lots: [Lot], stock: [Stock]) -> List<Amount> {

@@ -41,6 +41,36 @@ test "what has no package is bought in whole units" {
   expect packages("personal consumable water: measured in l; trip needs 0.5 l water") == 2
 }
 
+// Says what each person is given of the one item that the statements declare.
+fn dealt(statements: Str) -> Text {
+  trip = weekend(statements)
+  lots = plan.make(trip).entries[0].lots
+  var given = List<Text>()
+  for position, share in shares(trip.items[0], lots, trip.stock) {
+    given.push("{trip.people[lots[position].owner else panic("it's personal")]} {share}")
+  }
+
+  given.sorted().join(", ")
+}
+
+test "each person is dealt just what they lack" {
+  expect dealt(
+    "personal towel: sold by the pack of 4; trip needs 2 towels; Ann has 3 towels; "
+      + "Ben has a towel"
+  ) == "Ann 0, Ben 1, Cy 2"
+  expect dealt("personal consumable water: measured in l; trip needs 0.5 l water")
+    == "Ann 0.5, Ben 0.5, Cy 0.5"
+}
+
+test "tubes are dealt whole, and the open one goes to the first whom it saves a full one" {
+  balm = "personal consumable balm: sold by the tube of 5 g; "
+    + "trip needs 1 g balm for Cy, 6 g balm for Ben, 3 g balm for Ann"
+  expect dealt("{balm}; we have {each("0", "0.5", "5", "20")} g balm") == "Ann 5, Ben 10, Cy 5"
+  expect dealt("{balm}; we have {each(1, 21)} g balm") == "Ann 5, Ben 6, Cy 5"
+  expect dealt("{balm}; we have 3 g balm") == "Ann 3, Ben 10, Cy 5"
+  expect dealt("{balm}; we have 3 g balm; Ann has 3 g balm") == "Ann 0, Ben 8, Cy 5"
+}
+
 test "water can be listed in US cups and bought in litres" {
   expect packages(
     "unit gallon = 3.785411784 l; unit cup = 1/16 gallon; "

@@ -76,3 +76,6 @@ pub data Rule {
 
 // Something that the family already has. If it has no owner, anyone may be given it.
 pub data Stock { item: ItemId, owner: PersonId?, amount: Amount }
+
+// A key that sorts the family first, and then the people as they are in the heading.
+pub fn owner_order(owner: PersonId?) -> Int { owner.map(person => Int(person)) else -1 }
