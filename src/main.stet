@@ -3,9 +3,11 @@ import cli
 import io
 import ./expand { CircularRules, Uncountable }
 import ./explain
+import ./leftovers
 import ./plan { Plan }
 import ./reader/reader { Mistakes, SourceFile }
 import ./report
+import ./spelling
 import ./trip { Trip }
 
 // Works out what to pack and what to buy for a trip, and why.
@@ -13,7 +15,10 @@ data Options {
   files: Files,     // the rules and the trip, in any order
   only: ListName?,  // print just one of the lists
   why: Text?,       // trace one item back to the timetable, in place of the lists
-} where only is none or why is none, "--only and --why don't go together"
+  leftovers: Bool,  // print what will be at home afterwards, in place of the lists
+}
+  where only is none or why is none, "--only and --why don't go together",
+    not leftovers or (only is none and why is none), "--leftovers doesn't go with --only or --why"
 
 Options is cli.Cli { files as "FILE", only as "--only", why as "--why ITEM" }
 
@@ -30,6 +35,11 @@ fn answer(sources: [SourceFile], options: Options) -> Text {
   var parts: List<Text> = [report.heading(trip)]
   if report.warning(trip, planned) is some(warning) { parts.push(warning) }
 
+  if options.leftovers {
+    left = leftovers.after(trip, planned) catch e { fail too_many_digits(trip, e) }
+    return report.leftovers(parts.join("\n"), left.map(stock => spelling.statement(trip, stock)))
+  }
+
   if options.why is some(name) {
     item = explain.item_called(trip, name) catch e { fail Mistakes { messages: [e.message] } }
     parts.push(explain.why(trip, planned, item))
@@ -43,14 +53,16 @@ fn answer(sources: [SourceFile], options: Options) -> Text {
 
 fn plan_or_mistakes(trip: Trip) -> Plan {
   plan.make(trip) catch e {
-    message = match e {
-      CircularRules(circle) => circle_text(trip, circle)
-      Uncountable(uncountable) =>
-        "the amount of {trip.items[uncountable.item].name} has too many digits to work out exactly"
+    fail match e {
+      CircularRules(circle) => Mistakes { messages: [circle_text(trip, circle)] }
+      Uncountable(uncountable) => too_many_digits(trip, uncountable)
     }
-
-    fail Mistakes { messages: [message] }
   }
+}
+
+fn too_many_digits(trip: Trip, uncountable: Uncountable) -> Mistakes {
+  name = trip.items[uncountable.item].name
+  Mistakes { messages: ["the amount of {name} has too many digits to work out exactly"] }
 }
 
 fn circle_text(trip: Trip, circle: CircularRules) -> Text {

@@ -739,3 +739,175 @@ test "warns of the paraffin that a spare lantern would burn" with scenarios {
     """
   with_tool(() => { expect lists_for(statements, "--only packing") == lists })
 }
+
+// Runs --leftovers on the lake weekend's dates, and returns what it prints below the heading.
+fn leftovers_for(statements: Str) -> Text { lists_for(statements, "--leftovers") }
+
+test "one trip's leftovers are what we have for the next" with scenarios {
+  kitchen = """
+    activity cooking
+    reusable stove
+    consumable fuel: sold by the canister of 230 g
+    cooking needs a stove
+    a stove burns 200 g fuel per hour
+    """
+  first = """
+    trip T: 2027-07-09 17:00 to 2027-07-11 14:00
+    people Ann, Ben
+    daily 08:00 to 09:00 cooking
+    we have 100 g fuel
+    """
+  after_first = """
+    # T
+    # Fri 2027-07-09 17:00 to Sun 2027-07-11 14:00
+    # Ann, Ben
+
+    we have 1 stove
+    we have 160 g fuel
+    """
+  second = """
+    trip U: 2027-07-16 17:00 to 2027-07-17 14:00
+    people Ann, Ben
+    Sat 08:00 to 09:30 cooking
+    """
+  after_second = """
+    # U
+    # Fri 2027-07-16 17:00 to Sat 2027-07-17 14:00
+    # Ann, Ben
+
+    we have 1 stove
+    we have 90 g fuel
+    """
+  with_tool(() => {
+    write_file("t.pack", "{kitchen}\n{first}")
+    run = run_command("t.pack --leftovers")
+    expect run == printed([after_first])
+
+    write_file("rules.pack", kitchen)
+    write_file("home.pack", run.stdout)
+    write_file("next.pack", second)
+    expect run_command("rules.pack home.pack next.pack --leftovers") == printed([after_second])
+  })
+}
+
+test "spares, margins and the rest of each package are left over" with scenarios {
+  statements = """
+    people Ann, Ben
+    activity pancakes
+    consumable egg: sold by the box of 6
+    reusable peg: sold by the bag of 10
+    consumable flour: measured in g, sold by the bag of 1 kg, 20% extra
+    consumable milk: measured in l, sold by the carton of 1 l
+    consumable can of beans
+    trip needs 8 pegs, 2 spare pegs, a can of beans, 2 spare cans of beans
+    pancakes need 2.5 eggs, 900 g flour, 250 ml milk
+    Sat 08:00 to 09:00 pancakes
+    we have 3 pegs
+    """
+  left = """
+    we have 3 egg
+    we have 13 peg
+    we have 1100 g flour
+    we have 0.75 l milk
+    we have 2 can of beans
+    """
+  with_tool(() => { expect leftovers_for(statements) == left })
+}
+
+test "what isn't personal is left to the family, whoever owned it" with scenarios {
+  statements = """
+    people Ann, Ben
+    reusable sled, chair
+    consumable candle
+    consumable rice: measured in g
+    consumable tea bag
+    trip needs a chair per person, 4 candles, 300 g rice
+    Ann has 2 chairs, 1 kg rice
+    we have 12 tea bags, 4 candles, a chair, 200 g rice
+    Ben has a sled
+    """
+  left = """
+    we have 1 sled
+    we have 3 chair
+    we have 900 g rice
+    we have 12 tea bag
+    """
+  with_tool(() => { expect leftovers_for(statements) == left })
+}
+
+test "the family's leftovers come first, and then each person's" with scenarios {
+  statements = """
+    people Ann, Ben
+    personal towel
+    personal consumable contact lens
+    shared lantern
+    personal snorkel
+    trip needs a towel, 4 contact lenses, a lantern
+    Ben has 4 contact lenses, a towel
+    Ann has 10 contact lenses, 2 towels
+    we have a snorkel
+    """
+  left = """
+    we have 1 lantern
+    we have 1 snorkel
+    Ann has 2 towel
+    Ann has 6 contact lens
+    Ben has 1 towel
+    """
+  with_tool(() => { expect leftovers_for(statements) == left })
+}
+
+test "a warning before the leftovers is a comment" with scenarios {
+  statements = """
+    people Ann, Ben
+    weather rain
+    activity hiking
+    shared tarp, map
+    hiking needs a map, a tarp if rain
+    Sat 10:00 to 12:00 hiking
+    """
+  left = """
+    # THE LISTS MAY BE SHORT
+    # The forecast doesn't say enough at these times:
+    #   Sat 10:00  hiking needs a tarp if rain
+
+    we have 1 map
+    """
+  with_tool(() => { expect leftovers_for(statements) == left })
+}
+
+test "with nothing left over, there's only the heading" with scenarios {
+  statements = """
+    trip T: 2027-07-09 17:00 to 2027-07-11 14:00
+    people Ann, Ben
+    consumable egg: sold by the box of 6
+    trip needs 3 eggs per person
+    """
+  with_tool(() => {
+    write_file("t.pack", statements)
+    expect run_command("t.pack --leftovers")
+      == printed(["# T\n# Fri 2027-07-09 17:00 to Sun 2027-07-11 14:00\n# Ann, Ben"])
+  })
+}
+
+test "--leftovers doesn't go with --only or --why" with scenarios {
+  with_tool(() => {
+    run = run_command(
+      "rules lake --leftovers {each("--only shopping", "--only packing", "--why fuel")}"
+    )
+    expect run.exit_code == 2 and run.stdout == ""
+    expect run.stderr.contains("--leftovers doesn't go with --only or --why")
+  })
+}
+
+test "prints no leftovers if anything is wrong" with scenarios {
+  with_tool(() => {
+    write_file("bad", each("stove needs matches", "fuel needs a stove"))
+    expect run_command("rules lake bad --leftovers") == run_command("rules lake bad")
+
+    write_file("hoard", "shared sled\nwe have 9000000000000000000 sleds, 9000000000000000000 sleds")
+    expect run_command("rules lake hoard") == printed([heading, packing, shopping])
+    expect run_command("rules lake hoard --leftovers")
+      == refused(1, "the amount of sled has too many digits to work out exactly")
+  })
+}

@@ -1,4 +1,4 @@
-// Lays out the packing and shopping lists.
+// Lays out the packing and shopping lists, and the leftovers.
 import unicode
 import ./amount { Count }
 import ./calendar
@@ -143,4 +143,11 @@ pub fn balance_text(trip: Trip, entry: Entry) -> Text {
   }
 
   text
+}
+
+// Makes a file that the next trip can be planned with, so the heading and warning are comments.
+pub fn leftovers(preamble: Str, statements: [Text]) -> Text {
+  comments =
+    preamble.lines().map(line => if line.is_empty() { "\n" } else { "# {line}\n" }).join("")
+  if statements.is_empty() { comments } else { "{comments}\n{statements.join("\n")}\n" }
 }
