@@ -30,15 +30,11 @@ const exit_unreadable: u8 = 2
 const exit_output_lost: u8 = 3
 
 fn answer(sources: [SourceFile], options: Options) -> Text {
+  if options.leftovers { return leftovers_text(sources) }
+
   trip = reader.read_trip(sources)
   planned = plan_or_mistakes(trip)
-  var parts: List<Text> = [report.heading(trip)]
-  if report.warning(trip, planned) is some(warning) { parts.push(warning) }
-
-  if options.leftovers {
-    left = leftovers.after(trip, planned) catch e { fail too_many_digits(trip, e) }
-    return report.leftovers(parts.join("\n"), left.map(stock => spelling.statement(trip, stock)))
-  }
+  var parts: List<Text> = [report.preamble(trip, planned)]
 
   if options.why is some(name) {
     item = explain.item_called(trip, name) catch e { fail Mistakes { messages: [e.message] } }
@@ -49,6 +45,18 @@ fn answer(sources: [SourceFile], options: Options) -> Text {
   }
 
   parts.join("\n")
+}
+
+fn leftovers_text(sources: [SourceFile]) -> Text {
+  declared = reader.read_files(sources)
+  trip = declared.trip
+  planned = plan_or_mistakes(trip)
+  left = leftovers.after(trip, planned) catch e { fail too_many_digits(trip, e) }
+  statements = left.map(stock => spelling.statement(declared, stock)) catch e {
+    fail Mistakes { messages: [e.message] }
+  }
+
+  report.leftovers(trip, planned, statements)
 }
 
 fn plan_or_mistakes(trip: Trip) -> Plan {

@@ -911,3 +911,77 @@ test "prints no leftovers if anything is wrong" with scenarios {
       == refused(1, "the amount of sled has too many digits to work out exactly")
   })
 }
+
+// Saves the leftovers, and checks that a trip that needs nothing leaves them just as they are.
+fn expect_read_back(declarations: Str, others: Str) {
+  write_file("declared", declarations)
+  write_file("others", others)
+  run = run_command("declared others --leftovers")
+  expect run.exit_code == 0 and run.stderr == ""
+
+  write_file("home", run.stdout)
+  again = run_command("declared home --leftovers")
+  expect again.exit_code == 0 and again.stderr == ""
+  expect statements_of(again.stdout) == statements_of(run.stdout)
+}
+
+fn statements_of(leftovers: Str) -> List<Text> {
+  leftovers.lines().filter(line => not line.is_empty() and line[0] != '#').map(line => "{line}")
+}
+
+test "leftovers are spelled another way only where they'd be misread" with scenarios {
+  declarations = """
+    people Ann, We, An Li
+    unit cup = 200 g
+    unit for = 4 g
+    reusable pack, 6 pack, 9V battery, spare key, misc., cup
+    consumable cup rice, cup oats, cup of oats
+    consumable rice, oats, flour, of course: measured in cups
+    consumable salt: measured in fors
+    personal towel
+    """
+  had = """
+    we have 2 packs, 4 packs, 3 6 packs, 9V battery, a spare key, misc., 2 cups
+    we have 400 g rice, 400 g oats, 400 g flour, 400 g of of course, 1 g salt, a cup rice
+    the We has a towel
+    An Li has a towel
+    """
+  left = """
+    we have 06 pack
+    we have 3 6 pack
+    we have 1 9V battery
+    we have 1 spare key
+    we have 1 misc..
+    we have 2 cup
+    we have 1 cup rice
+    we have 2 cup of rice
+    we have 2 cups oats
+    we have 2 cup flour
+    we have 2 cup of of course
+    we have 0.25 fors salt
+    each We has 1 towel
+    An Li has 1 towel
+    """
+  with_tool(() => {
+    expect leftovers_for("{declarations}\n{had}") == left
+    expect_read_back("{lake.lines()[0]}\n{declarations}", had)
+  })
+}
+
+test "leftovers that can't be spelled are a mistake, and not a wrong file" with scenarios {
+  with_tool(() => {
+    write_file("packs", "reusable pack, 6 pack, 06 pack\nwe have 2 packs, 4 packs")
+    expect run_command("rules lake packs --leftovers")
+      == refused(1, `"we have 6 pack" would be misread: rename what it's mistaken for`)
+  })
+}
+
+test "leftovers aren't rounded, so the next trip buys just enough" with scenarios {
+  oil = "person Ann\nconsumable oil: measured in l"
+  with_tool(() => {
+    left = leftovers_for("{oil}\ntrip needs 1/3 l oil")
+    expect left == "we have 2/3 l oil"
+    expect lists_for("{oil}\n{left}\ntrip needs 2/3 l oil").ends_with("Nothing to buy.")
+    expect lists_for("{oil}\n{left}\ntrip needs 0.667 l oil").contains("[ ] oil  1 l")
+  })
+}

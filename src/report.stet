@@ -9,12 +9,17 @@ import ./trip { Item, Rule, Trip, whole_trip }
 
 type Row = List<Text>
 
-pub fn heading(trip: Trip) -> Text {
+// The heading, and any warning.
+pub fn preamble(trip: Trip, plan: Plan) -> Text {
+  if warning(trip, plan) is some(text) { "{heading(trip)}\n{text}" } else { heading(trip) }
+}
+
+fn heading(trip: Trip) -> Text {
   dates = "{calendar.full_text(trip.span.start)} to {calendar.full_text(trip.span.end)}"
   "{trip.title}\n{dates}\n{trip.people.join(", ")}\n"
 }
 
-pub fn warning(trip: Trip, plan: Plan) -> Text? {
+fn warning(trip: Trip, plan: Plan) -> Text? {
   if plan.doubts.is_empty() and plan.unmet.is_empty() { return none }
 
   var text = "THE LISTS MAY BE SHORT\n"
@@ -146,8 +151,10 @@ pub fn balance_text(trip: Trip, entry: Entry) -> Text {
 }
 
 // Makes a file that the next trip can be planned with, so the heading and warning are comments.
-pub fn leftovers(preamble: Str, statements: [Text]) -> Text {
-  comments =
-    preamble.lines().map(line => if line.is_empty() { "\n" } else { "# {line}\n" }).join("")
+pub fn leftovers(trip: Trip, plan: Plan, statements: [Text]) -> Text {
+  comments = preamble(trip, plan)
+    .lines()
+    .map(line => if line.is_empty() { "\n" } else { "# {line}\n" })
+    .join("")
   if statements.is_empty() { comments } else { "{comments}\n{statements.join("\n")}\n" }
 }

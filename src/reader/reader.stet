@@ -44,9 +44,9 @@ data Statement { kind: StatementKind, text: Text, place: Text }
 // A group holds its position in `Reader.members`.
 type Who = person(PersonId) | group(Size)
 
-type Reader {
+pub type Reader {
   // The title and the span mean nothing until `has_heading` is set.
-  trip: Trip = Trip { title: "", span: Span { start: 0, end: 1 } },
+  pub readonly trip: Trip = Trip { title: "", span: Span { start: 0, end: 1 } },
   has_heading: Bool = false,
   people: Map<Text, PersonId> = Map(),  // By `unicode.name_key`, since a person has no plural.
   groups: Names<Size> = names.new("group"),
@@ -57,7 +57,10 @@ type Reader {
   items: Names<ItemId> = names.new("item"),
 }
 
-pub fn read_trip(files: [SourceFile]) -> Trip {
+pub fn read_trip(files: [SourceFile]) -> Trip { read_files(files).trip }
+
+// As `read_trip`, but keeps the names that were declared.
+pub fn read_files(files: [SourceFile]) -> Reader {
   var reader = Reader {}
   reader.declare_built_ins() catch _ { panic("the built-in names are all different") }
 
@@ -67,7 +70,15 @@ pub fn read_trip(files: [SourceFile]) -> Trip {
   reader.read_pass(statements, :things)
   reader.schedule_whole_trip() catch e { fail Mistakes { messages: [e.message] } }
   reader.read_pass(statements, :plans)
-  reader.trip
+  reader
+}
+
+// Whether one more file with this text would add just this to what we have, with no mistake.
+pub fn Reader.reads_as(self, text: Str, stock: Stock) -> Bool {
+  [statement] = statements_in(SourceFile { name: "", text }) else return false
+  var line = Line(statement.text)
+  found = @stock_in(edit line) catch _ { return false }
+  statement.kind is :stock and line.rest().is_empty() and found == [stock]
 }
 
 fn Reader.declare_built_ins(edit self) {
@@ -175,7 +186,7 @@ fn Reader.read_statement(edit self, statement: Statement) {
     :event => @read_event(edit line)
     :forecast => @read_forecast(edit line)
     :rule => @read_rules(edit line, statement.place)
-    :stock => @read_stock(edit line)
+    :stock => @trip.stock.append(@stock_in(edit line))
   }
 
   line.expect_end()

@@ -126,9 +126,10 @@ fn Reader.scale_by_time(self, edit rule: Rule) {
 
 // we have a stove, 100 g fuel
 // Ann has 2 towels
-fn Reader.read_stock(edit self, edit line: Line) {
+fn Reader.stock_in(self, edit line: Line) -> List<Stock> {
   owners = @owners_called(line.phrase("\"we\", a person or a group"))
   _ = read_verb(edit line, stock_verbs)
+  var stock = List<Stock>()
   for phrase in line.phrases("an item") {
     (name, measure) = @read_measure(phrase)
     (item, quantity) = @quantity_of(name, measure)
@@ -136,8 +137,10 @@ fn Reader.read_stock(edit self, edit line: Line) {
       fail Mistake("{@trip.items[item].name} is packed in whole pieces")
     }
 
-    for owner in owners { @trip.stock.push(Stock { item, owner, amount: quantity }) }
+    for owner in owners { stock.push(Stock { item, owner, amount: quantity }) }
   }
+
+  stock
 }
 
 // "The adults have a tent" may mean one between them, so a group has to say "each".
