@@ -985,3 +985,48 @@ test "leftovers aren't rounded, so the next trip buys just enough" with scenario
     expect lists_for("{oil}\n{left}\ntrip needs 0.667 l oil").contains("[ ] oil  1 l")
   })
 }
+
+fn leftovers_of(statements: [Text]) -> List<Text> {
+  write_file("world", "{family}\n{statements.join("\n")}")
+  run = run_command("world --leftovers")
+  expect run.exit_code == 0 and run.stderr == ""
+  statements_of(run.stdout)
+}
+
+test "the leftovers match the model's" (world: World) with scenarios {
+  with_tool(() => {
+    expect leftovers_of(world.statements()) == model.leftovers(world)
+  })
+}
+
+test "they match when everything is personal, and comes in tubes" (drawn: World) with scenarios {
+  var world = copy drawn
+  for edit item in world.items {
+    item.kind = :consumable
+    item.is_personal = true
+    item.unit = item.unit else :g
+    item.package = item.package else 1
+  }
+
+  with_tool(() => {
+    expect leftovers_of(world.statements()) == model.leftovers(world)
+  })
+}
+
+test "any trip's leftovers are read back as they are" (world: World) with scenarios {
+  others = world.statements().filter(line => line.contains(" have ") or line.contains(" needs "))
+  declarations = world.statements().filter(line => not others.has(line))
+  with_tool(() => expect_read_back("{family}\n{declarations.join("\n")}", others.join("\n")))
+}
+
+test "the same trip again, with its leftovers, buys no gear" (world: World) with scenarios {
+  plans = world.statements().filter(line => not line.contains(" have "))
+  with_tool(() => {
+    lists = printout(plans + leftovers_of(world.statements())).lists
+    shopping_start = lists.find("SHOPPING LIST") else panic("there's no shopping list")
+    for i, item in world.items {
+      is_bought = lists[shopping_start..].any(line => line.starts_with("[ ] item{i} "))
+      expect item.kind is :consumable or not is_bought
+    }
+  })
+}

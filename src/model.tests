@@ -513,3 +513,62 @@ fn tubes_to_buy(shortfalls: [Int], at_home: Int, size: Int) -> Int {
 
   handed_out - at_home / size
 }
+
+// The statements that --leftovers prints.
+pub fn leftovers(world: World) -> List<Text> {
+  var tallies = List<Tally>(), doubts = List.filled(world.rules.size, List<Int>())
+  for _ in world.items { tallies.push(next_tally(world, tallies, edit doubts)) }
+
+  var lines = List<Text>()
+  for owner in [family, 0, 1, 2] {
+    who = people.get(owner).map(name => "{name} has") else "we have"
+    for i, item in world.items {
+      parts = parts_left(item, tallies[i])[owner]
+      if parts != 0 { lines.push("{who} {exact_text(item, parts)} item{i}") }
+    }
+  }
+
+  lines
+}
+
+// Everyone takes what they pack from the family's shelf, and a package is bought when it runs out.
+fn parts_left(item: DrawnItem, tally: Tally) -> List<Int> {
+  var held = List.filled(family + 1, 0)
+  for owner in 0..=family {
+    held[if item.is_personal { owner } else { family }] += item.sixths_owned(owner) * one / 6
+  }
+
+  size = one * (1 + (item.package else 0))
+  is_in_tubes = item.measure() is not none and item.package is not none
+  for owner in 0..=family {
+    while held[owner] < tally.parts_to_pack(item, owner) {
+      if owner == family {
+        held[family] += size
+        continue
+      }
+
+      lacking = tally.parts_to_pack(item, owner) - held[owner]
+      open = held[family] % size
+      taken = if not is_in_tubes { lacking } else if lacking <= open { open } else { size }
+      while held[family] < taken { held[family] += size }
+      held[family] -= taken
+      held[owner] += taken
+    }
+
+    if item.kind is :consumable { held[owner] -= tally.parts_to_use(item, owner) }
+  }
+
+  held
+}
+
+// Only thirds have no exact decimal, since `one` is made of twos and threes.
+fn exact_text(item: DrawnItem, parts: Int) -> Text {
+  common = parts.gcd(one)
+  number = if (one / common) % 3 == 0 {
+    "{parts / common}/{one / common}"
+  } else {
+    "{F64(parts) / F64(one)}"
+  }
+
+  if item.measure() is some(unit) { "{number} {unit.name}" } else { number }
+}

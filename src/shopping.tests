@@ -1,4 +1,5 @@
 import ./helpers { weekend }
+import ./leftovers
 import ./plan
 
 // The statements declare just one item.
@@ -153,4 +154,32 @@ test "so do their margins and spares" (
   short = used * (100 + percent) + (spare.size(units) - at_home.size(units)) * 12_000
   size = package.size(units) * 12_000
   expect packages(statements) == Int(max(short + size - 1, 0) / size)
+}
+
+test "and so does the next trip, from this one's leftovers" (
+  drawn: [Quantity; 5],
+  minutes: MinutesPast,
+  percent: Percent,
+) {
+  base = each("ml", "g")
+  units = KitchenUnit.all.filter(unit => unit.base == base)
+  [package, at_home, daily, hourly, each_time] = drawn
+  listed_in = each(units).name
+  statements = "{us_units}; Sat 8:00-8:{minutes.zero_pad(2)} cook; "
+    + "consumable mix: measured in {listed_in}, {percent}% extra, "
+    + "sold by the pack of {package.written(units)}; "
+    + "trip needs {daily.written(units)} mix per person per day; "
+    + "cook needs {hourly.written(units)} mix per hour, {each_time.written(units)} mix per 7 people"
+  first = weekend("{statements}; we have {at_home.written(units)} mix")
+  left = leftovers.after(first, plan.make(first))[0].amount.exact_text()
+
+  // Each term is multiplied by 840, and then by 100, to keep it whole.
+  used = daily.size(units) * 3 * 45 * (840 / 24)
+    + hourly.size(units) * minutes * (840 / 60)
+    + each_time.size(units) * 3 * (840 / 7)
+  size = package.size(units) * 84_000
+  short = used * (100 + percent) - at_home.size(units) * 84_000
+  still_short = short + used * 100 - max(short + size - 1, 0) / size * size
+  expect packages("{statements}; we have {left} {listed_in} mix")
+    == Int(max(still_short + size - 1, 0) / size)
 }

@@ -75,6 +75,19 @@ expect_line 'canoe +13 '
 expect_line 'filter +31500 '
 expect_line 'match +4980 '  # 73 stoves on 62 days, a tenth more, and one for the spare stove.
 
+# Its leftovers are all the gear that the same camp needs again. Each camper keeps an open tube.
+cat > balm.pack <<'END'
+personal consumable balm: sold by the tube of 5 g
+trip needs 2 g balm
+END
+"$PROGRAM" camp.pack campers.pack outings.pack spares.pack balm.pack --leftovers > out
+expect_line '^we have 502 lamp$'
+expect_line '^Camper499 has 3 towel$'
+expect_line '^Camper499 has 3 g balm$'
+mv out home.pack
+"$PROGRAM" camp.pack campers.pack outings.pack spares.pack balm.pack home.pack --only shopping > out
+[ "$(awk '/\[ \]/ { printf "%s ", $3 }' out)" = "fuel coffee filter match " ]
+
 # A chain of rules that's deeper than any stack.
 awk 'BEGIN {
   print "reusable link0"
@@ -88,6 +101,9 @@ expect_line 'trip needs link0'
 echo "trip needs 2 spare link0" > spare.pack
 "$PROGRAM" camp.pack ann.pack chain.pack spare.pack --only shopping > out
 expect_line 'link100000 +3 '
+
+"$PROGRAM" camp.pack ann.pack chain.pack spare.pack --leftovers > out
+[ "$(grep -c '^we have 3 link' out)" = 100001 ]
 
 # Closing that chain into a circle is a mistake, and no list is printed.
 echo "link100000 needs link0" > circle.pack
