@@ -50,7 +50,13 @@ pub fn whole(count: Count) -> Amount {
   Amount { numerator: count, denominator: 1 }
 }
 
-pub fn Amount.is_zero(self) -> Bool { @numerator == 0 }
+pub fn Amount.is_zero(self) -> Bool {
+  claim every scale: Scale {
+    if scale.fits(self) { result == (scale.parts(self) == 0) }
+  }
+
+  @numerator == 0
+}
 
 pub fn Amount.is_whole(self) -> Bool { @numerator % @denominator == 0 }
 

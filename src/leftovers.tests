@@ -1,9 +1,11 @@
 import ./helpers { weekend }
 import ./plan
+import ./trip { owner_order }
 
 fn left(statements: Str) -> Text {
   trip = weekend(statements)
   after(trip, plan.make(trip))
+    .sorted_by(each => owner_order(each.owner))
     .map(each => {
       owner = each.owner.map(person => trip.people[person]) else "we"
       "{owner} {each.amount.exact_text()} {trip.items[each.item].name}"

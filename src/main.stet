@@ -52,7 +52,7 @@ fn leftovers_text(sources: [SourceFile]) -> Text {
   trip = declared.trip
   planned = plan_or_mistakes(trip)
   left = leftovers.after(trip, planned) catch e { fail too_many_digits(trip, e) }
-  statements = left.map(stock => spelling.statement(declared, stock)) catch e {
+  statements = spelling.statements(declared, left) catch e {
     fail Mistakes { messages: [e.message] }
   }
 

@@ -26,6 +26,14 @@ fn rules_of(wanted: Demand?) -> List<RuleId> { (wanted?.needs else []).map(need 
 
 fn amount_of(wanted: Demand?) -> Amount { wanted?.amount else amount.whole(0) }
 
+pub spec fn Lot.fits(self, scale: Scale) -> Bool {
+  scale.fits(amount_of(@used))
+    and scale.fits(@margin)
+    and scale.fits(amount_of(@spare))
+    and scale.fits(@to_pack)
+    and scale.fits(@to_use)
+}
+
 // Whether `margin` is the item's percentage of `used`, with the denominators multiplied out.
 spec fn is_margin(margin: Amount, item: Item, used: Amount) -> Bool {
   opaque

@@ -116,7 +116,17 @@ spec fn Entry.is_packed_in_full(self, trip: Trip) -> Bool {
     and @lots.all(lot => lot.is_added_up(item) and lot.leaves_spares())
 }
 
+// Whether each item is listed once, is packed and bought in full, and has owners if it's personal.
+pub spec fn Plan.is_ready_for(self, trip: Trip) -> Bool {
+  @entries.all_distinct(entry => entry.item) and every entry in @entries {
+    entry.is_packed_in_full(trip)
+      and entry.is_bought_at_once(trip)
+      and entry.lots.all(lot => (lot.owner is not none) == expand.is_personal(trip, entry.item))
+  }
+}
+
 pub fn make(trip: Trip) -> Plan {
+  claim if succeeds { result.is_ready_for(trip) }
   claim if succeeds {
     result.forgets_nothing(trip) and result.has_complete_spares(trip)
   }

@@ -13,22 +13,22 @@ pub data Purchase {
   short_of_it: List<PersonId> = [],  // Who has too little of a personal item.
 }
 
-spec fn sold_in(item: Item) -> Amount {
+pub spec fn sold_in(item: Item) -> Amount {
   if item.package is some(package) { package.size } else { Amount { numerator: 1, denominator: 1 } }
 }
 
-spec fn fits_all(scale: Scale, item: Item, lots: [Lot], stock: [Stock]) -> Bool {
+pub spec fn fits_all(scale: Scale, item: Item, lots: [Lot], stock: [Stock]) -> Bool {
   scale.fits(sold_in(item))
     and lots.all(lot => scale.fits(lot.to_pack))
     and stock.all(each => scale.fits(each.amount))
 }
 
-spec fn owned(scale: Scale, stock: [Stock], owner: PersonId?) -> Int {
+pub spec fn owned(scale: Scale, stock: [Stock], owner: PersonId?) -> Int {
   stock.sum(each => if each.owner == owner { scale.parts(each.amount) } else { 0 })
 }
 
 // What one person has to pack, beyond what's their own.
-spec fn lacks(scale: Scale, lot: Lot, stock: [Stock]) -> Int {
+pub spec fn lacks(scale: Scale, lot: Lot, stock: [Stock]) -> Int {
   max(scale.parts(lot.to_pack) - owned(scale, stock, lot.owner), 0)
 }
 
@@ -37,6 +37,19 @@ spec fn is_fewest(packages: Int, item: Item, lacking: [Int], at_home: Int, size:
   supply = at_home + packages * size
   goes_round(item, lacking, supply, size)
     and (packages == 0 or not goes_round(item, lacking, supply - size, size))
+}
+
+// Whether some packages, with what's at home, cover all that's to be packed.
+pub spec fn will_do(scale: Scale, packages: Int, item: Item, lots: [Lot], stock: [Stock]) -> Bool {
+  opaque
+  size = scale.parts(sold_in(item))
+  if item.is_personal {
+    lacking = lots.map(lot => lacks(scale, lot, stock))
+    goes_round(item, lacking, owned(scale, stock, none) + packages * size, size)
+  } else {
+    lots.sum(lot => scale.parts(lot.to_pack))
+      <= stock.sum(each => scale.parts(each.amount)) + packages * size
+  }
 }
 
 // Whether a supply gives each person what they lack. A package of something measured isn't split,
@@ -108,6 +121,12 @@ pub fn purchase(item: Item, lots: [Lot], stock: [Stock]) -> Purchase {
     )
   }
 
+  claim every scale: Scale {
+    if succeeds and fits_all(scale, item, lots, stock) {
+      will_do(scale, result.packages, item, lots, stock)
+    }
+  }
+
   needed = amount.total(lots.map(lot => lot.to_pack))
   size = package_size(item)
   if not item.is_personal {
@@ -126,31 +145,156 @@ pub fn purchase(item: Item, lots: [Lot], stock: [Stock]) -> Purchase {
 }
 
 // What has no package is sold in single pieces or units.
-pub fn package_size(item: Item) -> Amount { item.package?.size else amount.whole(1) }
+fn package_size(item: Item) -> Amount { item.package?.size else amount.whole(1) }
+
+// Returns all that's in some packages of the item.
+pub fn contents(item: Item, packages: Count) -> Amount {
+  claim every scale: Scale {
+    if succeeds and scale.fits(sold_in(item)) {
+      scale.fits(result) and scale.parts(result) == packages * scale.parts(sold_in(item))
+    }
+  } by {
+    amount.multiple_in_parts(scale, sold_in(item), packages, result)
+  }
+
+  package_size(item).times(amount.whole(packages))
+}
 
 // Returns how much of a personal item each lot's owner is given, from what's bought and what
 // belongs to nobody. That's what they lack, or the packages that hold it if those aren't split.
 pub fn shares(item: Item, lots: [Lot], stock: [Stock]) -> List<Amount> {
   require item.is_personal
+  claim if succeeds { result.size == lots.size }
+  claim every scale: Scale {
+    if succeeds and fits_all(scale, item, lots, stock) {
+      every i, share in result {
+        scale.fits(share) and scale.parts(share) >= lacks(scale, lots[i], stock)
+      }
+    }
+  }
+
+  // No more is given out than there is.
+  claim every scale: Scale {
+    every packages: Count {
+      if succeeds
+          and fits_all(scale, item, lots, stock)
+          and will_do(scale, packages, item, lots, stock) {
+        result.sum(share => scale.parts(share))
+          <= owned(scale, stock, none) + packages * scale.parts(sold_in(item))
+      }
+    }
+  }
 
   shortfalls = shortfalls_of(lots, stock)
   if not is_package_personal(item) { return shortfalls }
+  unsplit_shares(lots, shortfalls, owned_by(stock, none), package_size(item))
+}
 
-  size = package_size(item)
-  at_home = owned_by(stock, none)
-  gone_from_open = rounded_to_packages(at_home, size).excess_over(at_home)
-  var given = shortfalls.map(short => rounded_to_packages(short, size))
+// Everyone gets full packages, but one person may get the open one in place of their last.
+fn unsplit_shares(
+  lots: [Lot],
+  shortfalls: [Amount],
+  at_home: Amount,
+  size: Amount,
+) -> List<Amount> {
+  require size.numerator > 0, lots.size == shortfalls.size
+  claim if succeeds { result.size == shortfalls.size }
+  claim every scale: Scale {
+    if succeeds
+        and shortfalls.all(each => scale.fits(each))
+        and scale.fits(at_home)
+        and scale.fits(size) {
+      every i, share in result {
+        scale.fits(share) and scale.parts(share) >= scale.parts(shortfalls[i])
+      }
+    }
+  }
+
+  claim every scale: Scale {
+    every packages: Count {
+      if succeeds
+          and shortfalls.all(each => scale.fits(each))
+          and scale.fits(at_home)
+          and scale.fits(size) {
+        supply = scale.parts(at_home) + packages * scale.parts(size)
+        if goes_round_unsplit(
+          shortfalls.map(each => scale.parts(each)),
+          supply,
+          scale.parts(size),
+        ) {
+          result.sum(share => scale.parts(share)) <= supply
+        }
+      }
+    }
+  }
+
+  gone = rounded_to_packages(at_home, size).excess_over(at_home)
+  full = shortfalls.map(short => rounded_to_packages(short, size))
+  prove every scale: Scale {
+    every packages: Count {
+      lacking = shortfalls.map(each => scale.parts(each))
+      supply = scale.parts(at_home) + packages * scale.parts(size)
+      if shortfalls.all(each => scale.fits(each))
+          and scale.fits(at_home)
+          and scale.fits(size)
+          and goes_round_unsplit(lacking, supply, scale.parts(size)) {
+        all_full = full.sum(each => scale.parts(each))
+        all_full - scale.parts(gone) <= supply
+          and (all_full <= supply or any i in 0..full.size {
+            scale.parts(full[i]) - scale.parts(gone) >= scale.parts(shortfalls[i])
+          })
+      }
+    }
+  } by {
+    open_package_goes_round(
+      shortfalls.map(each => scale.parts(each)),
+      scale.parts(at_home),
+      packages,
+      scale.parts(size),
+    )
+  }
+
+  taker = taker_of_open(lots, shortfalls, full, gone) else return full
+  var given = full
+  given[taker] = given[taker].excess_over(gone)
+  given
+}
+
+// Finds the first person in the heading whose full packages would do with `gone` less in one.
+fn taker_of_open(lots: [Lot], shortfalls: [Amount], full: [Amount], gone: Amount) -> Size? {
+  require lots.size == shortfalls.size, full.size == shortfalls.size
+  claim if succeeds and result is some(taker) { taker < full.size }
+  claim every scale: Scale {
+    if succeeds and scale.fits(gone) and every i, short in shortfalls {
+      scale.fits(short) and scale.fits(full[i]) and scale.parts(full[i]) >= scale.parts(short)
+    } {
+      match result {
+        some(taker) =>
+          scale.parts(full[taker]) - scale.parts(gone) >= scale.parts(shortfalls[taker])
+        none => every i, short in shortfalls {
+          scale.parts(full[i]) - scale.parts(gone) < scale.parts(short)
+        }
+      }
+    }
+  }
+
   var takers = List<Size>()
   for position, short in shortfalls {
-    unneeded = given[position].excess_over(short)
-    if gone_from_open.excess_over(unneeded).is_zero() { takers.push(position) }
+    invariant every scale: Scale {
+      every i in 0..position {
+        if takers.is_empty()
+            and scale.fits(gone)
+            and scale.fits(shortfalls[i])
+            and scale.fits(full[i]) {
+          scale.parts(full[i]) - scale.parts(gone) < scale.parts(shortfalls[i])
+        }
+      }
+    }
+
+    if gone.excess_over(full[position].excess_over(short)).is_zero() { takers.push(position) }
   }
 
-  if takers.min_by(position => owner_order(lots[position].owner)) is some(taker) {
-    given[taker] = given[taker].excess_over(gone_from_open)
-  }
-
-  given
+  takers.min_by(position => owner_order(lots[position].owner))
 }
 
 fn shortfalls_of(lots: [Lot], stock: [Stock]) -> List<Amount> {

@@ -2,11 +2,16 @@
 import ./amount
 import ./line { Mistake }
 import ./reader/reader { Reader }
-import ./trip { Stock }
+import ./trip { Stock, owner_order }
+
+// The family's things come first, and then each person's. Each owner's keep their order.
+pub fn statements(declared: Reader, stock: [Stock]) -> List<Text> {
+  stock.sorted_by(each => owner_order(each.owner)).map(each => statement(declared, each))
+}
 
 // The plain spelling comes first, and nearly always does. But "we have 6 pack" is one "6 pack" if
 // that's an item too, so each part has other spellings, and the reader itself judges them.
-pub fn statement(declared: Reader, stock: Stock) -> Text {
+fn statement(declared: Reader, stock: Stock) -> Text {
   item = declared.trip.items[stock.item]
   number = stock.amount.exact_text()
   owners: List<Text> = match stock.owner.map(person => declared.trip.people[person]) {

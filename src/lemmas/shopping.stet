@@ -68,3 +68,26 @@ proof fn fewest_covers_all(packages: Int, item: Item, lacking: [Int], at_home: I
   require is_fewest(packages, item, lacking, at_home, size), packages >= 0, at_home >= 0, size >= 0
   claim lacking.sum() <= at_home + packages * size
 }
+
+// A supply that goes round has full packages for everyone, unless someone can do with the open one.
+proof fn open_package_goes_round(lacking: [Int], at_home: Int, packages: Int, size: Int) {
+  spec supply = at_home + packages * size
+  spec all_full = lacking.sum(each => in_full_packages(each, size))
+  spec gone = in_full_packages(at_home, size) - at_home
+
+  require size > 0, at_home >= 0, packages >= 0, goes_round_unsplit(lacking, supply, size)
+
+  claim all_full - gone <= supply
+  claim all_full <= supply or lacking.any(each => in_full_packages(each, size) - gone >= each)
+
+  sum_scaled(lacking, size, each => each.ceil_div(size), each => in_full_packages(each, size))
+  wanted = lacking.sum(each => each.ceil_div(size))
+  there = at_home.ceil_div(size) + packages
+  prove all_full == wanted * size
+  prove supply == there * size - gone
+  prove 0 <= gone < size
+  prove every each in lacking { in_full_packages(each, size) - each < size }
+  prove wanted * size < (there + 1) * size
+  prove wanted <= there
+  prove wanted == there or wanted * size <= there * size - size
+}
