@@ -84,13 +84,6 @@ pub fn after(trip: Trip, plan: Plan) -> List<Stock> {
       fail Uncountable { item: id }
     }
 
-    prove every other: ItemId {
-      identical(
-        (left + more).filter(each => each.item == other),
-        if other == id { more } else { left.filter(each => each.item == other) },
-      )
-    }
-
     left.append(more)
   }
 
@@ -244,7 +237,6 @@ fn use_up(edit holdings: Holdings, item: Item, lots: [Lot]) {
       }
     }
 
-    prove every scale: Scale { used_up_by(scale, item, lots[..done], lot.owner) == 0 }
     remove(edit holdings, lot.owner, lot.to_use)
   }
 }

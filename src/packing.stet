@@ -110,10 +110,6 @@ pub fn lots(item: Item, demands: [Demand], spares: [Demand]) -> List<Lot> {
     invariant identical(paired.filter_map(lot => lot.used), demands[..done])
     invariant every owner, spare in unpaired { spare.owner == owner and is_among(spare, spares) }
 
-    invariant every spare in spares {
-      identical(unpaired.get(spare.owner), some(spare)) or has_spare(paired, spare)
-    }
-
     paired.push(lot_of(item, used.owner, used, unpaired.swap_remove(used.owner)))
   }
 

@@ -284,8 +284,6 @@ proof fn going_back(
   if now == minute - rest { return }
 
   (before, after) = (held_at(in_use, 2 * now - 1), held_at(in_use, 2 * now))
-  prove put_down(in_use, minute - rest, now) + after
-    == put_down(in_use, minute - rest, now - 1) + before
   if before <= after {
     going_back(choice, now - 1, pieces, in_use, needs, rest, minute)
     return

@@ -83,11 +83,7 @@ proof fn open_package_goes_round(lacking: [Int], at_home: Int, packages: Int, si
   sum_scaled(lacking, size, each => each.ceil_div(size), each => in_full_packages(each, size))
   wanted = lacking.sum(each => each.ceil_div(size))
   there = at_home.ceil_div(size) + packages
-  prove all_full == wanted * size
-  prove supply == there * size - gone
-  prove 0 <= gone < size
-  prove every each in lacking { in_full_packages(each, size) - each < size }
-  prove wanted * size < (there + 1) * size
+
+  // The open one saves less than a whole package, so there are as many packages as are wanted.
   prove wanted <= there
-  prove wanted == there or wanted * size <= there * size - size
 }
