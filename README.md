@@ -7,8 +7,9 @@ Build it with `stet release -o out/packlist`, and try the example, whose output 
     out/packlist examples/camping.pack examples/lake.pack
     out/packlist examples/*.pack --only shopping
     out/packlist examples/*.pack --why mallet
+    out/packlist examples/*.pack --leftovers
 
-`--why` traces an item back to the timetable, or says why it isn't needed. The exit code is 1 for a mistake in the files or an unknown item, 2 for a bad option or an unreadable file, and 3 if the output was lost.
+`--why` traces an item back to the timetable, or says why it isn't needed. `--leftovers` prints what will be at home afterwards, and doesn't go with `--only` or `--why`. The exit code is 1 for a mistake in the files or an unknown item, 2 for a bad option or an unreadable file, and 3 if the output was lost.
 
 ## A small trip
 
@@ -54,6 +55,50 @@ SHOPPING LIST
   [ ] fuel   2 × canister of 230 g  stove: need 400 g, have 100 g
   [ ] towel  1                      swimming: need 2, have 1 (for Ben)
 ```
+
+## Two trips in a row
+
+Keep what we have in a file of its own. Say that the trip above is split into `rules.pack`, with the declarations and rules, `lake.pack`, with the trip, people and timetable, and `home.pack`, with the last line. This saves what will be at home if we buy the shopping list and the trip goes to plan:
+
+    out/packlist rules.pack lake.pack home.pack --leftovers > after-lake.pack
+
+```
+# Lake
+# Fri 2027-07-09 17:00 to Sun 2027-07-11 14:00
+# Ann, Ben
+
+we have 1 stove
+we have 160 g fuel
+Ben has 2 towel
+```
+
+Next weekend is in `river.pack`:
+
+```
+trip River: 2027-07-16 17:00 to 2027-07-17 14:00
+person Ann
+person Ben: swimmer
+Sat 08:00 to 09:30 pancakes
+Sat 10:00 to 11:00 swimming
+```
+
+Plan it with the new file in place of `home.pack`. With both, what we had would count twice.
+
+    out/packlist rules.pack river.pack after-lake.pack --only shopping
+
+```
+River
+Fri 2027-07-16 17:00 to Sat 2027-07-17 14:00
+Ann, Ben
+
+SHOPPING LIST
+
+  [ ] fuel  1 × canister of 230 g  stove: need 300 g, have 160 g
+```
+
+Its own `--leftovers` have the stove, the towels and 90 g of fuel. Save them under a new name, since `>` empties a file before `packlist` can read it.
+
+What's left is what we had, plus all that's in the packages that we buy, less what's used up. Gear, spares and margins aren't used up, and using 2.5 eggs takes 3. An item that isn't personal is the family's, whoever owned it. A personal item stays with whoever it was dealt to, so take out or change the lines of anyone who isn't on the next trip. Amounts are exact, so one may be a fraction such as `2/3 l`. Any warning is kept as a comment.
 
 ## The language
 
@@ -175,7 +220,10 @@ Amounts are exact fractions. If one, or a step in working it out, has too many d
 - **Spares are left over.** They're exactly the most that the spare needs that were found want at one minute, in whole pieces for gear. All of them are still there once the whole count for use has been taken. No rule that says `spare` is counted for use.
 - **Whatever a spare needs is packed, or in a warning.** If a rule applies to a spare while it stands by for someone, some of its item is a spare for them, or is shared or plain personal gear that they have for use. If spares skip the rule, its item is on the list for them anyway, or the rule is among those to warn of.
 - **We buy the fewest packages that will do,** or single pieces or units if there's no package. That's worked out once for each item, from all that's to be packed and all that's at home. What one person owns never covers another's shortfall, and a package of something personal and measured isn't split.
+- **Nothing is lost from the leftovers, or added to them.** Each item's come to exactly what we had, plus all that's in the packages to buy, less a consumable's use. So all the gear is there, even if this trip doesn't need it. Whatever someone packs of a personal item and doesn't use up is theirs afterwards, and they have at least what they owned, less what they used.
 - **Weather is counted exactly:** each minute in which a condition holds counts once, however the forecasts overlap. Multiplying a rate by those minutes is only tested.
+
+Each statement of leftovers is checked on every run, by reading it back before anything is printed.
 
 The rest is only tested:
 
@@ -183,6 +231,7 @@ The rest is only tested:
 - How large each need is and how long it lasts, how many uses a measured consumable has, and that there are no needs beyond those that the rules call for.
 - That spares and margins change nothing in what's counted for use, how much shared gear a spare calls for beyond that, and that one more need never lowers the two together.
 - Warnings about the forecast, that no warning about spares is needless, `--why`, and printing, which includes what the shopping list says about who has a personal item and who lacks it.
+- That nobody is dealt more than they lack, or than the packages that hold it, and who gets an open one. Also the order of the leftovers, that an owner has one line for an item, and that the whole file is read back.
 - That a sound trip gets a plan at all, with no error or crash.
 
-The tests run the command on generated trips, and compare its lists, reasons and warnings with a separate hour-by-hour model. Those trips have three people, four items and whole hours, with spares and margins. They also check the amounts that `--why` gives, the built-in activity `trip`, and that entries with the same times need what they would a minute apart. Rates such as `per day` and `per 7 people` are generated for one consumable, in metric and US units, and for gear they only have examples. The tests also run 500 people for two months, and a chain of 100,000 rules.
+The tests run the command on generated trips, and compare its lists, reasons, warnings and leftovers with a separate hour-by-hour model. Those trips have three people, four items and whole hours, with spares and margins. They also check the amounts that `--why` gives, the built-in activity `trip`, and that entries with the same times need what they would a minute apart. Rates such as `per day` and `per 7 people` are generated for one consumable, in metric and US units, and for gear they only have examples. The tests also run 500 people for two months, and a chain of 100,000 rules.
