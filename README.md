@@ -210,20 +210,22 @@ Activities and forecasts take the same times: `Sat`, `Sat 22:00 to 07:00`, `Fri 
 
 ## What's proved, and what's tested
 
-Amounts are exact fractions. If one, or a step in working it out, has too many digits for 64 bits, the command says so and prints no list. These are proved of every plan that it makes. The proofs begin once the files have been read, and end before the plan is printed.
+Amounts are exact fractions. If one, or a step in working it out, has too many digits for 64 bits, the command says so and prints no list.
 
-- **Nothing is forgotten.** Suppose that at some minute of their event, someone takes part in a rule's activity or needs the item that's its subject for use. If the rule is for them and its weather holds then, some of what it calls for is in the plan, with that rule as a reason. It's for use, unless the rule says `spare`. That goes for chains of any length. Gear that isn't personal, and is counted `per` some people, is for everyone who's using the subject in the same event as one of them, so its own rules reach them all.
-- **Nobody shares a personal item.** Each person who needs one, to use or as a spare, has their own amount of it, and that amount is only for events that they take part in.
-- **Consumables add up.** What's used is the exact sum of the needs for use that were found, and a margin is exactly its share of that. The amount to pack is the use, the margin and the spares, rounded up once to a whole piece if it's counted.
-- **Gear for use is counted at its busiest.** At every moment, the pieces in use are the fewest that meet the needs that were found. The count covers those and the pieces that are still drying, by the item's own drying time. For reusable gear, there's a minute that takes them all.
-- **One more need never lowers the count of shared or plain personal gear for use.** The count is exactly the most that any choice of the needs that were found, none overlapping another, has in use or drying at one minute. Its busiest minute is the first that takes them all.
-- **Spares are left over.** They're exactly the most that the spare needs that were found want at one minute, in whole pieces for gear. All of them are still there once the whole count for use has been taken. No rule that says `spare` is counted for use.
-- **Whatever a spare needs is packed, or in a warning.** If a rule applies to a spare while it stands by for someone, some of its item is a spare for them, or is shared or plain personal gear that they have for use. If spares skip the rule, its item is on the list for them anyway, or the rule is among those to warn of.
-- **We buy the fewest packages that will do,** or single pieces or units if there's no package. That's worked out once for each item, from all that's to be packed and all that's at home. What one person owns never covers another's shortfall, and a package of something personal and measured isn't split.
-- **Nothing is lost from the leftovers, or added to them.** Each item's come to exactly what we had, plus all that's in the packages to buy, less a consumable's use. So all the gear is there, even if this trip doesn't need it. Whatever someone packs of a personal item and doesn't use up is theirs afterwards, and they have at least what they owned, less what they used.
-- **Weather is counted exactly:** each minute in which a condition holds counts once, however the forecasts overlap. Multiplying a rate by those minutes is only tested.
+The rules below are proved of every plan that it makes. The proofs begin once the files have been read, and end before the plan is printed. They show that no need is missed, and that needs are combined rightly. How large each need is, such as a rate times its hours, is only tested.
 
-Each statement of leftovers is checked on every run, by reading it back before anything is printed.
+- **Nothing is forgotten.** If a rule applies to someone's activity, or to an item that they use, its item is in the plan for them, with that rule as a reason. It's for use, unless the rule says `spare`. That goes for chains of any length. A canoe that's counted `per adult` is for everyone in that timetable entry, so its own rules reach the children too. A rule doesn't apply while its weather is unknown.
+- **Nobody shares a personal item.** Each person who needs one, to use or as a spare, has their own amount of it, and that amount is only for what they take part in.
+- **Consumables add up.** What's used is the exact sum of the needs for use, and a margin is exactly its share of that. We pack the use, the margin and the spares, rounded up once to a whole piece if the item is counted.
+- **Gear for use is counted at its busiest.** At every moment, the pieces in use are the fewest that meet the needs. The count covers those and the pieces that are still drying. For reusable gear, there's a minute that takes them all.
+- **One more need for shared or plain personal gear never lowers that item's count for use.** The count is exactly the one described under [Items](#items), and its busiest minute is the first that takes them all. What the item needs in turn can go down, as with the grill that's lit only once.
+- **Spares come on top of what's used.** They're exactly the most that are wanted at one minute, in whole pieces for gear, and are all still there once the exact use is taken away. But a counted consumable's use and spares may share a piece: half an egg to use and half a spare egg are one egg, and none comes home.
+- **Whatever a spare needs is packed, or in a warning.** If a spare's rule applies, its item is a spare too, or is shared or plain personal gear that's already packed for use. If spares skip the rule, some of its item is on the list anyway, however little, or the rule is among those to warn of.
+- **We buy the fewest packages that will do,** or single pieces or units if there's no package. That's worked out once for each item, from all that's to be packed and all that's at home. What one person owns of a personal item never covers another's shortfall. A package of something personal and measured isn't split, and what `we have` of it is taken to be full packages and at most one open one.
+- **Nothing is lost from the leftovers, or added to them.** What's left of each item is exactly what we had, plus all that's in the packages to buy, less what's used up. So all the gear is there, even if this trip doesn't need it. Whatever someone packs of a personal item and doesn't use up is theirs afterwards, and they have at least what they owned, less what they used.
+- **Weather is counted exactly.** Each minute in which a condition holds counts once, however the forecasts overlap.
+
+With `--leftovers`, each statement is checked on every run, by reading it back before anything is printed.
 
 The rest is only tested:
 
@@ -231,7 +233,7 @@ The rest is only tested:
 - How large each need is and how long it lasts, how many uses a measured consumable has, and that there are no needs beyond those that the rules call for.
 - That spares and margins change nothing in what's counted for use, how much shared gear a spare calls for beyond that, and that one more need never lowers the two together.
 - Warnings about the forecast, that no warning about spares is needless, `--why`, and printing, which includes what the shopping list says about who has a personal item and who lacks it.
-- That nobody is dealt more than they lack, or than the packages that hold it, and who gets an open one. Also the order of the leftovers, that an owner has one line for an item, and that the whole file is read back.
+- In the leftovers, that nobody is dealt more of a personal item than they lack, or than the packages that hold it, and who gets an open package. Also their order, that an owner has one line for an item, and that the whole file is read back.
 - That a sound trip gets a plan at all, with no error or crash.
 
 The tests run the command on generated trips, and compare its lists, reasons, warnings and leftovers with a separate hour-by-hour model. Those trips have three people, four items and whole hours, with spares and margins. They also check the amounts that `--why` gives, the built-in activity `trip`, and that entries with the same times need what they would a minute apart. Rates such as `per day` and `per 7 people` are generated for one consumable, in metric and US units, and for gear they only have examples. The tests also run 500 people for two months, and a chain of 100,000 rules.
