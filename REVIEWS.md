@@ -48,3 +48,63 @@ Each of these follows a written rule, and could still leave a family short. All 
 7. **A forecast with only a temperature counts as dry,** so `a raincoat if rain` is left out.
 8. **Two open tubes count as a full one.** `we have 3 g balm` and `we have 2 g balm` cover one person's 5 g, if it's sold by the tube of 5 g.
 9. **Someone who misses a trip loses their things from the leftovers.** `Ben has 2 towel` is a mistake if Ben isn't coming. Taking the line out, as README.md suggests, means that his towels are bought again the time after.
+
+## 2027-01-08, a second look, at 59724d0
+
+Three more bugs, all in reading names. The first two shorten a list with no warning. I found nothing wrong in the arithmetic.
+
+### What I tried
+- About 45 trips by hand: slips of punctuation, names with `of` or a full stop, names in other scripts, rules from one kind of item to another, and the gaps that README.md and NOTES.md name.
+- 1,500 random trips against a minute-by-minute model of my own, with up to nine people, overlapping entries and forecasts, rates, margins and tubes. Some crossed New Year, a leap day or the start of 1970. The fuel to buy, the consumables left over and whether there was a warning all agreed exactly. Gear was never below its busiest minute, but that model leaves out drying.
+- Files in UTF-16 and Latin-1, or with CR endings, which are refused. A byte-order mark with CR LF, and a file name that isn't UTF-8, which work.
+- Camps of up to 500 people, where gear that's needed all trip is also needed by many short entries. See question 8.
+
+Each input below also has `trip T: 2027-07-09 17:00 to 2027-07-11 14:00` and `people Ann, Ben`.
+
+### Bugs
+**1. A comma in place of a declaration's colon loses the property, with no warning.**
+
+```
+activity swimming
+personal towel, dries in 6 hours
+swimming needs a towel
+Sat 10:00 to 11:00 swimming
+Sat 15:00 to 16:00 swimming
+```
+
+This should be a mistake, or else give two towels each, as it does with a colon. Rule 6 says that a mistake never silently shortens a list. The program packs one towel each, and exits with 0. In the same way, `consumable egg, 50% extra` with `trip needs 8 eggs` packs 8 and not 12, and `consumable egg, sold by the box of 6` buys single eggs.
+
+**2. A name with `of` in it can't have its plural at the end, and a rule can miss it for that.**
+
+```
+consumable cream of tomato soup
+shared can opener
+trip needs 2 cream of tomato soups
+a cream of tomato soup needs a can opener
+```
+
+The right answer is two soups and a can opener, since README.md says that regular plurals are understood. The program says `no item called "cream of tomato soups" is declared`, and exits with 1.
+
+Now add that name to the first line, as the message invites. That should be a mistake, as `consumable tomato soup, tomato soups` is. The program packs two soups and no can opener, and exits with 0. Rule 9 says that a rule never misses an item because of a plural.
+
+**3. A name that ends in a full stop is refused, though it's spelled just as it was declared.**
+
+```
+person Cy Jr.
+personal hat
+Cy Jr. has a hat
+```
+
+This should be read, since NOTES.md allows for a name that ends in a full stop. The program says `no person or group called "Cy Jr." is declared`, and exits with 1. It also refuses `Sat hiking with P.J.` after `person P.J.: child`, and `sold by the tin of 4 oz.` after `unit oz. = 28 g`. README.md doesn't say that a full stop at the end of a line is special.
+
+### For the owner to decide
+All but the last exit with 0 and no warning, and could leave a family short.
+
+1. **Six sausages get two buns, if buns are personal.** With `consumable sausage`, `personal consumable bun`, `3 sausages per person` and `a sausage needs a bun`, each person gets one bun. If sausages are personal too, each gets three. Likewise two `reusable` headlamps for Ann get one set of personal batteries. README.md says that a personal item is for each person, but NOTES.md says "a bun for each sausage". Which should win?
+2. **Part of a counted consumable brings only part of what it needs.** `trip needs a cake mix per 8 people` and `a cake mix needs 3 eggs` pack a whole mix and one egg. The leftovers then count the whole mix as used. Should its rules see whole pieces, as gear's do?
+3. **A cool box is cold only at breakfast.** In the example, `milk needs a cool box`. With two breakfasts of 45 minutes, `a cool box uses 2 kg ice per day` packs 125 g, where the whole trip takes 3.75 kg. Should README.md say to write `trip needs a cool box` for whatever stores food?
+4. **Asking for a towel still loses a towel, if it's `reusable`.** With `personal reusable towel: dries in 6 hours` and the swims in bug 1, Ann gets two. Add `Sat swimming with Ann`, and she gets one. A `reusable` radio `per 4 people` that recharges in 6 hours also drops from two to one, when a third person hikes from 09:00 to 17:00 across those two times. Should rule 7 cover reusable gear?
+5. **`per day` doesn't count dates.** `trip needs a pill per day for Ann` packs two for Friday to Sunday. `2 sandwiches per person per day` on a six-hour hike is one sandwich between two. README.md does say that a day is 24 hours. Should there be a way to ask for one on each date?
+6. **A spare canoe can come without its paddles.** With `trip needs a spare canoe, a paddle` and `a canoe needs a paddle per person`, there's one paddle for two people. One gram of fuel on the list hides the warning for a spare stove in the same way. Should every skipped rule be warned of if none of its subject is packed for use?
+7. **Times on a 12-hour clock are taken as they stand.** `daily 6:00 to 7:00 dinner` misses Friday's dinner, and `Sat 10:00 to 2:00 hiking` lasts 16 hours. Should an hour of one digit be a mistake?
+8. **One large camp takes gigabytes.** It has `shared lamp`, `reusable charger`, `trip needs a lamp`, `caving needs 2 lamps` and `a lamp needs 2/3 charger`. Its 500 people cave daily for 62 days, in groups of ten, one after another. That took 5 GB and about 5 s, against 0.4 GB with a whole charger. With groups of four, I stopped it at 8 GB. A fortnight for 100 people is instant. Do camps of that size matter?
