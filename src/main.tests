@@ -1030,3 +1030,28 @@ test "the same trip again, with its leftovers, buys no gear" (world: World) with
     }
   })
 }
+
+// Runs the command on the lake weekend's dates, and returns the mistakes that it prints.
+fn mistakes_for(statements: Str) -> Text {
+  write_file("t.pack", "{lake.lines()[0]}\n{statements}")
+  run = run_command("t.pack")
+  expect run.exit_code == 1 and run.stdout == ""
+  run.stderr.trim_suffix("\n")
+}
+
+test "a comma in place of the colon doesn't lose a towel" with scenarios {
+  statements = """
+    people Ann, Ben
+    activity swimming
+    personal towel, dries in 6 hours
+    swimming needs a towel
+    Sat 10:00 to 11:00 swimming
+    Sat 12:00 to 13:00 swimming
+    """
+  with_tool(() => {
+    expect mistakes_for(statements)
+      == `packlist: t.pack:4: a property follows a colon, so "dries in 6 hours" can't be a name`
+    expect mistakes_for("person Ann\nconsumable egg, 50% extra\ntrip needs 8 eggs")
+      == `packlist: t.pack:3: a property follows a colon, so "50% extra" can't be a name`
+  })
+}
