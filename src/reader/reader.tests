@@ -47,6 +47,59 @@ test "a margin is any number above zero, anywhere among the properties" {
     == [amount.parse(percent), amount.parse(percent)]
 }
 
+table ItemProperty | kind: Str    | text: Str {
+  package          | "consumable" | "sold by the bag of 4"
+  unit             | "consumable" | "Measured In g"
+  margin           | "consumable" | "50% extra"
+  spaced_margin    | "consumable" | "1/2 % EXTRA"
+  drying           | "personal"   | "dries in 6 hours"
+  charging         | "shared"     | "recharges  in a day"
+  resting          | "reusable"   | "ready again in 30 minutes"
+}
+
+// Each place on an item's line where a property might be put.
+const property_places: List<Text> = [
+  "fooHERE",
+  "fooHERE, bar",
+  "bar, fooHERE",
+  "fooHERE: sold by the box of 6",
+  "foo: sold by the boxHERE of 6",
+  "foo: sold by the box of 6HERE",
+]
+
+test "a property takes effect or is pointed out, whatever marks are around it" {
+  property = each(ItemProperty.all)
+  [meant] = trip_of("{property.kind} foo: {property.text}").items else panic("it's one item")
+  before = each(": ", ", ", ",", " ", "; ", ";", ". ", " - ", " (", ", \"", "\u{ff1a}")
+  written = "{before}{property.text}{each("", ".", ")", "\"!")}"
+  statement = "{property.kind} {each(property_places).replace("HERE", written)}"
+  trip = trip_of(statement) catch e {
+    expect e.messages is [message] and message.starts_with("a:1: ")
+    return
+  }
+
+  expect trip.items.any(item => { item == meant or Item { ..item, package: none } == meant })
+}
+
+test "a name may have a percentage, or some of a property's words" {
+  name = each(
+    "2% milk",
+    "extra blanket",
+    "100% extra virgin oil",
+    "blanket extra",
+    "size 2 extra",
+    "% extra",
+    "20% extras",
+    "sundries in a bag",
+    "unsold by now",
+    "dries indoors",
+    "sold-by label",
+    "ready again",
+    "measured rice in bags",
+  )
+  expect trip_of("consumable egg, {name}: 5% extra").items.map(item => item.name) == ["egg", name]
+}
+
 test "a unit may be defined by a later one, but not by itself" {
   trip = trip_of(
     "consumable oil: measured in tsp\nunit tsp = 1/3 tbsp\nunit tbsp = 1/16 cup\nunit cup = 240 ml"
