@@ -19,6 +19,7 @@
 12. Whatever a spare needs is on the packing list or in a warning. For spares, this takes the place of rule 1.
 13. The leftovers can be read back as they are, with the same declarations and people.
 14. No gear that we had or bought is missing from the leftovers.
+15. A property that we wrote on an item's line either takes effect or is pointed out.
 
 ## Other rules that a user would notice
 - A shared thing, such as a lantern, serves everything that needs it at the same time, so its largest need counts and not their sum.
@@ -58,6 +59,7 @@
 - Except in the leftovers, amounts and margins are shown to three decimal places, rounded up. Items are listed in the order of their declarations.
 - If a statement of leftovers would be misread, it's spelled another way: `06 pack` if there's also an item called `6 pack`, `2 cup of rice` or `2 cups rice` if there's one called `cup rice`, `each We has` for a person called We, and with one more full stop after a name that ends in one. If none of those will do, it's a mistake, and nothing is printed.
 - So that several people aren't taken for one, a person's name can't begin with a digit, or have the word `and` or a mark such as `&`, `;`, `/` or `+`. After `people`, a lone name of several words is a mistake too.
+- Marks don't hide a property in a name, so `towel (dries in 6 hours)` and `egg (50% extra)` are mistakes. A package's name can't have a property in it either.
 - Lines end with LF or CR LF. Any other line ending between two statements is a mistake, even after a comment.
 - Statements of what we have add up, but a file that's named twice on the command line counts once.
 - Mistakes in declarations are reported before, and in place of, those in the statements that could depend on them.

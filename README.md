@@ -124,6 +124,8 @@ Properties follow a colon, with commas between them:
 | `20% extra` | A consumable's margin. It may be any number above zero. |
 | `dries in 6 hours`, `recharges in 1 day`, `ready again in 30 minutes` | How long gear is out of action after each use. |
 
+So that a missing colon can't lose a property, an item's name can't contain the words `sold by`, `measured in`, `dries in`, `recharges in` or `ready again in`, or end in a percentage and `extra`. `2% milk` and `100% extra virgin oil` are good names.
+
 For `shared` and plain `personal` gear, we pack the most that any choice of its needs, none overlapping another, would have in use or drying at one minute. So two swims that are close together take two towels, even if the whole `trip` needs a towel too. But the item's own rules see needs that overlap as one use, so a shared grill that's never put down is lit only once. Write `barbecue needs charcoal`, and not `a grill needs charcoal`.
 
 The units are `g`, `kg`, `ml` and `l`. Add your own with `unit cup = 240 ml`.

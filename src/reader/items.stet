@@ -86,6 +86,7 @@ fn Reader.read_items(edit self, edit line: Line) {
   }
 
   item_names = line.phrases("an item's name")
+  for name in item_names { refuse_property_in(name) }
   properties = if line.eat_mark(":") { @read_properties(edit line) } else { Properties {} }
   for name in item_names {
     if @activities.find(name) is not none {
@@ -121,6 +122,38 @@ fn Reader.read_properties(self, edit line: Line) -> Properties {
   }
 }
 
+// The words by which each of those properties is known, apart from a margin.
+const property_words: List<Text> = [
+  "sold by", "measured in", "dries in", "recharges in", "ready again in",
+]
+
+// A property that's taken for a name, or for part of one, would be lost with no warning.
+fn refuse_property_in(name: Str) {
+  lower = name.lower_ascii()
+  if property_words.any(words => has_whole_words(lower, words)) or ends_in_margin(lower) {
+    fail Mistake("a property follows a colon, so \"{name}\" can't be a name")
+  }
+}
+
+// Anything but a letter ends a word, so "towel(dries in" has "dries in" and "sundries in" hasn't.
+fn has_whole_words(name: Str, words: Str) -> Bool {
+  between = name.split_text(words)
+  for after in 1..between.size {
+    sides = [between[after - 1].chars.last(), between[after].chars.first()]
+    if not sides.any(side => side is some(c) and unicode.is_letter(c)) { return true }
+  }
+
+  false
+}
+
+// A mark after it makes no difference, as in "egg (50% extra)".
+fn ends_in_margin(name: Str) -> Bool {
+  bare = unicode.trim_where(name, c => not unicode.is_letter(c) and not unicode.is_digit(c))
+  percentage = bare.strip_suffix("extra") else return false
+  number = percentage.trim().strip_suffix("%") else return false
+  number.trim().chars.last() is some(last) and unicode.is_digit(last)
+}
+
 fn set_once<T>(edit property: T?, take value: T, what: Str) {
   if property is not none { fail Mistake("the {what} is given twice") }
   property = value
@@ -130,6 +163,7 @@ fn set_once<T>(edit property: T?, take value: T, what: Str) {
 fn Reader.read_package(self, phrase: Str) -> (Text, Measure) {
   (name, some(size)) = phrase.cut_text(" of ")
     else fail Mistake("a package has a name and a size, as in: sold by the canister of 230 g")
+  refuse_property_in(name)
   (name, @read_size(size))
 }
 
