@@ -1055,3 +1055,47 @@ test "a comma in place of the colon doesn't lose a towel" with scenarios {
       == `packlist: t.pack:3: a property follows a colon, so "50% extra" can't be a name`
   })
 }
+
+test "a # in a name doesn't lose the coffee, or a child" with scenarios {
+  statements = """
+    people Ann, Ben
+    activity brewing
+    consumable filter #4
+    consumable coffee: measured in g
+    brewing needs a filter #4, 20 g coffee
+    Sat 08:00 to 08:15 brewing
+    """
+  message = `"#" begins a comment: take it out of the name, or put a space after it`
+  with_tool(() => {
+    expect mistakes_for(statements)
+      == "packlist: t.pack:4: {message}\npacklist: t.pack:6: {message}"
+    expect mistakes_for("people Kid #1, Kid #2") == "packlist: t.pack:2: {message}"
+  })
+}
+
+test "a comment may have a number, and a name may have a percentage" with scenarios {
+  statements = """
+    people Ann, Ben
+    #1 rule: bring breakfast
+    consumable 2% milk, 100% extra virgin oil # from shelf #4
+    reusable extra blanket #wool
+    trip needs a 2% milk, a 100% extra virgin oil, an extra blanket
+    """
+  lists = """
+    PACKING LIST
+
+    Gear
+      [ ] extra blanket  1  trip needs an extra blanket
+
+    Supplies
+      [ ] 2% milk                1  trip needs a 2% milk
+      [ ] 100% extra virgin oil  1  trip needs a 100% extra virgin oil
+
+    SHOPPING LIST
+
+      [ ] 2% milk                1  trip: need 1
+      [ ] 100% extra virgin oil  1  trip: need 1
+      [ ] extra blanket          1  trip: need 1
+    """
+  with_tool(() => { expect lists_for(statements) == lists })
+}
