@@ -442,13 +442,13 @@ test "refuses a mistaken rule or stock" {
 const example_rules: [u8] = embed "../../examples/camping.pack"
 const example_trip: [u8] = embed "../../examples/lake.pack"
 
+fn example_statements() -> List<Statement> {
+  statements_in(SourceFile { name: "a", text: concat([example_rules, example_trip]).utf8_lossy() })
+}
+
 // Declarations are left out, since a slip there may just give something an odd name.
 test "a slip in any word of the example's plans is pointed out, with its line" {
-  statements = statements_in(SourceFile {
-    name: "a",
-    text: concat([example_rules, example_trip]).utf8_lossy(),
-  })
-
+  statements = example_statements()
   declarations = statements.filter(one => one.kind.pass != :plans).map(one => one.text).join("\n")
   words = each(statements.filter(one => one.kind.pass == :plans)).text.words().map(word => "{word}")
   expect mistakes_in(words.join(" "), declarations).is_empty()
@@ -458,4 +458,23 @@ test "a slip in any word of the example's plans is pointed out, with its line" {
     expect mistakes_in(slipped.join(" "), declarations) is [message]
       and message.starts_with("a:1: ")
   }
+}
+
+test "a # and a number after any word of the example is pointed out, with its line" {
+  statements = example_statements().map(one => one.text)
+  at = each(0..statements.size)
+  others = (statements[..at] + statements[at + 1..]).join("\n")
+  words = statements[at].words().map(word => "{word}")
+  for position in 0..words.size {
+    var numbered = copy words
+    numbered[position] += [" #4", "#10", "\t#0b", " #２ # two"][(at + position) % 4]
+    expect mistakes_in(numbered.join(" "), others)
+      .any(message => message.starts_with(`a:1: "#" begins a comment`))
+  }
+}
+
+test "any other comment changes nothing" {
+  comment = each("#", "# 4", "#four", "##4", "#-4", "# shelf #4", "#a#4")
+  alone = "{each("", "  ", "\u{feff}", "\u{a0}")}{each(comment, "#1 rule", "#1 #2")}"
+  expect trip_of("{alone}\nshared map{each("", " ")}{comment}") == trip_of("shared map")
 }
