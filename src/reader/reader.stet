@@ -25,6 +25,7 @@ type Pass = words | things | plans
 table StatementKind | pass: Pass {
   unknown           | :words
   several_lines     | :words
+  cut_short         | :words
   unit              | :words
   heading           | :words
   group             | :words
@@ -103,13 +104,16 @@ fn Reader.schedule_whole_trip(edit self) {
 fn statements_in(file: SourceFile) -> List<Statement> {
   var statements = List<Statement>()
   for index, raw in file.text.trim_prefix("\u{feff}").lines() {
-    (code, _) = raw.cut('#')
+    (code, comment) = raw.cut('#')
     text = unicode.words(code).join(" ").trim_suffix(".").trim()
     place = "{file.name}:{index + 1}"
     if has_stray_line_ending(raw) {
       statements.push(Statement { kind: :several_lines, text, place })
     } else if not text.is_empty() {
-      statements.push(Statement { kind: kind_of(text), text, place })
+      // In "filter #4, 20 g coffee", the rest of the line isn't meant as a comment.
+      is_cut_short = comment?.chars.first() is some(first) and unicode.is_digit(first)
+      kind: StatementKind = if is_cut_short { :cut_short } else { kind_of(text) }
+      statements.push(Statement { kind, text, place })
     }
   }
 
@@ -176,6 +180,8 @@ fn Reader.read_statement(edit self, statement: Statement) {
   match statement.kind {
     :unknown => fail line.expected("a declaration, a rule with \"needs\" or a timetable entry")
     :several_lines => fail Mistake("there's a line ending here that isn't LF or CR LF")
+    :cut_short =>
+      fail Mistake(`"#" begins a comment: take it out of the name, or put a space after it`)
     :unit => @read_unit(edit line)
     :heading => @read_heading(edit line)
     :group => @read_groups(edit line)
