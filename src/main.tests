@@ -1099,3 +1099,26 @@ test "a comment may have a number, and a name may have a percentage" with scenar
     """
   with_tool(() => { expect lists_for(statements) == lists })
 }
+
+test "half a spare cartridge isn't burned with the half that's for use" with scenarios {
+  statements = """
+    people Ann, Ben
+    consumable gas cartridge
+    consumable egg: 10% extra
+    personal consumable pill: sold by the box of 4, 10% extra
+    trip needs 1/2 gas cartridge, a spare gas cartridge per 4 people
+    trip needs 2.25 eggs, 1/4 spare egg, a spare egg per 8 people
+    trip needs 1.5 pills, 1/4 spare pill
+    """
+  left = """
+    we have 1 gas cartridge
+    we have 1 egg
+    we have 2 pill
+    Ann has 1 pill
+    Ben has 1 pill
+    """
+  with_tool(() => {
+    expect leftovers_for(statements) == left
+    expect lists_for(statements, "--why egg").contains("\n  3 to use, 1 spare\n")
+  })
+}
