@@ -26,7 +26,8 @@ spec fn used_up_by(scale: Scale, item: Item, lots: [Lot], owner: PersonId?) -> I
 }
 
 // What's left of an item is what we had, plus all that's in the packages, less what's used up.
-// Whatever was packed and not used up comes home to its owner, and nobody loses what was their own.
+// Whatever was packed and not used up comes home to its owner, and that includes every spare.
+// Nobody loses what was their own.
 spec fn is_left(left: [Stock], item: Item, had: [Stock], lots: [Lot], packages: Int) -> Bool {
   opaque
   every scale: Scale {
@@ -37,6 +38,9 @@ spec fn is_left(left: [Stock], item: Item, had: [Stock], lots: [Lot], packages: 
           == total(scale, had) + bought - lots.sum(lot => used_up(scale, item, lot))
         and (every lot in lots {
           owned(scale, left, lot.owner) >= scale.parts(lot.to_pack) - used_up(scale, item, lot)
+            and if lot.spare is some(spare) {
+              owned(scale, left, lot.owner) >= scale.parts(spare.amount)
+            }
         })
         and every owner: PersonId? {
           if item.is_personal and owner is not none {

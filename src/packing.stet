@@ -69,13 +69,14 @@ pub spec fn Lot.is_added_up(self, item: Item) -> Bool {
   }
 }
 
-// Whether the spares are all still there once all that's for use has been taken.
+// Whether the spares are all still there once all that's for use has been taken, with the whole of
+// any piece that's begun.
 pub spec fn Lot.leaves_spares(self) -> Bool {
   opaque
   every scale: Scale {
     if scale.fits(amount_of(@used)) and scale.fits(@margin) and scale.fits(amount_of(@spare)) {
-      scale.parts(@to_pack) - scale.parts(amount_of(@used)) >= scale.parts(amount_of(@spare))
-        and scale.parts(@to_pack) >= scale.parts(@to_use)
+      scale.parts(@to_use) >= scale.parts(amount_of(@used))
+        and scale.parts(@to_pack) - scale.parts(@to_use) >= scale.parts(amount_of(@spare))
     }
   }
 }
