@@ -9,13 +9,13 @@
 2. We never run out: a consumable's needs add up exactly, across the whole trip.
 3. There's enough gear at every moment, counting what's still drying, and apart from spares no more than the busiest moment needs. For shared and plain personal gear, that's the busiest moment of any choice of its needs that don't overlap.
 4. Nobody has to share a personal item.
-5. We buy enough, and not one package too many: rounding up comes once, after all needs are combined.
+5. We buy enough, and not one package too many: rounding up to packages comes once, after all needs are combined.
 6. A mistake in our files is pointed out, and never silently shortens a list.
 7. One more need for shared or plain personal gear never lowers how many of it we pack.
 8. Whoever is in the canoe gets what the canoe's rules call for, however the canoes were counted.
 9. A rule about an item never misses it because of a plural.
 10. Spares and margins never change what's counted for use, so asking for one never shortens a list.
-11. If the trip goes to plan, every spare comes home unused, even after the busiest moment.
+11. If the trip goes to plan, every spare comes home unused, even after the busiest moment, and even if we asked for part of one.
 12. Whatever a spare needs is on the packing list or in a warning. For spares, this takes the place of rule 1.
 13. The leftovers can be read back as they are, with the same declarations and people.
 14. No gear that we had or bought is missing from the leftovers.
@@ -45,7 +45,7 @@
 - One more spare never lowers its own item or takes anything off a list, but it can regroup the other spares, and so lower something further down. If a kettle uses coffee and coffee needs a filter, one spare kettle all trip and a second at breakfast are two filters, while two all trip are one. Once parts of a reusable spare make whole pieces, each has only the weather of its own times.
 - A rule that a spare skips, and whose weather is unknown, is listed with the lines about the forecast only if its item is missing from the packing list.
 - `spare` belongs only in a need. `we have a spare stove` is a mistake, unless an item has that name.
-- A personal consumable's margin is worked out, and rounded up, for each person.
+- A personal consumable's margin and spares are worked out, and rounded up, for each person.
 - Rules that go round in a circle are refused, even if this trip doesn't use them, or they only ask for spares.
 - A timetable entry has to lie within the trip, and a forecast has to overlap it. Whole days and `daily` times are cut to fit.
 - Where forecasts overlap, all of them count. Weather that they don't name is taken not to happen, but a temperature that they don't give is unknown.

@@ -187,9 +187,9 @@ Supplies
                    300 g to use, 160 g spare
 ```
 
-Spares come on top of what's used, for each person if the item is personal. They're never used up or left to dry, so we pack the most that are wanted at one minute. Those wanted together add up, except for `shared` and plain `personal` gear, where the largest need decides. Spare gear is whole pieces of its own.
+Spares come on top of what's used, for each person if the item is personal. They're never used up or left to dry, so we pack the most that are wanted at one minute. Those wanted together add up, except for `shared` and plain `personal` gear, where the largest need decides. Spares of gear, or of a counted consumable, are whole pieces of their own. So half a gas cartridge to use and half a spare are two, and one comes home.
 
-A margin is a share of the exact amount that's used, and calls for nothing. A consumable's use, margin and spares are added before it's rounded up.
+A margin is a share of the exact amount that's used, and calls for nothing. A counted consumable's use and margin are added before they're rounded up, and its spares come on top. Packages are rounded up once, from the total.
 
 A spare comes complete. Its own rules apply, for the times and people that it stands by for, and what they call for is spare too. There are two exceptions:
 
@@ -218,10 +218,10 @@ The rules below are proved of every plan that it makes. The proofs begin once th
 
 - **Nothing is forgotten.** If a rule applies to someone's activity, or to an item that they use, its item is in the plan for them, with that rule as a reason. It's for use, unless the rule says `spare`. That goes for chains of any length. A canoe that's counted `per adult` is for everyone in that timetable entry, so its own rules reach the children too. A rule doesn't apply while its weather is unknown.
 - **Nobody shares a personal item.** Each person who needs one, to use or as a spare, has their own amount of it, and that amount is only for what they take part in.
-- **Consumables add up.** What's used is the exact sum of the needs for use, and a margin is exactly its share of that. We pack the use, the margin and the spares, rounded up once to a whole piece if the item is counted.
+- **Consumables add up.** What's used is the exact sum of the needs for use, and a margin is exactly its share of that. We pack the use and the margin, rounded up once to a whole piece if the item is counted, and then the spares.
 - **Gear for use is counted at its busiest.** At every moment, the pieces in use are the fewest that meet the needs. The count covers those and the pieces that are still drying. For reusable gear, there's a minute that takes them all.
 - **One more need for shared or plain personal gear never lowers that item's count for use.** The count is exactly the one described under [Items](#items), and its busiest minute is the first that takes them all. What the item needs in turn can go down, as with the grill that's lit only once.
-- **Spares come on top of what's used.** They're exactly the most that are wanted at one minute, in whole pieces for gear, and are all still there once the exact use is taken away. But a counted consumable's use and spares may share a piece: half an egg to use and half a spare egg are one egg, and none comes home.
+- **Spares come on top of what's used.** They're exactly the most that are wanted at one minute, rounded up to whole pieces unless the item is measured. They're all in their owner's leftovers, even though a piece that's begun is used up.
 - **Whatever a spare needs is packed, or in a warning.** If a spare's rule applies, its item is a spare too, or is shared or plain personal gear that's already packed for use. If spares skip the rule, some of its item is on the list anyway, however little, or the rule is among those to warn of.
 - **We buy the fewest packages that will do,** or single pieces or units if there's no package. That's worked out once for each item, from all that's to be packed and all that's at home. What one person owns of a personal item never covers another's shortfall. A package of something personal and measured isn't split, and what `we have` of it is taken to be full packages and at most one open one.
 - **Nothing is lost from the leftovers, or added to them.** What's left of each item is exactly what we had, plus all that's in the packages to buy, less what's used up. So all the gear is there, even if this trip doesn't need it. Whatever someone packs of a personal item and doesn't use up is theirs afterwards, and they have at least what they owned, less what they used.

@@ -279,8 +279,8 @@ fn Tally.parts_to_pack(self, item: DrawnItem, owner: Int) -> Int {
   if item.kind is not :consumable { return @parts_to_use(item, owner) + spare.round_up(one) }
 
   used = @needs_of(owner).sum(need => need.parts)
-  parts = used + used * (item.eighths_extra() else 0) / 8 + spare
-  if item.measure() is none { parts.round_up(one) } else { parts }
+  parts = used + used * (item.eighths_extra() else 0) / 8
+  if item.measure() is none { parts.round_up(one) + spare.round_up(one) } else { parts + spare }
 }
 
 fn quantity_text(item: DrawnItem, parts: Int) -> Text {

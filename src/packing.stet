@@ -50,7 +50,8 @@ spec fn rounded_parts(item: Item, parts: Int, scale: Scale) -> Int {
   if item.unit is none { parts.ceil_div(scale.parts_in_one) * scale.parts_in_one } else { parts }
 }
 
-// Whether the use, the margin and the spares are added exactly, and only then rounded up.
+// Whether the use and the margin are added exactly, and only then rounded up. The spares are
+// rounded up by themselves, and come on top.
 pub spec fn Lot.is_added_up(self, item: Item) -> Bool {
   opaque
   used = amount_of(@used)
@@ -58,11 +59,9 @@ pub spec fn Lot.is_added_up(self, item: Item) -> Bool {
   is_margin(@margin, item, used) and every scale: Scale {
     if scale.fits(used) and scale.fits(@margin) and scale.fits(spare) {
       scale.fits(@to_pack)
-        and scale.parts(@to_pack) == rounded_parts(
-          item,
-          scale.parts(used) + scale.parts(@margin) + scale.parts(spare),
-          scale,
-        )
+        and scale.parts(@to_pack)
+          == rounded_parts(item, scale.parts(used) + scale.parts(@margin), scale)
+            + rounded_parts(item, scale.parts(spare), scale)
         and scale.parts(@to_use) == rounded_parts(item, scale.parts(used), scale)
         and scale.parts(@to_use) + scale.parts(@to_spare) == scale.parts(@to_pack)
     }
@@ -141,23 +140,24 @@ fn lot_of(item: Item, owner: PersonId?, take used: Demand?, take spare: Demand?)
   }
 
   margin = margin_on(item, amount_of(used))
-  exact = amount.total([amount_of(used), margin, amount_of(spare)])
-  to_pack = rounded(item, exact)
+  with_margin = amount.total([amount_of(used), margin])
+
+  // Spares are whole pieces of their own, since a piece that's begun doesn't come home.
+  to_pack = amount.total([rounded(item, with_margin), rounded(item, amount_of(spare))])
   to_use = rounded(item, amount_of(used))
   prove every scale: Scale {
-    if scale.fits(amount_of(used)) and scale.fits(margin) and scale.fits(amount_of(spare)) {
-      scale.fits(exact)
-        and scale.parts(exact)
-          == scale.parts(amount_of(used)) + scale.parts(margin) + scale.parts(amount_of(spare))
+    if scale.fits(amount_of(used)) and scale.fits(margin) {
+      scale.fits(with_margin)
+        and scale.parts(with_margin) == scale.parts(amount_of(used)) + scale.parts(margin)
     }
   }
 
   prove every scale: Scale {
     if scale.fits(amount_of(used)) and scale.fits(margin) and scale.fits(amount_of(spare)) {
-      scale.parts(to_use) <= scale.parts(to_pack)
+      scale.parts(to_use) + scale.parts(amount_of(spare)) <= scale.parts(to_pack)
     }
   } by {
-    rounding_keeps_order(item, scale.parts(amount_of(used)), scale.parts(exact), scale)
+    rounding_keeps_order(item, scale.parts(amount_of(used)), scale.parts(with_margin), scale)
   }
 
   Lot { owner, used, spare, margin, to_pack, to_use, to_spare: to_pack.excess_over(to_use) }

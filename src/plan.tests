@@ -24,11 +24,17 @@ test "a spare never dries, and comes on top of what does" {
   expect packed("{rules}; Sat 8:00-9:00 swim; Sat 9:00-10:00 swim") == "2+1 mop"
 }
 
-test "spare gear is whole pieces of its own, but a consumable is rounded up once" {
+test "spares are whole pieces of their own, unless they're measured" {
   rules = "trip needs 1/2 x, 1/4 spare x, 1/4 spare x"
-  expect packed("{each("reusable", "shared")} x; {rules}") == "1+1 x"
-  expect packed("consumable x; {rules}") == "1+0 x"
-  expect packed("consumable x: 1% extra; {rules}") == "1+1 x"
+  expect packed("{each("reusable", "shared", "consumable")} x; {rules}") == "1+1 x"
+  expect packed("consumable x: {each(1, 100)}% extra; {rules}") == "1+1 x"
+  expect packed("consumable x: 101% extra; {rules}") == "1+2 x"
+  expect packed("consumable x: measured in g; trip needs 1/2 g x, 1/4 g spare x") == "0.5+0.25 x"
+}
+
+test "part of a spare consumable still calls for only that part of what it needs" {
+  expect packed("consumable mix, egg; mix needs 4 eggs; trip needs 1/2 spare mix")
+    == "0+1 mix, 0+2 egg"
 }
 
 test "each person has their own spares and margin" {
