@@ -1122,3 +1122,32 @@ test "half a spare cartridge isn't burned with the half that's for use" with sce
     expect lists_for(statements, "--why egg").contains("\n  3 to use, 1 spare\n")
   })
 }
+
+test "two cream of tomato soups bring their can opener" with scenarios {
+  statements = """
+    people Ann, Ben
+    consumable cream of tomato soup
+    shared can opener
+    trip needs 2 cream of tomato soups
+    a cream of tomato soup needs a can opener
+    """
+  lists = """
+    PACKING LIST
+
+    Gear
+      [ ] can opener  1  a cream of tomato soup needs a can opener
+
+    Supplies
+      [ ] cream of tomato soup  2  trip needs 2 cream of tomato soups
+
+    SHOPPING LIST
+
+      [ ] cream of tomato soup  2  trip: need 2
+      [ ] can opener            1  cream of tomato soup: need 1
+    """
+  with_tool(() => {
+    expect lists_for(statements) == lists
+    expect mistakes_for(statements.replace("soup\nshared", "soup, cream of tomato soups\nshared"))
+      == `packlist: t.pack:3: "cream of tomato soups" is already declared, as "cream of tomato soup"`
+  })
+}
