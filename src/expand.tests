@@ -1,3 +1,4 @@
+import arrays
 import ./helpers { weekend }
 import ./reader/reader { Mistakes }
 
@@ -232,6 +233,7 @@ test "a rule applies in the singular and the plural, and no declaration can part
     ("baby", "babies"),
     ("grandchild", "grandchildren"),
     ("game of tag", "games of tag"),
+    ("out of town fair", "out of town fairs"),
   )
   (first, second) = each((one, many), (many, one))
   plans = thing.statements.replace("first", first).replace("second", second)
@@ -257,6 +259,33 @@ test "nor can a second item of any kind, and a rule about an item never misses i
   statements = "shared hat; {each(item_kinds)} {first}; trip needs {second}; {first} needs a hat"
   expect needed(statements).starts_with("1 hat")
   expect needed("{statements}; {each(item_kinds)} {second}") fails Mistakes { messages: [_] }
+}
+
+table Noun | one: Str      | many: Str {
+  soup     | "tomato soup" | "tomato soups"
+  box      | "box"         | "Boxes"
+  berry    | "berry"       | "berries"
+  loaf     | "loaf"        | "loaves"
+}
+
+// A part of a name, and whether it's plural in the declaration, the need and the rule's subject.
+data NamePart { noun: Noun, is_plural: [Bool; 3] }
+
+test "a plural before any \"of\" or at the end changes no amount" (
+  first: NamePart,
+  others: [NamePart?; 3],
+) {
+  parts = [first] + others.filter_map(other => other)
+  [declared, wanted, subject] = arrays.map([0, 1, 2], place => {
+    parts
+      .map(each => if each.is_plural[place] { each.noun.many } else { each.noun.one })
+      .join(" of ")
+  })
+
+  statements = "reusable hat, {declared}; trip needs 2 {wanted}; a {subject} needs 3 hats"
+  expect needed(statements) == "6 hat, 2 {declared}"
+  expect needed("{statements}; consumable {wanted}") fails Mistakes { messages: [_] }
+  expect needed("{statements}; shared {wanted} of tea, tea of {subject}") == "6 hat, 2 {declared}"
 }
 
 // Neither of the two is the other's plural, but the third name could be either of them.
