@@ -13,7 +13,7 @@
 6. A mistake in our files is pointed out, and never silently shortens a list.
 7. One more need for shared or plain personal gear never lowers how many of it we pack.
 8. Whoever is in the canoe gets what the canoe's rules call for, however the canoes were counted.
-9. A rule about an item never misses it because of a plural.
+9. A rule about an item never misses it because of a plural, and a regular plural of an item's name never changes an amount.
 10. Spares and margins never change what's counted for use, so asking for one never shortens a list.
 11. If the trip goes to plan, every spare comes home unused, even after the busiest moment, and even if we asked for part of one.
 12. Whatever a spare needs is on the packing list or in a warning. For spares, this takes the place of rule 1.
@@ -54,6 +54,7 @@
 - What one person owns of a personal item never goes to another. What's under `we have` is dealt out. If it's measured and has a package, that's taken to be full packages and at most one open one.
 - The family's open package of something personal goes to the first person in the heading for whom it takes the place of a full one. If there's nobody like that, it stays the family's.
 - Two items, groups, activities or kinds of weather whose names differ only as singular and plural are a mistake, and so is a person who's named like a group. Two such units are different things.
+- In a name with `of` more than once, a plural may come before any of them, as in `out of date cans of beans`.
 - A name that could be the singular or the plural of two items, as `scarf` is of `scarfs` and `scarves`, is a mistake where it's used. So is a rule's subject that could be an item or an activity.
 - An item with no package is bought in whole pieces or whole units.
 - Except in the leftovers, amounts and margins are shown to three decimal places, rounded up. Items are listed in the order of their declarations.

@@ -102,7 +102,7 @@ What's left is what we had, plus all that's in the packages that we buy, less wh
 
 ## The language
 
-Each line is a statement. They may come in any order and in any number of files, and `#` begins a comment. After a statement, that `#` can't have a digit straight after it, so `filter #4` is a mistake and doesn't cut its line short. Every name has to be declared, so a typo is an error and not a missing stove. A name may have several words, in any case, and regular plurals are understood, except of a person's name. So two items can't differ only as singular and plural, even `glass` and `glasses`: rename one, as in `drinking glass`. A name can't contain `need`, `needs`, `use`, `uses`, `burns`, `has`, `have`, `per`, `for`, `if` or `with`.
+Each line is a statement. They may come in any order and in any number of files, and `#` begins a comment. After a statement, that `#` can't have a digit straight after it, so `filter #4` is a mistake and doesn't cut its line short. Every name has to be declared, so a typo is an error and not a missing stove. A name may have several words, in any case, and regular plurals are understood, except of a person's name. A name with `of` may have its plural before the `of`, at its end, or in both places, as in `cans of beans` and `cream of tomato soups`. So two items can't differ only as singular and plural, even `glass` and `glasses`: rename one, as in `drinking glass`. A name can't contain `need`, `needs`, `use`, `uses`, `burns`, `has`, `have`, `per`, `for`, `if` or `with`.
 
 ### Items
 

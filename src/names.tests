@@ -11,6 +11,12 @@ test "finds a name in any case, singular or plural" {
   }
 }
 
+test "a name may have any number of \"of\"s" {
+  names = numbered(["box of ".repeat(200) + "tea"])
+  expect names.find("boxes of ".repeat(200) + "teas") == 0
+  expect names.find("boxes of ".repeat(200) + "tins") is none
+}
+
 test "an exact match wins" {
   names = numbered(["glass", "glasses"])
   expect names.find("glass") == 0 and names.find("glasses") == 1
