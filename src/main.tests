@@ -1151,3 +1151,35 @@ test "two cream of tomato soups bring their can opener" with scenarios {
       == `packlist: t.pack:3: "cream of tomato soups" is already declared, as "cream of tomato soup"`
   })
 }
+
+test "a load of water is two cases, though c is declared before cs" with scenarios {
+  statements = """
+    people Ann, Ben
+    unit c = 240 ml
+    unit load = 2 cs
+    unit cs = 12 l
+    consumable water: measured in l
+    trip needs 1 load water
+    """
+  lists = """
+    PACKING LIST
+
+    Supplies
+      [ ] water  24 l  trip needs 1 load water
+
+    SHOPPING LIST
+
+      [ ] water  24 l  trip: need 24 l
+    """
+  with_tool(() => { expect lists_for(statements) == lists })
+}
+
+test "units that go round in a circle are quoted, with their lines" with scenarios {
+  circle = "packlist: these units go round in a circle:"
+  with_tool(() => {
+    expect mistakes_for("people Ann, Ben\nunit cup = 16 tbsp\nunit tbsp = 1/16 cup")
+      == "{circle}\n  t.pack:3: unit cup = 16 tbsp\n  t.pack:4: unit tbsp = 1/16 cup"
+    expect mistakes_for("people Ann, Ben\nunit cup = 2 cups")
+      == "{circle}\n  t.pack:3: unit cup = 2 cups"
+  })
+}
