@@ -109,6 +109,77 @@ test "a unit may be defined by a later one, but not by itself" {
     == [`a:1: no unit called "drops" is declared`, `a:2: no unit called "dash" is declared`]
 }
 
+// Several of these could be taken for each other's plural, or for that of a metric unit.
+const unit_names: List<Text> = ["c", "cs", "css", "ls", "load", "loads", "l"]
+const litre = 6
+
+// Each unit but the litre is `count` of the one at `other`. `turn` decides where its line goes.
+data DrawnUnit { count: UpTo6, other: UpTo6, turn: UpTo6, is_in_base: Bool }
+type UpTo6 = Int where 0 <= it <= 6
+
+fn unit_statement(units: [DrawnUnit], at: Int) -> Text {
+  "unit {unit_names[at]} = {2 + units[at].count} {unit_names[units[at].other]}"
+}
+
+// Returns the two files that the units' lines are dealt into.
+fn unit_files(units: [DrawnUnit]) -> (Text, Text) {
+  var base: Text = weekend, text = ""
+  for at in List.filled_by(litre, at => at).sorted_by(at => units[at].turn) {
+    line = "\n{unit_statement(units, at)}"
+    if units[at].is_in_base { base += line } else { text += line }
+  }
+
+  (base, text)
+}
+
+// Returns the units that one is defined by in turn, as far as the litre or a repeat.
+fn units_behind(units: [DrawnUnit], first: Int) -> List<Int> {
+  var behind: List<Int> = [units[first].other]
+  while behind.last() is some(last) and last != litre and not behind.has(units[last].other) {
+    behind.push(units[last].other)
+  }
+
+  behind
+}
+
+test "a unit's size follows the names as they're spelled, in any order of lines and files" (
+  drawn: [DrawnUnit; 6],
+  first: UpTo6,
+) {
+  // Each is defined by the litre or by one that's already been dealt with, so there's no circle.
+  var units = copy drawn, earlier: List<Int> = [litre], sizes = List.filled(litre + 1, 1000)
+  for step in 0..litre {
+    at = (first + step) % litre
+    units[at].other = earlier[drawn[at].other % earlier.size]
+    sizes[at] = (2 + units[at].count) * sizes[units[at].other]
+    earlier.push(at)
+  }
+
+  (base, text) = unit_files(units)
+  items = unit_names.map(name => "\nconsumable {name} oil: measured in {name}").join("")
+  expect trip_of(text + items, base).items.map(item => item.unit?.size)
+    == sizes.map(size => some(amount.whole(size)))
+}
+
+test "just the units that are in a circle are pointed out, once each" (units: [DrawnUnit; 6]) {
+  (base, text) = unit_files(units)
+  var quoted = List<Text>()
+  for message in mistakes_in(text, base) {
+    expect message.lines()[0] == "these units go round in a circle:"
+    for line in message.lines()[1..] { quoted.push(line.trim()) }
+  }
+
+  in_circles = List.filled_by(litre, at => at).filter(at => units_behind(units, at).has(at))
+  expected = in_circles.map(at => {
+    statement = unit_statement(units, at)
+    (file, lines) = if units[at].is_in_base { ("base", base.lines()) } else { ("a", text.lines()) }
+    index = lines.find(statement) else panic("each unit has a line")
+    "{file}:{index + 1}: {statement}"
+  })
+
+  expect quoted.sorted() == expected.sorted()
+}
+
 test "skips comments, full stops, odd spaces and a byte-order mark" {
   trip = trip_of("\u{feff}# Gear\r\n\r\n\tshared road\u{a0} map.  # the new one\r\n")
   expect trip.items.map(item => item.name) == ["road map"]
