@@ -20,6 +20,7 @@
 13. The leftovers can be read back as they are, with the same declarations and people.
 14. No gear that we had or bought is missing from the leftovers.
 15. A property that we wrote on an item's line either takes effect or is pointed out.
+16. The order of our unit lines, or of their files, never changes an amount.
 
 ## Other rules that a user would notice
 - A shared thing, such as a lantern, serves everything that needs it at the same time, so its largest need counts and not their sum.
@@ -47,6 +48,7 @@
 - `spare` belongs only in a need. `we have a spare stove` is a mistake, unless an item has that name.
 - A personal consumable's margin and spares are worked out, and rounded up, for each person.
 - Rules that go round in a circle are refused, even if this trip doesn't use them, or they only ask for spares.
+- A circle of units is one mistake, which quotes just the lines in the circle. A unit that's defined by its own plural, as in `unit cup = 2 cups`, is a circle too.
 - A timetable entry has to lie within the trip, and a forecast has to overlap it. Whole days and `daily` times are cut to fit.
 - Where forecasts overlap, all of them count. Weather that they don't name is taken not to happen, but a temperature that they don't give is unknown.
 - A rule doesn't apply while its weather is unknown. That gets a warning, and the exit code is still 0.

@@ -128,7 +128,7 @@ So that a missing colon can't lose a property, an item's name can't contain the 
 
 For `shared` and plain `personal` gear, we pack the most that any choice of its needs, none overlapping another, would have in use or drying at one minute. So two swims that are close together take two towels, even if the whole `trip` needs a towel too. But the item's own rules see needs that overlap as one use, so a shared grill that's never put down is lit only once. Write `barbecue needs charcoal`, and not `a grill needs charcoal`.
 
-The units are `g`, `kg`, `ml` and `l`. Add your own with `unit cup = 240 ml`.
+The units are `g`, `kg`, `ml` and `l`. Add your own with `unit cup = 240 ml`. One may be defined by another, in any order, so long as they don't go round in a circle. A unit that's declared with just that spelling is always the one that's meant, so `cs` is the plural of `c` only if there's no unit called `cs`.
 
 ### Rules
 

@@ -112,3 +112,9 @@ code=0
 [ "$code" = 1 ]
 [ ! -s list ]
 expect_line 'go round in a circle'
+
+# A long chain of units, each of which is defined by the next.
+awk 'BEGIN { for (i = 0; i < 100000; i++) print "unit u" i " = 1 u" (i + 1) }' > units.pack
+printf 'unit u100000 = 2 g\ntrip needs 230 u0 fuel\n' > sized.pack
+"$PROGRAM" camp.pack ann.pack units.pack sized.pack --why fuel > out
+expect_line ' 460 g  trip needs 230 u0 fuel'

@@ -54,7 +54,9 @@ pub type Reader {
   members: List<Set<PersonId>> = [],
   activities: Names<ActivityId> = names.new("activity"),
   weather: Names<WeatherId> = names.new("weather"),
-  units: Names<Unit> = names.new("unit"),
+  unit_names: Names<Text> = names.new("unit"),  // Each leads to its key in the next two.
+  definitions: Map<Text, Definition> = Map(),   // The units whose sizes aren't worked out yet.
+  units: Map<Text, Unit> = Map(),
   items: Names<ItemId> = names.new("item"),
 }
 
@@ -65,8 +67,7 @@ pub fn read_files(files: [SourceFile]) -> Reader {
   var reader = Reader {}
   reader.declare_built_ins() catch _ { panic("the built-in names are all different") }
 
-  var statements = files.flat_map(file => statements_in(file))
-  reader.take_units(edit statements)
+  statements = files.flat_map(file => statements_in(file))
   reader.read_pass(statements, :words)
   reader.read_pass(statements, :things)
   reader.schedule_whole_trip() catch e { fail Mistakes { messages: [e.message] } }
@@ -153,6 +154,8 @@ fn kind_of(text: Str) -> StatementKind {
   }
 }
 
+const too_many_digits = "a number here has too many digits to work with exactly"
+
 // Reports all of a pass's mistakes. Later passes would mostly repeat them, as missing names.
 fn Reader.read_pass(edit self, statements: [Statement], pass: Pass) {
   var messages = List<Text>()
@@ -161,13 +164,14 @@ fn Reader.read_pass(edit self, statements: [Statement], pass: Pass) {
     @read_statement(statement) catch e {
       message: Text = match e {
         Mistake(mistake) => mistake.message
-        TooLarge(_) => "a number here has too many digits to work with exactly"
+        TooLarge(_) => too_many_digits
       }
 
       messages.push("{statement.place}: {message}")
     }
   }
 
+  if pass is :words { messages.append(@work_out_units()) }
   if not messages.is_empty() { fail Mistakes { messages } }
 }
 
@@ -182,7 +186,7 @@ fn Reader.read_statement(edit self, statement: Statement) {
     :several_lines => fail Mistake("there's a line ending here that isn't LF or CR LF")
     :cut_short =>
       fail Mistake(`"#" begins a comment: take it out of the name, or put a space after it`)
-    :unit => @read_unit(edit line)
+    :unit => @read_unit(edit line, statement)
     :heading => @read_heading(edit line)
     :group => @read_groups(edit line)
     :activity => @read_activities(edit line)

@@ -105,8 +105,15 @@ test "a unit may be defined by a later one, but not by itself" {
     "consumable oil: measured in tsp\nunit tsp = 1/3 tbsp\nunit tbsp = 1/16 cup\nunit cup = 240 ml"
   )
   expect trip.items[0].unit == Unit { name: "tsp", base: "ml", size: amount.whole(5) }
-  expect mistakes_in("unit dash = 2 drops\nunit drop = 1/2 dash")
-    == [`a:1: no unit called "drops" is declared`, `a:2: no unit called "dash" is declared`]
+  expect mistakes_in("unit dash = 2 drops\nunit drop = 1/2 dash") == [
+    "these units go round in a circle:\n  a:1: unit dash = 2 drops\n  a:2: unit drop = 1/2 dash",
+  ]
+}
+
+test "a unit that's defined by a mistaken one isn't blamed for it" {
+  bad = each("unit cs = 12", "unit cs = 12 pints", "unit cs = 999999999999999999 l")
+  expect mistakes_in("unit c = 2 loads\nunit load = 2 cs\n{bad}") is [message]
+    and message.starts_with("a:3: ")
 }
 
 // Several of these could be taken for each other's plural, or for that of a metric unit.
