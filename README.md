@@ -238,4 +238,4 @@ The rest is only tested:
 - In the leftovers, that nobody is dealt more of a personal item than they lack, or than the packages that hold it, and who gets an open package. Also their order, that an owner has one line for an item, and that the whole file is read back.
 - That a sound trip gets a plan at all, with no error or crash.
 
-The tests run the command on generated trips, and compare its lists, reasons, warnings and leftovers with a separate hour-by-hour model. Those trips have three people, four items and whole hours, with spares and margins. They also check the amounts that `--why` gives, the built-in activity `trip`, and that entries with the same times need what they would a minute apart. Rates such as `per day` and `per 7 people` are generated for one consumable, in metric and US units, and for gear they only have examples. The tests also run 500 people for two months, and a chain of 100,000 rules.
+The tests run the command on generated trips, and compare its lists, reasons, warnings and leftovers with a separate hour-by-hour model. Those trips have three people, four items and whole hours, with spares and margins. They also check the amounts that `--why` gives, the built-in activity `trip`, and that entries with the same times need what they would a minute apart. Rates such as `per day` and `per 7 people` are generated for one consumable, in metric and US units, and for gear they only have examples. Other tests put each property at each place on an item's line, and a `#` with a number after each word of the example. They generate names with plurals before each `of` and at the end, and units in any order, some in circles. The tests also run 500 people for two months, and chains of 100,000 rules and units.
