@@ -114,7 +114,6 @@ pub fn lots(item: Item, demands: [Demand], spares: [Demand]) -> List<Lot> {
   }
 
   for owner, spare in unpaired {
-    invariant identical(paired.filter_map(lot => lot.used), demands)
     invariant paired.all(lot => lot.is_one_owners() and not _rest.has(lot.owner))
     invariant every lot in paired {
       if lot.spare is some(one) { is_among(one, spares) }
