@@ -1,4 +1,3 @@
-import arrays
 import ./helpers { weekend }
 import ./reader/reader { Mistakes }
 
@@ -271,17 +270,16 @@ table Noun | one: Str      | many: Str {
 // A part of a name, and whether it's plural in the declaration, the need and the rule's subject.
 data NamePart { noun: Noun, is_plural: [Bool; 3] }
 
+fn name_at(parts: [NamePart], place: Int) -> Text {
+  parts.map(each => if each.is_plural[place] { each.noun.many } else { each.noun.one }).join(" of ")
+}
+
 test "a plural before any \"of\" or at the end changes no amount" (
   first: NamePart,
   others: [NamePart?; 3],
 ) {
   parts = [first] + others.filter_map(other => other)
-  [declared, wanted, subject] = arrays.map([0, 1, 2], place => {
-    parts
-      .map(each => if each.is_plural[place] { each.noun.many } else { each.noun.one })
-      .join(" of ")
-  })
-
+  (declared, wanted, subject) = (name_at(parts, 0), name_at(parts, 1), name_at(parts, 2))
   statements = "reusable hat, {declared}; trip needs 2 {wanted}; a {subject} needs 3 hats"
   expect needed(statements) == "6 hat, 2 {declared}"
   expect needed("{statements}; consumable {wanted}") fails Mistakes { messages: [_] }
