@@ -1,8 +1,9 @@
 import ./reader/reader { SourceFile }
 import ./trip { Trip }
 
-pub const family = """
-  trip Lake: 2027-07-09 17:00 to 2027-07-11 14:00
+pub const lake_dates = "trip Lake: 2027-07-09 17:00 to 2027-07-11 14:00"
+
+pub const people_and_activities = """
   group adult, child
   person Ann: adult
   people Ben, Cy: child
@@ -12,7 +13,7 @@ pub const family = """
 // Reads some statements about the family's weekend, with "; " between them.
 pub fn weekend(statements: Str) -> Trip {
   reader.read_trip([
-    SourceFile { name: "family", text: family },
+    SourceFile { name: "base", text: "{lake_dates}\n{people_and_activities}" },
     SourceFile { name: "a", text: statements.replace("; ", "\n") },
   ])
 }

@@ -1,6 +1,6 @@
 // These run the whole command on a simulated machine.
 import server/scenarios { CommandResult, run_command, write_file }
-import ./helpers { family }
+import ./helpers { lake_dates, people_and_activities }
 import ./model { Printout }
 import ./world { UpTo3, World }
 
@@ -52,8 +52,38 @@ const shopping = """
     [ ] towel  2                      swimming: need 3, have 1 (for Ben)
   """
 
+// Runs a scene on a machine that has the command, and the files "rules" and "lake". Give a test
+// just one scene, since --thorough only damages the inputs of its first.
 fn with_tool(scene: fn()) {
   scenarios.run(main, autostart: false, files: [("rules", rules), ("lake", lake)], scene)
+}
+
+// Writes some files, each a name and its text, and then runs the command.
+fn run(arguments: Str, files: [(Str, Str)] = []) -> CommandResult {
+  for (name, text) in files { write_file(name, text) }
+  run_command(arguments)
+}
+
+// Runs it on t.pack alone, which has the lake weekend's dates and then these statements.
+fn run_on(statements: Str, options: Str = "") -> CommandResult {
+  run("t.pack {options}".trim(), [("t.pack", "{lake_dates}\n{statements}")])
+}
+
+// Runs it on "rules" and "lake", and a third file called "more" that has these statements.
+fn run_lake_with(statements: Str, options: Str = "") -> CommandResult {
+  run("rules lake more {options}".trim(), [("more", statements)])
+}
+
+// Expects that a run succeeded, and returns all that it printed.
+fn output_of(outcome: CommandResult) -> Text {
+  expect outcome.exit_code == 0 and outcome.stderr == ""
+  outcome.stdout
+}
+
+// Returns what `run_on` prints below the heading.
+fn answer_for(statements: Str, options: Str = "") -> Text {
+  output = output_of(run_on(statements, options))
+  output.cut_text("\n\n").1?.trim_suffix("\n") else panic("there's nothing below the heading")
 }
 
 fn printed(parts: [Str]) -> CommandResult { CommandResult { stdout: parts.join("\n\n") + "\n" } }
@@ -64,25 +94,24 @@ fn refused(exit_code: u8, message: Str) -> CommandResult {
 
 test "prints both lists, or just one" with scenarios {
   with_tool(() => {
-    expect run_command("rules lake") == printed([heading, packing, shopping])
-    expect run_command("lake rules --only packing") == printed([heading, packing])
-    expect run_command("lake rules --only shopping") == printed([heading, shopping])
+    expect run("rules lake") == printed([heading, packing, shopping])
+    expect run("lake rules --only packing") == printed([heading, packing])
+    expect run("lake rules --only shopping") == printed([heading, shopping])
   })
 }
 
 test "naming a file twice doesn't double what we have" with scenarios {
+  files: List<(Str, Str)> = [("shed", "we have 100 g fuel"), ("attic", "we have 100 g fuel")]
   with_tool(() => {
-    for name in ["shed", "attic"] { write_file(name, "we have 100 g fuel") }
-    expect run_command("rules lake shed shed ./shed rules") == run_command("rules lake shed")
-    expect run_command("rules lake shed").stdout.contains("need 400 g, have 200 g")
-    expect run_command("rules lake shed attic").stdout.contains("need 400 g, have 300 g")
+    expect run("rules lake shed shed ./shed rules", files) == run("rules lake shed", files)
+    expect run("rules lake shed", files).stdout.contains("need 400 g, have 200 g")
+    expect run("rules lake shed attic", files).stdout.contains("need 400 g, have 300 g")
   })
 }
 
 test "says when there's nothing to pack or buy" with scenarios {
   with_tool(() => {
-    write_file("idle", "{lake.lines()[0]}\npeople Ann, Ben, Cy")
-    expect run_command("idle") == printed([
+    expect run_on("people Ann, Ben, Cy") == printed([
       heading,
       "PACKING LIST",
       "  Nothing to pack.",
@@ -94,73 +123,67 @@ test "says when there's nothing to pack or buy" with scenarios {
 
 test "prints no list if anything is wrong" with scenarios {
   with_tool(() => {
-    write_file("typo", "\nstove needs matches")
-    expect run_command("rules lake typo")
-      == refused(1, `typo:2: no item called "matches" is declared`)
+    expect run_lake_with("\nstove needs matches")
+      == refused(1, `more:2: no item called "matches" is declared`)
 
-    write_file("loop", "fuel needs a stove")
-    expect run_command("rules lake loop") == refused(
+    expect run_lake_with("fuel needs a stove") == refused(
       1,
       "these rules go round in a circle:\n"
-        + "  rules:7: a stove burns 200 g fuel per hour\n  loop:1: fuel needs a stove",
+        + "  rules:7: a stove burns 200 g fuel per hour\n  more:1: fuel needs a stove",
     )
 
-    write_file("huge", "pancakes need 999999999999999999 stoves")
-    expect run_command("rules lake huge")
+    expect run_lake_with("pancakes need 999999999999999999 stoves")
       == refused(1, "the amount of fuel has too many digits to work out exactly")
 
-    write_file("hoard", "we have 9000000000000000000 stoves, 9000000000000000000 stoves")
-    expect run_command("rules lake hoard")
+    hoard = "we have 9000000000000000000 stoves, 9000000000000000000 stoves"
+    expect run_lake_with(hoard)
       == refused(1, "the amount of stove has too many digits to work out exactly")
 
-    expect run_command("rules gone") == refused(2, `"gone": no such file or folder`)
-    expect run_command("").exit_code == 2
+    expect run("rules gone") == refused(2, `"gone": no such file or folder`)
+    expect run("").exit_code == 2
   })
 }
 
 test "warns before the lists if the forecast leaves a rule open" with scenarios {
+  wet = "weather rain\nshared tarp\nstove needs a tarp if rain\nforecast Sat: 20 degrees"
+  warning = """
+    THE LISTS MAY BE SHORT
+    The forecast doesn't say enough at these times:
+      Sun 08:00  stove needs a tarp if rain
+    """
   with_tool(() => {
-    write_file(
-      "wet",
-      "weather rain\nshared tarp\nstove needs a tarp if rain\nforecast Sat: 20 degrees",
-    )
-    warning = """
-      THE LISTS MAY BE SHORT
-      The forecast doesn't say enough at these times:
-        Sun 08:00  stove needs a tarp if rain
-      """
-    expect run_command("rules lake wet") == printed([heading, warning, packing, shopping])
+    expect run_lake_with(wet) == printed([heading, warning, packing, shopping])
   })
 }
 
 test "traces an item back to the timetable" with scenarios {
-  with_tool(() => {
-    fuel = """
-      fuel: pack 400 g; all of these add up
-        Sat 08:00 to 09:00  200 g  a stove burns 200 g fuel per hour (rules:7)
-        Sun 08:00 to 09:00  200 g  a stove burns 200 g fuel per hour (rules:7)
-      fuel: buy 2 × canister of 230 g; need 400 g, have 100 g
+  fuel = """
+    fuel: pack 400 g; all of these add up
+      Sat 08:00 to 09:00  200 g  a stove burns 200 g fuel per hour (rules:7)
+      Sun 08:00 to 09:00  200 g  a stove burns 200 g fuel per hour (rules:7)
+    fuel: buy 2 × canister of 230 g; need 400 g, have 100 g
 
-      stove: pack 1; those at the same time add up
-        Sat 08:00 to 09:00  1  pancakes need a stove (rules:6)
-        Sun 08:00 to 09:00  1  pancakes need a stove (rules:6)
-        busiest on Sat 08:00: 1 in use
-      stove: buy nothing; need 1, have 1
-      """
-    expect run_command("rules lake --why Fuel") == printed([heading, fuel])
-    expect run_command("rules lake --why towels").stdout.contains("towel for Ben: pack 2;")
+    stove: pack 1; those at the same time add up
+      Sat 08:00 to 09:00  1  pancakes need a stove (rules:6)
+      Sun 08:00 to 09:00  1  pancakes need a stove (rules:6)
+      busiest on Sat 08:00: 1 in use
+    stove: buy nothing; need 1, have 1
+    """
+  with_tool(() => {
+    expect run("rules lake --why Fuel") == printed([heading, fuel])
+    expect run("rules lake --why towels").stdout.contains("towel for Ben: pack 2;")
   })
 }
 
 test "says why an item isn't on the list" with scenarios {
+  boat = "reusable canoe, paddle\ncanoe needs 2 paddles"
   with_tool(() => {
-    write_file("boat", "reusable canoe, paddle\ncanoe needs 2 paddles")
-    expect run_command("rules lake boat --why canoe")
+    expect run_lake_with(boat, "--why canoe")
       == printed([heading, "canoe: not needed, since no rule calls for it"])
-    expect run_command("rules lake boat --why paddle").stdout
-      .ends_with("applies to this trip\n  boat:2: canoe needs 2 paddles\n")
-    expect run_command("rules lake --why kite") == refused(1, `no item called "kite" is declared`)
-    expect run_command("rules lake --why fuel --only packing").exit_code == 2
+    expect run_lake_with(boat, "--why paddle").stdout
+      .ends_with("applies to this trip\n  more:2: canoe needs 2 paddles\n")
+    expect run("rules lake --why kite") == refused(1, `no item called "kite" is declared`)
+    expect run("rules lake --why fuel --only packing").exit_code == 2
   })
 }
 
@@ -169,21 +192,24 @@ const example_trip: [u8] = embed "../examples/lake.pack"
 const example_lists: [u8] = embed "../examples/lake.txt"
 
 test "the example gives the lists that are kept beside it" with scenarios {
+  camping = example_rules.utf8_lossy()
+  plans = example_trip.utf8_lossy()
   with_tool(() => {
-    write_file("camping.pack", example_rules)
-    write_file("lake.pack", example_trip)
-    expect run_command("camping.pack lake.pack")
+    expect run("camping.pack lake.pack", [("camping.pack", camping), ("lake.pack", plans)])
       == CommandResult { stdout: example_lists.utf8_lossy() }
   })
 }
 
-// Runs the command, and returns what's below its heading in the form that the model gives it.
-fn printout(statements: [Text]) -> Printout {
-  write_file("world", "{family}\n{statements.join("\n")}")
-  run = run_command("world")
-  expect run.exit_code == 0 and run.stderr == "" and run.stdout.starts_with(heading)
+fn world_output(statements: [Text], options: Str = "") -> Text {
+  output_of(run_on("{people_and_activities}\n{statements.join("\n")}", options))
+}
 
-  lines = run.stdout.lines()
+// Returns what's printed below the heading, in the form that the model gives it.
+fn printout(statements: [Text]) -> Printout {
+  output = world_output(statements)
+  expect output.starts_with(heading)
+
+  lines = output.lines()
   lists_start = lines.find("PACKING LIST") else panic("there's no packing list")
   var lists = List<Text>()
   for line in lines[lists_start..] {
@@ -250,8 +276,7 @@ test "--why gives the model's amounts to pack and to buy" (world: World, item: U
   to_pack = lists[..shopping_start].filter_map(line => line.strip_prefix("[ ] item{item} "))
   to_buy = lists[shopping_start..].filter_map(line => line.strip_prefix("[ ] item{item} "))
   with_tool(() => {
-    write_file("world", "{family}\n{world.statements().join("\n")}")
-    why = run_command("world --why item{item}").stdout
+    why = world_output(world.statements(), "--why item{item}")
     lines = why.lines().filter(line => line.starts_with("item{item}"))
     expect amounts_after(": pack ", lines) == to_pack.map(each => "{each}").sorted()
     expect amounts_after(": buy ", lines).filter(each => each != "nothing")
@@ -283,14 +308,6 @@ fn by_section(lines: [Text]) -> List<Text> {
   rows.sorted()
 }
 
-// Runs the command on the lake weekend's dates, and returns what it prints below the heading.
-fn lists_for(statements: Str, options: Str = "") -> Text {
-  write_file("t.pack", "{lake.lines()[0]}\n{statements}")
-  run = run_command("t.pack {options}".trim())
-  expect run.exit_code == 0 and run.stderr == ""
-  run.stdout.cut_text("\n\n").1?.trim_suffix("\n") else panic("there's nothing below the heading")
-}
-
 test "asking for a towel for the whole trip doesn't lose one" with scenarios {
   statements = """
     person Ann
@@ -313,7 +330,7 @@ test "asking for a towel for the whole trip doesn't lose one" with scenarios {
 
       [ ] towel  2  swimming, trip: need 2 (for Ann)
     """
-  with_tool(() => { expect lists_for(statements) == lists })
+  with_tool(() => { expect answer_for(statements) == lists })
 }
 
 test "a day at the beach takes a second towel only for swims that are close" with scenarios {
@@ -330,7 +347,7 @@ test "a day at the beach takes a second towel only for swims that are close" wit
     everyone has a towel
     """
   with_tool(() => {
-    expect lists_for(statements, "--only shopping")
+    expect answer_for(statements, "--only shopping")
       == "SHOPPING LIST\n\n  [ ] towel  1  swimming, beach: need 4, have 3 (for Ann)"
   })
 }
@@ -359,7 +376,7 @@ test "lamps that are never put down still recharge, but their own rules apply on
     Supplies
       [ ] wipe  2  a lamp uses a wipe (for trip, caving)
     """
-  with_tool(() => { expect lists_for(statements, "--only packing") == list })
+  with_tool(() => { expect answer_for(statements, "--only packing") == list })
 }
 
 test "children in canoes that are counted per adult get life jackets" with scenarios {
@@ -383,7 +400,7 @@ test "children in canoes that are counted per adult get life jackets" with scena
       [ ] cushion      2  canoe: need 2
       [ ] life jacket  4  canoe: need 4 (for Ann, Ben, Cleo, Dev)
     """
-  with_tool(() => { expect lists_for(statements, "--only shopping") == list })
+  with_tool(() => { expect answer_for(statements, "--only shopping") == list })
 }
 
 test "a bike for each child is theirs alone, and so is a tea bag per adult" with scenarios {
@@ -408,7 +425,7 @@ test "a bike for each child is theirs alone, and so is a tea bag per adult" with
       [ ] helmet   2  bike: need 2 (for Cleo, Dev)
       [ ] mug      2  tea bag: need 2 (for Ann, Ben)
     """
-  with_tool(() => { expect lists_for(statements, "--only shopping") == list })
+  with_tool(() => { expect answer_for(statements, "--only shopping") == list })
 }
 
 test "a stove's fuel isn't dropped because stoves are declared too" with scenarios {
@@ -422,8 +439,7 @@ test "a stove's fuel isn't dropped because stoves are declared too" with scenari
     Sat 10:00 to 11:00 cooking
     """
   with_tool(() => {
-    write_file("t.pack", "{lake.lines()[0]}\n{statements}")
-    expect run_command("t.pack") == refused(1, `t.pack:4: "stoves" is already declared, as "stove"`)
+    expect run_on(statements) == refused(1, `t.pack:4: "stoves" is already declared, as "stove"`)
   })
 }
 
@@ -447,7 +463,7 @@ test "two parties at the same time get a filter and a flask each" with scenarios
       [ ] filter  2     coffee: need 2
       [ ] flask   2     coffee: need 2
     """
-  with_tool(() => { expect lists_for(statements, "--only shopping") == list })
+  with_tool(() => { expect answer_for(statements, "--only shopping") == list })
 }
 
 test "two parties with a pot each get a filter each" with scenarios {
@@ -470,7 +486,7 @@ test "two parties with a pot each get a filter each" with scenarios {
       [ ] coffee  40 g  pot: need 40 g
       [ ] filter  2     coffee: need 2
     """
-  with_tool(() => { expect lists_for(statements, "--only shopping") == list })
+  with_tool(() => { expect answer_for(statements, "--only shopping") == list })
 }
 
 test "a margin is added before rounding, and calls for nothing" with scenarios {
@@ -494,35 +510,31 @@ test "a margin is added before rounding, and calls for nothing" with scenarios {
       [ ] bun      16            sausage: need 16
     """
   with_tool(() => {
-    expect lists_for(statements, "--only shopping") == list
-    expect lists_for(statements, "--why sausage").contains("\n  25% extra\n  16 to use, 4 spare\n")
+    expect answer_for(statements, "--only shopping") == list
+    expect answer_for(statements, "--why sausage").contains("\n  25% extra\n  16 to use, 4 spare\n")
   })
 }
 
 test "a margin on gear is a mistake" with scenarios {
   with_tool(() => {
-    write_file(
-      "t.pack",
-      "{lake.lines()[0]}\nperson Ann\nreusable peg: 25% extra\ntrip needs 8 pegs",
-    )
-    expect run_command("t.pack")
+    expect run_on("person Ann\nreusable peg: 25% extra\ntrip needs 8 pegs")
       == refused(1, "t.pack:3: peg is gear, and only a consumable has 25% extra: ask for a spare")
   })
 }
 
 test "--why marks the needs that are spare" with scenarios {
+  fuel = """
+    fuel: pack 450 g; all of these add up, with the most spares at one time on top
+      Sat 08:00 to 09:00       200 g  a stove burns 200 g fuel per hour (rules:7)
+      Sun 08:00 to 09:00       200 g  a stove burns 200 g fuel per hour (rules:7)
+      Sat 08:00 to 09:00  50 g spare  pancakes need 50 g spare fuel (more:1)
+      Sun 08:00 to 09:00  50 g spare  pancakes need 50 g spare fuel (more:1)
+      400 g to use, 50 g spare
+    fuel: buy 2 × canister of 230 g; need 450 g, have 100 g
+    """
   with_tool(() => {
-    write_file("more", "pancakes need 50 g spare fuel")
-    fuel = """
-      fuel: pack 450 g; all of these add up, with the most spares at one time on top
-        Sat 08:00 to 09:00       200 g  a stove burns 200 g fuel per hour (rules:7)
-        Sun 08:00 to 09:00       200 g  a stove burns 200 g fuel per hour (rules:7)
-        Sat 08:00 to 09:00  50 g spare  pancakes need 50 g spare fuel (more:1)
-        Sun 08:00 to 09:00  50 g spare  pancakes need 50 g spare fuel (more:1)
-        400 g to use, 50 g spare
-      fuel: buy 2 × canister of 230 g; need 450 g, have 100 g
-      """
-    expect run_command("rules lake more --why fuel").stdout.starts_with("{heading}\n\n{fuel}\n")
+    expect run_lake_with("pancakes need 50 g spare fuel", "--why fuel").stdout
+      .starts_with("{heading}\n\n{fuel}\n")
   })
 }
 
@@ -555,7 +567,7 @@ test "spare pegs come on top of those in use" with scenarios {
 
       [ ] peg  1 × bag of 10  tent: need 20, have 16
     """
-  with_tool(() => { expect lists_for(statements) == lists })
+  with_tool(() => { expect answer_for(statements) == lists })
 }
 
 test "a spare key may be an item of its own" with scenarios {
@@ -573,7 +585,7 @@ test "a spare key may be an item of its own" with scenarios {
       [ ] key        1  trip needs a key
       [ ] spare key  1  trip needs a spare key
     """
-  with_tool(() => { expect lists_for(statements, "--only packing") == lists })
+  with_tool(() => { expect answer_for(statements, "--only packing") == lists })
 }
 
 test "a spare stove burns no fuel, and shares the lighter" with scenarios {
@@ -610,7 +622,7 @@ test "a spare stove burns no fuel, and shares the lighter" with scenarios {
       [ ] stove  1                      cooking, trip: need 2, have 1
       [ ] fuel   2 × canister of 230 g  stove: need 460 g
     """
-  with_tool(() => { expect lists_for(statements) == lists })
+  with_tool(() => { expect answer_for(statements) == lists })
 }
 
 test "a spare headlamp brings batteries, and a spare towel never dries" with scenarios {
@@ -648,7 +660,7 @@ test "a spare headlamp brings batteries, and a spare towel never dries" with sce
       [ ] headlamp  1  trip needs a headlamp
       [ ] battery   3  a headlamp needs 3 batteries
     """
-  with_tool(() => { expect lists_for(statements, "--only packing") == lists })
+  with_tool(() => { expect answer_for(statements, "--only packing") == lists })
 }
 
 test "a spare sausage brings a bun, and an extra one does not" with scenarios {
@@ -683,7 +695,7 @@ test "a spare sausage brings a bun, and an extra one does not" with scenarios {
       [ ] sausage  22            barbecue: need 22
       [ ] bun      18            sausage: need 18
     """
-  with_tool(() => { expect lists_for(statements) == lists })
+  with_tool(() => { expect answer_for(statements) == lists })
 }
 
 test "a spare canoe brings a rope, but no paddles or life jackets" with scenarios {
@@ -704,7 +716,7 @@ test "a spare canoe brings a rope, but no paddles or life jackets" with scenario
       [ ] rope         3  canoe: need 3
       [ ] life jacket  3  canoe: need 3 (for Ann, Ben, Cy)
     """
-  with_tool(() => { expect lists_for(statements, "--only shopping") == lists })
+  with_tool(() => { expect answer_for(statements, "--only shopping") == lists })
 }
 
 test "warns of the paraffin that a spare lantern would burn" with scenarios {
@@ -737,11 +749,8 @@ test "warns of the paraffin that a spare lantern would burn" with scenarios {
       [ ] mantle  1  a lantern needs a mantle
                      0 to use, 1 spare
     """
-  with_tool(() => { expect lists_for(statements, "--only packing") == lists })
+  with_tool(() => { expect answer_for(statements, "--only packing") == lists })
 }
-
-// Runs --leftovers on the lake weekend's dates, and returns what it prints below the heading.
-fn leftovers_for(statements: Str) -> Text { lists_for(statements, "--leftovers") }
 
 test "one trip's leftovers are what we have for the next" with scenarios {
   kitchen = """
@@ -779,14 +788,13 @@ test "one trip's leftovers are what we have for the next" with scenarios {
     we have 90 g fuel
     """
   with_tool(() => {
-    write_file("t.pack", "{kitchen}\n{first}")
-    run = run_command("t.pack --leftovers")
-    expect run == printed([after_first])
-
-    write_file("rules.pack", kitchen)
-    write_file("home.pack", run.stdout)
-    write_file("next.pack", second)
-    expect run_command("rules.pack home.pack next.pack --leftovers") == printed([after_second])
+    outcome = run("t.pack --leftovers", [("t.pack", "{kitchen}\n{first}")])
+    expect outcome == printed([after_first])
+    expect run("rules.pack home.pack next.pack --leftovers", [
+      ("rules.pack", kitchen),
+      ("home.pack", outcome.stdout),
+      ("next.pack", second),
+    ]) == printed([after_second])
   })
 }
 
@@ -811,7 +819,7 @@ test "spares, margins and the rest of each package are left over" with scenarios
     we have 0.75 l milk
     we have 2 can of beans
     """
-  with_tool(() => { expect leftovers_for(statements) == left })
+  with_tool(() => { expect answer_for(statements, "--leftovers") == left })
 }
 
 test "what isn't personal is left to the family, whoever owned it" with scenarios {
@@ -832,7 +840,7 @@ test "what isn't personal is left to the family, whoever owned it" with scenario
     we have 900 g rice
     we have 12 tea bag
     """
-  with_tool(() => { expect leftovers_for(statements) == left })
+  with_tool(() => { expect answer_for(statements, "--leftovers") == left })
 }
 
 test "the family's leftovers come first, and then each person's" with scenarios {
@@ -854,7 +862,7 @@ test "the family's leftovers come first, and then each person's" with scenarios 
     Ann has 6 contact lens
     Ben has 1 towel
     """
-  with_tool(() => { expect leftovers_for(statements) == left })
+  with_tool(() => { expect answer_for(statements, "--leftovers") == left })
 }
 
 test "a warning before the leftovers is a comment" with scenarios {
@@ -873,56 +881,48 @@ test "a warning before the leftovers is a comment" with scenarios {
 
     we have 1 map
     """
-  with_tool(() => { expect leftovers_for(statements) == left })
+  with_tool(() => { expect answer_for(statements, "--leftovers") == left })
 }
 
 test "with nothing left over, there's only the heading" with scenarios {
   statements = """
-    trip T: 2027-07-09 17:00 to 2027-07-11 14:00
     people Ann, Ben
     consumable egg: sold by the box of 6
     trip needs 3 eggs per person
     """
   with_tool(() => {
-    write_file("t.pack", statements)
-    expect run_command("t.pack --leftovers")
-      == printed(["# T\n# Fri 2027-07-09 17:00 to Sun 2027-07-11 14:00\n# Ann, Ben"])
+    expect run_on(statements, "--leftovers")
+      == printed(["# Lake\n# Fri 2027-07-09 17:00 to Sun 2027-07-11 14:00\n# Ann, Ben"])
   })
 }
 
 test "--leftovers doesn't go with --only or --why" with scenarios {
   with_tool(() => {
-    run = run_command(
-      "rules lake --leftovers {each("--only shopping", "--only packing", "--why fuel")}"
-    )
-    expect run.exit_code == 2 and run.stdout == ""
-    expect run.stderr.contains("--leftovers doesn't go with --only or --why")
+    outcome =
+      run("rules lake --leftovers {each("--only shopping", "--only packing", "--why fuel")}")
+    expect outcome.exit_code == 2 and outcome.stdout == ""
+    expect outcome.stderr.contains("--leftovers doesn't go with --only or --why")
   })
 }
 
 test "prints no leftovers if anything is wrong" with scenarios {
+  bad = each("stove needs matches", "fuel needs a stove")
   with_tool(() => {
-    write_file("bad", each("stove needs matches", "fuel needs a stove"))
-    expect run_command("rules lake bad --leftovers") == run_command("rules lake bad")
+    expect run_lake_with(bad, "--leftovers") == run_lake_with(bad)
 
-    write_file("hoard", "shared sled\nwe have 9000000000000000000 sleds, 9000000000000000000 sleds")
-    expect run_command("rules lake hoard") == printed([heading, packing, shopping])
-    expect run_command("rules lake hoard --leftovers")
+    hoard = "shared sled\nwe have 9000000000000000000 sleds, 9000000000000000000 sleds"
+    expect run_lake_with(hoard) == printed([heading, packing, shopping])
+    expect run_lake_with(hoard, "--leftovers")
       == refused(1, "the amount of sled has too many digits to work out exactly")
   })
 }
 
 // Saves the leftovers, and checks that a trip that needs nothing leaves them just as they are.
 fn expect_read_back(declarations: Str, others: Str) {
-  write_file("declared", declarations)
-  write_file("others", others)
-  run = run_command("declared others --leftovers")
-  expect run.exit_code == 0 and run.stderr == ""
-
-  write_file("home", run.stdout)
-  again = run_command("declared home --leftovers")
-  expect again.exit_code == 0 and again.stderr == ""
-  expect statements_of(again.stdout) == statements_of(run.stdout)
+  declared = "{lake_dates}\n{declarations}"
+  left = output_of(run("declared others --leftovers", [("declared", declared), ("others", others)]))
+  again = output_of(run("declared home --leftovers", [("declared", declared), ("home", left)]))
+  expect statements_of(again) == statements_of(left)
 }
 
 fn statements_of(leftovers: Str) -> List<Text> {
@@ -963,15 +963,14 @@ test "leftovers are spelled another way only where they'd be misread" with scena
     An Li has 1 towel
     """
   with_tool(() => {
-    expect leftovers_for("{declarations}\n{had}") == left
-    expect_read_back("{lake.lines()[0]}\n{declarations}", had)
+    expect answer_for("{declarations}\n{had}", "--leftovers") == left
+    expect_read_back(declarations, had)
   })
 }
 
 test "leftovers that can't be spelled are a mistake, and not a wrong file" with scenarios {
   with_tool(() => {
-    write_file("packs", "reusable pack, 6 pack, 06 pack\nwe have 2 packs, 4 packs")
-    expect run_command("rules lake packs --leftovers")
+    expect run_lake_with("reusable pack, 6 pack, 06 pack\nwe have 2 packs, 4 packs", "--leftovers")
       == refused(1, `"we have 6 pack" would be misread: rename what it's mistaken for`)
   })
 }
@@ -979,24 +978,19 @@ test "leftovers that can't be spelled are a mistake, and not a wrong file" with 
 test "leftovers aren't rounded, so the next trip buys just enough" with scenarios {
   oil = "person Ann\nconsumable oil: measured in l"
   with_tool(() => {
-    left = leftovers_for("{oil}\ntrip needs 1/3 l oil")
+    left = answer_for("{oil}\ntrip needs 1/3 l oil", "--leftovers")
     expect left == "we have 2/3 l oil"
-    expect lists_for("{oil}\n{left}\ntrip needs 2/3 l oil").ends_with("Nothing to buy.")
-    expect lists_for("{oil}\n{left}\ntrip needs 0.667 l oil").contains("[ ] oil  1 l")
+    expect answer_for("{oil}\n{left}\ntrip needs 2/3 l oil").ends_with("Nothing to buy.")
+    expect answer_for("{oil}\n{left}\ntrip needs 0.667 l oil").contains("[ ] oil  1 l")
   })
 }
 
-fn leftovers_of(statements: [Text]) -> List<Text> {
-  write_file("world", "{family}\n{statements.join("\n")}")
-  run = run_command("world --leftovers")
-  expect run.exit_code == 0 and run.stderr == ""
-  statements_of(run.stdout)
+fn leftover_statements(world: World) -> List<Text> {
+  statements_of(world_output(world.statements(), "--leftovers"))
 }
 
 test "the leftovers match the model's" (world: World) with scenarios {
-  with_tool(() => {
-    expect leftovers_of(world.statements()) == model.leftovers(world)
-  })
+  with_tool(() => { expect leftover_statements(world) == model.leftovers(world) })
 }
 
 test "they match when everything is personal, and comes in tubes" (drawn: World) with scenarios {
@@ -1008,35 +1002,27 @@ test "they match when everything is personal, and comes in tubes" (drawn: World)
     item.package = item.package else 1
   }
 
-  with_tool(() => {
-    expect leftovers_of(world.statements()) == model.leftovers(world)
-  })
+  with_tool(() => { expect leftover_statements(world) == model.leftovers(world) })
 }
 
 test "any trip's leftovers are read back as they are" (world: World) with scenarios {
   others = world.statements().filter(line => line.contains(" have ") or line.contains(" needs "))
   declarations = world.statements().filter(line => not others.has(line))
-  with_tool(() => expect_read_back("{family}\n{declarations.join("\n")}", others.join("\n")))
+  with_tool(() => {
+    expect_read_back("{people_and_activities}\n{declarations.join("\n")}", others.join("\n"))
+  })
 }
 
 test "the same trip again, with its leftovers, buys no gear" (world: World) with scenarios {
   plans = world.statements().filter(line => not line.contains(" have "))
   with_tool(() => {
-    lists = printout(plans + leftovers_of(world.statements())).lists
+    lists = printout(plans + leftover_statements(world)).lists
     shopping_start = lists.find("SHOPPING LIST") else panic("there's no shopping list")
     for i, item in world.items {
       is_bought = lists[shopping_start..].any(line => line.starts_with("[ ] item{i} "))
       expect item.kind is :consumable or not is_bought
     }
   })
-}
-
-// Runs the command on the lake weekend's dates, and returns the mistakes that it prints.
-fn mistakes_for(statements: Str) -> Text {
-  write_file("t.pack", "{lake.lines()[0]}\n{statements}")
-  run = run_command("t.pack")
-  expect run.exit_code == 1 and run.stdout == ""
-  run.stderr.trim_suffix("\n")
 }
 
 test "a comma in place of the colon doesn't lose a towel" with scenarios {
@@ -1049,10 +1035,10 @@ test "a comma in place of the colon doesn't lose a towel" with scenarios {
     Sat 12:00 to 13:00 swimming
     """
   with_tool(() => {
-    expect mistakes_for(statements)
-      == `packlist: t.pack:4: a property follows a colon, so "dries in 6 hours" can't be a name`
-    expect mistakes_for("person Ann\nconsumable egg, 50% extra\ntrip needs 8 eggs")
-      == `packlist: t.pack:3: a property follows a colon, so "50% extra" can't be a name`
+    expect run_on(statements)
+      == refused(1, `t.pack:4: a property follows a colon, so "dries in 6 hours" can't be a name`)
+    expect run_on("person Ann\nconsumable egg, 50% extra\ntrip needs 8 eggs")
+      == refused(1, `t.pack:3: a property follows a colon, so "50% extra" can't be a name`)
   })
 }
 
@@ -1067,9 +1053,8 @@ test "a # in a name doesn't lose the coffee, or a child" with scenarios {
     """
   message = `"#" begins a comment: take it out of the name, or put a space after it`
   with_tool(() => {
-    expect mistakes_for(statements)
-      == "packlist: t.pack:4: {message}\npacklist: t.pack:6: {message}"
-    expect mistakes_for("people Kid #1, Kid #2") == "packlist: t.pack:2: {message}"
+    expect run_on(statements) == refused(1, "t.pack:4: {message}\npacklist: t.pack:6: {message}")
+    expect run_on("people Kid #1, Kid #2") == refused(1, "t.pack:2: {message}")
   })
 }
 
@@ -1097,7 +1082,7 @@ test "a comment may have a number, and a name may have a percentage" with scenar
       [ ] 100% extra virgin oil  1  trip: need 1
       [ ] extra blanket          1  trip: need 1
     """
-  with_tool(() => { expect lists_for(statements) == lists })
+  with_tool(() => { expect answer_for(statements) == lists })
 }
 
 test "half a spare cartridge isn't burned with the half that's for use" with scenarios {
@@ -1118,8 +1103,8 @@ test "half a spare cartridge isn't burned with the half that's for use" with sce
     Ben has 1 pill
     """
   with_tool(() => {
-    expect leftovers_for(statements) == left
-    expect lists_for(statements, "--why egg").contains("\n  3 to use, 1 spare\n")
+    expect answer_for(statements, "--leftovers") == left
+    expect answer_for(statements, "--why egg").contains("\n  3 to use, 1 spare\n")
   })
 }
 
@@ -1146,9 +1131,12 @@ test "two cream of tomato soups bring their can opener" with scenarios {
       [ ] can opener            1  cream of tomato soup: need 1
     """
   with_tool(() => {
-    expect lists_for(statements) == lists
-    expect mistakes_for(statements.replace("soup\nshared", "soup, cream of tomato soups\nshared"))
-      == `packlist: t.pack:3: "cream of tomato soups" is already declared, as "cream of tomato soup"`
+    expect answer_for(statements) == lists
+    expect run_on(statements.replace("soup\nshared", "soup, cream of tomato soups\nshared"))
+      == refused(
+        1,
+        `t.pack:3: "cream of tomato soups" is already declared, as "cream of tomato soup"`,
+      )
   })
 }
 
@@ -1171,15 +1159,15 @@ test "a load of water is two cases, though c is declared before cs" with scenari
 
       [ ] water  24 l  trip: need 24 l
     """
-  with_tool(() => { expect lists_for(statements) == lists })
+  with_tool(() => { expect answer_for(statements) == lists })
 }
 
 test "units that go round in a circle are quoted, with their lines" with scenarios {
-  circle = "packlist: these units go round in a circle:"
+  circle = "these units go round in a circle:"
   with_tool(() => {
-    expect mistakes_for("people Ann, Ben\nunit cup = 16 tbsp\nunit tbsp = 1/16 cup")
-      == "{circle}\n  t.pack:3: unit cup = 16 tbsp\n  t.pack:4: unit tbsp = 1/16 cup"
-    expect mistakes_for("people Ann, Ben\nunit cup = 2 cups")
-      == "{circle}\n  t.pack:3: unit cup = 2 cups"
+    expect run_on("people Ann, Ben\nunit cup = 16 tbsp\nunit tbsp = 1/16 cup")
+      == refused(1, "{circle}\n  t.pack:3: unit cup = 16 tbsp\n  t.pack:4: unit tbsp = 1/16 cup")
+    expect run_on("people Ann, Ben\nunit cup = 2 cups")
+      == refused(1, "{circle}\n  t.pack:3: unit cup = 2 cups")
   })
 }
