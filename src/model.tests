@@ -1,5 +1,5 @@
-// A model of the whole command, which main.tests compares with what's printed. It steps through the
-// trip an hour at a time, and uses none of the program's code.
+// A model of the whole command, which command/generated.tests compares with what's printed. It
+// steps through the trip an hour at a time, and uses none of the program's code.
 import ./world {
   DrawnForecast, DrawnItem, DrawnRule, DrawnTest, Hours, Whom, World, activities, family, hours,
   people, time_text,
