@@ -1,5 +1,7 @@
+// The weekend on which most tests try a few statements.
+import ./expand
 import ./reader/reader { SourceFile }
-import ./trip { Trip }
+import ./trip { ItemId, Trip }
 
 pub const lake_dates = "trip Lake: 2027-07-09 17:00 to 2027-07-11 14:00"
 
@@ -16,4 +18,19 @@ pub fn weekend(statements: Str) -> Trip {
     SourceFile { name: "base", text: "{lake_dates}\n{people_and_activities}" },
     SourceFile { name: "a", text: statements.replace("; ", "\n") },
   ])
+}
+
+// Lists what those statements call for, to use, as in "1 stove, 2 towel (Ann)".
+pub fn needed(statements: Str) -> Text {
+  trip = weekend(statements)
+  expansion = expand.expand(trip)
+  var found = List<Text>()
+  for id: ItemId, item in trip.items {
+    for each in expansion.demands[id] {
+      owner = each.owner.map(person => " ({trip.people[person]})") else ""
+      found.push("{each.amount} {item.name}{owner}")
+    }
+  }
+
+  found.join(", ")
 }
