@@ -6,7 +6,7 @@ test "reads whole numbers, decimals and fractions" {
   expect parse("2/6") == ratio(1, 3)
 }
 
-test "refuses anything else" {
+test "refuses what isn't a whole number, a decimal or a fraction" {
   expect parse(each("", "-1", "1/0", "1.", "1.2.3", "1/2/3", "1.5/2", "9223372036854775808"))
     is none
 }

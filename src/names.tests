@@ -20,7 +20,7 @@ test "a name may have any number of \"of\"s" {
   expect names.find("boxes of ".repeat(200) + "tins") is none
 }
 
-test "an exact match wins" {
+test "an exact name wins over another's plural" {
   names = numbered(["glass", "glasses"])
   expect names.find("glass") == 0 and names.find("glasses") == 1
 }
@@ -71,7 +71,7 @@ test "a rule applies in the singular and the plural, and no declaration can part
 
 const item_kinds: List<Text> = ["shared", "reusable", "consumable", "personal"]
 
-test "nor can a second item of any kind, and a rule about an item never misses it" {
+test "an item's plural can't be declared as another item, and its rules never miss it" {
   (one, many) = each(
     ("stove", "Stoves"),
     ("glass", "glasses"),
@@ -128,7 +128,7 @@ test "a rule that could be about either of two things is refused" {
   }
 }
 
-test "nor can one part a built-in name from its plural" {
+test "a built-in name can't be declared again in the plural" {
   expect needed(each("group people", "group persons", "activity trips")) fails Mistakes { .. }
 }
 

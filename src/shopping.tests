@@ -135,7 +135,7 @@ test "everyday amounts get an exact answer in any mix of metric and US units" (
 
 type Percent = Int where 1 <= it <= 100
 
-test "so do their margins and spares" (
+test "everyday amounts with margins and spares get an exact answer in any mix of units" (
   drawn: [Quantity; 5],
   minutes: MinutesPast,
   percent: Percent,
@@ -156,7 +156,7 @@ test "so do their margins and spares" (
   expect packages(statements) == Int(max(short + size - 1, 0) / size)
 }
 
-test "and so does the next trip, from this one's leftovers" (
+test "the next trip gets an exact answer from this one's leftovers, in any mix of units" (
   drawn: [Quantity; 5],
   minutes: MinutesPast,
   percent: Percent,

@@ -40,20 +40,21 @@ test "the printed lists and warnings match the model's" (world: World) with scen
   with_tool(() => { expect printout(world.statements()) == model.printout(world) })
 }
 
-test "they match when everything is crowded into one afternoon" (drawn: World) with scenarios {
+test "the lists match the model's on one crowded afternoon" (drawn: World) with scenarios {
   var world = copy drawn
   for edit event in world.events { event.time.form = :saturday }
   with_tool(() => { expect printout(world.statements()) == model.printout(world) })
 }
 
-test "they match when entries have the same times" (drawn: World) with scenarios {
+test "the lists match the model's when entries have the same times" (drawn: World) with scenarios {
   var world = copy drawn
   for edit event in world.events { event.time = drawn.events[event.time.start % 2].time }
   with_tool(() => { expect printout(world.statements()) == model.printout(world) })
 }
 
 // Most drawn rules go by people, so spares would seldom get far.
-test "they match when spares call for chains of things" (drawn: World) with scenarios {
+test "the lists match the model's when spares call for chains of things" (drawn: World)
+    with scenarios {
   var world = copy drawn
   for position, edit rule in world.rules {
     if rule.item_behind() is none {
@@ -122,7 +123,9 @@ test "the leftovers match the model's" (world: World) with scenarios {
   with_tool(() => { expect leftover_statements(world) == model.leftovers(world) })
 }
 
-test "they match when everything is personal, and comes in tubes" (drawn: World) with scenarios {
+test "the leftovers match the model's when everything is personal, and comes in tubes" (
+  drawn: World,
+) with scenarios {
   var world = copy drawn
   for edit item in world.items {
     item.kind = :consumable

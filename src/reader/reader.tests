@@ -1,4 +1,4 @@
-const weekend = """
+const base_statements = """
   trip Lake: 2027-07-09 17:00 to 2027-07-11 14:00
   group child, dog
   person Ann
@@ -6,11 +6,11 @@ const weekend = """
   activity swim, sleep
   """
 
-fn trip_of(text: Str, base: Str = weekend) -> Trip {
+fn trip_of(text: Str, base: Str = base_statements) -> Trip {
   read_trip([SourceFile { name: "base", text: base }, SourceFile { name: "a", text }])
 }
 
-fn mistakes_in(text: Str, base: Str = weekend) -> List<Text> {
+fn mistakes_in(text: Str, base: Str = base_statements) -> List<Text> {
   _ = trip_of(text, base) catch e { return e.messages }
   []
 }
@@ -121,16 +121,16 @@ const unit_names: List<Text> = ["c", "cs", "css", "ls", "load", "loads", "l"]
 const litre = 6
 
 // Each unit but the litre is `count` of the one at `other`. `turn` decides where its line goes.
-data DrawnUnit { count: UpTo6, other: UpTo6, turn: UpTo6, is_in_base: Bool }
+data DrawnDefinition { count: UpTo6, other: UpTo6, turn: UpTo6, is_in_base: Bool }
 type UpTo6 = Int where 0 <= it <= 6
 
-fn unit_statement(units: [DrawnUnit], at: Int) -> Text {
+fn unit_statement(units: [DrawnDefinition], at: Int) -> Text {
   "unit {unit_names[at]} = {2 + units[at].count} {unit_names[units[at].other]}"
 }
 
 // Returns the two files that the units' lines are dealt into.
-fn unit_files(units: [DrawnUnit]) -> (Text, Text) {
-  var base: Text = weekend, text = ""
+fn unit_files(units: [DrawnDefinition]) -> (Text, Text) {
+  var base: Text = base_statements, text = ""
   for at in List.filled_by(litre, at => at).sorted_by(at => units[at].turn) {
     line = "\n{unit_statement(units, at)}"
     if units[at].is_in_base { base += line } else { text += line }
@@ -140,7 +140,7 @@ fn unit_files(units: [DrawnUnit]) -> (Text, Text) {
 }
 
 // Returns the units that one is defined by in turn, as far as the litre or a repeat.
-fn units_behind(units: [DrawnUnit], first: Int) -> List<Int> {
+fn units_behind(units: [DrawnDefinition], first: Int) -> List<Int> {
   var behind: List<Int> = [units[first].other]
   while behind.last() is some(last) and last != litre and not behind.has(units[last].other) {
     behind.push(units[last].other)
@@ -150,7 +150,7 @@ fn units_behind(units: [DrawnUnit], first: Int) -> List<Int> {
 }
 
 test "a unit's size follows the names as they're spelled, in any order of lines and files" (
-  drawn: [DrawnUnit; 6],
+  drawn: [DrawnDefinition; 6],
   first: UpTo6,
 ) {
   // Each is defined by the litre or by one that's already been dealt with, so there's no circle.
@@ -168,7 +168,9 @@ test "a unit's size follows the names as they're spelled, in any order of lines 
     == sizes.map(size => some(amount.whole(size)))
 }
 
-test "just the units that are in a circle are pointed out, once each" (units: [DrawnUnit; 6]) {
+test "just the units that are in a circle are pointed out, once each" (
+  units: [DrawnDefinition; 6],
+) {
   (base, text) = unit_files(units)
   var quoted = List<Text>()
   for message in mistakes_in(text, base) {
@@ -237,7 +239,7 @@ test "refuses a mistaken declaration" {
   expect mistakes_in(bad.line) is [message] and message.contains(bad.message)
 }
 
-fn events_of(text: Str, base: Str = weekend) -> List<Text> {
+fn events_of(text: Str, base: Str = base_statements) -> List<Text> {
   trip = trip_of(text, base)
   trip.timetable[1..].map(event => {
     people = event.people.map(person => trip.people[person]).join("+")
@@ -262,14 +264,14 @@ test "whole days and daily events are cut to fit the trip" {
   expect events_of("daily 13:00 to 15:00 swim with Ann")
     == ["Sat 13:00 to 15:00 swim Ann", "Sun 13:00 to 14:00 swim Ann"]
 
-  late_arrival = weekend.replace("2027-07-09 17:00", "2027-07-11 01:00")
+  late_arrival = base_statements.replace("2027-07-09 17:00", "2027-07-11 01:00")
   expect events_of("daily 22:00 to 07:00 sleep with Ann", late_arrival)
     == ["Sun 01:00 to 07:00 sleep Ann"]
 }
 
 test "there has to be a trip, and someone on it" {
   expect mistakes_in("person Ann", "")[0].starts_with("no file says when the trip is")
-  expect mistakes_in(weekend.lines()[0], "")[0].starts_with("nobody is coming")
+  expect mistakes_in(base_statements.lines()[0], "")[0].starts_with("nobody is coming")
   expect mistakes_in("trip A: 2027-02-30 10:00 to 2027-03-01 10:00", "")[0].contains("a real date")
 }
 
@@ -282,15 +284,15 @@ test "a trip has a title, a start and an end" {
 test "no word of the language stops a title from being read" {
   word = each(rule_verbs + stock_verbs + ["per", "for", "if", "with", "to", "daily", "Sat", "trip"])
   title = each("{word}", "{word} a boat", "What we {word}")
-  expect trip_of("", weekend.replace("Lake", title)).title == title
+  expect trip_of("", base_statements.replace("Lake", title)).title == title
 }
 
 test "a trip's title may have a verb in it" {
-  expect trip_of("", weekend.replace("Lake", "We have a boat")).title == "We have a boat"
+  expect trip_of("", base_statements.replace("Lake", "We have a boat")).title == "We have a boat"
 }
 
 test "a weekday has to name one day" {
-  expect mistakes_in("Sat swim", weekend.replace("07-11", "07-17"))
+  expect mistakes_in("Sat swim", base_statements.replace("07-11", "07-17"))
     == ["a:1: the trip has more than one Sat, so write the date"]
 }
 
@@ -328,7 +330,7 @@ test "nothing but a comma parts two people, and no other list of them is taken f
   expect mistakes_in(listed).size == 1
 }
 
-test "nor is a number of people, or a list with no commas" {
+test "a number of people, or a list of them with no commas, isn't taken for one person" {
   listed = each("4", "Di, 2 kids", "Di, ２ kids", "two kids", "Di Ed Flo", "Di. Ed", "Di plus Ed")
   expect mistakes_in("people {listed}").size == 1
 }
@@ -359,7 +361,7 @@ test "a group can't be declared again in the plural" {
     == [`a:1: "children" is already declared, as "child"`]
 }
 
-const kitchen = weekend + """
+const kitchen = base_statements + """
 
   unit cup = 240 ml
   reusable stove, cup, 9V battery, sun shade
@@ -551,7 +553,7 @@ test "a # and a number after any word of the example is pointed out, with its li
   }
 }
 
-test "any other comment changes nothing" {
+test "a comment changes nothing, unless it follows a statement and begins with a digit" {
   comment = each("#", "# 4", "#four", "##4", "#-4", "# shelf #4", "#a#4")
   alone = "{each("", "  ", "\u{feff}", "\u{a0}")}{each(comment, "#1 rule", "#1 #2")}"
   expect trip_of("{alone}\nshared map{each("", " ")}{comment}") == trip_of("shared map")
