@@ -102,6 +102,19 @@ test "naming a file twice doesn't double what we have" with scenarios {
   })
 }
 
+test "two files that say the same both count, and one that's named twice counts once"
+    with scenarios {
+  files: List<(Str, Str)> = [
+    ("t.pack", "{lake_dates}\nperson Ann\nconsumable candle\ntrip needs 10 candles"),
+    ("shed.pack", "we have 3 candles"),
+    ("attic.pack", "we have 3 candles"),
+  ]
+  with_tool(() => {
+    expect output_of(run("t.pack shed.pack attic.pack shed.pack --only shopping", files))
+      .ends_with("\nAnn\n\nSHOPPING LIST\n\n  [ ] candle  4  trip: need 10, have 6\n")
+  })
+}
+
 test "prints no list if anything is wrong" with scenarios {
   with_tool(() => {
     expect run_lake_with("\nstove needs matches")

@@ -119,6 +119,33 @@ test "the family's leftovers come first, and then each person's" with scenarios 
   with_tool(() => { expect answer_for(statements, "--leftovers") == left })
 }
 
+test "the open tube saves buying one, and the tubes that are begun stay with their owners"
+    with scenarios {
+  statements = """
+    people Ann, Ben, Cy
+    personal consumable balm: sold by the tube of 5 g
+    consumable oil: measured in l
+    trip needs 1 g balm for Cy, 6 g balm for Ben, 3 g balm for Ann
+    trip needs 1/3 l oil
+    we have 8 g balm
+    """
+  list = """
+    SHOPPING LIST
+
+      [ ] balm  2 × tube of 5 g  trip: need 10 g, have 8 g (for Ann, Ben, Cy)
+      [ ] oil   1 l              trip: need 0.334 l
+    """
+  left = """
+    we have 2/3 l oil
+    Ben has 4 g balm
+    Cy has 4 g balm
+    """
+  with_tool(() => {
+    expect answer_for(statements, "--only shopping") == list
+    expect answer_for(statements, "--leftovers") == left
+  })
+}
+
 test "a warning before the leftovers is a comment" with scenarios {
   statements = """
     people Ann, Ben

@@ -1,7 +1,8 @@
 // The two lists as a whole, and the warning that may come before them.
 import server/scenarios { CommandResult }
 import ../main {
-  lake_heading, lake_packing, lake_shopping, printed, run, run_lake_with, run_on, with_tool,
+  answer_for, lake_heading, lake_packing, lake_shopping, printed, run, run_lake_with, run_on,
+  with_tool,
 }
 
 test "prints both lists, or just one" with scenarios {
@@ -33,6 +34,64 @@ test "warns before the lists if the forecast leaves a rule open" with scenarios 
     """
   with_tool(() => {
     expect run_lake_with(wet) == printed([lake_heading, warning, lake_packing, lake_shopping])
+  })
+}
+
+test "a rule goes by the weather while its activity lasts" with scenarios {
+  statements = """
+    people Ann, Ben
+    activity hiking
+    weather sun, rain, wind
+    consumable sunscreen: sold by the bottle of 50 ml
+    personal scarf, raincoat
+    hiking uses 10 ml sunscreen per person per hour if sun
+    hiking needs a scarf if rain or wind and below 5 degrees
+    hiking needs a raincoat if rain
+    Sat 10:00 to 16:00 hiking
+    forecast Sat: wind, 4 to 12 degrees
+    forecast Sat 09:00 to 12:00: sun
+    forecast Sat 11:00 to 13:30: sun
+    forecast Sat 16:00 to 18:00: rain
+    """
+  list = """
+    SHOPPING LIST
+
+      [ ] sunscreen  2 × bottle of 50 ml  hiking: need 70 ml
+      [ ] scarf      2                    hiking: need 2 (for Ann, Ben)
+    """
+  raincoat = """
+    raincoat: not needed, since none of these rules applies to this trip
+      t.pack:9: hiking needs a raincoat if rain
+    """
+  with_tool(() => {
+    expect answer_for(statements, "--only shopping") == list
+    expect answer_for(statements, "--why Raincoats") == raincoat
+  })
+}
+
+test "times have their dates on a trip where a weekday comes twice" with scenarios {
+  week = """
+    trip T: 2027-07-09 17:00 to 2027-07-16 09:00
+    person Ann
+    activity swimming
+    personal towel: dries in 1 day
+    swimming needs a towel
+    Thu 10:00 to 11:00 swimming
+    2027-07-16 07:00 to 08:00 swimming
+    """
+  list = """
+    T
+    Fri 2027-07-09 17:00 to Fri 2027-07-16 09:00
+    Ann
+
+    PACKING LIST
+
+    Ann
+      [ ] towel  2  swimming needs a towel (Thu 2027-07-15 10:00, Fri 2027-07-16 07:00)
+                    busiest on Fri 2027-07-16 07:00: 1 in use, 1 not ready again yet
+    """
+  with_tool(() => {
+    expect run("t.pack --only packing", [("t.pack", week)]) == printed([list])
   })
 }
 

@@ -1,4 +1,4 @@
-// Names, comments and units, and the slips in them that could shorten a list.
+// Names, comments, units and circles, and the slips that could shorten a list.
 import server/scenarios
 import ../main { answer_for, refused, run_on, with_tool }
 
@@ -139,4 +139,22 @@ test "units that go round in a circle are quoted, with their lines" with scenari
     expect run_on("people Ann, Ben\nunit cup = 2 cups")
       == refused(1, "{circle}\n  t.pack:3: unit cup = 2 cups")
   })
+}
+
+test "rules that go round in a circle are refused, though the trip doesn't use them"
+    with scenarios {
+  statements = """
+    person Ann
+    reusable stove, pan
+    shared map
+    trip needs a map
+    a stove needs a pan
+    a pan needs a stove
+    """
+  circle = """
+    these rules go round in a circle:
+      t.pack:6: a stove needs a pan
+      t.pack:7: a pan needs a stove
+    """
+  with_tool(() => { expect run_on(statements) == refused(1, circle) })
 }

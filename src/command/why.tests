@@ -1,6 +1,6 @@
 // What --why says about an item.
 import server/scenarios
-import ../main { lake_heading, printed, refused, run, run_lake_with, with_tool }
+import ../main { answer_for, lake_heading, printed, refused, run, run_lake_with, with_tool }
 
 test "traces an item back to the timetable" with scenarios {
   fuel = """
@@ -19,6 +19,33 @@ test "traces an item back to the timetable" with scenarios {
     expect run("rules lake --why Fuel") == printed([lake_heading, fuel])
     expect run("rules lake --why towels").stdout.contains("towel for Ben: pack 2;")
   })
+}
+
+test "--why gives each use of a rate its own amount" with scenarios {
+  statements = """
+    people Ann, Ben
+    activity cooking
+    reusable stove
+    consumable fuel: sold by the canister of 230 g
+    cooking needs a stove
+    a stove burns 150 g fuel per hour
+    Sat 08:00 to 09:00 cooking
+    Sun 08:00 to 08:30 cooking
+    we have a stove, 100 g fuel
+    """
+  fuel = """
+    fuel: pack 225 g; all of these add up
+      Sat 08:00 to 09:00  150 g  a stove burns 150 g fuel per hour (t.pack:7)
+      Sun 08:00 to 08:30   75 g  a stove burns 150 g fuel per hour (t.pack:7)
+    fuel: buy 1 × canister of 230 g; need 225 g, have 100 g
+
+    stove: pack 1; those at the same time add up
+      Sat 08:00 to 09:00  1  cooking needs a stove (t.pack:6)
+      Sun 08:00 to 08:30  1  cooking needs a stove (t.pack:6)
+      busiest on Sat 08:00: 1 in use
+    stove: buy nothing; need 1, have 1
+    """
+  with_tool(() => { expect answer_for(statements, "--why fuel") == fuel })
 }
 
 test "says why an item isn't on the list" with scenarios {
@@ -46,5 +73,12 @@ test "--why marks the needs that are spare" with scenarios {
   with_tool(() => {
     expect run_lake_with("pancakes need 50 g spare fuel", "--why fuel").stdout
       .starts_with("{lake_heading}\n\n{fuel}\n")
+  })
+}
+
+test "--why picks one of two items that a name could be" with scenarios {
+  with_tool(() => {
+    expect answer_for("person Ann\npersonal scarfs, scarves\ntrip needs scarves", "--why scarf")
+      == "scarfs: not needed, since no rule calls for it"
   })
 }
