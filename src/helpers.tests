@@ -1,5 +1,5 @@
 // The weekend on which most tests try a few statements.
-import ./expand
+import ./expand/expand
 import ./reader/reader { SourceFile }
 import ./trip { ItemId, Trip }
 

@@ -2,7 +2,7 @@
 part lemmas/leftovers
 
 import ./amount { Amount, Count, Scale, TooLarge }
-import ./expand { Uncountable }
+import ./expand/expand { Uncountable }
 import ./packing { Lot }
 import ./plan { Plan }
 import ./shopping { owned }

@@ -1,7 +1,7 @@
 // The command. This is the only module that reads files or prints.
 import cli
 import io
-import ./expand { CircularRules, Uncountable }
+import ./expand/expand { CircularRules, Uncountable }
 import ./explain
 import ./leftovers
 import ./plan { Plan }

@@ -4,7 +4,7 @@ part lemmas/plan
 import ./amount { TooLarge }
 import ./calendar { Minute }
 import ./demand { Cause, Demand }
-import ./expand { Doubts, Expansion, Uncountable }
+import ./expand/expand { Doubts, Expansion, Uncountable }
 import ./packing { Lot }
 import ./shopping { Purchase }
 import ./trip { Item, ItemId, Rule, RuleId, Stock, Subject, Trip }

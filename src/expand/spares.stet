@@ -1,50 +1,6 @@
 // Works out the spares, once all that's used is known. So they can't change what's counted for use.
 part of expand
 
-// Whether some spares of an item are the family's, or if it's personal one person's, and their
-// amount comes from needs that are really that owner's.
-pub spec fn is_spare_for(trip: Trip, id: ItemId, spare: Demand) -> Bool {
-  trip.items.get(Int(id)) is some(item)
-    and spare.is_counted_as_spare(item)
-    and (spare.owner is not none) == item.is_personal
-    and spare.needs.size > 0
-    and spare.needs.all(need => need.usage.owner == spare.owner and is_need_for(trip, id, need))
-    and demand.stand_in_for(spare.in_use, spare.needs.map(need => need.usage))
-}
-
-pub spec fn are_spares_for(trip: Trip, id: ItemId, spares: [Demand]) -> Bool {
-  opaque
-  spares.all_distinct(each => each.owner) and spares.all(each => is_spare_for(trip, id, each))
-}
-
-// Whether a rule applies to someone at a minute when spares of its subject stand by for them.
-pub spec fn spare_calls_for(
-  trip: Trip,
-  rule: Rule,
-  idle: [Demand],
-  cause: Cause,
-  minute: Int,
-) -> Bool {
-  opaque
-  is_needed(idle, cause, minute) and any counted: Cause {
-    is_needed(idle, counted, minute) and applies(trip, rule, cause, counted, minute)
-  }
-}
-
-pub spec fn goes_by_time_or_people(trip: Trip, rule: Rule) -> Bool {
-  rule.is_per_minute
-    or rule.per_person is not none
-    or (is_personal(trip, rule.item) and not (rule.subject is :item(id) and is_personal(trip, id)))
-}
-
-pub spec fn is_not_doubled(trip: Trip, rule: Rule) -> Bool {
-  not rule.is_spare and trip.items.get(Int(rule.item)) is some(item) and item.kind is :shared
-}
-
-pub spec fn is_packed_for(person: PersonId, demands: [Demand]) -> Bool {
-  demands.any(each => each.owner is none or each.owner == person)
-}
-
 // Returns each item's spares. `demands` and `in_use` are what's for use. The order matters: a
 // rule's subject has all its spares before the rule is applied to them.
 fn all_spares(

@@ -1,4 +1,4 @@
-import ./helpers { needed, weekend }
+import ../helpers { needed, weekend }
 
 test "gear calls for more gear, and what isn't needed stays home" {
   rules = "consumable fuel: measured in g; reusable stove, canoe; "
