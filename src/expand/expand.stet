@@ -98,7 +98,7 @@ fn demands_from(
   for done, id in rules {
     invariant every earlier in rules[..done] {
       is_spare(trip, earlier)
-        or is_followed(trip, earlier, sources_of(trip, earlier, in_use), needs)
+        or is_followed(trip, earlier, uses_of_subject(trip, earlier, in_use), needs)
     }
 
     if trip.rules[id].is_spare { continue }

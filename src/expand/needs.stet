@@ -17,9 +17,7 @@ fn needs_from(trip: Trip, id: RuleId, in_use: [Usage], edit doubts: Doubts) -> L
   }
 
   rule = trip.rules[id]
-  item = trip.items[rule.item]
-  is_per_person = goes_by_people(trip, rule, in_use)
-  sources = if is_per_person { people_using(trip, rule, in_use) } else { copy in_use }
+  sources = sources_for(trip, rule, in_use)
 
   var needs = List<Need>()
   for done, source in sources {
@@ -33,12 +31,9 @@ fn needs_from(trip: Trip, id: RuleId, in_use: [Usage], edit doubts: Doubts) -> L
 
     if outlook.minutes == 0 { continue }
 
-    // Three tents each need the mallet, which is still a need for one mallet.
-    var wanted = rule.amount
-    if is_per_person or item.kind is not :shared { wanted = wanted.times(source.amount) }
+    var wanted = rule.amount.times(source.amount)
     if rule.is_per_minute { wanted = wanted.times(amount.whole(outlook.minutes)) }
-    owner = if item.is_personal { source.owner } else { none }
-    need = Need { rule: id, usage: Usage { ..source, amount: wanted, owner } }
+    need = Need { rule: id, usage: Usage { ..source, amount: wanted } }
     proof one_more_source(trip, sources, done, needs, need)
     needs.push(need)
   }
@@ -46,9 +41,28 @@ fn needs_from(trip: Trip, id: RuleId, in_use: [Usage], edit doubts: Doubts) -> L
   needs
 }
 
-fn goes_by_people(trip: Trip, rule: Rule, in_use: [Usage]) -> Bool {
-  rule.per_person is not none
-    or (trip.items[rule.item].is_personal and in_use.any(usage => usage.owner is none))
+// Returns the occasions for which a rule's item may be needed: the uses of its subject, or the
+// turns of the people in them. Each has the owner of that need, and how many times the rule counts.
+fn sources_for(trip: Trip, rule: Rule, in_use: [Usage]) -> List<Usage> {
+  proved require in_use.all(usage => has_true_causes(trip, usage))
+  claim result.all(source => has_true_causes(trip, source))
+  claim serves_users(trip, rule, result, in_use)
+  claim every source in result {
+    (source.owner is not none) == trip.items[rule.item].is_personal
+  }
+
+  item = trip.items[rule.item]
+  is_per_person =
+    rule.per_person is not none or (item.is_personal and in_use.any(usage => usage.owner is none))
+  var sources = if is_per_person { people_using(trip, rule, in_use) } else { copy in_use }
+  for edit source in sources {
+    if not item.is_personal { source.owner = none }
+
+    // Three tents each need the mallet, which is still a need for one mallet.
+    if item.kind is :shared and not is_per_person { source.amount = amount.whole(1) }
+  }
+
+  sources
 }
 
 fn note_doubt(edit doubts: Doubts, id: RuleId, minute: Minute) {

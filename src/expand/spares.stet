@@ -103,10 +103,11 @@ fn needs_of_spares(
 
   if idle.is_empty() { return [] }
   rule = trip.rules[id]
+  item = trip.items[rule.item]
   standing_by = uses_of(idle)
   proof spares_stand_by(standing_by, idle, trip)
   needs = needs_from(trip, id, standing_by, edit doubts)
-  if rule.is_spare or trip.items[rule.item].kind is not :shared { return needs }
+  if rule.is_spare or item.kind is not :shared { return needs }
   left = beyond_use(needs, used)
   proof the_rest_is_packed(trip, id, idle, standing_by, used, needs, left)
   left
@@ -200,12 +201,7 @@ fn outlooks_without(
 
   idle = uses_of(spares)
   proof spares_stand_by(idle, spares, trip)
-  is_personal_item = trip.items[rule.item].is_personal
-  sources = if goes_by_people(trip, rule, idle) {
-    people_using(trip, rule, idle)
-  } else {
-    copy idle
-  }
+  sources = sources_for(trip, rule, idle)
 
   var outlooks = List<Outlook>()
   for done, source in sources {
@@ -220,8 +216,7 @@ fn outlooks_without(
       }
     }
 
-    owner = if is_personal_item { source.owner } else { none }
-    if not owners.has(owner) { outlooks.push(outlook_for(trip, rule, source.span)) }
+    if not owners.has(source.owner) { outlooks.push(outlook_for(trip, rule, source.span)) }
   }
 
   outlooks

@@ -171,7 +171,7 @@ spec fn has_events(in_use: InUse, trip: Trip, count: Int) -> Bool {
   }
 }
 
-spec fn sources_of(trip: Trip, id: RuleId, in_use: InUse) -> [Usage] {
+spec fn uses_of_subject(trip: Trip, id: RuleId, in_use: InUse) -> [Usage] {
   rule = trip.rules.get(Int(id)) else return []
   in_use.get(rule.subject) else []
 }
@@ -201,7 +201,7 @@ spec fn are_worked_out(demands: [Demand], trip: Trip, item: ItemId, in_use: InUs
     and demands.all(each => demand.stand_in_for(each.in_use, each.needs.map(need => need.usage)))
     and every id: RuleId {
       if trip.rules.get(Int(id)) is some(rule) and rule.item == item and not rule.is_spare {
-        is_met(trip, id, sources_of(trip, id, in_use), demands)
+        is_met(trip, id, uses_of_subject(trip, id, in_use), demands)
       }
     }
 }
@@ -215,7 +215,7 @@ proof fn combined_needs(demands: [Demand], needs: [Need], trip: Trip, item: Item
   )
   require every id: RuleId {
     if trip.rules.get(Int(id)) is some(rule) and rule.item == item and not rule.is_spare {
-      is_followed(trip, id, sources_of(trip, id, in_use), needs)
+      is_followed(trip, id, uses_of_subject(trip, id, in_use), needs)
     }
   }
 
@@ -258,7 +258,7 @@ spec fn Expansion.is_recorded(self, trip: Trip, in_use: InUse) -> Bool {
 spec fn Expansion.meets_rules_for(self, done: [ItemId], trip: Trip, in_use: InUse) -> Bool {
   every id: RuleId {
     if trip.rules.get(Int(id)) is some(rule) and done.has(rule.item) and not rule.is_spare {
-      is_met(trip, id, sources_of(trip, id, in_use), @demands_for(rule.item))
+      is_met(trip, id, uses_of_subject(trip, id, in_use), @demands_for(rule.item))
     }
   }
 }

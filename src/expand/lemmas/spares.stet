@@ -95,7 +95,9 @@ spec fn has_spare_needs(
   needs: [Need],
 ) -> Bool {
   trip.rules.get(Int(id)) is some(rule)
-    and (if rule.is_spare { is_followed(trip, id, sources_of(trip, id, in_use), needs) })
+    and (if rule.is_spare {
+      is_followed(trip, id, uses_of_subject(trip, id, in_use), needs)
+    })
     and (goes_by_time_or_people(trip, rule)
       or is_followed_idle(trip, id, idle_for(trip, id, spares), used, needs))
 }
@@ -128,7 +130,7 @@ spec fn has_spares(
   found: [Demand],
 ) -> Bool {
   trip.rules.get(Int(id)) is some(rule)
-    and (if rule.is_spare { is_met(trip, id, sources_of(trip, id, in_use), found) })
+    and (if rule.is_spare { is_met(trip, id, uses_of_subject(trip, id, in_use), found) })
     and (goes_by_time_or_people(trip, rule)
       or is_met_idle(trip, id, idle_for(trip, id, spares), used, found))
 }
