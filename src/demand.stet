@@ -24,6 +24,9 @@ pub data Usage {
 
 pub data Need { rule: RuleId, usage: Usage }
 
+// Whether some needs are for use, or are spares that only stand by.
+pub type Purpose = use | spare
+
 // All that the family needs of an item, or that one person needs of a personal item. Its needs are
 // either all for use or all spare.
 pub data Demand {
@@ -132,67 +135,6 @@ pub spec fn Demand.is_counted_as(self, item: Item) -> Bool {
   }
 }
 
-pub fn combine(item: Item, needs: [Need], timetable: [Event]) -> List<Demand> {
-  // No need is dropped, and nobody's need is counted along with another person's.
-  claim if succeeds {
-    every need in needs {
-      any demand in result { demand.owner == need.usage.owner }
-    }
-  }
-
-  claim if succeeds {
-    every demand in result {
-      demand.needs.size > 0
-        and identical(demand.needs, needs.filter(need => need.usage.owner == demand.owner))
-    }
-  }
-
-  // Nobody is counted twice.
-  claim if succeeds { result.all_distinct(demand => demand.owner) }
-
-  // A consumable's needs add up with no rounding. Gear is counted at its busiest minute, along with
-  // the pieces that are still resting.
-  claim if succeeds { result.all(demand => demand.is_counted_as(item)) }
-
-  // The item's own rules get to see everyone who needed it.
-  claim if succeeds {
-    result.all(demand => stand_in_for(demand.in_use, demand.needs.map(need => need.usage)))
-  }
-
-  var demands = List<Demand>()
-  for owner, own_needs in needs.group_by(need => need.usage.owner) {
-    demands.push(combine_own(item, owner, own_needs, timetable))
-  }
-
-  demands
-}
-
-fn combine_own(item: Item, owner: PersonId?, needs: [Need], timetable: [Event]) -> Demand {
-  claim if succeeds { result.owner == owner and identical(result.needs, needs) }
-  claim if succeeds { result.is_counted_as(item) }
-  claim if succeeds { stand_in_for(result.in_use, needs.map(need => need.usage)) }
-
-  wanted = needs.map(need => need.usage)
-  match item.kind {
-    :consumable => {
-      total = amount.total(needs.map(need => need.usage.amount))
-      in_use = helpings(item, wanted, timetable)
-      Demand { owner, needs, amount: total, busiest: none, in_use }
-    }
-    :reusable => {
-      in_use = separate_pieces(item, wanted, timetable)
-      gear(owner, needs, peak.busiest(bookings_for(in_use), item.rest_minutes), in_use)
-    }
-    :shared => {
-      // The pieces in use can't give the count, since a long need joins the short ones there.
-      in_use = pooled(wanted, :largest_serves_all)
-      most = apart.busiest(bookings_for(wanted), item.rest_minutes)
-      proof choices_cover_use(most, in_use, wanted, item.rest_minutes)
-      gear(owner, needs, most, in_use)
-    }
-  }
-}
-
 spec fn parts_wanted(wanted: [Usage], denominator: Int, minute: Int) -> Int {
   wanted.sum(usage => {
     if usage.span.start <= minute < usage.span.end {
@@ -225,28 +167,75 @@ pub spec fn Demand.is_counted_as_spare(self, item: Item) -> Bool {
   @is_counted_as(Item { ..item, rest_minutes: 0 })
 }
 
-// As `combine`, for needs that are spare.
-pub fn combine_spares(item: Item, needs: [Need], timetable: [Event]) -> List<Demand> {
+spec fn Demand.is_counted_for(self, purpose: Purpose, item: Item) -> Bool {
+  match purpose {
+    :use => @is_counted_as(item)
+    :spare => @is_counted_as_spare(item)
+  }
+}
+
+pub fn combine(item: Item, purpose: Purpose, needs: [Need], timetable: [Event]) -> List<Demand> {
+  // No need is dropped, and nobody's need is counted along with another person's.
   claim if succeeds {
-    needs.all(need => result.any(demand => demand.owner == need.usage.owner))
+    every need in needs {
+      any demand in result { demand.owner == need.usage.owner }
+    }
   }
 
-  claim if succeeds { result.all_distinct(demand => demand.owner) }
   claim if succeeds {
     every demand in result {
       demand.needs.size > 0
         and identical(demand.needs, needs.filter(need => need.usage.owner == demand.owner))
-        and demand.is_counted_as_spare(item)
-        and stand_in_for(demand.in_use, demand.needs.map(need => need.usage))
     }
+  }
+
+  // Nobody is counted twice.
+  claim if succeeds { result.all_distinct(demand => demand.owner) }
+
+  // A consumable's needs add up with no rounding. Gear is counted at its busiest minute, along with
+  // the pieces that are still resting. Spares are the most that are wanted at one minute.
+  claim if succeeds { result.all(demand => demand.is_counted_for(purpose, item)) }
+
+  // The item's own rules get to see everyone who needed it.
+  claim if succeeds {
+    result.all(demand => stand_in_for(demand.in_use, demand.needs.map(need => need.usage)))
   }
 
   var demands = List<Demand>()
   for owner, own_needs in needs.group_by(need => need.usage.owner) {
-    demands.push(combine_own_spares(item, owner, own_needs, timetable))
+    demands.push(match purpose {
+      :use => combine_own(item, owner, own_needs, timetable)
+      :spare => combine_own_spares(item, owner, own_needs, timetable)
+    })
   }
 
   demands
+}
+
+fn combine_own(item: Item, owner: PersonId?, needs: [Need], timetable: [Event]) -> Demand {
+  claim if succeeds { result.owner == owner and identical(result.needs, needs) }
+  claim if succeeds { result.is_counted_as(item) }
+  claim if succeeds { stand_in_for(result.in_use, needs.map(need => need.usage)) }
+
+  wanted = needs.map(need => need.usage)
+  match item.kind {
+    :consumable => {
+      total = amount.total(needs.map(need => need.usage.amount))
+      in_use = helpings(item, wanted, timetable)
+      Demand { owner, needs, amount: total, busiest: none, in_use }
+    }
+    :reusable => {
+      in_use = separate_pieces(item, wanted, timetable)
+      gear(owner, needs, peak.busiest(bookings_for(in_use), item.rest_minutes), in_use)
+    }
+    :shared => {
+      // The pieces in use can't give the count, since a long need joins the short ones there.
+      in_use = pooled(wanted, :largest_serves_all)
+      most = apart.busiest(bookings_for(wanted), item.rest_minutes)
+      proof choices_cover_use(most, in_use, wanted, item.rest_minutes)
+      gear(owner, needs, most, in_use)
+    }
+  }
 }
 
 // A spare is never used up or left to dry, so the same one can stand by each time.

@@ -6,7 +6,7 @@ fn halves(count: Size, start: Int, end: Int, owner: PersonId? = none) -> Need {
 }
 
 fn amounts(item: Item, needs: [Need]) -> List<Text> {
-  combine(item, needs, []).map(demand => "{demand.amount}")
+  combine(item, :use, needs, []).map(demand => "{demand.amount}")
 }
 
 test "the same needs combine differently for each kind" {
@@ -34,7 +34,12 @@ fn needs_of(drawn: [Drawn]) -> List<Need> {
 }
 
 fn lamps_for(drawn: [Drawn], rest: Small) -> Demand {
-  combine(Item { name: "lamp", kind: :shared, rest_minutes: rest - 1 }, needs_of(drawn), [])[0]
+  combine(
+    Item { name: "lamp", kind: :shared, rest_minutes: rest - 1 },
+    :use,
+    needs_of(drawn),
+    [],
+  )[0]
 }
 
 test "one more need for shared gear never lowers its count" (drawn: [Drawn; 8], rest: Small) {

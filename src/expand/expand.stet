@@ -105,7 +105,7 @@ fn demands_from(
     needs.append(needs_from(trip, id, in_use.get(trip.rules[id].subject) else [], edit doubts))
   }
 
-  demands = demand.combine(trip.items[item], needs, trip.timetable)
+  demands = demand.combine(trip.items[item], :use, needs, trip.timetable)
   proof combined_needs(demands, needs, trip, item, in_use)
   demands
 }

@@ -73,7 +73,7 @@ fn spares_from(
     }
   }
 
-  found = demand.combine_spares(trip.items[item], needs, trip.timetable)
+  found = demand.combine(trip.items[item], :spare, needs, trip.timetable)
   proof combined_spares(found, needs, trip, item, used, in_use, spares)
   found
 }
