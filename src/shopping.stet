@@ -1,6 +1,6 @@
 // Works out what to buy, and who gets it. This is the only place where amounts are rounded up to
 // packages.
-part lemmas/shopping
+part unsplit, lemmas/shopping
 
 import ./amount { Amount, Count, Scale }
 import ./packing { Lot }
@@ -186,115 +186,8 @@ pub fn shares(item: Item, lots: [Lot], stock: [Stock]) -> List<Amount> {
   }
 
   shortfalls = shortfalls_of(lots, stock)
-  if not is_package_personal(item) { return shortfalls }
+  if not is_unsplit(item) { return shortfalls }
   unsplit_shares(lots, shortfalls, owned_by(stock, none), package_size(item))
-}
-
-// Everyone gets full packages, but one person may get the open one in place of their last.
-fn unsplit_shares(
-  lots: [Lot],
-  shortfalls: [Amount],
-  at_home: Amount,
-  size: Amount,
-) -> List<Amount> {
-  require size.numerator > 0, lots.size == shortfalls.size
-  claim if succeeds { result.size == shortfalls.size }
-  claim every scale: Scale {
-    if succeeds
-        and shortfalls.all(each => scale.fits(each))
-        and scale.fits(at_home)
-        and scale.fits(size) {
-      every i, share in result {
-        scale.fits(share) and scale.parts(share) >= scale.parts(shortfalls[i])
-      }
-    }
-  }
-
-  claim every scale: Scale {
-    every packages: Count {
-      if succeeds
-          and shortfalls.all(each => scale.fits(each))
-          and scale.fits(at_home)
-          and scale.fits(size) {
-        supply = scale.parts(at_home) + packages * scale.parts(size)
-        if goes_round_unsplit(
-          shortfalls.map(each => scale.parts(each)),
-          supply,
-          scale.parts(size),
-        ) {
-          result.sum(share => scale.parts(share)) <= supply
-        }
-      }
-    }
-  }
-
-  gone = rounded_to_packages(at_home, size).excess_over(at_home)
-  full = shortfalls.map(short => rounded_to_packages(short, size))
-  prove every scale: Scale {
-    every packages: Count {
-      lacking = shortfalls.map(each => scale.parts(each))
-      supply = scale.parts(at_home) + packages * scale.parts(size)
-      if shortfalls.all(each => scale.fits(each))
-          and scale.fits(at_home)
-          and scale.fits(size)
-          and goes_round_unsplit(lacking, supply, scale.parts(size)) {
-        all_full = full.sum(each => scale.parts(each))
-        all_full - scale.parts(gone) <= supply
-          and (all_full <= supply or any i in 0..full.size {
-            scale.parts(full[i]) - scale.parts(gone) >= scale.parts(shortfalls[i])
-          })
-      }
-    }
-  } by {
-    open_package_goes_round(
-      shortfalls.map(each => scale.parts(each)),
-      scale.parts(at_home),
-      packages,
-      scale.parts(size),
-    )
-  }
-
-  taker = taker_of_open(lots, shortfalls, full, gone) else return full
-  var given = full
-  given[taker] = given[taker].excess_over(gone)
-  given
-}
-
-// Finds the first person in the heading whose full packages would do with `gone` less in one.
-fn taker_of_open(lots: [Lot], shortfalls: [Amount], full: [Amount], gone: Amount) -> Size? {
-  require lots.size == shortfalls.size, full.size == shortfalls.size
-  claim if succeeds and result is some(taker) { taker < full.size }
-  claim every scale: Scale {
-    if succeeds and scale.fits(gone) and every i, short in shortfalls {
-      scale.fits(short) and scale.fits(full[i]) and scale.parts(full[i]) >= scale.parts(short)
-    } {
-      match result {
-        some(taker) =>
-          scale.parts(full[taker]) - scale.parts(gone) >= scale.parts(shortfalls[taker])
-        none => every i, short in shortfalls {
-          scale.parts(full[i]) - scale.parts(gone) < scale.parts(short)
-        }
-      }
-    }
-  }
-
-  var takers = List<Size>()
-  for position, short in shortfalls {
-    invariant every scale: Scale {
-      every i in 0..position {
-        if takers.is_empty()
-            and scale.fits(gone)
-            and scale.fits(shortfalls[i])
-            and scale.fits(full[i]) {
-          scale.parts(full[i]) - scale.parts(gone) < scale.parts(shortfalls[i])
-        }
-      }
-    }
-
-    if gone.excess_over(full[position].excess_over(short)).is_zero() { takers.push(position) }
-  }
-
-  takers.min_by(position => owner_order(lots[position].owner))
 }
 
 fn shortfalls_of(lots: [Lot], stock: [Stock]) -> List<Amount> {
@@ -336,13 +229,8 @@ fn personal_packages_for(item: Item, shortfalls: [Amount], at_home: Amount, size
     }
   }
 
-  if is_package_personal(item) { return unshared_packages_for(shortfalls, at_home, size) }
+  if is_unsplit(item) { return unsplit_packages_for(shortfalls, at_home, size) }
   packages_for(amount.total(shortfalls), at_home, size)
-}
-
-// A pack of toothbrushes can be dealt out, but a tube of lip balm can't.
-fn is_package_personal(item: Item) -> Bool {
-  item.is_personal and item.unit is not none and item.package is not none
 }
 
 fn owned_by(stock: [Stock], owner: PersonId?) -> Amount {
@@ -387,85 +275,4 @@ fn packages_for(needed: Amount, at_home: Amount, size: Amount) -> Count {
   proof enough_from_exact_count(packages, needed, at_home, size, short, exact)
   proof enough_from_exact_count(max(packages - 1, 0), needed, at_home, size, short, exact)
   packages
-}
-
-// Gives each person packages of their own. What's at home is taken to be full packages and at most
-// one open one, which goes to the person for whom it saves a purchase.
-fn unshared_packages_for(shortfalls: [Amount], at_home: Amount, size: Amount) -> Count {
-  require size.numerator > 0
-  claim every scale: Scale {
-    if succeeds
-        and shortfalls.all(each => scale.fits(each))
-        and scale.fits(at_home)
-        and scale.fits(size) {
-      lacking = shortfalls.map(each => scale.parts(each))
-      supply = scale.parts(at_home) + result * scale.parts(size)
-      goes_round_unsplit(lacking, supply, scale.parts(size))
-        and (result == 0
-          or not goes_round_unsplit(lacking, supply - scale.parts(size), scale.parts(size)))
-    }
-  }
-
-  rounded = shortfalls.map(short => rounded_to_packages(short, size))
-  all_rounded = amount.total(rounded)
-  prove every scale: Scale {
-    if shortfalls.all(each => scale.fits(each)) and scale.fits(size) {
-      lacking = shortfalls.map(each => scale.parts(each))
-      scale.fits(all_rounded)
-        and scale.parts(all_rounded)
-          == lacking.sum(each => in_full_packages(each, scale.parts(size)))
-    }
-  }
-
-  var totals = List<Amount>()
-  for taker, short in shortfalls {
-    invariant totals.size == taker
-    invariant every scale: Scale {
-      if shortfalls.all(each => scale.fits(each)) and scale.fits(size) {
-        lacking = shortfalls.map(each => scale.parts(each))
-        every i, needed in totals {
-          scale.fits(needed)
-            and scale.parts(needed) == handed_out(lacking, lacking[i], scale.parts(size))
-        }
-      }
-    }
-
-    totals.push(with_term_replaced(all_rounded, rounded[taker], short))
-  }
-
-  choices = totals.map(needed => packages_for(needed, at_home, size))
-  choices.min() else 0
-}
-
-fn with_term_replaced(sum: Amount, term: Amount, other: Amount) -> Amount {
-  claim every scale: Scale {
-    if succeeds and scale.fits(sum) and scale.fits(term) and scale.fits(other) {
-      scale.fits(result)
-        and scale.parts(result) == max(scale.parts(sum) - scale.parts(term), 0) + scale.parts(other)
-    }
-  }
-
-  amount.total([sum.excess_over(term), other])
-}
-
-fn rounded_to_packages(short: Amount, size: Amount) -> Amount {
-  require size.numerator > 0
-  claim every scale: Scale {
-    if succeeds and scale.fits(short) and scale.fits(size) {
-      scale.fits(result)
-        and scale.parts(result) == in_full_packages(scale.parts(short), scale.parts(size))
-    }
-  }
-
-  packages = packages_for(short, amount.whole(0), size)
-  rounded = size.times(amount.whole(packages))
-  prove every scale: Scale {
-    if scale.fits(size) {
-      scale.fits(rounded) and scale.parts(rounded) == packages * scale.parts(size)
-    }
-  } by {
-    amount.multiple_in_parts(scale, size, packages, rounded)
-  }
-
-  rounded
 }

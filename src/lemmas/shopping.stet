@@ -87,3 +87,60 @@ proof fn open_package_goes_round(lacking: [Int], at_home: Int, packages: Int, si
   // The open one saves less than a whole package, so there are as many packages as are wanted.
   prove wanted <= there
 }
+
+spec fn are_full_packages(
+  scale: Scale,
+  full: [Amount],
+  shortfalls: [Amount],
+  size: Amount,
+) -> Bool {
+  full.size == shortfalls.size and every i, each in full {
+    scale.parts(each) == in_full_packages(scale.parts(shortfalls[i]), scale.parts(size))
+  }
+}
+
+spec fn go_round(scale: Scale, given: [Amount], shortfalls: [Amount], size: Amount) -> Bool {
+  goes_round_unsplit(
+    shortfalls.map(each => scale.parts(each)),
+    given.sum(share => scale.parts(share)),
+    scale.parts(size),
+  )
+}
+
+proof fn full_packages_go_round(shortfalls: [Amount], full: [Amount], size: Amount) {
+  claim every scale: Scale {
+    if are_full_packages(scale, full, shortfalls, size) { go_round(scale, full, shortfalls, size) }
+  } by {
+    lacking = shortfalls.map(each => scale.parts(each))
+    prove full.sum(each => scale.parts(each))
+      == lacking.sum(each => in_full_packages(each, scale.parts(size)))
+    prove if lacking.size > 0 {
+      handed_out(lacking, lacking[0], scale.parts(size)) <= full.sum(each => scale.parts(each))
+    }
+  }
+}
+
+proof fn one_may_be_open(
+  shortfalls: [Amount],
+  full: [Amount],
+  given: [Amount],
+  taker: Int,
+  size: Amount,
+) {
+  require 0 <= taker < full.size, given.size == full.size, shortfalls.size == full.size
+  require every i, share in given { i == taker or share == full[i] }
+  claim every scale: Scale {
+    if are_full_packages(scale, full, shortfalls, size)
+        and scale.parts(given[taker]) >= scale.parts(shortfalls[taker]) {
+      go_round(scale, given, shortfalls, size)
+    }
+  } by {
+    lacking = shortfalls.map(each => scale.parts(each))
+    all_full = full.sum(each => scale.parts(each))
+    prove all_full == lacking.sum(each => in_full_packages(each, scale.parts(size)))
+    prove given.sum(each => scale.parts(each))
+      == all_full - scale.parts(full[taker]) + scale.parts(given[taker])
+    prove handed_out(lacking, lacking[taker], scale.parts(size))
+      <= given.sum(each => scale.parts(each))
+  }
+}
