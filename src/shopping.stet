@@ -32,13 +32,6 @@ pub spec fn lacks(scale: Scale, lot: Lot, stock: [Stock]) -> Int {
   max(scale.parts(lot.to_pack) - owned(scale, stock, lot.owner), 0)
 }
 
-spec fn is_fewest(packages: Int, item: Item, lacking: [Int], at_home: Int, size: Int) -> Bool {
-  opaque
-  supply = at_home + packages * size
-  goes_round(item, lacking, supply, size)
-    and (packages == 0 or not goes_round(item, lacking, supply - size, size))
-}
-
 // Whether some packages, with what's at home, cover all that's to be packed.
 pub spec fn will_do(scale: Scale, packages: Int, item: Item, lots: [Lot], stock: [Stock]) -> Bool {
   opaque
@@ -77,29 +70,17 @@ spec fn in_full_packages(parts: Int, size: Int) -> Int {
 
 // `stock` is what the family has of this item.
 pub fn purchase(item: Item, lots: [Lot], stock: [Stock]) -> Purchase {
+  // What's needed is added up exactly, and so is what's at home if anyone may use it.
   claim if succeeds {
     amount.is_exact_sum(result.needed, lots.map(lot => lot.to_pack))
+      and (item.is_personal or amount.is_exact_sum(result.at_home, stock.map(each => each.amount)))
   }
 
-  // Of something that isn't personal, we buy the fewest packages that make up what we lack.
-  claim if succeeds and not item.is_personal {
-    amount.is_exact_sum(result.at_home, stock.map(each => each.amount))
-      and is_enough(result.packages, result.needed, result.at_home, sold_in(item))
-      and (result.packages == 0
-        or not is_enough(result.packages - 1, result.needed, result.at_home, sold_in(item)))
-  }
-
-  // Of something personal, we buy the fewest packages that go round.
+  // We buy enough, and one package fewer wouldn't do.
   claim every scale: Scale {
-    if succeeds and item.is_personal and fits_all(scale, item, lots, stock) {
-      lacking = lots.map(lot => lacks(scale, lot, stock))
-      is_fewest(
-        result.packages,
-        item,
-        lacking,
-        owned(scale, stock, none),
-        scale.parts(sold_in(item)),
-      )
+    if succeeds and fits_all(scale, item, lots, stock) {
+      will_do(scale, result.packages, item, lots, stock)
+        and (result.packages == 0 or not will_do(scale, result.packages - 1, item, lots, stock))
     }
   }
 
@@ -111,20 +92,7 @@ pub fn purchase(item: Item, lots: [Lot], stock: [Stock]) -> Purchase {
         >= lots.sum(lot => lacks(scale, lot, stock))
     }
   } by {
-    lacking = lots.map(lot => lacks(scale, lot, stock))
-    fewest_covers_all(
-      result.packages,
-      item,
-      lacking,
-      owned(scale, stock, none),
-      scale.parts(sold_in(item)),
-    )
-  }
-
-  claim every scale: Scale {
-    if succeeds and fits_all(scale, item, lots, stock) {
-      will_do(scale, result.packages, item, lots, stock)
-    }
+    no_surplus_is_counted(scale, result.packages, item, lots, stock)
   }
 
   needed = amount.total(lots.map(lot => lot.to_pack))
@@ -210,6 +178,13 @@ fn people_short(lots: [Lot], shortfalls: [Amount]) -> List<PersonId> {
   }
 
   people
+}
+
+spec fn is_fewest(packages: Int, item: Item, lacking: [Int], at_home: Int, size: Int) -> Bool {
+  opaque
+  supply = at_home + packages * size
+  goes_round(item, lacking, supply, size)
+    and (packages == 0 or not goes_round(item, lacking, supply - size, size))
 }
 
 fn personal_packages_for(item: Item, shortfalls: [Amount], at_home: Amount, size: Amount) -> Count {

@@ -64,9 +64,16 @@ proof fn enough_in_parts(
     == spare * scale.parts_in_one
 }
 
-proof fn fewest_covers_all(packages: Int, item: Item, lacking: [Int], at_home: Int, size: Int) {
-  require is_fewest(packages, item, lacking, at_home, size), packages >= 0, at_home >= 0, size >= 0
-  claim lacking.sum() <= at_home + packages * size
+proof fn no_surplus_is_counted(
+  scale: Scale,
+  packages: Int,
+  item: Item,
+  lots: [Lot],
+  stock: [Stock],
+) {
+  require item.is_personal, packages >= 0, will_do(scale, packages, item, lots, stock)
+  claim lots.sum(lot => lacks(scale, lot, stock))
+    <= owned(scale, stock, none) + packages * scale.parts(sold_in(item))
 }
 
 // A supply that goes round has full packages for everyone, unless someone can do with the open one.
