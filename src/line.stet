@@ -7,6 +7,14 @@ pub data Mistake { message: Text }
 
 pub fn Mistake.new(take message: Text) -> Mistake { Mistake { message } }
 
+pub const too_many_digits = "a number here has too many digits to work with exactly"
+
+// `things` is "rules" or "units", and each statement is its place and its text.
+pub fn circle_of(things: Str, statements: [(Str, Str)]) -> Mistake {
+  lines = statements.map(((place, text)) => "\n  {place}: {text}")
+  Mistake("these {things} go round in a circle:{lines.join("")}")
+}
+
 pub const rule_verbs: List<Text> = ["needs", "need", "uses", "use", "burns"]
 pub const stock_verbs: List<Text> = ["has", "have"]
 

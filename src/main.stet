@@ -4,6 +4,7 @@ import io
 import ./expand/expand { CircularRules, Uncountable }
 import ./explain
 import ./leftovers
+import ./line
 import ./plan { Plan }
 import ./reader/reader { Mistakes, SourceFile }
 import ./report
@@ -62,7 +63,7 @@ fn leftovers_text(sources: [SourceFile]) -> Text {
 fn plan_or_mistakes(trip: Trip) -> Plan {
   plan.make(trip) catch e {
     fail match e {
-      CircularRules(circle) => Mistakes { messages: [circle_text(trip, circle)] }
+      CircularRules(circle) => circle_of_rules(trip, circle)
       Uncountable(uncountable) => too_many_digits(trip, uncountable)
     }
   }
@@ -73,9 +74,9 @@ fn too_many_digits(trip: Trip, uncountable: Uncountable) -> Mistakes {
   Mistakes { messages: ["the amount of {name} has too many digits to work out exactly"] }
 }
 
-fn circle_text(trip: Trip, circle: CircularRules) -> Text {
-  lines = circle.rules.map(rule => "\n  {trip.rules[rule].place}: {trip.rules[rule].text}")
-  "these rules go round in a circle:{lines.join("")}"
+fn circle_of_rules(trip: Trip, circle: CircularRules) -> Mistakes {
+  statements = circle.rules.map(rule => (trip.rules[rule].place[..], trip.rules[rule].text[..]))
+  Mistakes { messages: [line.circle_of("rules", statements).message] }
 }
 
 // A file that's named twice counts once, or we'd seem to have twice what's at home.

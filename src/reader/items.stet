@@ -1,100 +1,5 @@
-// Reads the declarations of units and items.
+// Reads the declarations of items.
 part of reader
-
-// An amount as it was written, before it's converted to an item's own unit.
-data Measure { amount: Amount, unit: Unit? = none }
-
-// The unit called `name` is `count` of the one that's written as `other`.
-data Definition { name: Text, count: Amount, other: Text, statement: Statement }
-
-fn Reader.declare_metric_units(edit self) {
-  for (name, base, size) in [("g", "g", 1), ("kg", "g", 1000), ("ml", "ml", 1), ("l", "ml", 1000)] {
-    @unit_names.declare(name, name)
-    @units[name] = Unit { name, base, size: amount.whole(size) }
-  }
-}
-
-// unit cup = 240 ml
-fn Reader.read_unit(edit self, edit line: Line, statement: Statement) {
-  _ = line.eat("unit")
-  name = line.run_of(c => c != '=' and not c.is_space())
-  if name.is_empty() or not line.eat_mark("=") {
-    fail Mistake("a unit is declared with one word, as in: unit cup = 240 ml")
-  }
-
-  @unit_names.declare_apart(name, name)
-  (count, other) = split_size(line.phrase("a size"))
-  if other.is_empty() {
-    fail Mistake("a unit's size has to be in another unit, such as g or ml")
-  }
-
-  @definitions[name] = Definition { name, count, other, statement }
-}
-
-// Gives each unit its size, and returns the mistakes. This waits until they all have their names,
-// so that "cs" isn't taken for the plural of "c" just because its own line comes later.
-fn Reader.work_out_units(edit self) -> List<Text> {
-  var messages = List<Text>()
-  for first in @definitions.keys() {
-    var chain = List<Definition>(), next: Text? = first
-    while next is some(name) and @definitions.swap_remove(name) is some(definition) {
-      next = @unit_names.find(definition.other)
-      chain.push(definition)
-    }
-
-    if chain.find_where(each => each.name == next) is some(start) {
-      lines = chain[start..].map(each => "\n  {each.statement.place}: {each.statement.text}")
-      messages.push("these units go round in a circle:{lines.join("")}")
-      continue
-    }
-
-    for definition in reverse chain {
-      @work_out_unit(definition) catch e {
-        messages.push("{definition.statement.place}: {e.message}")
-      }
-    }
-  }
-
-  messages
-}
-
-fn Reader.work_out_unit(edit self, definition: Definition) {
-  // A unit that's declared and has no size has a mistake of its own, which is reported instead.
-  known = @units.get(@unit_names.lookup(definition.other)) else return
-  size = definition.count.times(known.size) catch TooLarge(_) { fail Mistake(too_many_digits) }
-  @units[definition.name] = Unit { name: definition.name, base: known.base, size }
-}
-
-fn Reader.unit_called(self, name: Str) -> Unit { @units[@unit_names.lookup(name)] }
-
-// Reads "230 g" or "6".
-fn Reader.read_size(self, phrase: Str) -> Measure {
-  (size, unit_name) = split_size(phrase)
-  if unit_name.is_empty() { return Measure { amount: size } }
-  Measure { amount: size, unit: @unit_called(unit_name) }
-}
-
-fn split_size(phrase: Str) -> (Amount, Text) {
-  (size, unit_name) = split_number(phrase)
-  if size.is_zero() { fail Mistake("a size can't be 0") }
-  (size, unit_name)
-}
-
-fn Measure.in_unit_of(self, item: Item) -> Amount {
-  wanted = item.unit else {
-    given = @unit else return @amount
-    fail Mistake("{item.name} is counted in pieces, and not in {given.name}")
-  }
-
-  given = @unit else fail Mistake("{item.name} needs an amount with a unit, such as {wanted.name}")
-  if given.base != wanted.base {
-    fail Mistake(
-      "{item.name} is measured in {wanted.name}, and {given.name} doesn't convert to that"
-    )
-  }
-
-  @amount.times(given.size.divided_by(wanted.size))
-}
 
 // What may follow the colon in an item's declaration.
 data Properties {
@@ -136,7 +41,7 @@ fn Reader.read_properties(self, edit line: Line) -> Properties {
   var properties = Properties {}
   loop {
     if line.eat("measured in") {
-      set_once(edit properties.unit, @unit_called(line.phrase("a unit")), "unit")
+      set_once(edit properties.unit, @units.lookup(line.phrase("a unit")), "unit")
     } else if line.eat("sold by the") {
       set_once(edit properties.package, @read_package(line.phrase("a package")), "package")
     } else if line.eat("dries in") or line.eat("recharges in") or line.eat("ready again in") {
@@ -197,7 +102,7 @@ fn Reader.read_package(self, phrase: Str) -> (Text, Measure) {
   (name, some(size)) = phrase.cut_text(" of ")
     else fail Mistake("a package has a name and a size, as in: sold by the canister of 230 g")
   refuse_property_in(name)
-  (name, @read_size(size))
+  (name, @units.read_size(size))
 }
 
 // Reads "20% extra", which has to begin with its number.

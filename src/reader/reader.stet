@@ -6,13 +6,16 @@ import time
 import unicode
 import ../amount { Amount, Count, TooLarge }
 import ../calendar { Minute, Span, minutes_per_day }
-import ../line { Line, Mistake, rule_verbs, split_number, stock_verbs, without_article }
+import ../line {
+  Line, Mistake, rule_verbs, split_number, stock_verbs, too_many_digits, without_article,
+}
 import ../names { Names }
 import ../trip {
   ActivityId, Event, Item, ItemId, Kind, Package, PersonId, Rule, Stock, Subject, Trip, Unit,
   whole_trip,
 }
 import ../weather { Condition, Degrees, Forecast, Test, WeatherId }
+import ./units { Measure, Units }
 
 pub data SourceFile { name: Text, text: Text }
 
@@ -54,9 +57,7 @@ pub type Reader {
   members: List<Set<PersonId>> = [],
   activities: Names<ActivityId> = names.new("activity"),
   weather: Names<WeatherId> = names.new("weather"),
-  unit_names: Names<Text> = names.new("unit"),  // Each leads to its key in the next two.
-  definitions: Map<Text, Definition> = Map(),   // The units whose sizes aren't worked out yet.
-  units: Map<Text, Unit> = Map(),
+  units: Units = units.new(),
   items: Names<ItemId> = names.new("item"),
 }
 
@@ -68,10 +69,11 @@ pub fn read_files(files: [SourceFile]) -> Reader {
   reader.declare_built_ins() catch _ { panic("the built-in names are all different") }
 
   statements = files.flat_map(file => statements_in(file))
-  reader.read_pass(statements, :words)
-  reader.read_pass(statements, :things)
+  in_words = reader.read_pass(statements, :words)
+  fail_if_any(in_words + reader.units.work_out_sizes())
+  fail_if_any(reader.read_pass(statements, :things))
   reader.schedule_whole_trip() catch e { fail Mistakes { messages: [e.message] } }
-  reader.read_pass(statements, :plans)
+  fail_if_any(reader.read_pass(statements, :plans))
   reader
 }
 
@@ -84,7 +86,7 @@ pub fn Reader.reads_as(self, text: Str, stock: Stock) -> Bool {
 }
 
 fn Reader.declare_built_ins(edit self) {
-  @declare_metric_units()
+  @units.declare_metric()
   @declare_activity(whole_trip)
   for name in names_for_everyone { @declare_group(name) }
 }
@@ -154,10 +156,13 @@ fn kind_of(text: Str) -> StatementKind {
   }
 }
 
-const too_many_digits = "a number here has too many digits to work with exactly"
+// Later passes would mostly repeat a pass's mistakes, as missing names.
+fn fail_if_any(take messages: List<Text>) {
+  if not messages.is_empty() { fail Mistakes { messages } }
+}
 
-// Reports all of a pass's mistakes. Later passes would mostly repeat them, as missing names.
-fn Reader.read_pass(edit self, statements: [Statement], pass: Pass) {
+// Returns a message for each statement that has a mistake.
+fn Reader.read_pass(edit self, statements: [Statement], pass: Pass) -> List<Text> {
   var messages = List<Text>()
   for statement in statements {
     if statement.kind.pass != pass { continue }
@@ -171,8 +176,7 @@ fn Reader.read_pass(edit self, statements: [Statement], pass: Pass) {
     }
   }
 
-  if pass is :words { messages.append(@work_out_units()) }
-  if not messages.is_empty() { fail Mistakes { messages } }
+  messages
 }
 
 fn Reader.read_statement(edit self, statement: Statement) {
@@ -186,7 +190,7 @@ fn Reader.read_statement(edit self, statement: Statement) {
     :several_lines => fail Mistake("there's a line ending here that isn't LF or CR LF")
     :cut_short =>
       fail Mistake(`"#" begins a comment: take it out of the name, or put a space after it`)
-    :unit => @read_unit(edit line, statement)
+    :unit => @units.read_definition(edit line, statement.place)
     :heading => @read_heading(edit line)
     :group => @read_groups(edit line)
     :activity => @read_activities(edit line)

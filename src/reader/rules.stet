@@ -70,8 +70,8 @@ fn Reader.read_measure(self, phrase: Str) -> (Text, Measure) {
   if after_number.is_empty() { fail Mistake("expected an item after \"{phrase}\"") }
   if @items.find(after_number) is none
       and after_number.cut(' ') is (unit_name, some(name))
-      and @unit_names.find(unit_name) is some(declared) {
-    return (name.trim_prefix("of "), Measure { amount: number, unit: @units[declared] })
+      and @units.find(unit_name) is some(unit) {
+    return (name.trim_prefix("of "), Measure { amount: number, unit })
   }
 
   (after_number, Measure { amount: number })
