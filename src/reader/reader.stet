@@ -1,6 +1,6 @@
 // Reads the language that README.md describes. Each line is one statement, and they may come in any
 // order and be spread over several files.
-part forecast, items, people, rules, timetable
+part forecast, items, people, properties, rules, timetable
 
 import time
 import unicode
@@ -204,4 +204,9 @@ fn Reader.read_statement(edit self, statement: Statement) {
   }
 
   line.expect_end()
+}
+
+fn set_once<T>(edit property: T?, take value: T, what: Str) {
+  if property is not none { fail Mistake("the {what} is given twice") }
+  property = value
 }

@@ -81,6 +81,13 @@ test "a property takes effect or is pointed out, whatever marks are around it" {
   expect trip.items.any(item => { item == meant or Item { ..item, package: none } == meant })
 }
 
+test "a word that's no property is answered with a list of them" {
+  expect mistakes_in("shared map: blue") == [
+    `a:1: expected "measured in", "sold by the", "dries in", "recharges in", "ready again in" or `
+      + `"20% extra", but found "blue"`,
+  ]
+}
+
 test "a name may have a percentage, or some of a property's words" {
   name = each(
     "2% milk",
@@ -219,6 +226,7 @@ table BadDeclaration | line: Str                                  | message: Str
   no_property        | "shared map: blue"                         | "but found \"blue\""
   empty_package      | "consumable egg: sold by the box of 0"     | "can't be 0"
   broken_package     | "consumable egg: sold by the box of 2.5"   | "whole number"
+  no_article         | "consumable egg sold by box"               | "a property follows a colon"
   no_size            | "consumable egg: sold by the box"          | "a name and a size"
   unknown_unit       | "consumable oil: measured in pints"        | "no unit called"
   bare_unit          | "unit dozen = 12"                          | "in another unit"
