@@ -2,17 +2,10 @@
 import unicode
 import ./calendar
 import ./demand { Need }
-import ./names
 import ./packing { Lot }
 import ./plan { Entry, Plan }
 import ./report
 import ./trip { Item, ItemId, Kind, Trip }
-
-pub fn item_called(trip: Trip, name: Str) -> ItemId {
-  var items = names.new<ItemId>("item")
-  for id: ItemId, item in trip.items { items.declare(item.name, id) }
-  items.lookup(name)
-}
 
 // Explains the item, and then each item that led to it.
 pub fn why(trip: Trip, plan: Plan, item: ItemId) -> Text {

@@ -14,10 +14,10 @@ pub const people_and_activities = """
 
 // Reads some statements about the family's weekend, with "; " between them.
 pub fn weekend(statements: Str) -> Trip {
-  reader.read_trip([
+  reader.read_files([
     SourceFile { name: "base", text: "{lake_dates}\n{people_and_activities}" },
     SourceFile { name: "a", text: statements.replace("; ", "\n") },
-  ])
+  ]).trip
 }
 
 // Lists what those statements call for, to use, as in "1 stove, 2 towel (Ann)".

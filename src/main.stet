@@ -6,7 +6,7 @@ import ./explain
 import ./leftovers
 import ./line
 import ./plan { Plan }
-import ./reader/reader { Mistakes, SourceFile }
+import ./reader/reader { Mistakes, Reader, SourceFile }
 import ./report
 import ./spelling
 import ./trip { Trip }
@@ -31,14 +31,14 @@ const exit_unreadable: u8 = 2
 const exit_output_lost: u8 = 3
 
 fn answer(sources: [SourceFile], options: Options) -> Text {
-  if options.leftovers { return leftovers_text(sources) }
-
-  trip = reader.read_trip(sources)
+  declared = reader.read_files(sources)
+  trip = declared.trip
   planned = plan_or_mistakes(trip)
-  var parts: List<Text> = [report.preamble(trip, planned)]
+  if options.leftovers { return leftovers_text(declared, planned) }
 
+  var parts: List<Text> = [report.preamble(trip, planned)]
   if options.why is some(name) {
-    item = explain.item_called(trip, name) catch e { fail Mistakes { messages: [e.message] } }
+    item = declared.item_called(name) catch e { fail Mistakes { messages: [e.message] } }
     parts.push(explain.why(trip, planned, item))
   } else {
     if options.only != :shopping { parts.push(report.packing_list(trip, planned)) }
@@ -48,10 +48,10 @@ fn answer(sources: [SourceFile], options: Options) -> Text {
   parts.join("\n")
 }
 
-fn leftovers_text(sources: [SourceFile]) -> Text {
-  declared = reader.read_files(sources)
+fn leftovers_text(declared: Reader, planned: Plan) -> Text {
+  proved require planned.is_ready_for(declared.trip)
+
   trip = declared.trip
-  planned = plan_or_mistakes(trip)
   left = leftovers.after(trip, planned) catch e { fail too_many_digits(trip, e) }
   statements = spelling.statements(declared, left) catch e {
     fail Mistakes { messages: [e.message] }

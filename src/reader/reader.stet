@@ -61,9 +61,7 @@ pub type Reader {
   items: Names<ItemId> = names.new("item"),
 }
 
-pub fn read_trip(files: [SourceFile]) -> Trip { read_files(files).trip }
-
-// As `read_trip`, but keeps the names that were declared.
+// The reader that this returns has the trip, and still knows the names that were declared.
 pub fn read_files(files: [SourceFile]) -> Reader {
   var reader = Reader {}
   reader.declare_built_ins() catch _ { panic("the built-in names are all different") }
@@ -76,6 +74,9 @@ pub fn read_files(files: [SourceFile]) -> Reader {
   fail_if_any(reader.read_pass(statements, :plans))
   reader
 }
+
+// Unlike a statement, this takes the first of two items that a name could be.
+pub fn Reader.item_called(self, name: Str) -> ItemId { @items.lookup(name) }
 
 // Whether one more file with this text would add just this to what we have, with no mistake.
 pub fn Reader.reads_as(self, text: Str, stock: Stock) -> Bool {

@@ -7,7 +7,7 @@ const base_statements = """
   """
 
 fn trip_of(text: Str, base: Str = base_statements) -> Trip {
-  read_trip([SourceFile { name: "base", text: base }, SourceFile { name: "a", text }])
+  read_files([SourceFile { name: "base", text: base }, SourceFile { name: "a", text }]).trip
 }
 
 fn mistakes_in(text: Str, base: Str = base_statements) -> List<Text> {
