@@ -13,8 +13,8 @@ pub data Lot {
   spare: Demand?,
   margin: Amount,
   to_pack: Amount,
-  to_use: Amount,    // What would be packed with no spares and no margin.
-  to_spare: Amount,  // The rest of what's packed.
+  to_use: Amount,             // What would be packed with no spares and no margin.
+  spares_and_margin: Amount,  // The rest of what's packed, after rounding.
 }
 
 // Returns the rules that called for some of it, in the files' order.
@@ -63,7 +63,7 @@ pub spec fn Lot.is_added_up(self, item: Item) -> Bool {
           == rounded_parts(item, scale.parts(used) + scale.parts(@margin), scale)
             + rounded_parts(item, scale.parts(spare), scale)
         and scale.parts(@to_use) == rounded_parts(item, scale.parts(used), scale)
-        and scale.parts(@to_use) + scale.parts(@to_spare) == scale.parts(@to_pack)
+        and scale.parts(@to_use) + scale.parts(@spares_and_margin) == scale.parts(@to_pack)
     }
   }
 }
@@ -159,7 +159,15 @@ fn lot_of(item: Item, owner: PersonId?, take used: Demand?, take spare: Demand?)
     rounding_keeps_order(item, scale.parts(amount_of(used)), scale.parts(with_margin), scale)
   }
 
-  Lot { owner, used, spare, margin, to_pack, to_use, to_spare: to_pack.excess_over(to_use) }
+  Lot {
+    owner,
+    used,
+    spare,
+    margin,
+    to_pack,
+    to_use,
+    spares_and_margin: to_pack.excess_over(to_use),
+  }
 }
 
 fn margin_on(item: Item, used: Amount) -> Amount {

@@ -126,6 +126,7 @@ pub spec fn Plan.is_ready_for(self, trip: Trip) -> Bool {
 }
 
 pub fn make(trip: Trip) -> Plan {
+  // Each item is listed once, and is packed and bought in full.
   claim if succeeds { result.is_ready_for(trip) }
   claim if succeeds {
     result.forgets_nothing(trip) and result.has_complete_spares(trip)
@@ -145,14 +146,11 @@ pub fn make(trip: Trip) -> Plan {
     }
   }
 
-  // Each item is listed once, with the amounts that its needs come to.
-  claim if succeeds { result.entries.all_distinct(entry => entry.item) }
+  // Each item's amounts, to use and to spare, are what its needs come to.
   claim if succeeds {
     every entry in result.entries {
       expand.are_right_for(trip, entry.item, entry.demands())
         and entry.spares().all(spare => expand.is_spare_for(trip, entry.item, spare))
-        and entry.is_packed_in_full(trip)
-        and entry.is_bought_at_once(trip)
     }
   }
 

@@ -6,7 +6,7 @@ fn packed(statements: Str) -> Text {
   trip = weekend(statements)
   lots = make(trip).entries.flat_map(entry => entry.lots.map(lot => {
     owner = lot.owner.map(person => " ({trip.people[person]})") else ""
-    "{lot.to_use}+{lot.to_spare} {trip.items[entry.item].name}{owner}"
+    "{lot.to_use}+{lot.spares_and_margin} {trip.items[entry.item].name}{owner}"
   }))
 
   lots.join(", ")
@@ -150,7 +150,7 @@ test "spares and margins never change what's counted for use, or shorten a list"
     == without.entries.sum(entry => entry.lots.size)
 }
 
-// It can regroup the other spares' needs further down, which NOTES.md asks about.
+// It can regroup the other spares, and so lower an item further down. NOTES.md has an example.
 test "one more spare never lowers its item, or takes anything off a list" (
   drawn: World,
   at: UpTo7,

@@ -86,8 +86,10 @@ fn reasons(trip: Trip, item: Item, lot: Lot) -> List<Text> {
 pub fn spare_lines(item: Item, lot: Lot) -> List<Text> {
   var lines = List<Text>()
   if item.percent_extra is some(percent) { lines.push("{percent}% extra") }
-  if not lot.to_spare.is_zero() {
-    lines.push("{item.quantity_text(lot.to_use)} to use, {item.quantity_text(lot.to_spare)} spare")
+  if not lot.spares_and_margin.is_zero() {
+    lines.push(
+      "{item.quantity_text(lot.to_use)} to use, {item.quantity_text(lot.spares_and_margin)} spare"
+    )
   }
 
   lines

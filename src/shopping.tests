@@ -17,7 +17,7 @@ test "packages are rounded up once, after what's at home is taken off" {
   expect packages("{fuel}; we have 1 kg fuel") == 0
 }
 
-test "one person's spare doesn't go to another" {
+test "one person's surplus doesn't go to another" {
   towels = "personal towel; trip needs a towel"
   expect packages("{towels}; Ann has 5 towels") == 2
   expect packages("{towels}; Ann has 5 towels; we have a towel") == 1

@@ -57,11 +57,11 @@ proof fn enough_in_parts(
     == (scale.parts(at_home) + packages * scale.parts(size) >= scale.parts(needed))
 
   common = needed.denominator * at_home.denominator * size.denominator
-  spare = (at_home.numerator * size.denominator + packages * size.numerator * at_home.denominator)
+  surplus = (at_home.numerator * size.denominator + packages * size.numerator * at_home.denominator)
       * needed.denominator
     - needed.numerator * at_home.denominator * size.denominator
   prove (scale.parts(at_home) + packages * scale.parts(size) - scale.parts(needed)) * common
-    == spare * scale.parts_in_one
+    == surplus * scale.parts_in_one
 }
 
 proof fn no_surplus_is_counted(
