@@ -20,10 +20,9 @@
 - Parts of a reusable item combine across activities at the same time, and its own rules then apply to whole pieces: five people in tents for four bring pegs for two tents. Needs that have the same times, and come to whole pieces, keep those pieces to themselves. Of other pieces, the last to be taken is the first to be put down.
 - Gear needs nothing while it dries. It uses a consumable that has no rate once each time that a piece is taken into use.
 - A need for shared gear isn't multiplied by the pieces that have it: three tents need one mallet.
-- Two rules that call for the same reusable item at the same time add up, even within one activity.
 
 ### People
-- The people who use an item are those whom it was needed for. Where `per` counts gear that isn't personal, someone who's counted uses their own piece, if the weather gives them one, and the rest of that timetable entry use everyone's. An entry with nobody to count gets none.
+- The people who use an item are those whom it was needed for. Where `per` counts gear that isn't personal, someone who's counted uses their own piece, if the weather gives them one, and the rest of that timetable entry use everyone's.
 - An item's need that says `per` or `for` someone goes by people, and not by pieces: `a ski needs a strap for children` is one strap for each child. Someone who uses the item for two activities at once counts once for its reusable needs, and twice for its consumable ones.
 
 ### Consumables

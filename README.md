@@ -1,17 +1,10 @@
 # packlist
 
-Write down once that pancakes need a stove, that a stove burns fuel and that a towel takes hours to dry. Then give `packlist` a trip's people, forecast and timetable. It prints what to pack and what to buy, with the reason for every item.
+`packlist` is a command that works out what to pack and what to buy for a camping trip. You write down once that pancakes need a stove, that a stove burns fuel and that a towel takes hours to dry. Then you give it a trip's people, forecast and timetable, and it prints a packing list and a shopping list, with the reason for every item.
 
-Build it with `stet release -o out/packlist`, and try the example, whose output is in [examples/lake.txt](examples/lake.txt):
+## A first trip
 
-    out/packlist examples/camping.pack examples/lake.pack
-    out/packlist examples/*.pack --only shopping
-    out/packlist examples/*.pack --why mallet
-    out/packlist examples/*.pack --leftovers
-
-`--why` traces an item back to the timetable, or says why it isn't needed. `--leftovers` prints what will be at home afterwards, and doesn't go with `--only` or `--why`. The exit code is 1 for a mistake in the files or an unknown item, 2 for a bad option or an unreadable file, and 3 if the output was lost.
-
-## A small trip
+Save this as `weekend.pack`. It declares some names, gives three rules, and then describes one trip.
 
 ```
 activity pancakes, swimming
@@ -32,6 +25,13 @@ Sat 10:00 to 11:00 swimming
 Sat 15:00 to 16:00 swimming
 we have a stove, 100 g fuel, a towel
 ```
+
+Build the program, and run it on that file:
+
+    stet release -o out/packlist
+    out/packlist weekend.pack
+
+It prints both lists:
 
 ```
 Lake
@@ -56,53 +56,34 @@ SHOPPING LIST
   [ ] towel  1                      swimming: need 2, have 1 (for Ben)
 ```
 
-## Two trips in a row
+The same stove does for both breakfasts, but the fuel adds up. Ben needs a second towel, because his first is still wet at 15:00.
 
-Keep what we have in a file of its own. Say that the trip above is split into `rules.pack`, with the declarations and rules, `lake.pack`, with the trip, people and timetable, and `home.pack`, with the last line. This saves what will be at home if we buy the shopping list and the trip goes to plan:
+## Running it
 
-    out/packlist rules.pack lake.pack home.pack --leftovers > after-lake.pack
+Name as many files as you like, in any order. You can keep your rules in one file and each trip in another, as the larger example in `examples/` does. The first of these commands prints [examples/lake.txt](examples/lake.txt):
 
-```
-# Lake
-# Fri 2027-07-09 17:00 to Sun 2027-07-11 14:00
-# Ann, Ben
+    out/packlist examples/camping.pack examples/lake.pack
+    out/packlist examples/*.pack --only shopping
+    out/packlist examples/*.pack --why mallet
+    out/packlist examples/*.pack --leftovers
 
-we have 1 stove
-we have 160 g fuel
-Ben has 2 towel
-```
+- `--only packing` or `--only shopping` prints just that list.
+- `--why` traces an item back to the timetable, or says why it isn't needed.
+- `--leftovers` prints what will be at home afterwards, so that you can [plan the next trip](#two-trips-in-a-row) from it.
 
-Next weekend is in `river.pack`:
+Only one of those options can be given at a time. The exit code is 1 for a mistake in the files or an unknown item, 2 for a bad option or an unreadable file, and 3 if the output was lost.
 
-```
-trip River: 2027-07-16 17:00 to 2027-07-17 14:00
-person Ann
-person Ben: swimmer
-Sat 08:00 to 09:30 pancakes
-Sat 10:00 to 11:00 swimming
-```
+## How far you can trust it
 
-Plan it with the new file in place of `home.pack`. With both, what we had would count twice.
-
-    out/packlist rules.pack river.pack after-lake.pack --only shopping
-
-```
-River
-Fri 2027-07-16 17:00 to Sat 2027-07-17 14:00
-Ann, Ben
-
-SHOPPING LIST
-
-  [ ] fuel  1 × canister of 230 g  stove: need 300 g, have 160 g
-```
-
-Its own `--leftovers` have the stove, the towels and 90 g of fuel. Save them under a new name, since `>` empties a file before `packlist` can read it.
-
-What's left is what we had, plus all that's in the packages that we buy, less what's used up. Gear, spares and margins aren't used up, and using 2.5 eggs takes 3. An item that isn't personal is the family's, whoever owned it. A personal item stays with whoever it was dealt to, so take out or change the lines of anyone who isn't on the next trip. Amounts are exact, so one may be a fraction such as `2/3 l`. Any warning is kept as a comment.
+It's proved that every rule that applies to what you do or use puts its item in the plan, that consumables add up, that there's enough gear at the busiest moment, that nobody shares a personal item, and that you buy the fewest packages that will do. Reading your files, working out how large each need is and printing the lists are only tested. [The last section](#whats-proved-and-whats-tested) gives the details, and [Limits](#limits) lists what may surprise you.
 
 ## The language
 
-Each line is a statement. They may come in any order and in any number of files, and `#` begins a comment. After a statement, that `#` can't have a digit straight after it, so `filter #4` is a mistake and doesn't cut its line short. Every name has to be declared, so a typo is an error and not a missing stove. A name may have several words, in any case, and regular plurals are understood, except of a person's name. A name with `of` may have its plural before the `of`, at its end, or in both places, as in `cans of beans` and `cream of tomato soups`. So two items can't differ only as singular and plural, even `glass` and `glasses`: rename one, as in `drinking glass`. A name can't contain `need`, `needs`, `use`, `uses`, `burns`, `has`, `have`, `per`, `for`, `if` or `with`.
+Each line is a statement, and statements may come in any order and in any number of files. A `#` begins a comment. After a statement, it can't have a digit straight after it, so `filter #4` is a mistake and doesn't cut its line short.
+
+Every name has to be declared, so a typo is an error and not a missing stove. A name may have several words, in any case, but it can't contain `need`, `needs`, `use`, `uses`, `burns`, `has`, `have`, `per`, `for`, `if` or `with`.
+
+Regular plurals are understood, except of a person's name. A name with `of` may have its plural before the `of`, at its end, or in both places, as in `cans of beans` and `cream of tomato soups`. So two items can't differ only as singular and plural. If you have both `glass` and `glasses`, rename one, as in `drinking glass`.
 
 ### Items
 
@@ -112,17 +93,17 @@ Each line is a statement. They may come in any order and in any number of files,
 | `reusable stove, pot` | Those at the same time add up, and the busiest moment decides. |
 | `shared lantern` | One serves everything at the same time, so the largest need decides. |
 | `personal sun hat` | Each person has their own, which serves all that they're doing. |
-| `personal reusable battery` | As for `reusable`, separately for each person. |
-| `personal consumable clean shirt` | As for `consumable`, separately for each person. |
+| `personal reusable battery` | They combine as for `reusable`, but separately for each person. |
+| `personal consumable clean shirt` | They combine as for `consumable`, but separately for each person. |
 
 Properties follow a colon, with commas between them:
 
 | Property | Meaning |
 |-|-|
-| `sold by the box of 6`, `sold by the bag of 1 kg` | The package to buy. A unit here makes a consumable measured, and not counted. |
-| `measured in g` | The unit that a consumable is listed in. |
-| `20% extra` | A consumable's margin. It may be any number above zero. |
-| `dries in 6 hours`, `recharges in 1 day`, `ready again in 30 minutes` | How long gear is out of action after each use. |
+| `sold by the box of 6`, `sold by the bag of 1 kg` | It's bought in this package. A unit here makes a consumable measured, and not counted. |
+| `measured in g` | A consumable is listed in this unit. |
+| `20% extra` | A consumable gets this margin, which may be any number above zero. |
+| `dries in 6 hours`, `recharges in 1 day`, `ready again in 30 minutes` | Gear is out of action for this long after each use. |
 
 So that a missing colon can't lose a property, an item's name can't contain the words `sold by`, `measured in`, `dries in`, `recharges in` or `ready again in`, or end in a percentage and `extra`. `2% milk` and `100% extra virgin oil` are good names.
 
@@ -136,21 +117,21 @@ A rule begins with an activity or an item, and then `needs`, `uses` or `burns`, 
 
 | Rule | Meaning |
 |-|-|
-| `a tent needs 8 pegs, a mallet` | For each tent, while it's in use. Numbers may be like `3`, `0.25` or `1/3`. |
-| `sleeping needs a tent per 3 people` | By how many take part. `per child` counts only that group. |
-| `trip needs an inhaler for Ann` | Just for that person, or for each member of a group. |
+| `a tent needs 8 pegs, a mallet` | Each tent needs these while it's in use. Numbers may be like `3`, `0.25` or `1/3`. |
+| `sleeping needs a tent per 3 people` | The number goes by how many take part. `per child` counts only that group. |
+| `trip needs an inhaler for Ann` | It's just for that person, or for each member of a group. |
 | `hiking needs a sun hat` | A personal item is for each person who takes part. |
-| `a stove burns 150 g fuel per hour` | In proportion to the time. It may also be `per 20 minutes` or `per day`, which is 24 hours. |
-| `coffee needs a filter` | For each use of a measured consumable. Two timetable entries are two uses, even if their times are the same. |
-| `hiking needs a raincoat if rain` | If it rains at any time in the hike. A rate counts only the time that it rains. |
+| `a stove burns 150 g fuel per hour` | The amount is in proportion to the time. It may also be `per 20 minutes` or `per day`, which is 24 hours. |
+| `coffee needs a filter` | Each use of a measured consumable needs one. Two timetable entries are two uses, even if their times are the same. |
+| `hiking needs a raincoat if rain` | The rule applies if it rains at any time in the hike. A rate counts only the time that it rains. |
 | `a tent needs a heater if snow or wind and below 5 degrees` | `and` binds more tightly than `or`. There's also `above`. |
 
 For gear that isn't personal, `per` only counts, and `for` says whose it is. Personal items and consumables stay with those whom they were counted for. If two adults and two children take part:
 
 | Rules | Result |
 |-|-|
-| `paddling needs a canoe per adult`, `a canoe needs a life jacket` | Two canoes, which everyone uses, and four life jackets. |
-| `cycling needs a bike for each child`, `a bike needs a helmet` | Two bikes, which only the children use, and two helmets. |
+| `paddling needs a canoe per adult`, `a canoe needs a life jacket` | We pack two canoes, which everyone uses, and four life jackets. |
+| `cycling needs a bike for each child`, `a bike needs a helmet` | We pack two bikes, which only the children use, and two helmets. |
 
 `per`, `for` and `if` belong to one need, and not to the whole line. So write `a plate per person, a fork per person`.
 
@@ -200,15 +181,71 @@ A spare comes complete. Its own rules apply, for the times and people that it st
 
 | Statement | Meaning |
 |-|-|
-| `trip Lake: 2027-07-09 17:00 to 2027-07-11 14:00` | Its title, start and end. |
-| `group adult, swimmer` | Declares groups. |
-| `person Ann: adult, swimmer`, `people Ben, Cy` | Who's coming, and their groups. |
-| `Sat 10:00 to 11:30 swimming with Ann, children` | An activity. Without `with`, everyone takes part. |
-| `weather sun, rain` | Declares kinds of weather. Their names can't contain `and`, `or`, `below`, `above` or `degrees`. |
-| `forecast Sat: sun, 11 to 26 degrees` | Whole degrees, on the scale that your rules use. |
-| `we have 2 tents, 100 g fuel`, `Ann has a towel` | What needn't be bought. For a group, write `each child has` or `everyone has`. |
+| `trip Lake: 2027-07-09 17:00 to 2027-07-11 14:00` | This gives the trip's title, start and end. |
+| `group adult, swimmer` | This declares groups. |
+| `person Ann: adult, swimmer`, `people Ben, Cy` | These people are coming, and are in these groups. |
+| `Sat 10:00 to 11:30 swimming with Ann, children` | This is an entry in the timetable. Without `with`, everyone takes part. |
+| `weather sun, rain` | This declares kinds of weather. Their names can't contain `and`, `or`, `below`, `above` or `degrees`. |
+| `forecast Sat: sun, 11 to 26 degrees` | Temperatures are in whole degrees, on the scale that your rules use. |
+| `we have 2 tents, 100 g fuel`, `Ann has a towel` | These things needn't be bought. For a group, write `each child has` or `everyone has`. |
 
 Activities and forecasts take the same times: `Sat`, `Sat 22:00 to 07:00`, `Fri 18:00 to Sun 09:00` or `daily 08:00 to 09:00`. A date can stand for a weekday, and has to if that weekday comes twice. If the forecast leaves a rule unsettled, a warning comes before the lists.
+
+## Two trips in a row
+
+Keep what you have in a file of its own. Say that `weekend.pack` is split into `rules.pack`, with the declarations and rules, `lake.pack`, with the trip, people and timetable, and `home.pack`, with the last line. This command saves what will be at home if we buy the shopping list and the trip goes to plan:
+
+    out/packlist rules.pack lake.pack home.pack --leftovers > after-lake.pack
+
+```
+# Lake
+# Fri 2027-07-09 17:00 to Sun 2027-07-11 14:00
+# Ann, Ben
+
+we have 1 stove
+we have 160 g fuel
+Ben has 2 towel
+```
+
+Next weekend is in `river.pack`:
+
+```
+trip River: 2027-07-16 17:00 to 2027-07-17 14:00
+person Ann
+person Ben: swimmer
+Sat 08:00 to 09:30 pancakes
+Sat 10:00 to 11:00 swimming
+```
+
+Plan it with the new file in place of `home.pack`. With both, what we had would count twice.
+
+    out/packlist rules.pack river.pack after-lake.pack --only shopping
+
+```
+River
+Fri 2027-07-16 17:00 to Sat 2027-07-17 14:00
+Ann, Ben
+
+SHOPPING LIST
+
+  [ ] fuel  1 × canister of 230 g  stove: need 300 g, have 160 g
+```
+
+Its own `--leftovers` have the stove, the towels and 90 g of fuel. Save them under a new name, since `>` empties a file before `packlist` can read it.
+
+What's left is what we had, plus all that's in the packages that we buy, less what's used up. Gear, spares and margins aren't used up, and using 2.5 eggs takes 3. An item that isn't personal is the family's, whoever owned it. A personal item stays with whoever it was dealt to, so take out or change the lines of anyone who isn't on the next trip. Amounts are exact, so one may be a fraction such as `2/3 l`. Any warning is kept as a comment.
+
+## Limits
+
+- A full stop that ends a line is dropped, so a name such as `P.J.` needs two there.
+- `person Cy child` is one name, `consumable egg, 50% extra milk` is two items, and times are on a 24-hour clock.
+- If there are both `scarfs` and `scarves`, `--why scarf` picks one of them.
+- When something that isn't personal needs a personal item, that goes by people and not by pieces. Part of a cake mix brings only part of its eggs.
+- Two rules for a reusable stove at the same time add up, even within one activity.
+- `per adult` gives nothing if no adult takes part. `per day` counts 24 hours, and not dates. A forecast that has only degrees is taken to be dry.
+- Whatever stores food should be needed by `trip`, or its ice counts only at meals.
+- One more need can lower the count of reusable gear that dries, or of gear further down a chain.
+- Hundreds of people for months can take gigabytes of memory, if shared gear that's out all trip needs a fraction of other gear.
 
 ## What's proved, and what's tested
 
@@ -229,13 +266,13 @@ The rules below are proved of every plan that it makes. The proofs begin once th
 
 With `--leftovers`, each statement is checked on every run, by reading it back before anything is printed.
 
-The rest is only tested:
+The rest is only tested.
 
-- Reading the files, with their names, units and times, and pointing out mistakes.
-- How large each need is and how long it lasts, how many uses a measured consumable has, and that there are no needs beyond those that the rules call for.
-- That spares and margins change nothing in what's counted for use, how much shared gear a spare calls for beyond that, and that one more need never lowers the two together.
-- Warnings about the forecast, that no warning about spares is needless, `--why`, and printing, which includes what the shopping list says about who has a personal item and who lacks it.
-- In the leftovers, that nobody is dealt more of a personal item than they lack, or than the packages that hold it, and who gets an open package. Also their order, that an owner has one line for an item, and that the whole file is read back.
-- That a sound trip gets a plan at all, with no error or crash.
+- **Reading.** Tests cover reading the files, with their names, units and times, and pointing out mistakes.
+- **The size of each need.** They cover how large each need is, how long it lasts and how many uses a measured consumable has, and that there are no needs beyond those that the rules call for.
+- **What spares leave alone.** They check that spares and margins change nothing in what's counted for use. They also check how much shared gear a spare calls for beyond that, and that one more need never lowers the two together.
+- **What's printed.** They cover `--why`, the warnings about the forecast and the layout of the lists, which includes what the shopping list says about who has a personal item and who lacks it. They check that no warning about spares is needless.
+- **Who is left with what.** They check that nobody is dealt more of a personal item than they lack, or than the packages that hold it, and who gets an open package. They also check the leftovers' order, that an owner has one line for an item, and that the whole file is read back.
+- **Getting an answer at all.** They check that a sound trip gets a plan, with no error or crash.
 
 The tests run the command on generated trips, and compare its lists, reasons, warnings and leftovers with a separate hour-by-hour model. Those trips have three people, four items and whole hours, with spares and margins. They also check the amounts that `--why` gives, the built-in activity `trip`, and that entries with the same times need what they would a minute apart. Rates such as `per day` and `per 7 people` are generated for one consumable, in metric and US units, and for gear they only have examples. Other tests put each property at each place on an item's line, and a `#` with a number after each word of the example. They generate names with plurals before each `of` and at the end, and units in any order, some in circles. The tests also run 500 people for two months, and chains of 100,000 rules and units.

@@ -1,8 +1,8 @@
 // The two lists as a whole, and the warning that may come before them.
 import server/scenarios { CommandResult }
 import ../main {
-  answer_for, lake_heading, lake_packing, lake_shopping, printed, run, run_lake_with, run_on,
-  with_tool,
+  answer_for, lake_heading, lake_packing, lake_shopping, output_of, printed, run, run_lake_with,
+  run_on, with_tool,
 }
 
 test "prints both lists, or just one" with scenarios {
@@ -105,5 +105,15 @@ test "the example gives the lists that are kept beside it" with scenarios {
   with_tool(() => {
     expect run("camping.pack lake.pack", [("camping.pack", camping), ("lake.pack", plans)])
       == CommandResult { stdout: example_lists.utf8_lossy() }
+  })
+}
+
+const readme: [u8] = embed "../../README.md"
+
+test "README.md's first trip prints the lists that it shows" with scenarios {
+  [_, trip, _, lists, ..] =
+    readme.utf8_lossy().split_text("```\n") else panic("it begins with a trip and its lists")
+  with_tool(() => {
+    expect output_of(run("weekend.pack", [("weekend.pack", trip)])) == lists
   })
 }
