@@ -117,13 +117,6 @@ spec fn go_round(scale: Scale, given: [Amount], shortfalls: [Amount], size: Amou
 proof fn full_packages_go_round(shortfalls: [Amount], full: [Amount], size: Amount) {
   claim every scale: Scale {
     if are_full_packages(scale, full, shortfalls, size) { go_round(scale, full, shortfalls, size) }
-  } by {
-    lacking = shortfalls.map(each => scale.parts(each))
-    prove full.sum(each => scale.parts(each))
-      == lacking.sum(each => in_full_packages(each, scale.parts(size)))
-    prove if lacking.size > 0 {
-      handed_out(lacking, lacking[0], scale.parts(size)) <= full.sum(each => scale.parts(each))
-    }
   }
 }
 
@@ -145,9 +138,5 @@ proof fn one_may_be_open(
     lacking = shortfalls.map(each => scale.parts(each))
     all_full = full.sum(each => scale.parts(each))
     prove all_full == lacking.sum(each => in_full_packages(each, scale.parts(size)))
-    prove given.sum(each => scale.parts(each))
-      == all_full - scale.parts(full[taker]) + scale.parts(given[taker])
-    prove handed_out(lacking, lacking[taker], scale.parts(size))
-      <= given.sum(each => scale.parts(each))
   }
 }
