@@ -49,20 +49,20 @@ fn eat_keyword(edit line: Line) -> Keyword? {
   none
 }
 
+// In a name, "sold by" is meant as a property even without its "the".
+const property_words: List<Text> = Keyword.all.map(keyword => "{keyword.words.trim_suffix(" the")}")
+
 // A property that's taken for a name, or for part of one, would be lost with no warning.
 fn refuse_property_in(name: Str) {
   lower = name.lower_ascii()
-
-  // "Sold by" is meant as a property even without its "the".
-  has_keyword =
-    Keyword.all.any(keyword => has_whole_words(lower, keyword.words.trim_suffix(" the")))
-  if has_keyword or ends_in_margin(lower) {
+  if property_words.any(words => has_whole_words(lower, words)) or ends_in_margin(lower) {
     fail Mistake("a property follows a colon, so \"{name}\" can't be a name")
   }
 }
 
 // Anything but a letter ends a word, so "towel(dries in" has "dries in" and "sundries in" hasn't.
 fn has_whole_words(name: Str, words: Str) -> Bool {
+  if not name.contains(words) { return false }  // Most names end here, with no split.
   between = name.split_text(words)
   for after in 1..between.size {
     sides = [between[after - 1].chars.last(), between[after].chars.first()]
